@@ -1,0 +1,83 @@
+// Draws a garden as SVG. One unit is a millimeter.
+import markup
+import vectors { vec2 }
+import ./garden { Garden }
+import ./geometry { Bounds, Outline, Point }
+import ./plane { Vector, vector }
+
+const paper = "#f6f2e8"
+const gravel = "#ddd6c4"
+const wall = "#5b4636"
+
+// The picture's longer side is about this many pixels.
+const pixels = 1400.0
+
+pub fn draw(garden: Garden) -> Text {
+  frame = Frame.around(garden)
+  size = frame.high - frame.low
+  scale = pixels / max(size.x, size.y)
+  rocks = List.filled_by(garden.rocks.size, index => draw_rock(garden.rocks[index], index + 1))
+  svg: Html = """
+    <svg xmlns="http://www.w3.org/2000/svg" width="{whole(size.x * scale)}" height="{whole(size.y * scale)}" viewBox="{pair(frame.low)} {pair(size)}" stroke-linecap="round" stroke-linejoin="round">
+    <title>Raked gravel garden</title>
+    <rect x="{whole(frame.low.x)}" y="{whole(frame.low.y)}" width="{whole(size.x)}" height="{whole(size.y)}" fill="{paper}"/>
+    {draw_ground(garden)}
+    <g id="rocks">{rocks}</g>
+    </svg>
+
+    """
+  svg.xml()
+}
+
+// The part of the plane that the picture shows.
+data Frame { low: Vector, high: Vector }
+
+fn Frame.around(garden: Garden) -> Frame {
+  margin = vec2(1.5, 1.5) * F64(garden.rake.width)
+  Frame {
+    low: vector(garden.boundary.bounds.low) - margin,
+    high: vector(garden.boundary.bounds.high) + margin,
+  }
+}
+
+// The gravel hides the inner half of the wall's stroke, so the wall takes up none of the garden.
+fn draw_ground(garden: Garden) -> Html {
+  width = F64(garden.rake.width)
+  outline = outline_path(garden.boundary)
+  """
+    <path id="wall" d="{outline}" fill="none" stroke="{wall}" stroke-width="{whole(width * 0.7)}" stroke-linejoin="miter"/>
+    <circle id="gate" cx="{whole(garden.gate.x)}" cy="{whole(garden.gate.y)}" r="{whole(width)}" fill="#c9c0aa"/>
+    <path id="gravel" d="{outline}" fill="{gravel}"/>
+    """
+}
+
+// A rock has a facet for each edge, which rises to a flat top and is lit from the upper left. The
+// facets of a concave rock may reach outside it, so they're clipped.
+fn draw_rock(rock: Outline, number: Int) -> Html {
+  var center = vec2(0.0, 0.0)
+  for corner in rock.corners { center += vector(corner) / F64(rock.corners.size) }
+
+  var facets = List<Html>()
+  for edge in rock.edges() {
+    (from, to) = (vector(edge.from), vector(edge.to))
+    light = (to - from).perpendicular().normalize_or_zero().dot(vec2(0.6, 0.8))
+    color = if light > 0.0 { "#fff" } else { "#000" }
+    facet = path([from, to, to.mix(center, 0.5), from.mix(center, 0.5)])
+    facets.push("<path d='{facet}Z' fill='{color}' opacity='{(light.abs() * 0.35).to_fixed(2)}'/>")
+  }
+
+  outline = outline_path(rock)
+  """
+    <clipPath id="rock-{number}"><path d="{outline}"/></clipPath>
+    <g clip-path="url(#rock-{number})"><path d="{outline}" fill="#6d706b"/>{facets}</g>
+
+    """
+}
+
+fn outline_path(outline: Outline) -> Text { path(outline.corners.map(vector)) + "Z" }
+
+fn path(points: [Vector]) -> Text { "M" + points.map(pair).join(" ") }
+
+fn pair(point: Vector) -> Text { "{whole(point.x)},{whole(point.y)}" }
+
+fn whole(length: F64) -> Int { length.round().to_int() else panic("a length is finite") }
