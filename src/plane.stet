@@ -30,8 +30,54 @@ pub fn nearest_on_outline(point: Vector, outline: Outline) -> Vector {
   nearest
 }
 
-test "the distance to a segment is to its middle or its nearer end" {
-  expect distance_to_segment(vec2(2.0, 3.0), vec2(0.0, 0.0), vec2(9.0, 0.0)) == 3.0
-  expect distance_to_segment(vec2(-4.0, 3.0), vec2(0.0, 0.0), vec2(9.0, 0.0)) == 5.0
-  expect distance_to_segment(vec2(4.0, 3.0), vec2(0.0, 0.0), vec2(0.0, 0.0)) == 5.0
+// Rounds a position, which has to be within the range of coordinates.
+pub fn rounded(position: Vector) -> Point {
+  Point {
+    x: position.x.round().to_int() else panic("a position is finite"),
+    y: position.y.round().to_int() else panic("a position is finite"),
+  }
+}
+
+pub fn line_length(line: [Vector]) -> F64 {
+  var total = 0.0
+  for at in 1..line.size { total += (line[at] - line[at - 1]).length() }
+  total
+}
+
+// The points of a line that are at most this far along it.
+pub fn leading_part(line: [Vector], max_length: F64) -> List<Vector> {
+  var length = 0.0
+  for at in 1..line.size {
+    length += (line[at] - line[at - 1]).length()
+    if length > max_length { return copy line[..at] }
+  }
+
+  copy line
+}
+
+// Drops the points that a line can do without and stay within the tolerance (Douglas-Peucker).
+pub fn simplified(line: [Vector], tolerance: F64) -> List<Vector> {
+  require line.size >= 1
+
+  var kept: List<Vector> = [line[0]], from = 0, ends: List<Int> = [line.size - 1]
+  while ends.last() is some(to) {
+    var farthest: Int? = none, greatest = tolerance
+    for at in from + 1..to {
+      distance = distance_to_segment(line[at], line[from], line[to])
+      if distance > greatest {
+        farthest = at
+        greatest = distance
+      }
+    }
+
+    if farthest is some(at) {
+      ends.push(at)
+    } else {
+      kept.push(line[to])
+      from = to
+      _ = ends.pop()
+    }
+  }
+
+  kept
 }

@@ -1,0 +1,247 @@
+// Carries the rake along guide lines, and cuts its path into strokes wherever something is in the
+// way. Ripples and ground lines differ only in their guides and in what they have to keep off.
+import ./garden { Rake }
+import ./plane { Vector }
+import ./stroke { Pose, Stroke }
+
+// How far a tine may go on after another has been lifted, in rake widths.
+const max_lead = 4.0
+
+// How far a tine may go to get round a corner while another waits, in rake widths. At a sharper
+// corner, the stroke ends and another begins.
+const max_corner = 2.0
+
+// A place along a guide. The tines lie in a row from `origin`, along the unit vector `across`.
+pub data Station { origin: Vector, across: Vector }
+
+pub type Guide = List<Station>
+
+// Stations should be about this far apart. It's less than a groove's clearance, so that no corner
+// of a rock can poke through between two of them.
+pub fn step(rake: Rake) -> F64 { min(rake.spacing() / 2.0, F64(rake.width) / 10.0) }
+
+// The rake's near edge is `offset` from each origin. `is_clear` is given a guide's index, a tine's
+// position and its distance from the origin, and says whether a groove may go there.
+pub fn strokes(
+  guides: [Guide],
+  rake: Rake,
+  offset: F64,
+  is_clear: fn(Int, Vector, F64) -> Bool,
+) -> List<Stroke> {
+  var traces = List<Trace>()
+  for tine in 0..rake.tines {
+    var trace = Trace {}
+    distance = offset + (F64(tine) + 0.5) * rake.spacing()
+    for index, guide in guides {
+      trace.follow(guide, distance, position => is_clear(index, position, distance))
+    }
+
+    trace.join_pieces(step(rake))
+    traces.push(trace)
+  }
+
+  is_level = List.filled_by(traces[0].node_at.size, station => {
+    traces.all(trace => trace.node_at[station] is not none)
+  })
+
+  Sweep { traces, is_level, rake }.strokes()
+}
+
+fn Station.position(self, distance: F64) -> Vector { @origin + @across * distance }
+
+fn Station.mix(self, other: Station, part: F64) -> Station {
+  Station {
+    origin: @origin.mix(other.origin, part),
+    across: @across.mix(other.across, part).normalize_or_zero(),
+  }
+}
+
+// Finds the last clear position on the way from a clear station to a blocked one.
+fn last_clear(
+  clear: Station,
+  blocked: Station,
+  distance: F64,
+  is_clear: fn(Vector) -> Bool,
+) -> Vector {
+  var low = 0.0, high = 1.0
+  for _ in 0..12 {
+    middle = (low + high) / 2.0
+    if is_clear(clear.mix(blocked, middle).position(distance)) {
+      low = middle
+    } else {
+      high = middle
+    }
+  }
+
+  clear.mix(blocked, low).position(distance)
+}
+
+// A point of a groove. Stations are numbered on from one guide to the next.
+data Node { position: Vector, station: Int?, previous: Int? = none, next: Int? = none }
+
+// The first and last nodes of an unbroken run along one guide.
+data Piece { first: Int, last: Int }
+
+// Everywhere that one tine can go.
+data Trace { nodes: List<Node> = [], node_at: List<Int?> = [], pieces: List<Piece> = [] }
+
+fn Trace.follow(edit self, guide: Guide, distance: F64, is_clear: fn(Vector) -> Bool) {
+  var was_clear = false
+  for index, station in guide {
+    position = station.position(distance)
+    if not is_clear(position) {
+      if was_clear {
+        @extend_piece(last_clear(guide[index - 1], station, distance, is_clear), none)
+      }
+
+      @node_at.push(none)
+      was_clear = false
+      continue
+    }
+
+    if not was_clear {
+      start = if index == 0 {
+        position
+      } else {
+        last_clear(station, guide[index - 1], distance, is_clear)
+      }
+
+      @pieces.push(Piece { first: @nodes.size, last: @nodes.size })
+      @nodes.push(Node { position: start, station: none })
+    }
+
+    @extend_piece(position, @node_at.size)
+    @node_at.push(@nodes.size - 1)
+    was_clear = true
+  }
+}
+
+fn Trace.extend_piece(edit self, position: Vector, station: Int?) {
+  added = @nodes.size
+  @nodes.push(Node { position, station })
+  @link(added - 1, added)
+  @pieces[@pieces.size - 1].last = added
+}
+
+fn Trace.link(edit self, from: Int, to: Int) {
+  @nodes[from].next = to
+  @nodes[to].previous = from
+}
+
+// Links each piece to one that starts where it ends, closest pairs first. This is what closes a
+// ring, and what merges two ripples that meet.
+fn Trace.join_pieces(edit self, max_gap: F64) {
+  var joints = List<(F64, Int, Int)>()
+  for before in @pieces {
+    for after in @pieces {
+      // A scrap's end is near its own start too, but it isn't a ring.
+      if before == after and before.last - before.first < 8 { continue }
+      gap = (@nodes[before.last].position - @nodes[after.first].position).length()
+      if gap <= max_gap { joints.push((gap, before.last, after.first)) }
+    }
+  }
+
+  joints.sort_by(joint => joint.0)
+  for (_, from, to) in joints {
+    if @nodes[from].next is none and @nodes[to].previous is none { @link(from, to) }
+  }
+}
+
+// A trace for each tine. The rake is level at the stations where every tine is clear.
+data Sweep { traces: List<Trace>, is_level: List<Bool>, rake: Rake }
+
+type Direction = forward | backward
+
+// A tine's way from one level station to the next, or to the end of its groove if `arrival` is
+// none.
+data Run { line: List<Vector>, arrival: Int? }
+
+fn Sweep.runs(self, station: Int, direction: Direction) -> List<Run> {
+  @traces.map(trace => {
+    var node = trace.nodes[trace.node_at[station] else panic("the station is level")]
+    var line: List<Vector> = [node.position]
+    while (if direction is :forward { node.next } else { node.previous }) is some(index) {
+      node = trace.nodes[index]
+      line.push(node.position)
+      if node.station is some(arrival) and @is_level[arrival] { return Run { line, arrival } }
+    }
+
+    Run { line, arrival: none }
+  })
+}
+
+// The level station that all the tines can go on to together, if there is one.
+fn Sweep.successor(self, station: Int) -> Int? {
+  runs = @runs(station, :forward)
+  longest = max_corner * F64(@rake.width)
+  are_together =
+    runs.all(run => run.arrival == runs[0].arrival and plane.line_length(run.line) <= longest)
+  if are_together { runs[0].arrival } else { none }
+}
+
+fn Sweep.strokes(self) -> List<Stroke> {
+  successors = List.filled_by(@is_level.size, station => {
+    if @is_level[station] { @successor(station) } else { none }
+  })
+
+  var is_start = copy @is_level, is_used = List.filled(@is_level.size, false)
+  for successor in successors {
+    if successor is some(station) { is_start[station] = false }
+  }
+
+  var strokes = List<Stroke>()
+  for station, starts in is_start {
+    if starts {
+      strokes.push(@stroke_from(station, successors, edit is_used))
+    }
+  }
+
+  // The level stations that are left lie on loops.
+  for station, is_level in @is_level {
+    if is_level and not is_used[station] {
+      strokes.push(@stroke_from(station, successors, edit is_used))
+    }
+  }
+
+  strokes
+}
+
+fn Sweep.stroke_from(self, first: Int, successors: [Int?], edit is_used: List<Bool>) -> Stroke {
+  var body: List<Pose> = [@runs(first, :forward).map(run => run.line[0])], last = first
+  is_used[first] = true
+  while successors[last] is some(next) {
+    body.append(poses_along(@runs(last, :forward).map(run => run.line)))
+    if next == first { return Stroke { body, is_loop: true } }
+    is_used[next] = true
+    last = next
+  }
+
+  Stroke { lead_in: @lead(first, :backward).reversed(), body, lead_out: @lead(last, :forward) }
+}
+
+// The poses beyond one end of a body. A run that leads to another body is shared with it, and the
+// two grooves meet halfway.
+fn Sweep.lead(self, station: Int, direction: Direction) -> List<Pose> {
+  poses_along(@runs(station, direction).map(run => {
+    steps = run.line.size - 1
+    share = if run.arrival is none {
+      steps
+    } else if direction is :forward {
+      steps / 2
+    } else {
+      steps - steps / 2
+    }
+
+    plane.leading_part(run.line[..share + 1], max_lead * F64(@rake.width))
+  }))
+}
+
+// Moves each tine along its line, a point at a time after the first, and leaves it at the end.
+fn poses_along(lines: [List<Vector>]) -> List<Pose> {
+  var poses = List<Pose>()
+  while lines.any(line => line.size > poses.size + 1) {
+    poses.push(lines.map(line => line[min(poses.size + 1, line.size - 1)]))
+  }
+
+  poses
+}
