@@ -17,6 +17,10 @@ Rake is Json
 // The distance from one groove to the next.
 pub fn Rake.spacing(self) -> F64 { F64(@width) / F64(@tines) }
 
+// How far a groove keeps from a wall, a rock or a ripple's edge. It's a hair under half a spacing,
+// so that rounding can't block a rake that's flush against a wall.
+pub fn Rake.clearance(self) -> F64 { @spacing() / 2.0 - 0.01 }
+
 // The gate is a point on the boundary.
 pub data Garden { boundary: Outline, rocks: List<Outline>, gate: Vector, rake: Rake }
 

@@ -1,17 +1,22 @@
-// rake GARDEN [-o FILE]
+// rake GARDEN [OPTIONS]
 import cli
 import io
 import system
 import ./garden
+import ./ground_lines
+import ./pattern
 import ./picture
 
 // Plans a raked pattern for a gravel garden, and draws it as SVG.
 data Options {
   garden: cli.FileOrDash,  // the garden as JSON, or - for standard input
   out: cli.File?,          // where to save the picture, in place of printing it
+  seed: u32?,              // which pattern to make, in place of a fresh one
+  lines: pattern.Lines?,   // the shape of the ground lines
+  angle: pattern.Angle?,   // their direction, in degrees clockwise from the x axis
 }
 
-Options is cli.Cli { garden as "GARDEN", out as "-o --out" }
+Options is cli.Cli { garden as "GARDEN", out as "-o --out", lines as "--lines" }
 
 // The ways that a run can fail. Each one holds the message for the user.
 type Failure = invalid_garden(Text) | cannot_start(Text) | write_failed(Text)
@@ -29,7 +34,10 @@ fn read_source(options: Options) -> List<u8> {
 fn run(options: Options) {
   source = read_source(options) catch io.Error(e) { fail Failure.cannot_start("{e}") }
   site = garden.parse(source) catch e { fail Failure.invalid_garden(e.message) }
-  svg = picture.draw(site)
+  seed = options.seed else u32(Random.below(1_000_000))
+  design = pattern.choose(site, pattern.Wishes { seed, lines: options.lines, angle: options.angle })
+  passes = ground_lines.strokes(site, design).filter_map(stroke => stroke.grooves(site.rake))
+  svg = picture.draw(site, passes)
   io.save_or_print(options.out?.path(), add => add(svg)) catch e {
     fail Failure.write_failed("{e}")
   }

@@ -13,10 +13,10 @@ fn with_tool(scene: fn()) {
 
 test "the picture is printed or saved, from a file or standard input" with scenarios {
   with_tool(() => {
-    printed = run_command("yard")
+    printed = run_command("yard --seed 1")
     expect printed.exit_code == 0 and printed.stdout.starts_with("<svg ")
-    expect run_command("-", input: yard) == printed
-    expect run_command("yard -o yard.svg") == CommandResult { stderr: printed.stderr }
+    expect run_command("- --seed 1", input: yard) == printed
+    expect run_command("yard --seed 1 -o yard.svg") == CommandResult { stderr: printed.stderr }
     expect read_file("yard.svg") == printed.stdout
   })
 }
@@ -38,5 +38,12 @@ test "the picture never replaces the garden's file" with scenarios {
   with_tool(() => {
     expect run_command("yard -o ./yard").exit_code == 2
     expect read_file("yard") == yard
+  })
+}
+
+test "another seed gives another picture" with scenarios {
+  with_tool(() => {
+    expect run_command("yard --seed 1 --lines wavy").stdout
+      != run_command("yard --seed 2 --lines wavy").stdout
   })
 }

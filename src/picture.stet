@@ -1,9 +1,10 @@
 // Draws a garden as SVG. One unit is a millimeter.
 import markup
 import vectors { vec2 }
-import ./garden { Garden }
+import ./garden { Garden, Rake }
 import ./geometry { Bounds, Outline, Point }
 import ./plane { Vector, vector }
+import ./stroke { Groove }
 
 const paper = "#f6f2e8"
 const gravel = "#ddd6c4"
@@ -12,7 +13,7 @@ const wall = "#5b4636"
 // The picture's longer side is about this many pixels.
 const pixels = 1400.0
 
-pub fn draw(garden: Garden) -> Text {
+pub fn draw(garden: Garden, passes: [List<Groove>]) -> Text {
   frame = Frame.around(garden)
   size = frame.high - frame.low
   scale = pixels / max(size.x, size.y)
@@ -22,6 +23,7 @@ pub fn draw(garden: Garden) -> Text {
     <title>Raked gravel garden</title>
     <rect x="{whole(frame.low.x)}" y="{whole(frame.low.y)}" width="{whole(size.x)}" height="{whole(size.y)}" fill="{paper}"/>
     {draw_ground(garden)}
+    {draw_grooves(passes, garden.rake)}
     <g id="rocks">{rocks}</g>
     </svg>
 
@@ -48,6 +50,25 @@ fn draw_ground(garden: Garden) -> Html {
     <path id="wall" d="{outline}" fill="none" stroke="{wall}" stroke-width="{whole(width * 0.7)}" stroke-linejoin="miter"/>
     <circle id="gate" cx="{whole(garden.gate.x)}" cy="{whole(garden.gate.y)}" r="{whole(width)}" fill="#c9c0aa"/>
     <path id="gravel" d="{outline}" fill="{gravel}"/>
+    """
+}
+
+// Each pass is a group with a path for each tine. They're all drawn twice, as a shadow and as the
+// lit side of the groove.
+fn draw_grooves(passes: [List<Groove>], rake: Rake) -> Html {
+  var groups = List<Html>()
+  for index, grooves in passes {
+    var paths = List<Html>()
+    for groove in grooves { paths.push("<path d='{path(groove.map(vector))}'/>") }
+    groups.push("<g id='pass-{index + 1}'>{paths}</g>\n")
+  }
+
+  shift = (rake.spacing() * 0.18).to_fixed(1)
+  """
+    <g fill="none" stroke-width="{(rake.spacing() * 0.3).to_fixed(1)}">
+    <use href="#grooves" x="{shift}" y="{shift}" stroke="#f8f4e9"/>
+    <g stroke="#a59b84"><g id="grooves">
+    {groups}</g></g></g>
     """
 }
 

@@ -1,6 +1,6 @@
 // Approximate geometry, for laying patterns out. Lengths are in millimeters here too.
 import vectors { Vec2, vec2 }
-import ./geometry { Outline, Point, Segment }
+import ./geometry { Bounds, Outline, Point }
 
 pub type Vector = Vec2<F64>
 
@@ -80,4 +80,24 @@ pub fn simplified(line: [Vector], tolerance: F64) -> List<Vector> {
   }
 
   kept
+}
+
+// Whether the position is inside the outline, and at least `clearance` from it. The clearance has
+// to be more than the millimeter that's lost in rounding.
+pub fn is_well_inside(position: Vector, outline: Outline, clearance: F64) -> Bool {
+  distance_to_bounds(position, outline.bounds) == 0.0
+    and outline.contains(rounded(position))
+    and (nearest_on_outline(position, outline) - position).length() >= clearance
+}
+
+// The same, for a position that's outside.
+pub fn is_well_outside(position: Vector, outline: Outline, clearance: F64) -> Bool {
+  to_bounds = distance_to_bounds(position, outline.bounds)
+  if to_bounds >= clearance { return true }
+  if to_bounds == 0.0 and outline.contains(rounded(position)) { return false }
+  (nearest_on_outline(position, outline) - position).length() >= clearance
+}
+
+fn distance_to_bounds(position: Vector, bounds: Bounds) -> F64 {
+  (position.max(vector(bounds.low)).min(vector(bounds.high)) - position).length()
 }

@@ -1,0 +1,99 @@
+// Fills the open ground with lanes, each as wide as the rake.
+import math { tau }
+import vectors { vec2 }
+import ./garden { Garden }
+import ./pattern { Pattern }
+import ./plane { Vector, vector }
+import ./stroke { Stroke }
+import ./sweep { Guide, Station }
+
+// A wave's amplitude as a part of its length. Any steeper, and its grooves would crowd together.
+const steepness = 0.07
+
+// How much one lane's amplitude may differ from the next one's, in tine spacings.
+const swell = 0.4
+
+pub fn strokes(garden: Garden, pattern: Pattern) -> List<Stroke> {
+  lanes = Lanes(garden, pattern)
+  List.filled_by(lanes.count, lane => lane).flat_map(lane => {
+    sweep.strokes(
+      [lanes.guide(lane)],
+      garden.rake,
+      0.0,
+      (_, position, _) => is_open_ground(garden, position),
+    )
+  })
+}
+
+fn is_open_ground(garden: Garden, position: Vector) -> Bool {
+  clearance = garden.rake.clearance()
+  plane.is_well_inside(position, garden.boundary, clearance)
+    and garden.rocks.all(rock => plane.is_well_outside(position, rock, clearance))
+}
+
+// The stretch that the garden takes up in one direction.
+data Extent { start: F64, length: F64 }
+
+fn Extent.new(garden: Garden, direction: Vector) -> Extent {
+  var low = F64.infinity(), high = -F64.infinity()
+  for corner in garden.boundary.corners {
+    low = min(low, vector(corner).dot(direction))
+    high = max(high, vector(corner).dot(direction))
+  }
+
+  Extent { start: low, length: high - low }
+}
+
+// How many of these fit, allowing for rounding where they fit exactly.
+fn Extent.room_for(self, size: F64) -> Size {
+  ((@length + 0.001) / size).floor().to_int(0, 1 << 40) else panic("a garden's size is bounded")
+}
+
+data Lanes {
+  garden: read Garden,
+  pattern: read Pattern,
+  along: Vector,
+  length: Extent,
+  breadth: Extent,
+  count: Size,
+}
+
+fn Lanes.new(garden: Garden, pattern: Pattern) -> Lanes {
+  along = vec2(pattern.heading.cos(), pattern.heading.sin())
+  breadth = Extent(garden, along.perpendicular())
+  count = breadth.room_for(F64(garden.rake.width))
+  Lanes { garden, pattern, along, length: Extent(garden, along), breadth, count }
+}
+
+// The first and last lanes are flush with the garden's sides, and the slack is shared among the
+// seams, so that no bare strip is left along a wall.
+fn Lanes.near_edge(self, lane: Size) -> F64 {
+  room = @breadth.length - F64(@garden.rake.width)
+  @breadth.start + if @count == 1 { room / 2.0 } else { room * F64(lane) / F64(@count - 1) }
+}
+
+// Waves die down toward the sides, so that the outer lanes can follow a straight wall.
+fn Lanes.amplitude(self, lane: Size) -> F64 {
+  match @pattern.lines {
+    :straight => 0.0
+    :wavy => min(
+      steepness * @wavelength(),
+      swell * @garden.rake.spacing() * F64(min(lane, @count - 1 - lane)),
+    )
+  }
+}
+
+fn Lanes.wavelength(self) -> F64 { @pattern.wavelength * F64(@garden.rake.width) }
+
+fn Lanes.guide(self, lane: Size) -> Guide {
+  step = sweep.step(@garden.rake)
+  across = @along.perpendicular()
+  List.filled_by(@length.room_for(step) + 2, index => {
+    distance = F64(index) * step
+    sway = @amplitude(lane) * (tau * distance / @wavelength() + @pattern.phase).sin()
+    Station {
+      origin: @along * (@length.start + distance) + across * (@near_edge(lane) + sway),
+      across,
+    }
+  })
+}

@@ -1,0 +1,36 @@
+import ./geometry { Point }
+import ./pattern { Lines, Wishes }
+import ./samples { rectangle, yard }
+import ./stroke { Groove }
+
+fn grooves(garden: Garden, lines: Lines, angle: Int) -> List<Groove> {
+  chosen = pattern.choose(garden, Wishes { seed: 1, lines, angle })
+  strokes(garden, chosen).flat_map(stroke => stroke.grooves(garden.rake) else [])
+}
+
+test "straight lines fill an empty yard evenly, from wall to wall" {
+  lines = grooves(yard([]), :straight, 0)
+  expect lines.size == 40
+  for row, line in lines {
+    expect line == [Point { x: 50, y: 50 + row * 100 }, Point { x: 5950, y: 50 + row * 100 }]
+  }
+}
+
+test "lanes are spread out to reach both walls" {
+  spread = grooves(Garden { ..yard([]), boundary: rectangle(0, 0, 6000, 4270) }, :straight, 0)
+  expect spread.size == 40 and spread[0][0].y == 50 and spread[39][0].y == 4220
+}
+
+test "waves swell in the middle and lie flat along the walls" {
+  waves = grooves(yard([]), :wavy, 0)
+  expect waves.size == 40 and waves[0].size == 2 and waves[39].size == 2
+  heights = waves[20].map(point => point.y).sorted()
+  expect heights[heights.size - 1] - heights[0] > 200
+}
+
+test "lines stop at rocks and walls" {
+  garden = yard([rectangle(2000, 1500, 3000, 2500)])
+  for groove in grooves(garden, each(Lines.all), each(0, 30, 90, -135)) {
+    expect garden.boundary.encloses(groove) and garden.rocks[0].excludes(groove)
+  }
+}

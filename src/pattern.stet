@@ -1,0 +1,42 @@
+// What varies from one raking of a garden to the next.
+import math { tau }
+import random
+import ./garden { Garden }
+import ./plane { vector }
+
+pub type Lines = straight | wavy
+
+// Degrees clockwise from the x axis.
+pub type Angle = Int where -360 <= it <= 360
+
+// The seed decides whatever isn't given.
+pub data Wishes { seed: u32, lines: Lines? = none, angle: Angle? = none }
+
+pub data Pattern {
+  lines: Lines,
+  heading: F64,     // The direction of the ground lines, in radians.
+  wavelength: F64,  // In rake widths.
+  phase: F64,
+}
+
+// Lines look best along the longest wall, so that's the likeliest of these turns away from it.
+const turns = [0, 0, 0, 0, 90, 90, 30, -30, 45, -45]
+
+// Every number is drawn whether or not it's used, so that a wish changes nothing else.
+pub fn choose(garden: Garden, wishes: Wishes) -> Pattern {
+  var rng = random.new(wishes.seed)
+  lines = if rng.chance(0.5) { Lines.straight } else { Lines.wavy }
+  heading = longest_wall_heading(garden) + F64(turns[rng.below(turns.size)]).to_radians()
+  Pattern {
+    lines: wishes.lines else lines,
+    heading: wishes.angle.map(degrees => F64(degrees).to_radians()) else heading,
+    wavelength: 4.0 + 3.0 * rng.float(),
+    phase: tau * rng.float(),
+  }
+}
+
+fn longest_wall_heading(garden: Garden) -> F64 {
+  walls = garden.boundary.edges().map(edge => vector(edge.to) - vector(edge.from))
+  longest = walls.max_by(wall => wall.length()) else panic("an outline has edges")
+  longest.y.atan2(longest.x)
+}
