@@ -56,6 +56,14 @@ pub fn Bounds.overlaps(self, other: Bounds) -> Bool {
     and other.low.y <= @high.y
 }
 
+// How far apart they are along x or along y, whichever is more. It's negative if they overlap.
+pub fn Bounds.gap_to(self, other: Bounds) -> Int {
+  max(
+    max(other.low.x - @high.x, @low.x - other.high.x),
+    max(other.low.y - @high.y, @low.y - other.high.y),
+  )
+}
+
 pub table OutlineFault | message: Str {
   too_few_corners      | "needs at least three different corners"
   crosses_itself       | "crosses or touches itself"

@@ -4,6 +4,7 @@ import vectors { vec2 }
 import ./garden { Garden }
 import ./pattern { Pattern }
 import ./plane { Vector, vector }
+import ./ripples
 import ./stroke { Stroke }
 import ./sweep { Guide, Station }
 
@@ -20,15 +21,19 @@ pub fn strokes(garden: Garden, pattern: Pattern) -> List<Stroke> {
       [lanes.guide(lane)],
       garden.rake,
       0.0,
-      (_, position, _) => is_open_ground(garden, position),
+      (_, position, _) => is_open_ground(garden, pattern, position),
     )
   })
 }
 
-fn is_open_ground(garden: Garden, position: Vector) -> Bool {
-  clearance = garden.rake.clearance()
-  plane.is_well_inside(position, garden.boundary, clearance)
-    and garden.rocks.all(rock => plane.is_well_outside(position, rock, clearance))
+fn is_open_ground(garden: Garden, pattern: Pattern, position: Vector) -> Bool {
+  for rock, outline in garden.rocks {
+    if not plane.is_well_outside(position, outline, ripples.extent(garden, pattern, rock)) {
+      return false
+    }
+  }
+
+  plane.is_well_inside(position, garden.boundary, garden.rake.clearance())
 }
 
 // The stretch that the garden takes up in one direction.

@@ -4,7 +4,7 @@ import ./samples { rectangle, yard }
 import ./stroke { Groove }
 
 fn grooves(garden: Garden, lines: Lines, angle: Int) -> List<Groove> {
-  chosen = pattern.choose(garden, Wishes { seed: 1, lines, angle })
+  chosen = pattern.choose(garden, Wishes { seed: 1, rings: 1, lines, angle })
   strokes(garden, chosen).flat_map(stroke => stroke.grooves(garden.rake) else [])
 }
 
@@ -28,9 +28,10 @@ test "waves swell in the middle and lie flat along the walls" {
   expect heights[heights.size - 1] - heights[0] > 200
 }
 
-test "lines stop at rocks and walls" {
+test "lines stop at ripples and walls" {
   garden = yard([rectangle(2000, 1500, 3000, 2500)])
+  first_ring = rectangle(1600, 1400, 3400, 2600)
   for groove in grooves(garden, each(Lines.all), each(0, 30, 90, -135)) {
-    expect garden.boundary.encloses(groove) and garden.rocks[0].excludes(groove)
+    expect garden.boundary.encloses(groove) and first_ring.excludes(groove)
   }
 }

@@ -6,12 +6,14 @@ import ./garden
 import ./ground_lines
 import ./pattern
 import ./picture
+import ./ripples
 
 // Plans a raked pattern for a gravel garden, and draws it as SVG.
 data Options {
   garden: cli.FileOrDash,  // the garden as JSON, or - for standard input
   out: cli.File?,          // where to save the picture, in place of printing it
   seed: u32?,              // which pattern to make, in place of a fresh one
+  rings: u8?,              // how many rings each rock gets
   lines: pattern.Lines?,   // the shape of the ground lines
   angle: pattern.Angle?,   // their direction, in degrees clockwise from the x axis
 }
@@ -35,8 +37,16 @@ fn run(options: Options) {
   source = read_source(options) catch io.Error(e) { fail Failure.cannot_start("{e}") }
   site = garden.parse(source) catch e { fail Failure.invalid_garden(e.message) }
   seed = options.seed else u32(Random.below(1_000_000))
-  design = pattern.choose(site, pattern.Wishes { seed, lines: options.lines, angle: options.angle })
-  passes = ground_lines.strokes(site, design).filter_map(stroke => stroke.grooves(site.rake))
+  design = pattern.choose(site, pattern.Wishes {
+    seed,
+    rings: options.rings,
+    lines: options.lines,
+    angle: options.angle,
+  })
+
+  passes = (ripples.strokes(site, design) + ground_lines.strokes(site, design)).filter_map(
+    stroke => stroke.grooves(site.rake)
+  )
   svg = picture.draw(site, passes)
   io.save_or_print(options.out?.path(), add => add(svg)) catch e {
     fail Failure.write_failed("{e}")

@@ -1,0 +1,57 @@
+import ./pattern { Wishes }
+import ./samples { outline, rectangle, yard }
+
+fn ripples(rocks: List<Outline>, rings: Int) -> List<Stroke> {
+  garden = yard(rocks)
+  strokes(garden, pattern.choose(garden, Wishes { seed: 1, rings: u8(rings) }))
+}
+
+// Checks that the stroke is a closed ring, whose grooves keep their distances from the nearest
+// rock.
+fn expect_ring(ring: Stroke, rocks: [Outline], first_distance: Int) {
+  expect ring.is_loop
+  for tine, groove in ring.grooves(yard([]).rake) else panic("a ring is long enough") {
+    expect groove.first() == groove.last()
+    for point in groove {
+      var nearest = F64.infinity()
+      for rock in rocks {
+        nearest =
+          min(nearest, (plane.nearest_on_outline(vector(point), rock) - vector(point)).length())
+      }
+
+      expect nearest.is_near(F64(first_distance + tine * 100), 1.0)
+    }
+  }
+}
+
+test "a rock gets evenly spaced rings, even if it's concave" {
+  rock = each(
+    rectangle(2500, 1500, 3500, 2500),
+    outline([(2500, 1500), (3500, 1500), (3500, 2500), (3000, 2300), (2500, 2500)]),
+  )
+  rings = ripples([rock], 3)
+  expect rings.size == 3
+  for index, ring in rings { expect_ring(ring, [rock], 50 + index * 400) }
+}
+
+test "ripples that meet merge into one ring" {
+  rocks = [rectangle(1900, 1800, 2500, 2200), rectangle(3250, 1800, 3900, 2200)]
+  rings = ripples(rocks, 2)
+  expect rings.size == 3
+  expect_ring(rings[0], rocks[..1], 50)
+  expect_ring(rings[1], rocks[1..], 50)
+  expect_ring(rings[2], rocks, 450)
+}
+
+test "a rock that's repeated, or hidden in another, adds nothing" {
+  rock = rectangle(2500, 1500, 3500, 2500)
+  expect ripples([rock, each(rock, rectangle(2700, 1700, 2900, 1900))], 2) == ripples([rock], 2)
+}
+
+test "a wall cuts a ring open" {
+  [arc] = ripples([rectangle(2500, -100, 3500, 500)], 1) else panic("there's one arc")
+  expect not arc.is_loop
+  for groove in arc.grooves(yard([]).rake) else panic("the arc is long enough") {
+    expect groove[0].y == 50 and groove[groove.size - 1].y == 50
+  }
+}
