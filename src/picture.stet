@@ -48,7 +48,7 @@ fn draw_ground(garden: Garden) -> Html {
   outline = outline_path(garden.boundary)
   """
     <path id="wall" d="{outline}" fill="none" stroke="{wall}" stroke-width="{whole(width * 0.7)}" stroke-linejoin="miter"/>
-    <circle id="gate" cx="{whole(garden.gate.x)}" cy="{whole(garden.gate.y)}" r="{whole(width)}" fill="#c9c0aa"/>
+    <circle id="gate" cx="{whole(garden.gate.x)}" cy="{whole(garden.gate.y)}" r="{whole(garden.gateway_radius())}" fill="#c9c0aa"/>
     <path id="gravel" d="{outline}" fill="{gravel}"/>
     """
 }

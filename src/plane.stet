@@ -55,6 +55,26 @@ pub fn leading_part(line: [Vector], max_length: F64) -> List<Vector> {
   copy line
 }
 
+// The same line, with points added so that none is more than `max_gap` from the next.
+pub fn subdivided(line: [Vector], max_gap: F64) -> List<Vector> {
+  var points: List<Vector> = [line[0]]
+  for at in 1..line.size {
+    parts = parts_in((line[at] - line[at - 1]).length(), max_gap)
+    for part in 1..parts {
+      points.push(line[at - 1].mix(line[at], F64(part) / F64(parts)))
+    }
+
+    points.push(line[at])
+  }
+
+  points
+}
+
+// The fewest parts that a length can be cut into, if none may be longer than `max_part`.
+pub fn parts_in(length: F64, max_part: F64) -> Int {
+  (length / max_part).ceil().to_int() else panic("a length is finite")
+}
+
 // Drops the points that a line can do without and stay within the tolerance (Douglas-Peucker).
 pub fn simplified(line: [Vector], tolerance: F64) -> List<Vector> {
   require line.size >= 1

@@ -57,14 +57,14 @@ fn guide_around(rock: Outline, radius: F64, step: F64) -> Guide {
     (from, to) = (vector(edge.from), vector(edge.to))
     ahead = vector(rock.edge(index + 1).to) - to
     outward = -(to - from).perpendicular().normalize_or_zero()
-    edge_steps = steps_in((to - from).length(), step)
+    edge_steps = plane.parts_in((to - from).length(), step)
     for at in 0..=edge_steps {
       guide.push(Station { origin: from.mix(to, F64(at) / F64(edge_steps)), across: outward })
     }
 
     turn = (to - from).cross(ahead).atan2((to - from).dot(ahead))
     if turn <= 0.0 { continue }
-    fan_steps = steps_in(turn * radius, step)
+    fan_steps = plane.parts_in(turn * radius, step)
     for at in 1..=fan_steps {
       angle = turn * F64(at) / F64(fan_steps)
       guide.push(Station { origin: to, across: outward.rotate(vec2(angle.cos(), angle.sin())) })
@@ -72,8 +72,4 @@ fn guide_around(rock: Outline, radius: F64, step: F64) -> Guide {
   }
 
   guide
-}
-
-fn steps_in(length: F64, step: F64) -> Int {
-  (length / step).ceil().to_int() else panic("a length is finite")
 }

@@ -1,0 +1,158 @@
+// The squares that the gardener walks on. She steps to any of the four beside her.
+import vectors { vec2 }
+import ./garden { Garden, InvalidGarden }
+import ./plane { Vector, vector }
+import ./stroke { Groove }
+
+const cells_per_rake_width = 4
+
+// The grid reaches this many rake widths past the garden, which leaves room to stand outside the
+// gate, and gives every cell that's ever looked at four neighbors.
+const margin = 2
+
+// Cells are numbered row by row.
+pub type Cell = Int
+
+pub type Grid {
+  origin: Vector,
+  groove_radius: F64,
+  pub readonly cell_size: F64,
+  pub readonly columns: Int where it >= 1,
+
+  // Whether each cell is clear of rocks, and wholly in the gravel or the gateway.
+  pub readonly is_open: List<Bool> = [],
+
+  // Where she starts and ends. It's just outside the boundary, so it's never raked.
+  pub readonly gate: Cell = 0,
+}
+
+pub fn Grid.new(garden: Garden) -> Grid {
+  width = garden.rake.width
+  bounds = garden.boundary.bounds
+  cell_size = F64(width) / F64(cells_per_rake_width)
+  half_diagonal = cell_size * 0.7072
+  rows = cells_to_span(bounds.high.y - bounds.low.y, width)
+  var grid = Grid {
+    origin: vector(bounds.low) - vec2(1.0, 1.0) * F64(margin * width),
+    groove_radius: max(half_diagonal, garden.rake.spacing() / 2.0),
+    cell_size,
+    columns: cells_to_span(bounds.high.x - bounds.low.x, width),
+  }
+
+  grid.is_open = List.filled_by(rows * grid.columns, cell => {
+    center = grid.center(cell)
+    is_in_gateway = (center - garden.gate).length() + half_diagonal <= garden.gateway_radius()
+    (is_in_gateway or plane.is_well_inside(center, garden.boundary, half_diagonal))
+      and garden.rocks.all(rock => plane.is_well_outside(center, rock, half_diagonal))
+  })
+
+  doorstep = grid.cells_near([garden.gate, garden.gate], garden.gateway_radius()).filter(cell => {
+    grid.is_open[cell] and plane.is_well_outside(grid.center(cell), garden.boundary, half_diagonal)
+  })
+
+  gate = doorstep.min_by(cell => (grid.center(cell) - garden.gate).length())
+    else fail InvalidGarden { message: "there's no room to stand outside the gate" }
+  grid.gate = gate
+  grid
+}
+
+fn cells_to_span(length: Int, rake_width: Int) -> Int {
+  (length.ceil_div(rake_width) + 2 * margin) * cells_per_rake_width
+}
+
+pub fn Grid.center(self, cell: Cell) -> Vector {
+  @origin + vec2(F64(cell % @columns) + 0.5, F64(cell / @columns) + 0.5) * @cell_size
+}
+
+fn Grid.column_and_row(self, position: Vector) -> (Int, Int) {
+  place = ((position - @origin) / @cell_size).map(F64.floor)
+  column = place.x.to_int(0, @columns - 1) else panic("the position is on the grid")
+  row = place.y.to_int(0, 1 << 40) else panic("the position is on the grid")
+  (column, row)
+}
+
+pub fn Grid.cell_at(self, position: Vector) -> Cell {
+  (column, row) = @column_and_row(position)
+  row * @columns + column
+}
+
+pub fn Grid.neighbors(self, cell: Cell) -> [Cell; 4] {
+  [cell - 1, cell + 1, cell - @columns, cell + @columns]
+}
+
+// The cells whose centers are within the radius of a line. A cell may be listed more than once.
+pub fn Grid.cells_near(self, line: [Vector], radius: F64) -> List<Cell> {
+  var cells = List<Cell>()
+  points = plane.subdivided(line, 4.0 * @cell_size)
+  for at in 1..points.size {
+    (from, to) = (points[at - 1], points[at])
+    (left, top) = @column_and_row(from.min(to) - vec2(radius, radius))
+    (right, bottom) = @column_and_row(from.max(to) + vec2(radius, radius))
+    for row in top..=bottom {
+      for cell in row * @columns + left..=row * @columns + right {
+        if plane.distance_to_segment(@center(cell), from, to) <= radius { cells.push(cell) }
+      }
+    }
+  }
+
+  cells
+}
+
+// The cells that can't be walked on once these grooves are raked, each listed once. That's every
+// cell that a groove touches, and the ridges between the grooves too.
+pub fn Grid.cells_raked_by(self, grooves: [Groove]) -> List<Cell> {
+  var cells = grooves.flat_map(groove => @cells_near(groove.map(vector), @groove_radius))
+  cells.sort_by_int(cell => cell)
+  cells.dedup()
+  cells
+}
+
+// The steps that follow a line, whether or not their cells are open.
+pub fn Grid.steps_along(self, line: [Vector]) -> List<Cell> {
+  var steps: List<Cell> = [@cell_at(line[0])]
+  for position in plane.subdivided(line, @cell_size / 4.0) {
+    // The points are so close that this is at most one step sideways, and one up or down.
+    (column, row) = @column_and_row(position)
+    from_row = steps[steps.size - 1] / @columns
+    for cell in [from_row * @columns + column, row * @columns + column] {
+      if cell != steps[steps.size - 1] { steps.push(cell) }
+    }
+  }
+
+  steps
+}
+
+// The shortest walk from `start` to a goal, including both ends, or none if there isn't one of at
+// most `max_steps`. `is_goal` is asked about each cell once, nearest first.
+pub fn Grid.walk(
+  self,
+  start: Cell,
+  can_enter: fn(Cell) -> Bool,
+  is_goal: fn(Cell) -> Bool,
+  max_steps: Int = Int.max_value(),
+) -> List<Cell>? {
+  var came_from = Map<Cell, Cell>(), queue = Deque<(Cell, Int)>()
+  came_from[start] = start
+  queue.push_back((start, 0))
+  while queue.pop_front() is some((cell, steps)) {
+    if is_goal(cell) { return retrace(came_from, cell, steps) }
+    if steps == max_steps { continue }
+    for next in @neighbors(cell) {
+      if @is_open[next] and can_enter(next) and not came_from.has(next) {
+        came_from[next] = cell
+        queue.push_back((next, steps + 1))
+      }
+    }
+  }
+
+  none
+}
+
+fn retrace(came_from: Map<Cell, Cell>, end: Cell, steps: Int) -> List<Cell> {
+  var cells: List<Cell> = [end]
+  for at in 0..steps {
+    cells.push(came_from.get(cells[at]) else panic("the search came this way"))
+  }
+
+  cells.reversed()
+}

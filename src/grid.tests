@@ -1,0 +1,46 @@
+import ./geometry { Point }
+import ./samples { rectangle, yard }
+
+fn Grid.at(self, x: Int, y: Int) -> Cell { @cell_at(vec2(F64(x), F64(y))) }
+
+fn Grid.steps_to_gate(self, x: Int, y: Int, max_steps: Int = 999) -> Int? {
+  @walk(@at(x, y), _ => true, cell => cell == @gate, max_steps).map(cells => cells.size - 1)
+}
+
+test "a cell is open if it's all gravel, or in the gateway" {
+  grid = Grid(yard([rectangle(1020, 1020, 1030, 1980)]))
+  expect grid.is_open[grid.at(850, 1500)] and not grid.is_open[grid.at(1050, 1500)]
+  expect grid.is_open[grid.at(3000, 4050)] and not grid.is_open[grid.at(2000, 4050)]
+  expect grid.center(grid.gate) == vec2(2950.0, 4150.0)
+}
+
+test "a rock on the gate is refused" {
+  expect Grid(yard([rectangle(2500, 3900, 3500, 4500)])) fails InvalidGarden { .. }
+}
+
+test "a walk is the shortest one that goes round the rocks" {
+  expect Grid(yard([])).steps_to_gate(2950, 1150) == 30
+  expect Grid(yard([])).steps_to_gate(2950, 1150, max_steps: 29) is none
+  expect Grid(yard([rectangle(2490, 2000, 4000, 2010)])).steps_to_gate(2950, 1150) == 42
+  expect Grid(yard([rectangle(-10, 2000, 6010, 2010)])).steps_to_gate(2950, 1150) is none
+}
+
+type InYard = Int where 100 <= it <= 3900
+
+test "a groove spoils every cell that it touches" (a: InYard, b: InYard, c: InYard, d: InYard) {
+  grid = Grid(yard([]))
+  groove: Groove = [Point { x: a, y: b }, Point { x: c, y: d }]
+  raked = grid.cells_raked_by([groove])
+  for cell in 0..grid.is_open.size {
+    Point { x, y } = plane.rounded(grid.center(cell))
+    if (x - (a + c) / 2).abs() > (a - c).abs() / 2 + 60 { continue }
+    if not rectangle(x - 50, y - 50, x + 50, y + 50).excludes(groove) { expect raked.has(cell) }
+  }
+}
+
+test "steps follow a line one cell at a time" (a: InYard, b: InYard, c: InYard, d: InYard) {
+  grid = Grid(yard([]))
+  steps = grid.steps_along([vec2(F64(a), F64(b)), vec2(F64(c), F64(d))])
+  expect steps.first() == grid.at(a, b) and steps.last() == grid.at(c, d)
+  for at in 1..steps.size { expect grid.neighbors(steps[at - 1]).has(steps[at]) }
+}
