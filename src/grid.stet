@@ -2,7 +2,6 @@
 import vectors { vec2 }
 import ./garden { Garden, InvalidGarden }
 import ./plane { Vector, vector }
-import ./stroke { Groove }
 
 const cells_per_rake_width = 4
 
@@ -98,10 +97,10 @@ pub fn Grid.cells_near(self, line: [Vector], radius: F64) -> List<Cell> {
   cells
 }
 
-// The cells that can't be walked on once these grooves are raked, each listed once. That's every
-// cell that a groove touches, and the ridges between the grooves too.
-pub fn Grid.cells_raked_by(self, grooves: [Groove]) -> List<Cell> {
-  var cells = grooves.flat_map(groove => @cells_near(groove.map(vector), @groove_radius))
+// The cells that can't be walked on once grooves are raked within `slack` of these lines, each
+// listed once. That's every cell that a groove touches, and the ridges between the grooves too.
+pub fn Grid.cells_raked_by(self, lines: [List<Vector>], slack: F64 = 0.0) -> List<Cell> {
+  var cells = lines.flat_map(line => @cells_near(line, @groove_radius + slack))
   cells.sort_by_int(cell => cell)
   cells.dedup()
   cells

@@ -29,8 +29,8 @@ type InYard = Int where 100 <= it <= 3900
 
 test "a groove spoils every cell that it touches" (a: InYard, b: InYard, c: InYard, d: InYard) {
   grid = Grid(yard([]))
-  groove: Groove = [Point { x: a, y: b }, Point { x: c, y: d }]
-  raked = grid.cells_raked_by([groove])
+  groove = [Point { x: a, y: b }, Point { x: c, y: d }]
+  raked = grid.cells_raked_by([groove.map(vector)])
   for cell in 0..grid.is_open.size {
     Point { x, y } = plane.rounded(grid.center(cell))
     if (x - (a + c) / 2).abs() > (a - c).abs() / 2 + 60 { continue }

@@ -44,7 +44,7 @@ fn run(options: Options) {
     angle: options.angle,
   })
 
-  passes = (ripples.strokes(site, design) + ground_lines.strokes(site, design)).filter_map(
+  passes = (ripples.strokes(site, design) + ground_lines.strokes(site, design)).map(
     stroke => stroke.grooves(site.rake)
   )
   svg = picture.draw(site, passes)

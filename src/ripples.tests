@@ -10,7 +10,7 @@ fn ripples(rocks: List<Outline>, rings: Int) -> List<Stroke> {
 // rock.
 fn expect_ring(ring: Stroke, rocks: [Outline], first_distance: Int) {
   expect ring.is_loop
-  for tine, groove in ring.grooves(yard([]).rake) else panic("a ring is long enough") {
+  for tine, groove in ring.grooves(yard([]).rake) {
     expect groove.first() == groove.last()
     for point in groove {
       var nearest = F64.infinity()
@@ -51,7 +51,7 @@ test "a rock that's repeated, or hidden in another, adds nothing" {
 test "a wall cuts a ring open" {
   [arc] = ripples([rectangle(2500, -100, 3500, 500)], 1) else panic("there's one arc")
   expect not arc.is_loop
-  for groove in arc.grooves(yard([]).rake) else panic("the arc is long enough") {
+  for groove in arc.grooves(yard([]).rake) {
     expect groove[0].y == 50 and groove[groove.size - 1].y == 50
   }
 }

@@ -3,8 +3,10 @@ import ./garden { Rake }
 import ./geometry { Point }
 import ./plane { Vector }
 
-// A groove strays this far from its exact curve, and a little more when it's rounded.
+// How far a groove strays from its tine's exact line when it's simplified, and then when it's
+// rounded.
 const tolerance = 0.75
+pub const max_stray = tolerance + 0.75
 
 pub type Groove = List<Point> where it.size >= 2
 
@@ -20,17 +22,46 @@ pub data Stroke {
   is_loop: Bool = false,  // The body's last pose is its first, and there are no leads.
 }
 
-// Returns none if the stroke is so short that some tine would leave only a dent.
-pub fn Stroke.grooves(self, rake: Rake) -> List<Groove>? {
-  claim if result is some(grooves) { grooves.size == rake.tines }
-
+// The exact line that each tine draws.
+pub fn Stroke.lines(self) -> List<List<Vector>> {
   poses = @lead_in + @body + @lead_out
-  var grooves = List<Groove>()
-  for tine in 0..rake.tines {
-    line = plane.simplified(poses.map(pose => pose[tine]), tolerance)
-    if plane.line_length(line) < rake.spacing() { return none }
-    grooves.push(line.map(plane.rounded))
-  }
+  List.filled_by(poses[0].size, tine => poses.map(pose => pose[tine]))
+}
 
-  grooves
+// A stroke isn't worth raking if some tine would leave only a dent.
+pub fn Stroke.is_long_enough(self, rake: Rake) -> Bool {
+  @lines().all(line => plane.line_length(line) >= rake.spacing())
+}
+
+pub fn Stroke.grooves(self, rake: Rake) -> List<Groove> {
+  claim result.size == rake.tines
+
+  lines = @lines()
+  List.filled_by(rake.tines, tine => plane.simplified(lines[tine], tolerance).map(plane.rounded))
+}
+
+// The middle of the rake, at each pose of the body.
+pub fn Stroke.spine(self) -> List<Vector> {
+  @body.map(pose => pose[0].mix(pose[pose.size - 1], 0.5))
+}
+
+pub fn Stroke.reversed(self) -> Stroke {
+  Stroke {
+    lead_in: @lead_out.reversed(),
+    body: @body.reversed(),
+    lead_out: @lead_in.reversed(),
+    is_loop: @is_loop,
+  }
+}
+
+// Cuts the stroke at a pose of its body. A loop becomes one stroke that starts and ends there, and
+// any other becomes two.
+pub fn Stroke.cut(self, at: Size) -> List<Stroke> {
+  require at < @body.size
+
+  if @is_loop { return [Stroke { body: @body[at..] + @body[1..at + 1] }] }
+  [
+    Stroke { lead_in: @lead_in, body: @body[..at + 1] },
+    Stroke { body: @body[at..], lead_out: @lead_out },
+  ]
 }

@@ -44,7 +44,7 @@ pub fn strokes(
     traces.all(trace => trace.node_at[station] is not none)
   })
 
-  Sweep { traces, is_level, rake }.strokes()
+  Sweep { traces, is_level, rake }.strokes().filter(stroke => stroke.is_long_enough(rake))
 }
 
 fn Station.position(self, distance: F64) -> Vector { @origin + @across * distance }

@@ -12,7 +12,7 @@ fn straight(from: Int, to: Int) -> Guide {
 // For each stroke, the x at which each of its grooves starts and ends.
 fn spans(guides: [Guide], is_clear: fn(Vector) -> Bool) -> List<List<(Int, Int)>> {
   strokes(guides, rake, 0.0, (_, position, _) => is_clear(position)).map(stroke => {
-    grooves = stroke.grooves(rake) else panic("the stroke is long enough")
+    grooves = stroke.grooves(rake)
     grooves.map(groove => (groove[0].x, groove[groove.size - 1].x))
   })
 }

@@ -1,0 +1,25 @@
+import vectors { vec2 }
+
+// The poses of a rake with one tine, at these places along the x axis.
+fn poses(places: [Int]) -> List<Pose> { places.map(x => List.filled(1, vec2(F64(x), 0.0))) }
+
+test "cutting a stroke leaves each half its own lead" {
+  whole = Stroke { lead_in: poses([0]), body: poses([1, 2, 3]), lead_out: poses([4]) }
+  expect whole.cut(1) == [
+    Stroke { lead_in: poses([0]), body: poses([1, 2]) },
+    Stroke { body: poses([2, 3]), lead_out: poses([4]) },
+  ]
+  expect whole.reversed().lines()[0] == whole.lines()[0].reversed()
+}
+
+test "cutting a loop moves its seam" {
+  ring = Stroke { body: poses([0, 1, 2, 0]), is_loop: true }
+  expect ring.cut(1) == [Stroke { body: poses([1, 2, 0, 1]) }]
+  expect ring.cut(each(0, 3)) == [Stroke { body: ring.body }]
+}
+
+test "a dent isn't worth raking" {
+  rake = Rake { width: 50, tines: 1 }
+  expect Stroke { body: poses([0, 50]) }.is_long_enough(rake)
+  expect not Stroke { body: poses([0, 49]) }.is_long_enough(rake)
+}
