@@ -79,6 +79,11 @@ pub fn Grid.neighbors(self, cell: Cell) -> [Cell; 4] {
   [cell - 1, cell + 1, cell - @columns, cell + @columns]
 }
 
+// How many steps lie between two cells, if nothing is in the way.
+pub fn Grid.steps_apart(self, from: Cell, to: Cell) -> Int {
+  (from % @columns - to % @columns).abs() + (from / @columns - to / @columns).abs()
+}
+
 // The cells whose centers are within the radius of a line. A cell may be listed more than once.
 pub fn Grid.cells_near(self, line: [Vector], radius: F64) -> List<Cell> {
   var cells = List<Cell>()

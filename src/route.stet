@@ -67,9 +67,7 @@ fn is_unbroken(grid: Grid, steps: [Cell]) -> Bool {
   claim result == every at in 1..steps.size { is_one_step(grid, steps[at - 1], steps[at]) }
 
   for at in 1..steps.size {
-    sideways = steps[at] % grid.columns - steps[at - 1] % grid.columns
-    downward = steps[at] / grid.columns - steps[at - 1] / grid.columns
-    if sideways.abs() + downward.abs() > 1 { return false }
+    if grid.steps_apart(steps[at - 1], steps[at]) > 1 { return false }
   }
 
   true

@@ -45,6 +45,16 @@ pub fn Stroke.spine(self) -> List<Vector> {
   @body.map(pose => pose[0].mix(pose[pose.size - 1], 0.5))
 }
 
+// The part of the spine that the gardener walks. She keeps half a rake's width from each end, where
+// other grooves may come close, and if that leaves nothing she stands in the middle.
+pub fn Stroke.walked_line(self, rake: Rake) -> List<Vector> {
+  spine = @spine()
+  setback = F64(rake.width) / 2.0
+  first = plane.leading_part(spine, setback).size - 1
+  last = spine.size - plane.leading_part(spine.reversed(), setback).size
+  if first <= last { copy spine[first..last + 1] } else { [spine[spine.size / 2]] }
+}
+
 pub fn Stroke.reversed(self) -> Stroke {
   Stroke {
     lead_in: @lead_out.reversed(),

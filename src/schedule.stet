@@ -1,0 +1,237 @@
+// Puts the strokes in an order that lets the gardener walk out.
+//
+// It works backward, from the finished garden with her at the gate. Each move un-rakes a stroke
+// that ends beside ground which she can reach, and leaves her at its start. That only ever adds to
+// the ground she can reach, so no move can spoil a later one.
+import ./garden { Rake }
+import ./grid { Cell, Grid }
+import ./plane { Vector }
+import ./stroke { Stroke, max_stray }
+
+// How many steps she may take from the end of a stroke, and still rake over her own footprints.
+const reach = 8
+
+// She walks the approach, and then the track as she rakes. The track's last cell is left unraked.
+pub data Task { stroke: Stroke, approach: List<Cell>, track: List<Cell> }
+
+// `way_out` leads from the end of the last task to the gate.
+pub data Schedule { tasks: List<Task>, way_out: List<Cell> }
+
+// Strokes that she couldn't walk out from are left out, and others may be cut or shortened.
+pub fn make(grid: Grid, rake: Rake, ripples: [Stroke], ground_lines: [Stroke]) -> Schedule {
+  var planner = Planner {
+    grid,
+    rake,
+    here: grid.gate,
+    cover: List.filled(grid.is_open.size, 0),
+    job_sum: List.filled(grid.is_open.size, 0),
+  }
+
+  for ripple in ripples { planner.add(ripple, :ripple) }
+  for line in ground_lines { planner.add(line, :ground_line) }
+
+  // The ripples should be raked first wherever they can be, so they're un-raked last.
+  while planner.advance(:ground_line) {}
+  while planner.advance(none) or planner.give_way() {}
+  planner.finish()
+}
+
+type Kind = ripple | ground_line
+
+// A stroke with the cells that it rakes, and those that she walks along it.
+data Job { stroke: Stroke, kind: Kind, raked: List<Cell>, track: List<Cell> }
+
+// An unraked cell that she can reach, beside a job that's still raked.
+data Contact { cell: Cell, job: Size }
+
+// A job that's been un-raked, and the walk from its track to whatever she does next.
+data Undone { stroke: Stroke, track: List<Cell>, onward: List<Cell> }
+
+data Planner {
+  grid: read Grid,
+  rake: Rake,
+  here: Cell,
+  jobs: List<Job> = [],
+  undone: List<Undone> = [],
+
+  // For each cell, how many of the jobs that are still raked cover it, and the sum of their
+  // indexes. Where there's just one, the sum says which.
+  cover: List<Int>,
+  job_sum: List<Int>,
+}
+
+fn Planner.add(edit self, stroke: Stroke, kind: Kind) {
+  // The cells come from the exact lines, so that no part of a stroke rakes a cell that the whole
+  // didn't. The route may already use such a cell.
+  raked = @grid.cells_raked_by(stroke.lines(), slack: max_stray)
+  for cell in raked {
+    @cover[cell] += 1
+    @job_sum[cell] += @jobs.size
+  }
+
+  @jobs.push(Job { stroke, kind, raked, track: @grid.steps_along(stroke.walked_line(@rake)) })
+}
+
+fn Planner.remove(edit self, job: Size) {
+  for cell in @jobs[job].raked {
+    @cover[cell] -= 1
+    @job_sum[cell] -= job
+  }
+}
+
+fn Planner.is_unraked(self, cell: Cell) -> Bool { @cover[cell] == 0 }
+
+fn Planner.sole_job(self, cell: Cell) -> Int? {
+  if @cover[cell] == 1 { @job_sum[cell] } else { none }
+}
+
+fn Planner.is_unraked_before(self, job: Size, cell: Cell) -> Bool {
+  @is_unraked(cell) or @sole_job(cell) == job
+}
+
+// The nearest contact that's wanted, with a job of this kind or of any.
+fn Planner.find_contact(self, kind: Kind?, is_wanted: fn(Contact) -> Bool) -> Contact? {
+  var found: Contact? = none
+  _ = @grid.walk(
+    @here,
+    cell => @is_unraked(cell),
+    cell => {
+      for neighbor in @grid.neighbors(cell) {
+        job = @sole_job(neighbor) else continue
+        if (kind is none or kind == @jobs[job].kind) and is_wanted(Contact { cell, job }) {
+          found = Contact { cell, job }
+          return true
+        }
+      }
+
+      false
+    },
+  )
+  found
+}
+
+// Un-rakes a job, or else cuts one so that it ends where she can get to it. Returns false if
+// neither can be done.
+fn Planner.advance(edit self, kind: Kind?) -> Bool {
+  if @find_contact(kind, contact => @can_start_with(contact)) is some(contact) {
+    if @jobs[contact.job].stroke.is_loop { @cut(contact) } else { @undo(contact) }
+    return true
+  }
+
+  contact = @find_contact(kind, contact => @can_cut(contact)) else return false
+  @cut(contact)
+  true
+}
+
+// A loop can end anywhere, so it's as good as a stroke that ends at the contact.
+fn Planner.can_start_with(self, contact: Contact) -> Bool {
+  @jobs[contact.job].stroke.is_loop or @ending(contact) is not none
+}
+
+// Which end of a job she finishes at, and her steps from there to unraked ground.
+data Ending { is_reversed: Bool, step_off: List<Cell> }
+
+fn Planner.ending(self, contact: Contact) -> Ending? {
+  track = @jobs[contact.job].track
+  for (is_reversed, end) in [(false, track[track.size - 1]), (true, track[0])] {
+    if @grid.steps_apart(end, contact.cell) > reach { continue }
+    if not track.all(cell => @grid.is_open[cell] and @is_unraked_before(contact.job, cell)) {
+      return none
+    }
+
+    // She steps off by the shortest way, which may come out a little way from the contact.
+    step_off = @grid.walk(
+      end,
+      cell => @is_unraked_before(contact.job, cell),
+      cell => @is_unraked(cell) and @unraked_walk(cell, contact.cell, 2 * reach) is not none,
+      max_steps: reach,
+    ) else continue
+    return Ending { is_reversed, step_off }
+  }
+
+  none
+}
+
+fn Planner.unraked_walk(
+  self,
+  from: Cell,
+  to: Cell,
+  max_steps: Int = Int.max_value(),
+) -> List<Cell>? {
+  @grid.walk(from, cell => @is_unraked(cell), cell => cell == to, max_steps)
+}
+
+fn Planner.undo(edit self, contact: Contact) {
+  Ending { is_reversed, step_off } = @ending(contact) else panic("the contact is at an end")
+  job = @jobs[contact.job]
+  track = if is_reversed { job.track.reversed() } else { job.track }
+  @undone.push(Undone {
+    stroke: if is_reversed { job.stroke.reversed() } else { job.stroke },
+    track: track + step_off[1..],
+    onward: @unraked_walk(step_off[step_off.size - 1], @here) else panic("she can reach a contact"),
+  })
+
+  @here = track[0]
+  @remove(contact.job)
+}
+
+// The pose of the job's body that's nearest to the contact.
+fn Planner.nearest_pose(self, contact: Contact, spine: [Vector]) -> Size {
+  spine.find_min_by(point => (point - @grid.center(contact.cell)).length())
+    else panic("a body has poses")
+}
+
+// A cut has to be beside the contact, and leave each part at least as long as the rake is wide.
+fn Planner.can_cut(self, contact: Contact) -> Bool {
+  width = F64(@rake.width)
+  stroke = @jobs[contact.job].stroke
+  spine = stroke.spine()
+  at = @nearest_pose(contact, spine)
+  (spine[at] - @grid.center(contact.cell)).length() <= width
+    and plane.line_length(spine[..at + 1]) >= width
+    and plane.line_length(spine[at..]) >= width
+    and stroke.cut(at).all(part => part.is_long_enough(@rake))
+}
+
+fn Planner.cut(edit self, contact: Contact) {
+  stroke = @jobs[contact.job].stroke
+  @replace(contact.job, stroke.cut(@nearest_pose(contact, stroke.spine())))
+}
+
+fn Planner.replace(edit self, job: Size, parts: [Stroke]) {
+  @remove(job)
+  for part in parts { @add(part, @jobs[job].kind) }
+}
+
+// Leaves some gravel unraked to get her further: the nearest lead that's in her way, or failing
+// that its whole stroke. Returns false if nothing is in her way.
+fn Planner.give_way(edit self) -> Bool {
+  contact = @find_contact(none, _ => true) else return false
+  stroke = @jobs[contact.job].stroke
+  is_near_start = 2 * @nearest_pose(contact, stroke.spine()) < stroke.body.size
+  shorter = if is_near_start {
+    Stroke { ..stroke, lead_in: [] }
+  } else {
+    Stroke { ..stroke, lead_out: [] }
+  }
+
+  if shorter != stroke and shorter.is_long_enough(@rake) {
+    @replace(contact.job, [shorter])
+  } else {
+    @remove(contact.job)
+  }
+
+  true
+}
+
+// Turns the moves round, so that time runs forward.
+fn Planner.finish(self) -> Schedule {
+  var tasks = List<Task>()
+  var walk = @unraked_walk(@grid.gate, @here) else panic("she came here from the gate")
+  for undone in reverse @undone {
+    tasks.push(Task { stroke: undone.stroke, approach: walk, track: undone.track })
+    walk = undone.onward
+  }
+
+  Schedule { tasks, way_out: walk }
+}

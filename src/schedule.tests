@@ -1,0 +1,57 @@
+import ./garden { Garden }
+import ./geometry { Point }
+import ./ground_lines
+import ./pattern { Wishes }
+import ./ripples
+import ./samples { rectangle, yard }
+
+fn schedule_for(garden: Garden, rings: u8, angle: Int) -> Schedule {
+  chosen = pattern.choose(garden, Wishes { seed: 1, rings, lines: :straight, angle })
+  make(
+    Grid(garden),
+    garden.rake,
+    ripples.strokes(garden, chosen),
+    ground_lines.strokes(garden, chosen),
+  )
+}
+
+// Where the middle of the rake starts and ends, for each task.
+fn ends(schedule: Schedule) -> List<(Point, Point)> {
+  schedule.tasks.map(task => {
+    spine = task.stroke.spine()
+    (plane.rounded(spine[0]), plane.rounded(spine[spine.size - 1]))
+  })
+}
+
+test "she works to and fro toward the gate, and cuts the last lane in two there" {
+  lanes = ends(schedule_for(yard([]), 0, 0))
+  expect lanes.map(lane => lane.0.y)
+    == [200, 600, 1000, 1400, 1800, 2200, 2600, 3000, 3800, 3400, 3800]
+  for at in 1..8 { expect lanes[at].0.x == lanes[at - 1].1.x }
+  expect (lanes[8].0.x - 3000).abs() <= 400 and lanes[10].1 == lanes[8].0
+}
+
+test "the lane that leads to the gate comes last" {
+  lanes = ends(schedule_for(yard([]), 0, 90))
+  expect lanes.size == 15
+  expect lanes[14].1.x == 3000 and lanes[14].1.y > 3900
+}
+
+test "rings come first, from the rock outward, and each in one piece" {
+  tasks = schedule_for(yard([rectangle(2700, 1700, 3300, 2300)]), 2, 0).tasks
+  for ring, task in tasks[..2] {
+    spine = task.stroke.spine()
+    expect (spine[0] - spine[spine.size - 1]).length() < 1.0
+    expect spine.map(point => plane.rounded(point).x).max() == 3500 + ring * 400
+  }
+}
+
+test "nothing is raked behind a rock that cuts the garden in two" {
+  lanes = ends(schedule_for(yard([rectangle(-100, 1900, 6100, 2000)]), 0, 0))
+  expect lanes.map(lane => lane.0.y) == [2200, 2600, 3000, 3800, 3400, 3800]
+}
+
+test "she gets through a gap that's too narrow to rake" {
+  lanes = ends(schedule_for(yard([rectangle(-100, 1500, 5680, 2500)]), 0, each(0, 90)))
+  expect lanes.count(lane => lane.0.y < 1500) >= 3
+}
