@@ -3,10 +3,9 @@ import cli
 import io
 import system
 import ./garden
-import ./ground_lines
 import ./pattern
 import ./picture
-import ./ripples
+import ./plan
 
 // Plans a raked pattern for a gravel garden, and draws it as SVG.
 data Options {
@@ -44,10 +43,8 @@ fn run(options: Options) {
     angle: options.angle,
   })
 
-  passes = (ripples.strokes(site, design) + ground_lines.strokes(site, design)).map(
-    stroke => stroke.grooves(site.rake)
-  )
-  svg = picture.draw(site, passes)
+  work = plan.make(site, design) catch e { fail Failure.invalid_garden(e.message) }
+  svg = picture.draw(site, work)
   io.save_or_print(options.out?.path(), add => add(svg)) catch e {
     fail Failure.write_failed("{e}")
   }

@@ -3,8 +3,8 @@ import markup
 import vectors { vec2 }
 import ./garden { Garden, Rake }
 import ./geometry { Bounds, Outline, Point }
+import ./plan { Pass, Plan }
 import ./plane { Vector, vector }
-import ./stroke { Groove }
 
 const paper = "#f6f2e8"
 const gravel = "#ddd6c4"
@@ -13,7 +13,7 @@ const wall = "#5b4636"
 // The picture's longer side is about this many pixels.
 const pixels = 1400.0
 
-pub fn draw(garden: Garden, passes: [List<Groove>]) -> Text {
+pub fn draw(garden: Garden, plan: Plan) -> Text {
   frame = Frame.around(garden)
   size = frame.high - frame.low
   scale = pixels / max(size.x, size.y)
@@ -23,7 +23,7 @@ pub fn draw(garden: Garden, passes: [List<Groove>]) -> Text {
     <title>Raked gravel garden</title>
     <rect x="{whole(frame.low.x)}" y="{whole(frame.low.y)}" width="{whole(size.x)}" height="{whole(size.y)}" fill="{paper}"/>
     {draw_ground(garden)}
-    {draw_grooves(passes, garden.rake)}
+    {draw_grooves(plan.passes, garden.rake)}
     <g id="rocks">{rocks}</g>
     </svg>
 
@@ -55,11 +55,11 @@ fn draw_ground(garden: Garden) -> Html {
 
 // Each pass is a group with a path for each tine. They're all drawn twice, as a shadow and as the
 // lit side of the groove.
-fn draw_grooves(passes: [List<Groove>], rake: Rake) -> Html {
+fn draw_grooves(passes: [Pass], rake: Rake) -> Html {
   var groups = List<Html>()
-  for index, grooves in passes {
+  for index, pass in passes {
     var paths = List<Html>()
-    for groove in grooves { paths.push("<path d='{path(groove.map(vector))}'/>") }
+    for groove in pass.grooves { paths.push("<path d='{path(groove.map(vector))}'/>") }
     groups.push("<g id='pass-{index + 1}'>{paths}</g>\n")
   }
 

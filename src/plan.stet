@@ -1,0 +1,78 @@
+// A day's work in the garden: the passes in order, and the route that joins them.
+import ./garden { Garden }
+import ./grid { Cell, Grid }
+import ./ground_lines
+import ./pattern { Pattern }
+import ./plane { Vector, vector }
+import ./ripples
+import ./route { Leg }
+import ./schedule
+import ./stroke { Groove }
+
+// She walks the approach, and then the track as she rakes. The track follows `spine`, which is the
+// middle of the rake, and ends with her steps onto unraked ground.
+pub data Pass {
+  grooves: List<Groove>,
+  spine: List<Vector>,
+  approach: List<Cell>,
+  track: List<Cell>,
+}
+
+// `way_out` leads from the end of the last pass to the gate.
+pub data Plan { grid: Grid, passes: List<Pass>, way_out: List<Cell> }
+
+// The layout and the scheduler aren't proved, so their work is checked before anyone sees it.
+pub fn make(garden: Garden, pattern: Pattern) -> Plan {
+  claim if succeeds {
+    every pass in result.passes { pass.grooves.size == garden.rake.tines }
+  }
+
+  claim if succeeds {
+    every pass in result.passes {
+      every groove in pass.grooves { is_in_gravel(garden, groove) }
+    }
+  }
+
+  claim if succeeds { route.is_safe(result.grid, result.legs()) }
+
+  grid = Grid(garden)
+  order = schedule.make(
+    grid,
+    garden.rake,
+    ripples.strokes(garden, pattern),
+    ground_lines.strokes(garden, pattern),
+  )
+  passes = order.tasks.map(task => Pass {
+    grooves: task.stroke.grooves(garden.rake),
+    spine: task.stroke.walked_line(garden.rake),
+    approach: task.approach,
+    track: task.track,
+  })
+
+  plan = Plan { grid, passes, way_out: order.way_out }
+  if not plan.passes.all(pass => pass.grooves.all(groove => is_in_gravel(garden, groove))) {
+    panic("a groove was laid over a rock or a wall")
+  }
+
+  if not route.passes_check(plan.grid, plan.legs()) {
+    panic("the route that was planned isn't safe")
+  }
+
+  plan
+}
+
+fn is_in_gravel(garden: Garden, groove: Groove) -> Bool {
+  garden.boundary.encloses(groove) and garden.rocks.all(rock => rock.excludes(groove))
+}
+
+// What each leg rakes comes from the grooves as they're drawn, and not from the scheduler's
+// records.
+fn Plan.legs(self) -> List<Leg> {
+  raking =
+    @passes.map(pass => Leg { steps: pass.approach + pass.track, raked: @cells_raked_by(pass) })
+  raking + [Leg { steps: @way_out, raked: [] }]
+}
+
+fn Plan.cells_raked_by(self, pass: Pass) -> List<Cell> {
+  @grid.cells_raked_by(pass.grooves.map(groove => groove.map(vector)))
+}

@@ -1,0 +1,119 @@
+// These try the rules on whole plans, in millimeters, without relying on the grid's own records.
+import ./garden { Rake }
+import ./geometry { Bounds, Point, Segment }
+import ./pattern { Wishes }
+import ./samples { random_garden, rectangle, yard }
+
+fn segments(line: [Point]) -> List<Segment> {
+  List.filled_by(line.size - 1, at => Segment { from: line[at], to: line[at + 1] })
+}
+
+fn distance(position: Vector, segment: Segment) -> F64 {
+  plane.distance_to_segment(position, vector(segment.from), vector(segment.to))
+}
+
+// For segments that don't cross, this is the gap between them. For those that do, it's how far the
+// one pokes through the other.
+fn nearest_end(a: Segment, b: Segment) -> F64 {
+  min(
+    min(distance(vector(a.from), b), distance(vector(a.to), b)),
+    min(distance(vector(b.from), a), distance(vector(b.to), a)),
+  )
+}
+
+fn expect_clear_grooves(garden: Garden, plan: Plan) {
+  edges = garden.boundary.edges() + garden.rocks.flat_map(rock => rock.edges())
+  for pass in plan.passes {
+    expect pass.grooves.size == garden.rake.tines
+    for segment in pass.grooves.flat_map(groove => segments(groove)) {
+      expect edges.all(edge => nearest_end(segment, edge) >= garden.rake.spacing() / 4.0)
+    }
+  }
+}
+
+fn expect_no_crossings(plan: Plan) {
+  grooves = plan.passes.flat_map(pass => pass.grooves)
+  bounds = grooves.map(groove => Bounds.around(groove))
+  for index, groove in grooves {
+    for earlier in 0..index {
+      if not bounds[index].overlaps(bounds[earlier]) { continue }
+      others = segments(grooves[earlier])
+      for a in segments(groove) {
+        for b in others {
+          if a.touches(b) { expect nearest_end(a, b) <= 3.0 }
+        }
+      }
+    }
+  }
+}
+
+// Her foot fills a cell, and never lands on an earlier pass's groove, a rock or the wall.
+fn expect_clean_steps(garden: Garden, plan: Plan) {
+  foot = plan.grid.cell_size / 2.0
+  var grooves = List<Segment>()
+  for pass in plan.passes + [Pass { grooves: [], spine: [], approach: plan.way_out, track: [] }] {
+    for cell in pass.approach + pass.track {
+      center = plan.grid.center(cell)
+      expect grooves.all(groove => distance(center, groove) > foot)
+      expect garden.rocks.all(rock => plane.is_well_outside(center, rock, foot))
+      expect plane.is_well_inside(center, garden.boundary, foot)
+        or (center - garden.gate).length() <= garden.gateway_radius()
+    }
+
+    grooves.append(pass.grooves.flat_map(groove => segments(groove)))
+  }
+}
+
+// No part of a groove is more than a long lead and a step off from where she walks.
+fn expect_grooves_in_reach(garden: Garden, plan: Plan) {
+  for pass in plan.passes {
+    for point in pass.grooves.flat_map(groove => groove) {
+      expect pass.track.any(
+        cell => (plan.grid.center(cell) - vector(point)).length() <= 5.5 * F64(garden.rake.width)
+      )
+    }
+  }
+}
+
+fn expect_rules(garden: Garden, wishes: Wishes) {
+  plan = make(garden, pattern.choose(garden, wishes)) catch e {
+    // The gate is refused only when something crowds it.
+    is_crowded =
+      garden.rocks.any(rock => not plane.is_well_outside(garden.gate, rock, F64(garden.rake.width)))
+    expect e.message == "there's no room to stand outside the gate"
+    expect is_crowded or garden.boundary.corners.has(plane.rounded(garden.gate))
+    return
+  }
+
+  expect_clear_grooves(garden, plan)
+  expect_no_crossings(plan)
+  expect_clean_steps(garden, plan)
+  expect_grooves_in_reach(garden, plan)
+}
+
+test "the rules hold in any garden" (shape: u32, wishes: Wishes) {
+  set_time_limit(120s)
+  expect_rules(random_garden(shape), wishes)
+}
+
+test "the rules hold for the smallest rakes, and for one that's wider than the garden" {
+  garden = Garden {
+    boundary: rectangle(0, 0, 300, 200),
+    rocks: [rectangle(100, 80, 130, 81)],
+    gate: vector(Point { x: 0, y: 100 }),
+    rake: each(
+      Rake { width: 10, tines: 1 },
+      Rake { width: 70, tines: 7 },
+      Rake { width: 1000, tines: 2 },
+    ),
+  }
+
+  expect_rules(garden, Wishes { seed: u32(each(0..4)) })
+}
+
+test "a groove that touches a rock or a wall fails the check" {
+  garden = yard([rectangle(1000, 1000, 2000, 2000)])
+  from = Point { x: 500, y: 1500 }
+  expect is_in_gravel(garden, [from, Point { x: 999, y: 1500 }])
+  expect not is_in_gravel(garden, [from, Point { x: each(0, 1000, 2500), y: 1500 }])
+}
