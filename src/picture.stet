@@ -5,6 +5,7 @@ import ./garden { Garden, Rake }
 import ./geometry { Bounds, Outline, Point }
 import ./plan { Pass, Plan }
 import ./plane { Vector, vector }
+import ./unfinished { Reason }
 
 const paper = "#f6f2e8"
 const gravel = "#ddd6c4"
@@ -23,6 +24,7 @@ pub fn draw(garden: Garden, plan: Plan) -> Text {
     <title>Raked gravel garden</title>
     <rect x="{whole(frame.low.x)}" y="{whole(frame.low.y)}" width="{whole(size.x)}" height="{whole(size.y)}" fill="{paper}"/>
     {draw_ground(garden)}
+    {draw_unfinished(plan)}
     {draw_grooves(plan.passes, garden.rake)}
     <g id="rocks">{rocks}</g>
     </svg>
@@ -50,6 +52,29 @@ fn draw_ground(garden: Garden) -> Html {
     <path id="wall" d="{outline}" fill="none" stroke="{wall}" stroke-width="{whole(width * 0.7)}" stroke-linejoin="miter"/>
     <circle id="gate" cx="{whole(garden.gate.x)}" cy="{whole(garden.gate.y)}" r="{whole(garden.gateway_radius())}" fill="#c9c0aa"/>
     <path id="gravel" d="{outline}" fill="{gravel}"/>
+    <clipPath id="inside"><use href="#gravel"/></clipPath>
+    """
+}
+
+table tint(reason: Reason) -> Str {
+  :too_tight  => "#e8b04f"
+  :no_way_out => "#d9705f"
+}
+
+// Each patch is a thick line with round ends, so that they run together into smooth areas.
+fn draw_unfinished(plan: Plan) -> Html {
+  var areas = List<Html>()
+  for reason in Reason.all {
+    lines = plan.unfinished.filter(patch => patch.reason == reason).map(patch => {
+      path([plan.grid.center(patch.first), plan.grid.center(patch.last)])
+    })
+
+    if lines.is_empty() { continue }
+    areas.push("<path class='{reason.name}' d='{lines.join("")}' stroke='{tint(reason)}'/>\n")
+  }
+
+  """
+    <g id="unfinished" clip-path="url(#inside)" fill="none" stroke-width="{whole(plan.grid.cell_size * 2.2)}" opacity="0.8">{areas}</g>
     """
 }
 

@@ -8,6 +8,7 @@ import ./ripples
 import ./route { Leg }
 import ./schedule
 import ./stroke { Groove }
+import ./unfinished { Patch }
 
 // She walks the approach, and then the track as she rakes. The track follows `spine`, which is the
 // middle of the rake, and ends with her steps onto unraked ground.
@@ -19,7 +20,7 @@ pub data Pass {
 }
 
 // `way_out` leads from the end of the last pass to the gate.
-pub data Plan { grid: Grid, passes: List<Pass>, way_out: List<Cell> }
+pub data Plan { grid: Grid, passes: List<Pass>, way_out: List<Cell>, unfinished: List<Patch> }
 
 // The layout and the scheduler aren't proved, so their work is checked before anyone sees it.
 pub fn make(garden: Garden, pattern: Pattern) -> Plan {
@@ -36,12 +37,9 @@ pub fn make(garden: Garden, pattern: Pattern) -> Plan {
   claim if succeeds { route.is_safe(result.grid, result.legs()) }
 
   grid = Grid(garden)
-  order = schedule.make(
-    grid,
-    garden.rake,
-    ripples.strokes(garden, pattern),
-    ground_lines.strokes(garden, pattern),
-  )
+  rings = ripples.strokes(garden, pattern)
+  lanes = ground_lines.strokes(garden, pattern)
+  order = schedule.make(grid, garden.rake, rings, lanes)
   passes = order.tasks.map(task => Pass {
     grooves: task.stroke.grooves(garden.rake),
     spine: task.stroke.walked_line(garden.rake),
@@ -49,7 +47,15 @@ pub fn make(garden: Garden, pattern: Pattern) -> Plan {
     track: task.track,
   })
 
-  plan = Plan { grid, passes, way_out: order.way_out }
+  laid_out = (rings + lanes).flat_map(stroke => stroke.lines())
+  raked = passes.flat_map(pass => pass.lines())
+  plan = Plan {
+    unfinished: unfinished.patches(garden, grid, laid_out, raked),
+    grid,
+    passes,
+    way_out: order.way_out,
+  }
+
   if not plan.passes.all(pass => pass.grooves.all(groove => is_in_gravel(garden, groove))) {
     panic("a groove was laid over a rock or a wall")
   }
@@ -68,11 +74,12 @@ fn is_in_gravel(garden: Garden, groove: Groove) -> Bool {
 // What each leg rakes comes from the grooves as they're drawn, and not from the scheduler's
 // records.
 fn Plan.legs(self) -> List<Leg> {
-  raking =
-    @passes.map(pass => Leg { steps: pass.approach + pass.track, raked: @cells_raked_by(pass) })
+  raking = @passes.map(pass => Leg {
+    steps: pass.approach + pass.track,
+    raked: @grid.cells_raked_by(pass.lines()),
+  })
+
   raking + [Leg { steps: @way_out, raked: [] }]
 }
 
-fn Plan.cells_raked_by(self, pass: Pass) -> List<Cell> {
-  @grid.cells_raked_by(pass.grooves.map(groove => groove.map(vector)))
-}
+fn Pass.lines(self) -> List<List<Vector>> { @grooves.map(groove => groove.map(vector)) }

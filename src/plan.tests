@@ -1,4 +1,5 @@
 // These try the rules on whole plans, in millimeters, without relying on the grid's own records.
+import random
 import ./garden { Rake }
 import ./geometry { Bounds, Point, Segment }
 import ./pattern { Wishes }
@@ -75,6 +76,31 @@ fn expect_grooves_in_reach(garden: Garden, plan: Plan) {
   }
 }
 
+// Tries points that have nothing to do with the grid. One that's bare, and isn't at the very edge
+// of the gravel, has to be marked. One that's on a groove mustn't be.
+fn expect_bare_ground_marked(garden: Garden, plan: Plan) {
+  grooves = plan.passes.flat_map(pass => pass.grooves).flat_map(groove => segments(groove))
+  cell_size = plan.grid.cell_size
+  Bounds { low, high } = garden.boundary.bounds
+  var rng = random.new(1)
+  for _ in 0..200 {
+    spot = vector(Point { x: rng.between(low.x, high.x), y: rng.between(low.y, high.y) })
+    is_bare = plane.is_well_inside(spot, garden.boundary, cell_size + 1.0)
+      and garden.rocks.all(rock => plane.is_well_outside(spot, rock, cell_size + 1.0))
+      and grooves.all(
+        groove => distance(spot, groove) > max(1.5 * garden.rake.spacing(), cell_size) + cell_size
+      )
+    if is_bare { expect is_marked(plan, spot) }
+  }
+
+  for groove in grooves { expect not is_marked(plan, vector(groove.from)) }
+}
+
+fn is_marked(plan: Plan, spot: Vector) -> Bool {
+  cell = plan.grid.cell_at(spot)
+  plan.unfinished.any(patch => patch.first <= cell <= patch.last)
+}
+
 fn expect_rules(garden: Garden, wishes: Wishes) {
   plan = make(garden, pattern.choose(garden, wishes)) catch e {
     // The gate is refused only when something crowds it.
@@ -89,6 +115,7 @@ fn expect_rules(garden: Garden, wishes: Wishes) {
   expect_no_crossings(plan)
   expect_clean_steps(garden, plan)
   expect_grooves_in_reach(garden, plan)
+  expect_bare_ground_marked(garden, plan)
 }
 
 test "the rules hold in any garden" (shape: u32, wishes: Wishes) {
