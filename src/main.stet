@@ -15,6 +15,7 @@ data Options {
   rings: u8?,              // how many rings each rock gets
   lines: pattern.Lines?,   // the shape of the ground lines
   angle: pattern.Angle?,   // their direction, in degrees clockwise from the x axis
+  bare: Bool,              // draw only the raked garden, with no numbers, route or marks
 }
 
 Options is cli.Cli { garden as "GARDEN", out as "-o --out", lines as "--lines" }
@@ -44,10 +45,13 @@ fn run(options: Options) {
   })
 
   work = plan.make(site, design) catch e { fail Failure.invalid_garden(e.message) }
-  svg = picture.draw(site, work)
+  summary = "seed {seed}: {work.summary()}"
+  svg = picture.draw(site, work, summary, is_bare: options.bare)
   io.save_or_print(options.out?.path(), add => add(svg)) catch e {
     fail Failure.write_failed("{e}")
   }
+
+  io.print_error(summary)
 }
 
 // Prints the message on standard error, with any control characters escaped, and returns the code.

@@ -47,3 +47,33 @@ test "another seed gives another picture" with scenarios {
       != run_command("yard --seed 2 --lines wavy").stdout
   })
 }
+
+test "the picture has a number, and a groove for each tine, for every pass" with scenarios {
+  with_tool(() => {
+    run = run_command("yard --seed 1 --rings 1 --lines straight --angle 90")
+    expect run.stderr == "seed 1: 15 passes, all finished\n"
+    groups = run.stdout.lines().filter(line => line.starts_with("<g id='pass-"))
+    expect groups.size == 15 and groups.all(group => group.count("<path ") == 4)
+    for pass in 1..=15 { expect run.stdout.count(">{pass}</text>") == 1 }
+    expect run.stdout.contains(`id="way-out"`)
+  })
+}
+
+test "unfinished ground is marked, unless the picture is bare" with scenarios {
+  divided = yard.replace("[1700, 1200], [2300, 1200]", "[-500, 1200], [4500, 1200]")
+  with_tool(() => {
+    full = run_command("- --seed 1", input: divided)
+    expect full.stdout.contains("no_way_out") and full.stderr.ends_with(" m² unfinished\n")
+
+    bare = run_command("- --seed 1 --bare", input: divided)
+    expect bare.stderr == full.stderr and bare.stdout.contains("pass-1")
+    expect not bare.stdout.contains(each("no_way_out", "<text", "route"))
+  })
+}
+
+test "a fresh pattern can be made again from the seed that's reported" with scenarios {
+  with_tool(() => {
+    fresh = run_command("yard")
+    expect run_command("yard --{fresh.stderr.cut(':').0}") == fresh
+  })
+}

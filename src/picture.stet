@@ -1,10 +1,12 @@
 // Draws a garden as SVG. One unit is a millimeter.
 import markup
 import vectors { vec2 }
+import ./directions
 import ./garden { Garden, Rake }
-import ./geometry { Bounds, Outline, Point }
+import ./geometry { Outline }
 import ./plan { Pass, Plan }
 import ./plane { Vector, vector }
+import ./svg { number, pair, path }
 import ./unfinished { Reason }
 
 const paper = "#f6f2e8"
@@ -14,34 +16,82 @@ const wall = "#5b4636"
 // The picture's longer side is about this many pixels.
 const pixels = 1400.0
 
-pub fn draw(garden: Garden, plan: Plan) -> Text {
-  frame = Frame.around(garden)
+// The key's longest line, in row heights.
+const key_width = 22.0
+
+// A bare picture has no route, numbers, marks or key.
+pub fn draw(garden: Garden, plan: Plan, caption: Str, is_bare: Bool) -> Text {
+  frame = Frame.around(garden, key_rows: if is_bare { 0 } else { key(plan).size + 1 })
   size = frame.high - frame.low
   scale = pixels / max(size.x, size.y)
   rocks = List.filled_by(garden.rocks.size, index => draw_rock(garden.rocks[index], index + 1))
-  svg: Html = """
-    <svg xmlns="http://www.w3.org/2000/svg" width="{whole(size.x * scale)}" height="{whole(size.y * scale)}" viewBox="{pair(frame.low)} {pair(size)}" stroke-linecap="round" stroke-linejoin="round">
-    <title>Raked gravel garden</title>
-    <rect x="{whole(frame.low.x)}" y="{whole(frame.low.y)}" width="{whole(size.x)}" height="{whole(size.y)}" fill="{paper}"/>
+  var notes = List<Html>()
+  if not is_bare {
+    notes = [directions.draw(plan, garden.rake), draw_key(plan, caption, frame)]
+  }
+
+  marks: Html = if is_bare { "" } else { draw_unfinished(plan) }
+
+  picture: Html = """
+    <svg xmlns="http://www.w3.org/2000/svg" width="{number((size.x * scale).ceil())}" height="{number((size.y * scale).ceil())}" viewBox="{pair(frame.low)} {pair(size)}" stroke-linecap="round" stroke-linejoin="round" font-family="sans-serif">
+    <title>Raked gravel garden, {caption}</title>
+    <rect x="{number(frame.low.x)}" y="{number(frame.low.y)}" width="{number(size.x)}" height="{number(size.y)}" fill="{paper}"/>
     {draw_ground(garden)}
-    {draw_unfinished(plan)}
+    {marks}
     {draw_grooves(plan.passes, garden.rake)}
     <g id="rocks">{rocks}</g>
+    {notes}
     </svg>
 
     """
-  svg.xml()
+  picture.xml()
 }
 
-// The part of the plane that the picture shows.
-data Frame { low: Vector, high: Vector }
+// The part of the plane that the picture shows. The key is below the garden, and `key_corner` is
+// its top left.
+data Frame { low: Vector, high: Vector, key_corner: Vector, row_height: F64 }
 
-fn Frame.around(garden: Garden) -> Frame {
-  margin = vec2(1.5, 1.5) * F64(garden.rake.width)
-  Frame {
-    low: vector(garden.boundary.bounds.low) - margin,
-    high: vector(garden.boundary.bounds.high) + margin,
+fn Frame.around(garden: Garden, key_rows: Size) -> Frame {
+  margin = 1.5 * F64(garden.rake.width)
+  low = vector(garden.boundary.bounds.low) - vec2(margin, margin)
+  high = vector(garden.boundary.bounds.high) + vec2(margin, margin)
+  row_height = max(high.x - low.x, high.y - low.y) / 56.0
+  key_corner = vec2(low.x + margin, high.y)
+  if key_rows == 0 { return Frame { low, high, key_corner, row_height } }
+
+  key_size = vec2(key_width, F64(key_rows) + 1.0) * row_height
+  Frame { low, high: high.max(key_corner + key_size), key_corner, row_height }
+}
+
+// A color and its meaning, for each thing that this plan's picture shows.
+fn key(plan: Plan) -> List<(Text, Text)> {
+  var rows: List<(Text, Text)> = [
+    (directions.walk_color, "rake from each number, and walk the dots to the next"),
+    (directions.way_out_color, "the way back to the gate"),
+  ]
+  for reason in Reason.all {
+    if plan.unfinished.any(patch => patch.reason == reason) {
+      rows.push((tint(reason), "unfinished: {reason.label}"))
+    }
   }
+
+  rows
+}
+
+fn draw_key(plan: Plan, caption: Str, frame: Frame) -> Html {
+  var rows = List<Html>()
+  for index, (color, meaning) in key(plan) {
+    y = 45 + 25 * index
+    rows.push(
+      "<circle cx='7' cy='{y - 5}' r='7' fill='{color}'/><text x='22' y='{y}'>{meaning}</text>\n"
+    )
+  }
+
+  """
+    <g id="key" transform="translate({pair(frame.key_corner)}) scale({(frame.row_height / 25.0).to_fixed(4)})" font-size="15" fill="{wall}">
+    <text y="18" font-weight="bold">{caption}</text>
+    {rows}</g>
+    """
 }
 
 // The gravel hides the inner half of the wall's stroke, so the wall takes up none of the garden.
@@ -49,8 +99,8 @@ fn draw_ground(garden: Garden) -> Html {
   width = F64(garden.rake.width)
   outline = outline_path(garden.boundary)
   """
-    <path id="wall" d="{outline}" fill="none" stroke="{wall}" stroke-width="{whole(width * 0.7)}" stroke-linejoin="miter"/>
-    <circle id="gate" cx="{whole(garden.gate.x)}" cy="{whole(garden.gate.y)}" r="{whole(garden.gateway_radius())}" fill="#c9c0aa"/>
+    <path id="wall" d="{outline}" fill="none" stroke="{wall}" stroke-width="{number(width * 0.7)}" stroke-linejoin="miter"/>
+    <circle id="gate" cx="{number(garden.gate.x)}" cy="{number(garden.gate.y)}" r="{number(garden.gateway_radius())}" fill="#c9c0aa"/>
     <path id="gravel" d="{outline}" fill="{gravel}"/>
     <clipPath id="inside"><use href="#gravel"/></clipPath>
     """
@@ -74,7 +124,7 @@ fn draw_unfinished(plan: Plan) -> Html {
   }
 
   """
-    <g id="unfinished" clip-path="url(#inside)" fill="none" stroke-width="{whole(plan.grid.cell_size * 2.2)}" opacity="0.8">{areas}</g>
+    <g id="unfinished" clip-path="url(#inside)" fill="none" stroke-width="{number(plan.grid.cell_size * 2.2)}" opacity="0.8">{areas}</g>
     """
 }
 
@@ -88,9 +138,9 @@ fn draw_grooves(passes: [Pass], rake: Rake) -> Html {
     groups.push("<g id='pass-{index + 1}'>{paths}</g>\n")
   }
 
-  shift = (rake.spacing() * 0.18).to_fixed(1)
+  shift = number(rake.spacing() * 0.18)
   """
-    <g fill="none" stroke-width="{(rake.spacing() * 0.3).to_fixed(1)}">
+    <g fill="none" stroke-width="{number(rake.spacing() * 0.3)}">
     <use href="#grooves" x="{shift}" y="{shift}" stroke="#f8f4e9"/>
     <g stroke="#a59b84"><g id="grooves">
     {groups}</g></g></g>
@@ -99,7 +149,7 @@ fn draw_grooves(passes: [Pass], rake: Rake) -> Html {
 
 // A rock has a facet for each edge, which rises to a flat top and is lit from the upper left. The
 // facets of a concave rock may reach outside it, so they're clipped.
-fn draw_rock(rock: Outline, number: Int) -> Html {
+fn draw_rock(rock: Outline, id: Int) -> Html {
   var center = vec2(0.0, 0.0)
   for corner in rock.corners { center += vector(corner) / F64(rock.corners.size) }
 
@@ -114,16 +164,10 @@ fn draw_rock(rock: Outline, number: Int) -> Html {
 
   outline = outline_path(rock)
   """
-    <clipPath id="rock-{number}"><path d="{outline}"/></clipPath>
-    <g clip-path="url(#rock-{number})"><path d="{outline}" fill="#6d706b"/>{facets}</g>
+    <clipPath id="rock-{id}"><path d="{outline}"/></clipPath>
+    <g clip-path="url(#rock-{id})"><path d="{outline}" fill="#6d706b"/>{facets}</g>
 
     """
 }
 
 fn outline_path(outline: Outline) -> Text { path(outline.corners.map(vector)) + "Z" }
-
-fn path(points: [Vector]) -> Text { "M" + points.map(pair).join(" ") }
-
-fn pair(point: Vector) -> Text { "{whole(point.x)},{whole(point.y)}" }
-
-fn whole(length: F64) -> Int { length.round().to_int() else panic("a length is finite") }

@@ -67,6 +67,12 @@ pub fn make(garden: Garden, pattern: Pattern) -> Plan {
   plan
 }
 
+pub fn Plan.summary(self) -> Text {
+  passes = @passes.size.with_noun("pass", "passes")
+  if @unfinished.is_empty() { return "{passes}, all finished" }
+  "{passes}, about {unfinished.square_meters(@grid, @unfinished).to_fixed(2)} m² unfinished"
+}
+
 fn is_in_gravel(garden: Garden, groove: Groove) -> Bool {
   garden.boundary.encloses(groove) and garden.rocks.all(rock => rock.excludes(groove))
 }

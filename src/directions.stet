@@ -1,0 +1,79 @@
+// Draws what the gardener has to do: her route, and a number and an arrow for each pass.
+import markup
+import ./garden { Rake }
+import ./grid { Cell, Grid }
+import ./plan { Pass, Plan }
+import ./plane { Vector, vector }
+import ./svg { number, path }
+
+pub const walk_color = "#22618f"
+pub const way_out_color = "#1d8a45"
+
+pub fn draw(plan: Plan, rake: Rake) -> Html {
+  width = F64(rake.width)
+  var tracks = List<Html>(), walks = List<Html>(), badges = List<Html>()
+  for index, pass in plan.passes {
+    tracks.push("<path d='{path(plane.simplified(pass.spine, width / 50.0))}'/>\n")
+    badges.push(draw_badge(pass, index + 1, width))
+    walks.push("<path d='{walk_path(plan, index, pass.approach, pass.spine[0])}'/>\n")
+  }
+
+  way_out = walk_path(plan, plan.passes.size, plan.way_out, plan.grid.center(plan.grid.gate))
+  """
+    <g id="route" fill="none" stroke="{walk_color}">
+    <g stroke-width="{number(width * 0.04)}" opacity="0.4">{tracks}</g>
+    <g stroke-width="{number(width * 0.08)}" stroke-dasharray="0 {number(width * 0.15)}">{walks}</g>
+    <path id="way-out" d="{way_out}" stroke="{way_out_color}" stroke-width="{number(width * 0.14)}"/>
+    <path d="{path([plan.grid.center(plan.grid.gate); 2])}" stroke="{way_out_color}" stroke-width="{number(width * 0.35)}"/>
+    </g>
+    <g id="numbers" text-anchor="middle" font-weight="bold" fill="{walk_color}">
+    {badges}</g>
+    """
+}
+
+// Her way from the end of the spine that she raked last, through these steps, to `end`.
+fn walk_path(plan: Plan, passes_done: Size, steps: [Cell], end: Vector) -> Text {
+  if passes_done == 0 {
+    return path(smoothed(plan.grid, plan.grid.center(steps[0]), steps, end))
+  }
+
+  last = plan.passes[passes_done - 1]
+  start = last.spine[last.spine.size - 1]
+  left_at = last.track.find_last_where(cell => cell == plan.grid.cell_at(start))
+    else panic("a track follows its spine")
+  path(smoothed(plan.grid, start, last.track[left_at..] + steps[1..], end))
+}
+
+// Joins the middles of the steps, which turns a staircase into a slope without leaving its cells.
+fn smoothed(grid: Grid, start: Vector, steps: [Cell], end: Vector) -> List<Vector> {
+  var line: List<Vector> = [start]
+  for at in 1..steps.size {
+    line.push(grid.center(steps[at - 1]).mix(grid.center(steps[at]), 0.5))
+  }
+
+  line.push(end)
+  plane.simplified(line, grid.cell_size * 0.4)
+}
+
+// A numbered disk where the pass starts, with a point that shows which way to pull.
+fn draw_badge(pass: Pass, pass_number: Int, rake_width: F64) -> Html {
+  center = pass.spine[0]
+  radius = rake_width * 0.3
+  ahead = heading(pass) * radius
+  side = ahead.perpendicular() * 0.8
+  arrow = path([center + ahead * 0.6 + side, center + ahead * 1.8, center + ahead * 0.6 - side])
+  font_size = radius * min(1.2, 2.6 / F64("{pass_number}".size))
+  """
+    <path d="{arrow}Z"/><circle cx="{number(center.x)}" cy="{number(center.y)}" r="{number(radius)}"/><text x="{number(center.x)}" y="{number(center.y + font_size * 0.36)}" font-size="{number(font_size)}" fill="#fff">{pass_number}</text>
+
+    """
+}
+
+// The direction of the middle groove where the spine starts. A short pass's spine has none.
+fn heading(pass: Pass) -> Vector {
+  line = pass.grooves[pass.grooves.size / 2].map(vector)
+  spans = List.filled_by(line.size - 1, at => (line[at], line[at + 1]))
+  (from, to) = spans.min_by(span => plane.distance_to_segment(pass.spine[0], span.0, span.1))
+    else panic("a groove has two points")
+  (to - from).normalize_or_zero()
+}
