@@ -15,11 +15,12 @@ const hair = 0.001
 
 pub fn strokes(garden: Garden, pattern: Pattern) -> List<Stroke> {
   width = F64(garden.rake.width)
+  farthest = garden.rocks.map(rock => farthest_gravel(garden, rock))
   var strokes = List<Stroke>()
   for ring in 0..(pattern.rings.max() else 0) {
-    // A rock that has run out of rings keeps its index, with an empty guide.
+    // A rock that has run out of rings or of garden keeps its index, with an empty guide.
     guides = List.filled_by(garden.rocks.size, rock => {
-      if ring >= pattern.rings[rock] { return Guide() }
+      if ring >= pattern.rings[rock] or F64(ring) * width > farthest[rock] { return Guide() }
       guide_around(garden.rocks[rock], F64(ring + 1) * width, sweep.step(garden.rake))
     })
 
@@ -31,6 +32,16 @@ pub fn strokes(garden: Garden, pattern: Pattern) -> List<Stroke> {
   }
 
   strokes
+}
+
+// No gravel is farther than this from the rock.
+fn farthest_gravel(garden: Garden, rock: Outline) -> F64 {
+  var farthest = 0.0
+  for corner in garden.boundary.corners {
+    farthest = max(farthest, (vector(corner) - vector(rock.corners[0])).length())
+  }
+
+  farthest
 }
 
 // How far from a rock the ground lines have to stay.

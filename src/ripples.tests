@@ -55,3 +55,8 @@ test "a wall cuts a ring open" {
     expect groove[0].y == 50 and groove[groove.size - 1].y == 50
   }
 }
+
+test "rings go on to the garden's far corner, and no further" {
+  rocks = [rectangle(-100, -100, 100, 100)]
+  expect ripples(rocks, 255).size == 17 and ripples(rocks, 255) == ripples(rocks, 17)
+}
