@@ -144,3 +144,14 @@ test "a groove that touches a rock or a wall fails the check" {
   expect is_in_gravel(garden, [from, Point { x: 999, y: 1500 }])
   expect not is_in_gravel(garden, [from, Point { x: each(0, 1000, 2500), y: 1500 }])
 }
+
+// In the first two, a ring's track is obstructed at a crease. In the last, two strokes both cover
+// the only way through.
+test "one awkward spot doesn't cost her the ground beyond it" {
+  (seed, most_unfinished) = each((2418, 0.5), (2307, 1.1), (799, 1.3))
+  garden = random_garden(u32(seed))
+  wishes = Wishes { seed: u32(seed) }
+  plan = make(garden, pattern.choose(garden, wishes))
+  expect unfinished.square_meters(plan.grid, plan.unfinished) <= most_unfinished
+  expect_rules(garden, wishes)
+}

@@ -38,7 +38,8 @@ pub fn make(grid: Grid, rake: Rake, ripples: [Stroke], ground_lines: [Stroke]) -
 
 type Kind = ripple | ground_line
 
-// A stroke with the cells that it rakes, and those that she walks along it.
+// A stroke with the cells that it rakes, and those that she walks along it. Once it's been
+// un-raked or replaced, it rakes no cells.
 data Job { stroke: Stroke, kind: Kind, raked: List<Cell>, track: List<Cell> }
 
 // An unraked cell that she can reach, beside a job that's still raked.
@@ -77,6 +78,8 @@ fn Planner.remove(edit self, job: Size) {
     @cover[cell] -= 1
     @job_sum[cell] -= job
   }
+
+  @jobs[job].raked = []
 }
 
 fn Planner.is_unraked(self, cell: Cell) -> Bool { @cover[cell] == 0 }
@@ -87,6 +90,11 @@ fn Planner.sole_job(self, cell: Cell) -> Int? {
 
 fn Planner.is_unraked_before(self, job: Size, cell: Cell) -> Bool {
   @is_unraked(cell) or @sole_job(cell) == job
+}
+
+// A cell of the job's track that she couldn't stand on, even before it's raked.
+fn Planner.obstruction(self, job: Size) -> Cell? {
+  @jobs[job].track.first_where(cell => not (@grid.is_open[cell] and @is_unraked_before(job, cell)))
 }
 
 // The nearest contact that's wanted, with a job of this kind or of any.
@@ -135,9 +143,7 @@ fn Planner.ending(self, contact: Contact) -> Ending? {
   track = @jobs[contact.job].track
   for (is_reversed, end) in [(false, track[track.size - 1]), (true, track[0])] {
     if @grid.steps_apart(end, contact.cell) > reach { continue }
-    if not track.all(cell => @grid.is_open[cell] and @is_unraked_before(contact.job, cell)) {
-      return none
-    }
+    if @obstruction(contact.job) is not none { return none }
 
     // She steps off by the shortest way, which may come out a little way from the contact.
     step_off = @grid.walk(
@@ -175,10 +181,9 @@ fn Planner.undo(edit self, contact: Contact) {
   @remove(contact.job)
 }
 
-// The pose of the job's body that's nearest to the contact.
-fn Planner.nearest_pose(self, contact: Contact, spine: [Vector]) -> Size {
-  spine.find_min_by(point => (point - @grid.center(contact.cell)).length())
-    else panic("a body has poses")
+// The pose of a stroke's body that's nearest to the cell.
+fn Planner.nearest_pose(self, cell: Cell, spine: [Vector]) -> Size {
+  spine.find_min_by(point => (point - @grid.center(cell)).length()) else panic("a body has poses")
 }
 
 // A cut has to be beside the contact, and leave each part at least as long as the rake is wide.
@@ -186,7 +191,7 @@ fn Planner.can_cut(self, contact: Contact) -> Bool {
   width = F64(@rake.width)
   stroke = @jobs[contact.job].stroke
   spine = stroke.spine()
-  at = @nearest_pose(contact, spine)
+  at = @nearest_pose(contact.cell, spine)
   (spine[at] - @grid.center(contact.cell)).length() <= width
     and plane.line_length(spine[..at + 1]) >= width
     and plane.line_length(spine[at..]) >= width
@@ -195,7 +200,7 @@ fn Planner.can_cut(self, contact: Contact) -> Bool {
 
 fn Planner.cut(edit self, contact: Contact) {
   stroke = @jobs[contact.job].stroke
-  @replace(contact.job, stroke.cut(@nearest_pose(contact, stroke.spine())))
+  @replace(contact.job, stroke.cut(@nearest_pose(contact.cell, stroke.spine())))
 }
 
 fn Planner.replace(edit self, job: Size, parts: [Stroke]) {
@@ -203,25 +208,44 @@ fn Planner.replace(edit self, job: Size, parts: [Stroke]) {
   for part in parts { @add(part, @jobs[job].kind) }
 }
 
-// Leaves some gravel unraked to get her further: the nearest lead that's in her way, or failing
-// that its whole stroke. Returns false if nothing is in her way.
+// When no job can be un-raked, this changes the nearest one that's in her way, and gives up as
+// little of it as it can. Returns false if nothing is in her way.
 fn Planner.give_way(edit self) -> Bool {
-  contact = @find_contact(none, _ => true) else return false
-  stroke = @jobs[contact.job].stroke
-  is_near_start = 2 * @nearest_pose(contact, stroke.spine()) < stroke.body.size
-  shorter = if is_near_start {
-    Stroke { ..stroke, lead_in: [] }
-  } else {
-    Stroke { ..stroke, lead_out: [] }
-  }
-
-  if shorter != stroke and shorter.is_long_enough(@rake) {
-    @replace(contact.job, [shorter])
-  } else {
-    @remove(contact.job)
-  }
-
+  contact = @nearest_obstacle() else return false
+  parts = @cut_at_obstruction(contact.job) else @without_lead(contact) else []
+  @replace(contact.job, parts.filter(part => part.is_long_enough(@rake)))
   true
+}
+
+// Unlike `find_contact`, this also stops where several jobs cover a cell.
+fn Planner.nearest_obstacle(self) -> Contact? {
+  steps = try @grid.walk(@here, _ => true, cell => not @is_unraked(cell))
+  blocked = steps[steps.size - 1]
+  job = @sole_job(blocked)
+    else @jobs.find_where(job => job.raked.has(blocked))
+    else panic("a job covers the cell")
+  Contact { cell: steps[steps.size - 2], job }
+}
+
+// Where ripples converge, a track can run too near another groove or a rock. She keeps back from a
+// stroke's ends, so a cut there lets her avoid the spot.
+fn Planner.cut_at_obstruction(self, job: Size) -> List<Stroke>? {
+  stroke = @jobs[job].stroke
+  cell = try @obstruction(job)
+  at = @nearest_pose(cell, stroke.spine())
+  if 0 < at < stroke.body.size - 1 { stroke.cut(at) } else { none }
+}
+
+// The stroke without the lead that's nearer to the contact, if it has one there.
+fn Planner.without_lead(self, contact: Contact) -> List<Stroke>? {
+  stroke = @jobs[contact.job].stroke
+  is_near_start = 2 * @nearest_pose(contact.cell, stroke.spine()) < stroke.body.size
+  if is_near_start and not stroke.lead_in.is_empty() { return [Stroke { ..stroke, lead_in: [] }] }
+  if not is_near_start and not stroke.lead_out.is_empty() {
+    return [Stroke { ..stroke, lead_out: [] }]
+  }
+
+  none
 }
 
 // Turns the moves round, so that time runs forward.
