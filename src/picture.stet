@@ -3,7 +3,7 @@ import markup
 import vectors { vec2 }
 import ./directions
 import ./garden { Garden, Rake }
-import ./geometry { Outline }
+import ./geometry { Bounds, Outline }
 import ./plan { Pass, Plan }
 import ./plane { Vector, vector }
 import ./svg { number, pair, path }
@@ -53,8 +53,9 @@ data Frame { low: Vector, high: Vector, key_corner: Vector, row_height: F64 }
 
 fn Frame.around(garden: Garden, key_rows: Size) -> Frame {
   margin = 1.5 * F64(garden.rake.width)
-  low = vector(garden.boundary.bounds.low) - vec2(margin, margin)
-  high = vector(garden.boundary.bounds.high) + vec2(margin, margin)
+  bounds = Bounds.around(garden.boundary.corners + garden.rocks.flat_map(rock => rock.corners))
+  low = vector(bounds.low) - vec2(margin, margin)
+  high = vector(bounds.high) + vec2(margin, margin)
   row_height = max(high.x - low.x, high.y - low.y) / 56.0
   key_corner = vec2(low.x + margin, high.y)
   if key_rows == 0 { return Frame { low, high, key_corner, row_height } }
