@@ -34,6 +34,48 @@ pub fn Segment.touches(self, other: Segment) -> Bool {
     and not other.has_on_one_side(self)
 }
 
+// `whole` times the number that's `part` parts in `whole` of the way from one number to another.
+spec fn blend(from: Int, to: Int, part: Int, whole: Int) -> Int {
+  from * (whole - part) + to * part
+}
+
+proof fn blend_is_between(from: Int, to: Int, part: Int, whole: Int) {
+  require whole > 0, 0 <= part <= whole
+  claim min(from, to) * whole <= blend(from, to, part, whole) <= max(from, to) * whole
+  claim if blend(from, to, part, whole) == 0 { min(from, to) <= 0 <= max(from, to) }
+}
+
+proof fn ranges_overlap(a: Int, b: Int, c: Int, d: Int, along_ab: Int, along_cd: Int, whole: Int) {
+  require whole > 0, 0 <= along_ab <= whole, 0 <= along_cd <= whole
+  require blend(a, b, along_ab, whole) == blend(c, d, along_cd, whole)
+  claim min(a, b) <= max(c, d) and min(c, d) <= max(a, b)
+
+  blend_is_between(a, b, along_ab, whole)
+  blend_is_between(c, d, along_cd, whole)
+}
+
+// No contact between a groove and an edge is missed: if some fraction of the way along one segment
+// is the same spot as some fraction of the way along another, they touch.
+pub proof fn touches_misses_nothing(
+  a: Segment,
+  b: Segment,
+  along_a: Int,
+  along_b: Int,
+  whole: Int,
+) {
+  require whole > 0, 0 <= along_a <= whole, 0 <= along_b <= whole
+  require blend(a.from.x, a.to.x, along_a, whole) == blend(b.from.x, b.to.x, along_b, whole)
+  require blend(a.from.y, a.to.y, along_a, whole) == blend(b.from.y, b.to.y, along_b, whole)
+  claim a.touches(b)
+
+  ranges_overlap(a.from.x, a.to.x, b.from.x, b.to.x, along_a, along_b, whole)
+  ranges_overlap(a.from.y, a.to.y, b.from.y, b.to.y, along_a, along_b, whole)
+  prove blend(a.side(b.from), a.side(b.to), along_b, whole) == 0
+  prove blend(b.side(a.from), b.side(a.to), along_a, whole) == 0
+  blend_is_between(a.side(b.from), a.side(b.to), along_b, whole)
+  blend_is_between(b.side(a.from), b.side(a.to), along_a, whole)
+}
+
 // An upright rectangle, which includes its edges.
 pub data Bounds { low: Point, high: Point }
 
