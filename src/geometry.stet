@@ -49,9 +49,6 @@ proof fn ranges_overlap(a: Int, b: Int, c: Int, d: Int, along_ab: Int, along_cd:
   require whole > 0, 0 <= along_ab <= whole, 0 <= along_cd <= whole
   require blend(a, b, along_ab, whole) == blend(c, d, along_cd, whole)
   claim min(a, b) <= max(c, d) and min(c, d) <= max(a, b)
-
-  blend_is_between(a, b, along_ab, whole)
-  blend_is_between(c, d, along_cd, whole)
 }
 
 // No contact between a groove and an edge is missed: if some fraction of the way along one segment
