@@ -1,0 +1,23 @@
+#!/bin/sh
+# Plans a garden of 60 by 60 meters with 64 rocks, which is far larger than any that's raked by hand.
+set -eu
+
+awk 'BEGIN {
+  printf "{\"boundary\": [[0,0],[60000,0],[60000,60000],[0,60000]], \"gate\": [30000,0],"
+  printf "\"rake\": {\"width\": 400, \"tines\": 5}, \"rocks\": ["
+  for (i = 0; i < 64; i++) {
+    x = 2000 + (i % 8) * 7000 + (i * 1777) % 5000
+    y = 2000 + int(i / 8) * 7000 + (i * 2999) % 5000
+    printf "%s[[%d,%d],[%d,%d],[%d,%d],[%d,%d]]", i ? "," : "", x, y, x + 900, y - 300, x + 1300, y + 600, x + 200, y + 900
+  }
+  print "]}"
+}' > large.json
+
+"$PROGRAM" large.json --seed 1 --lines wavy -o large.svg 2> summary
+cat summary
+
+# Less than 10 of its 3,600 square meters are left, and every pass has five grooves and a number.
+grep -Eq 'all finished|about [0-9]\.[0-9]+ m' summary
+passes=$(sed 's/.*: \(.*\) passes.*/\1/; s/,//' summary)
+[ "$(awk -F '<path ' '/^<g id=.pass-/ && NF == 6' large.svg | wc -l)" -eq "$passes" ]
+[ "$(grep -c '>[0-9]*</text>' large.svg)" -eq "$passes" ]
