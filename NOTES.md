@@ -6,13 +6,33 @@
   each. A rake that's always level would leave a staircase of bare triangles around each ripple.
 - **May the gardener stand on a rock, or stride over grooves?** I took it that she may not.
 - **How much room does she need?** The spec gives only the rake's width, so the walking grid's
-  squares are a quarter of that, which is about a foot's width for an ordinary rake.
+  squares are a quarter of that, which is about a foot's width for an ordinary rake. A gap
+  that's less than about three quarters of the rake's width may be too narrow for her.
 
 ## Rules that must always hold
 1. No groove enters a rock or leaves the garden.
 2. Every pass has exactly one groove for each tine.
 3. After every pass, I can still reach the gate over unraked ground.
 4. The route never takes me over raked ground, a rock or a wall, and it starts and ends at the gate.
-5. No groove crosses another.
-6. Gravel that's left unraked is marked.
+5. Grooves may meet, but never cut across one another.
+6. Areas that are left unraked are marked.
 7. The same garden, seed and options give the same picture.
+
+## Other rules
+- Grooves keep half a tine spacing from rocks and walls.
+- When the rake is tipped, a tine goes on for at most four rake widths after another is lifted.
+- The seed gives a rock one to three rings, and gives as many to rocks whose ripples might meet.
+  `--rings` takes 0 to 255.
+- Ripples go by straight distance, so one can come from a rock beyond the wall or round a corner.
+- Ground lines most often follow the longest wall. They're spread to reach both sides of the garden,
+  and waves flatten toward those sides.
+- Ripples are raked before the ground lines wherever the way out allows.
+- A pass may be cut in two, shortened or left out to keep the way out open.
+- She starts and stops half a rake's width inside the ends of a pass, and takes at most eight steps
+  from there to unraked ground. Footprints on ground that's never raked stay there.
+- A gate that's given within a rake's width of the boundary is moved onto it. The wall is open for a
+  rake's width to each side. A gate with no room to stand outside it is refused.
+- Gravel is unfinished if it's more than one and a half tine spacings, and more than one square, from
+  every groove. That's judged at the middle of each square, so a thinner sliver may go unmarked.
+- A garden that can't be finished, or even entered, still gets its picture and exit code 0.
+- The summary goes to standard error. `--out` may not name the garden's own file.
