@@ -1,5 +1,8 @@
 // Exact geometry on whole millimeters. The garden comes in as these points and the grooves go out
 // as them, so no rounding can affect whether a groove touches a rock.
+part proofs/geometry
+
+import ./spot { Spot }
 
 // A kilometer either way keeps every product below far from overflow.
 pub type Coordinate = Int where -1_000_000 <= it <= 1_000_000
@@ -34,50 +37,16 @@ pub fn Segment.touches(self, other: Segment) -> Bool {
     and not other.has_on_one_side(self)
 }
 
-// `whole` times the number that's `part` parts in `whole` of the way from one number to another.
-spec fn blend(from: Int, to: Int, part: Int, whole: Int) -> Int {
-  from * (whole - part) + to * part
-}
-
-proof fn blend_is_between(from: Int, to: Int, part: Int, whole: Int) {
-  require whole > 0, 0 <= part <= whole
-  claim min(from, to) * whole <= blend(from, to, part, whole) <= max(from, to) * whole
-  claim if blend(from, to, part, whole) == 0 { min(from, to) <= 0 <= max(from, to) }
-}
-
-proof fn ranges_overlap(a: Int, b: Int, c: Int, d: Int, along_ab: Int, along_cd: Int, whole: Int) {
-  require whole > 0, 0 <= along_ab <= whole, 0 <= along_cd <= whole
-  require blend(a, b, along_ab, whole) == blend(c, d, along_cd, whole)
-  claim min(a, b) <= max(c, d) and min(c, d) <= max(a, b)
-}
-
-// No contact between a groove and an edge is missed: if some fraction of the way along one segment
-// is the same spot as some fraction of the way along another, they touch.
-pub proof fn touches_misses_nothing(
-  a: Segment,
-  b: Segment,
-  along_a: Int,
-  along_b: Int,
-  whole: Int,
-) {
-  require whole > 0, 0 <= along_a <= whole, 0 <= along_b <= whole
-  require blend(a.from.x, a.to.x, along_a, whole) == blend(b.from.x, b.to.x, along_b, whole)
-  require blend(a.from.y, a.to.y, along_a, whole) == blend(b.from.y, b.to.y, along_b, whole)
-  claim a.touches(b)
-
-  ranges_overlap(a.from.x, a.to.x, b.from.x, b.to.x, along_a, along_b, whole)
-  ranges_overlap(a.from.y, a.to.y, b.from.y, b.to.y, along_a, along_b, whole)
-  prove blend(a.side(b.from), a.side(b.to), along_b, whole) == 0
-  prove blend(b.side(a.from), b.side(a.to), along_a, whole) == 0
-  blend_is_between(a.side(b.from), a.side(b.to), along_b, whole)
-  blend_is_between(b.side(a.from), b.side(a.to), along_a, whole)
-}
-
 // An upright rectangle, which includes its edges.
 pub data Bounds { low: Point, high: Point }
 
+spec fn Bounds.has(self, point: Point) -> Bool {
+  @low.x <= point.x <= @high.x and @low.y <= point.y <= @high.y
+}
+
 pub fn Bounds.around(points: [Point]) -> Bounds {
   require points.size > 0
+  claim every point in points { result.has(point) }
 
   var low = points[0], high = points[0]
   for point in points {
@@ -110,6 +79,8 @@ pub table OutlineFault | message: Str {
 
 // A polygon that doesn't touch itself. Its corners run clockwise, as the picture shows them.
 pub type Outline { pub readonly corners: List<Point>, pub readonly bounds: Bounds }
+  claim @corners.size >= 3
+  claim every corner in @corners { @bounds.has(corner) }
 
 // The corners may run either way round, and a corner that repeats the one before it is dropped.
 pub fn Outline.new(points: [Point]) -> Outline {
@@ -168,6 +139,12 @@ pub fn Outline.contains(self, point: Point) -> Bool {
 
 // Whether the line through these points touches any of the outline's edges.
 pub fn Outline.is_touched_by(self, line: [Point]) -> Bool {
+  claim result == any at in 1..line.size {
+    any index in 0..@corners.size {
+      Segment { from: line[at - 1], to: line[at] }.touches(@edge(index))
+    }
+  }
+
   for at in 1..line.size {
     segment = Segment { from: line[at - 1], to: line[at] }
     if not segment.bounds().overlaps(@bounds) { continue }
@@ -182,6 +159,13 @@ pub fn Outline.is_touched_by(self, line: [Point]) -> Bool {
 // Whether all of the line is strictly inside the outline.
 pub fn Outline.encloses(self, line: [Point]) -> Bool {
   require line.size >= 2
+  claim if result {
+    every spot: Spot {
+      if spot.is_on(line) { not spot.is_on_edge(@corners) }
+    }
+  } by {
+    if result { clear_line_misses_edges(self, line) }
+  }
 
   @contains(line[0]) and not @is_touched_by(line)
 }
@@ -189,6 +173,13 @@ pub fn Outline.encloses(self, line: [Point]) -> Bool {
 // Whether all of the line is strictly outside the outline.
 pub fn Outline.excludes(self, line: [Point]) -> Bool {
   require line.size >= 2
+  claim if result {
+    every spot: Spot {
+      if spot.is_on(line) { not spot.is_on_edge(@corners) }
+    }
+  } by {
+    if result { clear_line_misses_edges(self, line) }
+  }
 
   not @contains(line[0]) and not @is_touched_by(line)
 }

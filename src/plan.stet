@@ -1,5 +1,6 @@
 // A day's work in the garden: the passes in order, and the route that joins them.
 import ./garden { Garden }
+import ./geometry { Point }
 import ./grid { Cell, Grid }
 import ./ground_lines
 import ./pattern { Pattern }
@@ -7,6 +8,7 @@ import ./plane { Vector, vector }
 import ./ripples
 import ./route { Leg }
 import ./schedule
+import ./spot { Spot }
 import ./stroke { Groove }
 import ./unfinished { Patch }
 
@@ -30,7 +32,9 @@ pub fn make(garden: Garden, pattern: Pattern) -> Plan {
 
   claim if succeeds {
     every pass in result.passes {
-      every groove in pass.grooves { is_in_gravel(garden, groove) }
+      every groove in pass.grooves {
+        is_in_gravel(garden, groove) and stays_on_gravel(garden, groove)
+      }
     }
   }
 
@@ -73,7 +77,19 @@ pub fn Plan.summary(self) -> Text {
   "{passes}, about {unfinished.square_meters(@grid, @unfinished).to_fixed(2)} m² unfinished"
 }
 
+// No part of the groove is on the wall or on a rock's edge.
+spec fn stays_on_gravel(garden: Garden, groove: [Point]) -> Bool {
+  every spot: Spot {
+    if spot.is_on(groove) {
+      not spot.is_on_edge(garden.boundary.corners)
+        and every rock in garden.rocks { not spot.is_on_edge(rock.corners) }
+    }
+  }
+}
+
 fn is_in_gravel(garden: Garden, groove: Groove) -> Bool {
+  claim if result { stays_on_gravel(garden, groove) }
+
   garden.boundary.encloses(groove) and garden.rocks.all(rock => rock.excludes(groove))
 }
 

@@ -1,7 +1,7 @@
 // These try the rules on whole plans, in millimeters, without relying on the grid's own records.
 import random
 import ./garden { Rake }
-import ./geometry { Bounds, Point, Segment }
+import ./geometry { Bounds, Segment }
 import ./pattern { Wishes }
 import ./samples { random_garden, rectangle, yard }
 
@@ -143,6 +143,13 @@ test "a groove that touches a rock or a wall fails the check" {
   from = Point { x: 500, y: 1500 }
   expect is_in_gravel(garden, [from, Point { x: 999, y: 1500 }])
   expect not is_in_gravel(garden, [from, Point { x: each(0, 1000, 2500), y: 1500 }])
+}
+
+test "so does one that touches only with a later piece, or touches only the last rock" {
+  garden = yard([rectangle(4000, 1000, 5000, 2000), rectangle(1000, 1000, 2000, 2000)])
+  start: List<Point> = [Point { x: 500, y: 500 }, Point { x: 500, y: 1500 }]
+  expect is_in_gravel(garden, start + [Point { x: 999, y: 1500 }, start[0]])
+  expect not is_in_gravel(garden, start + [Point { x: each(0, 1000), y: 1500 }, start[0]])
 }
 
 // In the first two, a ring's track is obstructed at a crease. In the last, two strokes both cover
