@@ -125,9 +125,17 @@ fn Outline.touches_itself(self) -> Bool {
 
 // Whether the point is inside. A point on an edge may count either way.
 pub fn Outline.contains(self, point: Point) -> Bool {
+  claim if Spot.of(point).is_inside(@corners) { result }
+  claim if Spot.of(point).is_outside(@corners) { not result }
+
   var is_inside = false
   for index in 0..@corners.size {
+    invariant if not Spot.of(point).is_on_edge(@corners) {
+      is_inside == (Spot.of(point).crossings(@corners, index) % 2 == 1)
+    }
+
     edge = @edge(index)
+    proof beyond_both_ends(edge, Spot.of(point))
     is_level = (edge.from.y > point.y) != (edge.to.y > point.y)
     if is_level and (edge.side(point) > 0) == (edge.to.y > edge.from.y) {
       is_inside = not is_inside
@@ -161,10 +169,10 @@ pub fn Outline.encloses(self, line: [Point]) -> Bool {
   require line.size >= 2
   claim if result {
     every spot: Spot {
-      if spot.is_on(line) { not spot.is_on_edge(@corners) }
+      if spot.is_on(line) { spot.is_inside(@corners) }
     }
   } by {
-    if result { clear_line_misses_edges(self, line) }
+    if result { clear_line_keeps_its_side(self, line) }
   }
 
   @contains(line[0]) and not @is_touched_by(line)
@@ -175,10 +183,10 @@ pub fn Outline.excludes(self, line: [Point]) -> Bool {
   require line.size >= 2
   claim if result {
     every spot: Spot {
-      if spot.is_on(line) { not spot.is_on_edge(@corners) }
+      if spot.is_on(line) { spot.is_outside(@corners) }
     }
   } by {
-    if result { clear_line_misses_edges(self, line) }
+    if result { clear_line_keeps_its_side(self, line) }
   }
 
   not @contains(line[0]) and not @is_touched_by(line)

@@ -32,9 +32,7 @@ pub fn make(garden: Garden, pattern: Pattern) -> Plan {
 
   claim if succeeds {
     every pass in result.passes {
-      every groove in pass.grooves {
-        is_in_gravel(garden, groove) and stays_on_gravel(garden, groove)
-      }
+      every groove in pass.grooves { stays_on_gravel(garden, groove) }
     }
   }
 
@@ -77,12 +75,12 @@ pub fn Plan.summary(self) -> Text {
   "{passes}, about {unfinished.square_meters(@grid, @unfinished).to_fixed(2)} m² unfinished"
 }
 
-// No part of the groove is on the wall or on a rock's edge.
+// Every part of the groove is strictly inside the wall, and strictly outside every rock.
 spec fn stays_on_gravel(garden: Garden, groove: [Point]) -> Bool {
   every spot: Spot {
     if spot.is_on(groove) {
-      not spot.is_on_edge(garden.boundary.corners)
-        and every rock in garden.rocks { not spot.is_on_edge(rock.corners) }
+      spot.is_inside(garden.boundary.corners)
+        and every rock in garden.rocks { spot.is_outside(rock.corners) }
     }
   }
 }

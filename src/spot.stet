@@ -35,3 +35,54 @@ pub spec fn Spot.is_on_edge(self, corners: [Point]) -> Bool {
     @is_between(corners[index], corners[corner_after(corners, index)])
   }
 }
+
+// Whether a ray from here to the right crosses the edge. A corner that's level with the ray counts
+// as above it.
+pub spec fn Spot.is_left_of(self, from: Point, to: Point) -> Bool {
+  (from.y * @scale <= @y < to.y * @scale and @side_of(from, to) > 0)
+    or (to.y * @scale <= @y < from.y * @scale and @side_of(from, to) < 0)
+}
+
+// How many of the polygon's first `edges` edges that ray crosses.
+pub spec fn Spot.crossings(self, corners: [Point], edges: Int) -> Int {
+  claim result >= 0
+  decreases edges
+
+  if not 0 < edges <= corners.size { return 0 }
+  last = edges - 1
+  @crossings(corners, last)
+    + if @is_left_of(corners[last], corners[corner_after(corners, last)]) { 1 } else { 0 }
+}
+
+// Each crossing leads in or out, and the ray ends up outside.
+pub spec fn Spot.is_inside(self, corners: [Point]) -> Bool {
+  not @is_on_edge(corners) and @crossings(corners, corners.size) % 2 == 1
+}
+
+pub spec fn Spot.is_outside(self, corners: [Point]) -> Bool {
+  not @is_on_edge(corners) and @crossings(corners, corners.size) % 2 == 0
+}
+
+// This tries those definitions on a shape whose inside is obvious.
+pub proof fn rectangle_has_the_usual_inside(low: Point, high: Point, spot: Spot) {
+  require low.x < high.x, low.y < high.y, spot.scale > 0
+
+  spec corners = [low, Point { x: high.x, y: low.y }, high, Point { x: low.x, y: high.y }]
+  claim spot.is_inside(corners)
+    == (low.x * spot.scale < spot.x < high.x * spot.scale
+      and low.y * spot.scale < spot.y < high.y * spot.scale)
+  claim spot.is_outside(corners)
+    == not (low.x * spot.scale <= spot.x <= high.x * spot.scale
+      and low.y * spot.scale <= spot.y <= high.y * spot.scale)
+
+  prove spot.is_on_edge(corners)
+    == (spot.is_between(corners[0], corners[1])
+      or spot.is_between(corners[1], corners[2])
+      or spot.is_between(corners[2], corners[3])
+      or spot.is_between(corners[3], corners[0]))
+  prove spot.crossings(corners, 4)
+      == (if spot.is_left_of(corners[1], corners[2]) { 1 } else { 0 })
+        + (if spot.is_left_of(corners[3], corners[0]) { 1 } else { 0 }) by {
+    unfold spot.crossings(corners, 4) 5
+  }
+}

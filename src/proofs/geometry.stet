@@ -129,3 +129,157 @@ proof fn clear_line_misses_edges(outline: Outline, line: [Point]) {
     }
   }
 }
+
+// Whether the spot is as far down as some part of a segment that isn't level.
+spec fn Segment.is_beside(self, spot: Spot) -> Bool {
+  spot.scale > 0
+    and @from.y != @to.y
+    and min(@from.y, @to.y) * spot.scale <= spot.y <= max(@from.y, @to.y) * spot.scale
+}
+
+// It's positive for a spot to the left of the segment's line, and negative for one to the right.
+spec fn Segment.leftness(self, spot: Spot) -> Int {
+  if @to.y > @from.y { spot.side_of(@from, @to) } else { -spot.side_of(@from, @to) }
+}
+
+proof fn beyond_both_ends(segment: Segment, spot: Spot) {
+  claim if segment.is_beside(spot) and spot.x < min(segment.from.x, segment.to.x) * spot.scale {
+    segment.leftness(spot) > 0
+  }
+
+  claim if segment.is_beside(spot) and spot.x > max(segment.from.x, segment.to.x) * spot.scale {
+    segment.leftness(spot) < 0
+  }
+
+  Segment { from, to } = segment
+  if segment.is_beside(spot) {
+    mean_keeps_sign(
+      segment.leftness(spot),
+      from.x * spot.scale - spot.x,
+      to.x * spot.scale - spot.x,
+      (to.y * spot.scale - spot.y).abs(),
+      (spot.y - from.y * spot.scale).abs(),
+      spot.scale,
+    )
+  }
+}
+
+// If a segment is wholly to the left of a line, the spots of that line are to its right.
+proof fn sides_are_opposite(line: Segment, segment: Segment, spot: Spot) {
+  require line.has_on_one_side(segment), spot.side_of(line.from, line.to) == 0
+  claim if segment.is_beside(spot) {
+    line.from.y != line.to.y
+      and segment.leftness(spot) != 0
+      and (segment.leftness(spot) > 0) == (line.leftness(Spot.of(segment.from)) < 0)
+  }
+
+  Segment { from, to } = segment
+  if segment.is_beside(spot) {
+    product = spot.side_of(from, to) * (line.from.y - line.to.y)
+    (first, last) = (line.side(from), line.side(to))
+    (first_weight, last_weight) = (to.y * spot.scale - spot.y, spot.y - from.y * spot.scale)
+    prove product == first * first_weight + last * last_weight
+    if to.y > from.y {
+      mean_keeps_sign(product, first, last, first_weight, last_weight, 1)
+    } else {
+      mean_keeps_sign(-product, first, last, first_weight, last_weight, -1)
+    }
+  }
+}
+
+// Whether the ray passes over the corner as it's carried along the piece, from its start to the
+// spot.
+spec fn is_swept(piece: Segment, spot: Spot, corner: Point) -> Bool {
+  (corner.y > piece.from.y) != (corner.y * spot.scale > spot.y)
+    and piece.leftness(Spot.of(corner)) < 0
+}
+
+// The ray only starts or stops crossing an edge when it passes over one of that edge's corners.
+proof fn crossing_changes_at_corners(piece: Segment, spot: Spot, edge: Segment) {
+  require spot.is_between(piece.from, piece.to), not piece.touches(edge)
+  claim (Spot.of(piece.from).is_left_of(edge.from, edge.to) != spot.is_left_of(edge.from, edge.to))
+    == (is_swept(piece, spot, edge.from) != is_swept(piece, spot, edge.to))
+
+  start = Spot.of(piece.from)
+  swept_is_beside(piece, spot, edge.from)
+  swept_is_beside(piece, spot, edge.to)
+  if piece.has_on_one_side(edge) {
+    sides_are_opposite(piece, edge, start)
+    sides_are_opposite(piece, edge, spot)
+  } else if edge.has_on_one_side(piece) {
+    stays_on_side(edge, piece, spot)
+    sides_are_opposite(edge, piece, Spot.of(edge.from))
+    sides_are_opposite(edge, piece, Spot.of(edge.to))
+  } else {
+    beyond_both_ends(edge, start)
+    beyond_both_ends(edge, spot)
+    beyond_both_ends(piece, Spot.of(edge.from))
+    beyond_both_ends(piece, Spot.of(edge.to))
+  }
+}
+
+proof fn swept_is_beside(piece: Segment, spot: Spot, corner: Point) {
+  require spot.is_between(piece.from, piece.to)
+  claim if (corner.y > piece.from.y) != (corner.y * spot.scale > spot.y) {
+    piece.is_beside(Spot.of(corner))
+  }
+}
+
+// Each corner belongs to two edges, so those changes cancel out all the way round.
+proof fn crossings_change_in_pairs(outline: Outline, piece: Segment, spot: Spot, edges: Size) {
+  require edges <= outline.corners.size, spot.is_between(piece.from, piece.to)
+  require every index in 0..outline.corners.size { not piece.touches(outline.edge(index)) }
+  claim (Spot.of(piece.from).crossings(outline.corners, edges) % 2
+      == spot.crossings(outline.corners, edges) % 2)
+    == (is_swept(piece, spot, outline.corners[0])
+      == is_swept(piece, spot, outline.edge(edges).from))
+  decreases edges
+
+  if edges > 0 {
+    crossings_change_in_pairs(outline, piece, spot, edges - 1)
+    crossing_changes_at_corners(piece, spot, outline.edge(edges - 1))
+  }
+}
+
+spec fn Outline.parity(self, spot: Spot) -> Int { spot.crossings(@corners, @corners.size) % 2 }
+
+proof fn clear_line_keeps_parity(outline: Outline, line: [Point], at: Int, spot: Spot) {
+  require outline.is_clear_of(line), 1 <= at < line.size, spot.is_between(line[at - 1], line[at])
+  claim outline.parity(spot) == outline.parity(Spot.of(line[0]))
+  decreases at
+
+  crossings_change_in_pairs(
+    outline,
+    Segment { from: line[at - 1], to: line[at] },
+    spot,
+    outline.corners.size,
+  )
+  if at > 1 {
+    clear_line_keeps_parity(outline, line, at - 1, Spot.of(line[at - 1]))
+  }
+}
+
+// A line that touches no edge is all inside or all outside, as its first point is.
+proof fn clear_line_keeps_its_side(outline: Outline, line: [Point]) {
+  require outline.is_clear_of(line), line.size >= 2
+  claim not Spot.of(line[0]).is_on_edge(outline.corners)
+  claim every spot: Spot {
+    if spot.is_on(line) {
+      not spot.is_on_edge(outline.corners)
+        and outline.parity(spot) == outline.parity(Spot.of(line[0]))
+    }
+  }
+
+  clear_line_misses_edges(outline, line)
+  prove Spot.of(line[0]).is_between(line[0], line[1])
+  prove Spot.of(line[0]).is_on(line)
+  prove every spot: Spot {
+    every at in 1..line.size {
+      if spot.is_between(line[at - 1], line[at]) {
+        outline.parity(spot) == outline.parity(Spot.of(line[0]))
+      }
+    }
+  } by {
+    clear_line_keeps_parity(outline, line, at, spot)
+  }
+}
