@@ -1,7 +1,11 @@
 // The squares that the gardener walks on. She steps to any of the four beside her.
+part grid_exact, proofs/grid
+
 import vectors { vec2 }
-import ./garden { Garden, InvalidGarden }
-import ./plane { Vector, vector }
+import ./garden { Garden, InvalidGarden, Width }
+import ./geometry { Point }
+import ./plane { Vector }
+import ./spot { Spot }
 
 const cells_per_rake_width = 4
 
@@ -13,7 +17,9 @@ const margin = 2
 pub type Cell = Int
 
 pub type Grid {
-  origin: Vector,
+  left: Int,
+  top: Int,
+  rake_width: Width,
   groove_radius: F64,
   pub readonly cell_size: F64,
   pub readonly columns: Int where it >= 1,
@@ -32,7 +38,9 @@ pub fn Grid.new(garden: Garden) -> Grid {
   half_diagonal = cell_size * 0.7072
   rows = cells_to_span(bounds.high.y - bounds.low.y, width)
   var grid = Grid {
-    origin: vector(bounds.low) - vec2(1.0, 1.0) * F64(margin * width),
+    left: bounds.low.x - margin * width,
+    top: bounds.low.y - margin * width,
+    rake_width: width,
     groove_radius: max(half_diagonal, garden.rake.spacing() / 2.0),
     cell_size,
     columns: cells_to_span(bounds.high.x - bounds.low.x, width),
@@ -59,12 +67,14 @@ fn cells_to_span(length: Int, rake_width: Int) -> Int {
   (length.ceil_div(rake_width) + 2 * margin) * cells_per_rake_width
 }
 
+fn Grid.origin(self) -> Vector { vec2(F64(@left), F64(@top)) }
+
 pub fn Grid.center(self, cell: Cell) -> Vector {
-  @origin + vec2(F64(cell % @columns) + 0.5, F64(cell / @columns) + 0.5) * @cell_size
+  @origin() + vec2(F64(cell % @columns) + 0.5, F64(cell / @columns) + 0.5) * @cell_size
 }
 
 fn Grid.column_and_row(self, position: Vector) -> (Int, Int) {
-  place = ((position - @origin) / @cell_size).map(F64.floor)
+  place = ((position - @origin()) / @cell_size).map(F64.floor)
   column = place.x.to_int(0, @columns - 1) else panic("the position is on the grid")
   row = place.y.to_int(0, 1 << 40) else panic("the position is on the grid")
   (column, row)

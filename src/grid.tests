@@ -1,4 +1,5 @@
-import ./geometry { Point }
+import ./garden { Rake }
+import ./plane { vector }
 import ./samples { rectangle, yard }
 
 fn Grid.at(self, x: Int, y: Int) -> Cell { @cell_at(vec2(F64(x), F64(y))) }
@@ -36,6 +37,21 @@ test "a groove spoils every cell that it touches" (a: InYard, b: InYard, c: InYa
     if (x - (a + c) / 2).abs() > (a - c).abs() / 2 + 60 { continue }
     if not rectangle(x - 50, y - 50, x + 50, y + 50).excludes(groove) { expect raked.has(cell) }
   }
+}
+
+// The claims find a spot's cell in whole numbers, and the picture finds a cell's place in floats.
+test "the exact cells lie along the groove, where the picture has them" (
+  a: InYard,
+  b: InYard,
+  c: InYard,
+  d: InYard,
+  extra_width: u8,
+) {
+  grid = Grid(Garden { ..yard([]), rake: Rake { width: 200 + Int(extra_width), tines: 20 } })
+  groove = [Point { x: a, y: b }, Point { x: c, y: d }]
+  cells = grid.cells_under(groove)
+  expect cells.has(grid.at(a, b)) and cells.has(grid.at(c, d))
+  expect Set.of(grid.cells_raked_by([groove.map(vector)])).has_all(Set.of(cells))
 }
 
 test "steps follow a line one cell at a time" (a: InYard, b: InYard, c: InYard, d: InYard) {
