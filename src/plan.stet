@@ -37,6 +37,7 @@ pub fn make(garden: Garden, pattern: Pattern) -> Plan {
   }
 
   claim if succeeds { route.is_safe(result.grid, result.legs()) }
+  claim if succeeds { result.keeps_off_grooves() }
 
   grid = Grid(garden)
   rings = ripples.strokes(garden, pattern)
@@ -91,15 +92,53 @@ fn is_in_gravel(garden: Garden, groove: Groove) -> Bool {
   garden.boundary.encloses(groove) and garden.rocks.all(rock => rock.excludes(groove))
 }
 
+// Her steps once `done` passes are over: to and along the next, or else back to the gate.
+spec fn Plan.steps_after(self, done: Int) -> [Int] {
+  if 0 <= done < @passes.size { @passes[done].approach + @passes[done].track } else { @way_out }
+}
+
+// She never steps on a cell that holds any part of an earlier pass's groove.
+spec fn Plan.keeps_off_grooves(self) -> Bool {
+  every done in 0..=@passes.size {
+    every earlier in 0..done { @passes[earlier].is_off(@grid, @steps_after(done)) }
+  }
+}
+
+spec fn Pass.is_off(self, grid: Grid, steps: [Int]) -> Bool {
+  every groove in @grooves {
+    every spot: Spot {
+      if spot.is_on(groove) { not steps.has(grid.cell_under(spot)) }
+    }
+  }
+}
+
+spec fn Pass.is_within(self, grid: Grid, cells: [Int]) -> Bool {
+  every groove in @grooves {
+    every spot: Spot {
+      if spot.is_on(groove) { cells.has(grid.cell_under(spot)) }
+    }
+  }
+}
+
 // What each leg rakes comes from the grooves as they're drawn, and not from the scheduler's
 // records.
 fn Plan.legs(self) -> List<Leg> {
-  raking = @passes.map(pass => Leg {
-    steps: pass.approach + pass.track,
-    raked: @grid.cells_raked_by(pass.lines()),
-  })
+  claim result.size == @passes.size + 1
+  claim every done in 0..result.size { result[done].steps == @steps_after(done) }
+  claim every done in 0..@passes.size { @passes[done].is_within(@grid, result[done].raked) }
 
+  raking = @passes.map(pass => Leg { steps: pass.approach + pass.track, raked: pass.raked(@grid) })
   raking + [Leg { steps: @way_out, raked: [] }]
+}
+
+// The cells under its grooves, and the ridges between them. The first list should hold them all,
+// but it's worked out in floats, so the exact cells are added for the proof's sake.
+fn Pass.raked(self, grid: Grid) -> List<Cell> {
+  claim @is_within(grid, result)
+
+  var cells = grid.cells_raked_by(@lines())
+  for groove in @grooves { cells.append(grid.cells_under(groove)) }
+  cells
 }
 
 fn Pass.lines(self) -> List<List<Vector>> { @grooves.map(groove => groove.map(vector)) }

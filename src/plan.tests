@@ -152,6 +152,30 @@ test "so does one that touches only with a later piece, or touches only the last
   expect not is_in_gravel(garden, start + [Point { x: each(0, 1000), y: 1500 }, start[0]])
 }
 
+fn plain_plan(tines: Int) -> Plan {
+  garden = Garden { ..yard([]), rake: Rake { width: 400, tines } }
+  make(garden, pattern.choose(garden, Wishes { seed: 1, lines: :straight, angle: 0 }))
+}
+
+test "a pass rakes its whole strip, with the ridges between its grooves, and little more" {
+  plan = plain_plan(each(1, 2, 4))
+  raked = plan.legs()[0].raked
+  for y in 50..=550 by 100 {
+    for x in 250..=5750 by 100 {
+      cell = plan.grid.cell_at(vector(Point { x, y }))
+      if y < 400 { expect raked.has(cell) }
+      if y > 500 { expect not raked.has(cell) }
+    }
+  }
+}
+
+test "a plan that rakes a strip too early fails the check" {
+  var plan = plain_plan(4)
+  expect route.passes_check(plan.grid, plan.legs())
+  plan.passes[0].grooves = plan.passes[each(1..plan.passes.size)].grooves
+  expect not route.passes_check(plan.grid, plan.legs())
+}
+
 // In the first two, a ring's track is obstructed at a crease. In the last, two strokes both cover
 // the only way through.
 test "one awkward spot doesn't cost her the ground beyond it" {
