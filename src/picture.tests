@@ -1,6 +1,27 @@
-import ./samples { rectangle, yard }
+import ./drawing { read_drawing }
+import ./pattern { Wishes }
+import ./samples { random_garden, rectangle, yard }
 
 test "a rock that sticks out of the garden is shown whole, above the key" {
   frame = Frame.around(yard([rectangle(-2000, 3000, 500, 7000)]), key_rows: 3)
   expect frame.low.x < -2000.0 and frame.key_corner.y > 7000.0
+}
+
+test "the picture shows the garden as it was given, and the very grooves that were checked" (
+  shape: u32,
+  wishes: Wishes,
+  is_bare: Bool,
+) {
+  set_time_limit(120s)
+  site = random_garden(shape)
+  work = plan.make(site, pattern.choose(site, wishes)) catch _ { return }
+  seen = read_drawing(draw(site, work, "", is_bare))
+  expect seen.wall == site.boundary.corners.map(vector)
+  expect seen.rocks == site.rocks.map(rock => rock.corners.map(vector))
+  expect (seen.gateway.center - site.gate).length() < 0.1
+  expect seen.gateway.radius == F64(site.rake.width)
+  expect seen.passes == work.passes.map(pass => pass.grooves.map(groove => groove.map(vector)))
+  for point in seen.wall + seen.rocks.flat_map(rock => rock) + seen.way_out {
+    expect point.max(seen.top_left).min(seen.bottom_right) == point
+  }
 }
