@@ -1,4 +1,5 @@
 import ./drawing { read_drawing }
+import ./keeper
 import ./pattern { Wishes }
 import ./samples { random_garden, rectangle, yard }
 
@@ -24,4 +25,24 @@ test "the picture shows the garden as it was given, and the very grooves that we
   for point in seen.wall + seen.rocks.flat_map(rock => rock) + seen.way_out {
     expect point.max(seen.top_left).min(seen.bottom_right) == point
   }
+}
+
+fn expect_workable_picture(site: Garden, wishes: Wishes) {
+  // plan.tests says when a garden may be refused.
+  work = plan.make(site, pattern.choose(site, wishes)) catch _ { return }
+  keeper.expect_workable(read_drawing(draw(site, work, "", is_bare: false)), site.rake)
+}
+
+test "the keeper can work from the picture of any garden" (shape: u32, wishes: Wishes) {
+  set_time_limit(120s)
+  expect_workable_picture(random_garden(shape), wishes)
+}
+
+test "she can work from it if rocks are in her way, or cut the garden in two" {
+  rocks = each(
+    [rectangle(2000, 2200, 4000, 2600), rectangle(900, 700, 1300, 1100)],
+    [rectangle(-100, 1500, 5680, 2500), rectangle(900, 700, 1300, 1100)],
+    [rectangle(-100, 1900, 6100, 2000), rectangle(2000, 3400, 4000, 3500)],
+  )
+  expect_workable_picture(yard(rocks), Wishes { seed: u32(each(0..3)) })
 }

@@ -1,0 +1,123 @@
+// Follows a picture as the keeper would, with no help from the plan or its grid.
+import ./drawing { Drawing, Line }
+import ./garden { Rake }
+import ./geometry { Bounds, Outline, Point, Segment }
+import ./plane { Vector }
+
+pub fn expect_workable(seen: Drawing, rake: Rake) {
+  expect_one_route(seen)
+  expect_clean_route(seen, rake)
+  expect_tracks_on_their_passes(seen, rake)
+}
+
+// One unbroken line leads from outside the gate, through the numbers in order, and back.
+fn expect_one_route(seen: Drawing) {
+  count = seen.passes.size
+  expect seen.badges.size == count and seen.walks.size == count and seen.tracks.size == count
+
+  doorstep = seen.walk(0)[0]
+  expect (doorstep - seen.gateway.center).length() < seen.gateway.radius
+  expect not is_inside(doorstep, seen.wall)
+    and not seen.rocks.any(rock => is_inside(doorstep, rock))
+
+  var here = doorstep
+  for done, track in seen.tracks {
+    start = seen.badges.first_where(badge => badge.number == done + 1)?.disk.center
+    expect seen.walks[done].first() == here and seen.walks[done].last() == start
+    expect track.first() == start
+    here = track[track.size - 1]
+  }
+
+  expect seen.way_out.first() == here and seen.way_out.last() == doorstep
+}
+
+// That line never crosses a rock, the wall, or a groove that's already there.
+fn expect_clean_route(seen: Drawing, rake: Rake) {
+  // She's still finishing a pass for up to eight steps after its track, and from anywhere in a
+  // cell.
+  step_off = 9.0 * F64(rake.width) / 4.0
+  for done in 0..=seen.passes.size {
+    walk = seen.walk(done)
+    track = seen.tracks.get(done) else walk.last_items(1)
+    expect_no_climbing(seen, walk + track)
+    for earlier, grooves in seen.passes[..done] {
+      after_raking = if earlier == done - 1 { beyond(walk, step_off) } else { walk }
+      expect not grooves.any(groove => meet(after_raking + track, groove))
+    }
+  }
+}
+
+fn expect_no_climbing(seen: Drawing, line: Line) {
+  expect not seen.rocks.any(rock => meet(line, closed(rock)))
+  if not meet(line, closed(seen.wall)) { return }
+
+  points = plane.subdivided(line, seen.gateway.radius / 50.0)
+  for at in 1..points.size {
+    if meet([points[at - 1], points[at]], closed(seen.wall)) {
+      expect (points[at] - seen.gateway.center).length() <= seen.gateway.radius
+    }
+  }
+}
+
+// So each number stands for the pass that it's drawn on. A groove may be a lead of four rake widths
+// beyond where the rake is level, and she keeps half a width back from there.
+fn expect_tracks_on_their_passes(seen: Drawing, rake: Rake) {
+  width = F64(rake.width)
+  for index, grooves in seen.passes {
+    expect grooves.size == rake.tines
+    for point in plane.subdivided(seen.tracks[index], width) {
+      expect grooves.any(groove => distance(point, groove) <= width / 2.0)
+    }
+
+    for point in grooves.flat_map(groove => groove) {
+      expect distance(point, seen.tracks[index]) <= 5.5 * width
+    }
+  }
+}
+
+// Where she goes once `done` passes are over: to the next, or else to the gate.
+fn Drawing.walk(self, done: Size) -> Line { @walks.get(done) else @way_out }
+
+// What's left of a line after this length, which is nothing if it's shorter.
+fn beyond(line: Line, length: F64) -> Line {
+  var left = length
+  for at in 1..line.size {
+    piece = (line[at] - line[at - 1]).length()
+    if piece > left {
+      return [line[at - 1].mix(line[at], left / piece)] + line[at..]
+    }
+
+    left -= piece
+  }
+
+  []
+}
+
+fn closed(outline: Line) -> Line { outline + [outline[0]] }
+
+fn distance(point: Vector, line: Line) -> F64 {
+  var nearest = (point - line[0]).length()
+  for at in 1..line.size {
+    nearest = min(nearest, plane.distance_to_segment(point, line[at - 1], line[at]))
+  }
+
+  nearest
+}
+
+// In tenths of a millimeter, which are the picture's finest unit, so that the proved tests apply.
+fn exact(position: Vector) -> Point { plane.rounded(position * 10.0) }
+
+fn is_inside(point: Vector, corners: Line) -> Bool {
+  outline = Outline(corners.map(exact)) catch _ { panic("a drawn outline is simple") }
+  outline.contains(exact(point))
+}
+
+fn meet(a: Line, b: Line) -> Bool {
+  if not Bounds.around(a.map(exact)).overlaps(Bounds.around(b.map(exact))) { return false }
+  others = pieces(b)
+  pieces(a).any(piece => others.any(other => piece.touches(other)))
+}
+
+fn pieces(line: Line) -> List<Segment> {
+  List.filled_by(line.size - 1, at => Segment { from: exact(line[at]), to: exact(line[at + 1]) })
+}
