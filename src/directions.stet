@@ -59,7 +59,7 @@ fn smoothed(grid: Grid, start: Vector, steps: [Cell], end: Vector) -> List<Vecto
 fn draw_badge(pass: Pass, pass_number: Int, rake_width: F64) -> Html {
   center = pass.spine[0]
   radius = rake_width * 0.3
-  ahead = heading(pass) * radius
+  ahead = heading(pass, rake_width) * radius
   side = ahead.perpendicular() * 0.8
   arrow = path([center + ahead * 0.6 + side, center + ahead * 1.8, center + ahead * 0.6 - side])
   font_size = radius * min(1.2, 2.6 / F64("{pass_number}".size))
@@ -69,8 +69,16 @@ fn draw_badge(pass: Pass, pass_number: Int, rake_width: F64) -> Html {
     """
 }
 
-// The direction of the middle groove where the spine starts. A short pass's spine has none.
-fn heading(pass: Pass) -> Vector {
+// The way that she sets off. It looks half a rake's width ahead, since a pass may start just before
+// a sharp turn.
+fn heading(pass: Pass, rake_width: F64) -> Vector {
+  ways = plane.leading_part(pass.spine, rake_width / 2.0).map(point => point - pass.spine[0])
+  way = ways.max_by(way => way.length()) else panic("a spine has a point")
+  if way.length() >= 1.0 { way.normalize_or_zero() } else { groove_heading(pass) }
+}
+
+// She rakes a short pass from one spot, so this is the direction of its middle groove there.
+fn groove_heading(pass: Pass) -> Vector {
   line = pass.grooves[pass.grooves.size / 2].map(vector)
   spans = List.filled_by(line.size - 1, at => (line[at], line[at + 1]))
   (from, to) = spans.min_by(span => plane.distance_to_segment(pass.spine[0], span.0, span.1))

@@ -1,5 +1,5 @@
 // Follows a picture as the keeper would, with no help from the plan or its grid.
-import ./drawing { Drawing, Line }
+import ./drawing { Badge, Drawing, Line }
 import ./garden { Rake }
 import ./geometry { Bounds, Outline, Point, Segment }
 import ./plane { Vector }
@@ -8,6 +8,7 @@ pub fn expect_workable(seen: Drawing, rake: Rake) {
   expect_one_route(seen)
   expect_clean_route(seen, rake)
   expect_tracks_on_their_passes(seen, rake)
+  expect_arrows_ahead(seen, rake)
 }
 
 // One unbroken line leads from outside the gate, through the numbers in order, and back.
@@ -75,6 +76,27 @@ fn expect_tracks_on_their_passes(seen: Drawing, rake: Rake) {
   }
 }
 
+// Each arrow is within 30 degrees of the way that she sets off. If she rakes a short pass from one
+// spot, it's the way that a groove beside her is drawn.
+fn expect_arrows_ahead(seen: Drawing, rake: Rake) {
+  width = F64(rake.width)
+  for badge in seen.badges {
+    start = badge.disk.center
+    track = plane.subdivided(seen.tracks[badge.number - 1], width / 50.0)
+    ways = plane.leading_part(track, width / 2.0).map(point => point - start)
+    if ways.max_by(way => way.length()) is some(longest) and longest.length() > width / 50.0 {
+      // If the track turns sharply, either side of the turn will do, but not a mere stub.
+      expect ways.any(way => way.length() >= longest.length() / 2.0 and badge.points_along(way))
+    } else {
+      expect seen.passes[badge.number - 1].flat_map(groove => spans(groove)).any(((from, to)) => {
+        plane.distance_to_segment(start, from, to) <= width / 2.0 and badge.points_along(to - from)
+      })
+    }
+  }
+}
+
+fn Badge.points_along(self, way: Vector) -> Bool { @pointing.dot(way.normalize_or_zero()) > 0.866 }
+
 // Where she goes once `done` passes are over: to the next, or else to the gate.
 fn Drawing.walk(self, done: Size) -> Line { @walks.get(done) else @way_out }
 
@@ -119,5 +141,9 @@ fn meet(a: Line, b: Line) -> Bool {
 }
 
 fn pieces(line: Line) -> List<Segment> {
-  List.filled_by(line.size - 1, at => Segment { from: exact(line[at]), to: exact(line[at + 1]) })
+  spans(line).map(((from, to)) => Segment { from: exact(from), to: exact(to) })
+}
+
+fn spans(line: Line) -> List<(Vector, Vector)> {
+  List.filled_by(line.size - 1, at => (line[at], line[at + 1]))
 }

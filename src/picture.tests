@@ -46,3 +46,29 @@ test "she can work from it if rocks are in her way, or cut the garden in two" {
   )
   expect_workable_picture(yard(rocks), Wishes { seed: u32(each(0..3)) })
 }
+
+test "an arrow points ahead even if its pass starts at a crease" {
+  (seed, source) = each(
+    (
+      4104,
+      """
+        \{"boundary": [[1814, 885], [-765, 859], [-1494, -1237]],
+         "rocks": [[[712, 41], [257, -951], [1191, -933]], [[1159, 1175], [1314, 917], [1664, 942]]],
+         "gate": [-947, 335], "rake": \{"width": 252, "tines": 2}}
+        """,
+    ),
+    (
+      1539,
+      """
+        \{"boundary": [[2000, -1500], [2000, 924], [-923, 924]],
+         "rocks": [[[1226, 182], [1403, 134], [1419, 240]], [[1632, -456], [1291, -340], [907, -500]]],
+         "gate": [538, 924], "rake": \{"width": 532, "tines": 1}}
+        """,
+    ),
+  )
+  expect_workable_picture(garden.parse(source), Wishes { seed: u32(seed) })
+}
+
+test "a track may double back just after it starts" {
+  expect_workable_picture(random_garden(1280), Wishes { seed: 0, rings: 3 })
+}
