@@ -30,6 +30,8 @@
 - A pass may be cut in two, shortened or left out to keep the way out open.
 - She starts and stops half a rake's width inside the ends of a pass, and takes at most eight steps
   from there to unraked ground. Footprints on ground that's never raked stay there.
+- A number's arrow points along the first half a rake's width of her track. Where two passes start
+  close together, their numbers shrink, so that neither is hidden.
 - A gate that's given within a rake's width of the boundary is moved onto it. The wall is open for a
   rake's width to each side. A gate with no room to stand outside it is refused.
 - Gravel is unfinished if it's more than one and a half tine spacings, and more than one square, from

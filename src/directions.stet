@@ -9,12 +9,16 @@ import ./svg { number, path }
 pub const walk_color = "#22618f"
 pub const way_out_color = "#1d8a45"
 
+// From a badge's center to its point, in radii.
+const arrow_length = 1.8
+
 pub fn draw(plan: Plan, rake: Rake) -> Html {
   width = F64(rake.width)
+  starts = plan.passes.map(pass => pass.spine[0])
   var tracks = List<Html>(), walks = List<Html>(), badges = List<Html>()
   for index, pass in plan.passes {
     tracks.push("<path d='{path(plane.simplified(pass.spine, width / 50.0))}'/>\n")
-    badges.push(draw_badge(pass, index + 1, width))
+    badges.push(draw_badge(pass, index + 1, badge_radius(starts, index, width), width))
     walks.push("<path d='{walk_path(plan, index, pass.approach, pass.spine[0])}'/>\n")
   }
 
@@ -55,13 +59,25 @@ fn smoothed(grid: Grid, start: Vector, steps: [Cell], end: Vector) -> List<Vecto
   plane.simplified(line, grid.cell_size * 0.4)
 }
 
+// Where passes start close together, their badges shrink, so that neither hides the other's number.
+fn badge_radius(starts: [Vector], own: Size, rake_width: F64) -> F64 {
+  var nearest_squared = F64.infinity()
+  for index, start in starts {
+    if index != own {
+      nearest_squared = min(nearest_squared, (start - starts[own]).length_squared())
+    }
+  }
+
+  min(rake_width * 0.3, nearest_squared.sqrt() / (arrow_length + 1.0))
+}
+
 // A numbered disk where the pass starts, with a point that shows which way to pull.
-fn draw_badge(pass: Pass, pass_number: Int, rake_width: F64) -> Html {
+fn draw_badge(pass: Pass, pass_number: Int, radius: F64, rake_width: F64) -> Html {
   center = pass.spine[0]
-  radius = rake_width * 0.3
   ahead = heading(pass, rake_width) * radius
   side = ahead.perpendicular() * 0.8
-  arrow = path([center + ahead * 0.6 + side, center + ahead * 1.8, center + ahead * 0.6 - side])
+  arrow =
+    path([center + ahead * 0.6 + side, center + ahead * arrow_length, center + ahead * 0.6 - side])
   font_size = radius * min(1.2, 2.6 / F64("{pass_number}".size))
   """
     <path d="{arrow}Z"/><circle cx="{number(center.x)}" cy="{number(center.y)}" r="{number(radius)}"/><text x="{number(center.x)}" y="{number(center.y + font_size * 0.36)}" font-size="{number(font_size)}" fill="#fff">{pass_number}</text>

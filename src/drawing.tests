@@ -6,8 +6,8 @@ pub type Line = List<Vector>
 
 pub data Disk { center: Vector, radius: F64 }
 
-// `pointing` is the unit vector from the disk's center to the tip of its arrow.
-pub data Badge { number: Int, disk: Disk, pointing: Vector }
+// `arrow` leads from the disk's center to its point.
+pub data Badge { number: Int, disk: Disk, arrow: Vector }
 
 // A stripe of color over unfinished ground, with round ends.
 pub data Mark { from: Vector, to: Vector, radius: F64, color: Text }
@@ -72,7 +72,7 @@ fn badges(parts: [Element]) -> List<Badge> {
     Badge {
       number: label.text.to_int() else panic("a badge has a number"),
       disk,
-      pointing: (tip - disk.center).normalize_or_zero(),
+      arrow: tip - disk.center,
     }
   })
 }

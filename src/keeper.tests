@@ -9,6 +9,7 @@ pub fn expect_workable(seen: Drawing, rake: Rake) {
   expect_clean_route(seen, rake)
   expect_tracks_on_their_passes(seen, rake)
   expect_arrows_ahead(seen, rake)
+  expect_legible_numbers(seen, rake)
 }
 
 // One unbroken line leads from outside the gate, through the numbers in order, and back.
@@ -95,7 +96,25 @@ fn expect_arrows_ahead(seen: Drawing, rake: Rake) {
   }
 }
 
-fn Badge.points_along(self, way: Vector) -> Bool { @pointing.dot(way.normalize_or_zero()) > 0.866 }
+fn Badge.points_along(self, way: Vector) -> Bool {
+  @arrow.normalize_or_zero().dot(way.normalize_or_zero()) > 0.866
+}
+
+// No badge reaches another's disk, apart from what's lost in rounding. One that has room is large.
+fn expect_legible_numbers(seen: Drawing, rake: Rake) {
+  width = F64(rake.width)
+  for badge in seen.badges {
+    expect badge.arrow.length() > badge.disk.radius > 0.0
+    var has_room = true
+    for other in seen.badges.filter(other => other.number != badge.number) {
+      apart = (other.disk.center - badge.disk.center).length()
+      expect badge.arrow.length() + other.disk.radius <= apart + 0.5
+      if apart < width { has_room = false }
+    }
+
+    if has_room { expect badge.disk.radius >= width / 4.0 }
+  }
+}
 
 // Where she goes once `done` passes are over: to the next, or else to the gate.
 fn Drawing.walk(self, done: Size) -> Line { @walks.get(done) else @way_out }

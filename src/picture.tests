@@ -72,3 +72,13 @@ test "an arrow points ahead even if its pass starts at a crease" {
 test "a track may double back just after it starts" {
   expect_workable_picture(random_garden(1280), Wishes { seed: 0, rings: 3 })
 }
+
+test "both numbers show if two passes start side by side" {
+  site = garden.parse("""
+    \{"boundary": [[-914, -1500], [2000, 977], [-914, 977]],
+     "rocks": [[[-103, 1004], [-541, 806], [-321, 555], [-44, 678]],
+               [[-552, 756], [-582, 267], [-475, 415]]],
+     "gate": [-914, -881], "rake": \{"width": 433, "tines": 5}}
+    """)
+  expect_workable_picture(site, Wishes { seed: 3294 })
+}
