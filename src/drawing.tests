@@ -25,6 +25,7 @@ pub data Drawing {
   way_out: Line,       // It's empty in a bare picture.
   marks: List<Mark>,
   key: Map<Text, Text>,  // What each color means.
+  layers: List<Text>,    // The elements' ids, from the back to the front.
 }
 
 pub fn read_drawing(svg: Str) -> Drawing {
@@ -44,7 +45,15 @@ pub fn read_drawing(svg: Str) -> Drawing {
     way_out: route.filter(path => path.ids.has("way-out")).flat_map(path => path.line()),
     marks: inside(all, "unfinished").flat_map(path => path.marks()),
     key: key(inside(all, "key")),
+    layers: Set.of(all.flat_map(element => element.ids)).keys(),
   }
+}
+
+// What the key says of the marks that cover this spot.
+pub fn Drawing.meanings_at(self, spot: Vector) -> List<Text> {
+  covering =
+    @marks.filter(mark => plane.distance_to_segment(spot, mark.from, mark.to) <= mark.radius)
+  Set.of(covering.filter_map(mark => @key.get(mark.color).map(meaning => copy meaning))).keys()
 }
 
 fn passes(all: [Element]) -> List<List<Line>> {

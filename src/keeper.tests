@@ -1,4 +1,6 @@
 // Follows a picture as the keeper would, with no help from the plan or its grid.
+import random
+import vectors { vec2 }
 import ./drawing { Badge, Drawing, Line }
 import ./garden { Rake }
 import ./geometry { Bounds, Outline, Point, Segment }
@@ -10,6 +12,8 @@ pub fn expect_workable(seen: Drawing, rake: Rake) {
   expect_tracks_on_their_passes(seen, rake)
   expect_arrows_ahead(seen, rake)
   expect_legible_numbers(seen, rake)
+  expect_bare_ground_marked(seen, rake)
+  expect_marks_on_bare_ground(seen, rake)
 }
 
 // One unbroken line leads from outside the gate, through the numbers in order, and back.
@@ -114,6 +118,44 @@ fn expect_legible_numbers(seen: Drawing, rake: Rake) {
 
     if has_room { expect badge.disk.radius >= width / 4.0 }
   }
+}
+
+// Gravel is unfinished if it's farther than this from every groove.
+fn max_bare(rake: Rake) -> F64 { max(1.5 * rake.spacing(), F64(rake.width) / 4.0) }
+
+// That's judged at the middle of each square, so this allows for half a square's diagonal.
+fn expect_bare_ground_marked(seen: Drawing, rake: Rake) {
+  slack = 0.71 * F64(rake.width) / 4.0 + 1.0
+  grooves = seen.passes.flat_map(pass => pass)
+  edges = (seen.rocks + [seen.wall]).map(closed)
+  size = seen.bottom_right - seen.top_left
+  var rng = random.new(1)
+  for _ in 0..1000 {
+    spot = seen.top_left + size.times(vec2(rng.float(), rng.float()))
+    is_bare = seen.is_gravel(spot)
+      and edges.all(edge => distance(spot, edge) > slack)
+      and grooves.all(groove => distance(spot, groove) > max_bare(rake) + slack)
+    if is_bare { expect not seen.meanings_at(spot).is_empty() }
+  }
+}
+
+// The middle of a mark is bare gravel from end to end, and the key explains its color.
+fn expect_marks_on_bare_ground(seen: Drawing, rake: Rake) {
+  grooves = seen.passes.flat_map(pass => pass)
+  for mark in seen.marks {
+    expect seen.key.get(mark.color) is some(meaning) and meaning.starts_with("unfinished: ")
+    expect mark.radius <= F64(rake.width) / 3.0
+    for spot in [mark.from, mark.to] {
+      expect seen.is_gravel(spot)
+      expect grooves.all(groove => distance(spot, groove) > max_bare(rake) - 0.1)
+    }
+
+    expect not grooves.any(groove => meet([mark.from, mark.to], groove))
+  }
+}
+
+fn Drawing.is_gravel(self, spot: Vector) -> Bool {
+  is_inside(spot, @wall) and not @rocks.any(rock => is_inside(spot, rock))
 }
 
 // Where she goes once `done` passes are over: to the next, or else to the gate.

@@ -1,4 +1,4 @@
-import ./drawing { read_drawing }
+import ./drawing { Drawing, read_drawing }
 import ./keeper
 import ./pattern { Wishes }
 import ./samples { random_garden, rectangle, yard }
@@ -81,4 +81,34 @@ test "both numbers show if two passes start side by side" {
      "gate": [-914, -881], "rake": \{"width": 433, "tines": 5}}
     """)
   expect_workable_picture(site, Wishes { seed: 3294 })
+}
+
+// The strip above the first rock is too narrow to rake, and the second rock cuts off the next one.
+fn divided_yard() -> Drawing {
+  site = yard([rectangle(-100, 300, 6100, 400), rectangle(-100, 1600, 6100, 2000)])
+  wishes = Wishes { seed: 1, rings: 0, lines: :straight, angle: 0 }
+  work = plan.make(site, pattern.choose(site, wishes)) catch _ { panic("the gate has room") }
+  read_drawing(draw(site, work, "", is_bare: false))
+}
+
+test "all of an unfinished area has the color that says why" {
+  seen = divided_yard()
+  for x in 1..6000 by 37 {
+    for y in 1..4000 by 37 {
+      meanings = seen.meanings_at(vec2(F64(x), F64(y)))
+      if y < 300 { expect meanings == ["unfinished: too tight for the rake"] }
+      if 400 < y < 1600 {
+        expect meanings == ["unfinished: no way in or out without stepping on grooves"]
+      }
+
+      if y > 2000 { expect meanings.is_empty() }
+    }
+  }
+}
+
+test "the marks lie over the gravel, and the directions lie over everything" {
+  order: List<Text> = [
+    "wall", "gate", "gravel", "unfinished", "grooves", "rocks", "route", "numbers",
+  ]
+  expect divided_yard().layers.filter(layer => order.has(layer)) == order
 }
