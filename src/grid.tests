@@ -1,6 +1,7 @@
 import ./garden { Rake }
+import ./geometry { Bounds, Outline }
 import ./plane { vector }
-import ./samples { rectangle, yard }
+import ./samples { random_garden, rectangle, yard }
 
 fn Grid.at(self, x: Int, y: Int) -> Cell { @cell_at(vec2(F64(x), F64(y))) }
 
@@ -59,4 +60,39 @@ test "steps follow a line one cell at a time" (a: InYard, b: InYard, c: InYard, 
   steps = grid.steps_along([vec2(F64(a), F64(b)), vec2(F64(c), F64(d))])
   expect steps.first() == grid.at(a, b) and steps.last() == grid.at(c, d)
   for at in 1..steps.size { expect grid.neighbors(steps[at - 1]).has(steps[at]) }
+}
+
+// A cell's corners are whole numbers of quarter millimeters.
+fn quarters(position: Vector) -> Point { plane.rounded(position * 4.0) }
+
+fn in_quarters(outline: Outline) -> Outline {
+  Outline(outline.corners.map(corner => quarters(vector(corner)))) catch _ {
+    panic("it's still simple")
+  }
+}
+
+// The line round a square with the cell's center, which is `scale` times as wide as the cell.
+fn Grid.rim(self, cell: Cell, scale: F64) -> List<Vector> {
+  corners = [vec2(-1.0, -1.0), vec2(1.0, -1.0), vec2(1.0, 1.0), vec2(-1.0, 1.0), vec2(-1.0, -1.0)]
+  corners.map(corner => @center(cell) + corner * (scale * @cell_size / 2.0))
+}
+
+// This judges by the exact tests, which are proved, where the grid goes by distances in floats.
+test "no open cell has any rock or wall in it, and one with room to spare is open" (shape: u32) {
+  garden = random_garden(shape)
+  grid = Grid(garden) catch _ { return }  // plan.tests says when a garden may be refused.
+  wall = in_quarters(garden.boundary)
+  rocks = garden.rocks.map(in_quarters)
+  for cell, is_open in grid.is_open {
+    rim = grid.rim(cell, if is_open { 1.0 } else { 1.5 })
+    exact = rim.map(quarters)
+    square = Bounds.around(exact)
+    is_clear = rocks.all(
+      rock => rock.excludes(exact) and not square.overlaps(Bounds.around(rock.corners[..1]))
+    )
+    is_in_gateway = rim.all(corner => (corner - garden.gate).length() <= F64(garden.rake.width))
+    expect is_open == (is_clear and (wall.encloses(exact) or is_in_gateway))
+  }
+
+  expect grid.is_open[grid.gate] and wall.excludes(grid.rim(grid.gate, 1.0).map(quarters))
 }
