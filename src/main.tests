@@ -1,11 +1,17 @@
 // These tests run the real main on a simulated machine.
+import vectors { vec2 }
 import server/scenarios { CommandResult, read_file, run_command }
+import ./drawing { Line, read_drawing }
+import ./garden { Rake }
+import ./keeper
 
 const yard = """
   \{"boundary": [[0, 0], [4000, 0], [4000, 3000], [0, 3000]],
    "rocks": [[[1700, 1200], [2300, 1200], [2000, 1700]]],
    "gate": [2000, 3000], "rake": \{"width": 400, "tines": 4}}
   """
+
+const courtyard: Str = embed "../gardens/courtyard.json"
 
 fn with_tool(scene: fn()) {
   scenarios.run(main, autostart: false, files: [("yard", yard)], scene)
@@ -75,5 +81,53 @@ test "a fresh pattern can be made again from the seed that's reported" with scen
   with_tool(() => {
     fresh = run_command("yard")
     expect run_command("yard --{fresh.stderr.cut(':').0}") == fresh
+  })
+}
+
+test "she gets a picture of the garden in her file, which she can work from" with scenarios {
+  set_time_limit(120s)
+  with_tool(() => {
+    seen = read_drawing(run_command("- --seed {each(1, 4)}", input: courtyard).stdout)
+    expect seen.wall.size == 6 and seen.wall[2] == vec2(9600.0, 3800.0)
+    expect seen.rocks.map(rock => rock.size) == [8, 5, 5, 7]
+    expect seen.rocks[3].has(vec2(7900.0, -200.0))
+    expect seen.gateway.center == vec2(0.0, 6000.0)
+    keeper.expect_workable(seen, Rake { width: 300, tines: 4 })
+  })
+}
+
+fn grooves(options: Str) -> List<Line> {
+  read_drawing(run_command("yard {options}").stdout).passes.flat_map(pass => pass)
+}
+
+test "the lines have the shape and direction that she asks for, whatever the seed" with scenarios {
+  with_tool(() => {
+    seed = each(0..4)
+    diagonals = grooves("--seed {seed} --rings 0 --lines straight --angle 45")
+    expect diagonals.size > 20
+    for groove in diagonals {
+      span = groove[groove.size - 1] - groove[0]
+      expect groove.size == 2 and span.x.is_near(span.y, 2.0)
+    }
+
+    expect grooves("--seed {seed} --rings 0 --lines wavy --angle 0").any(groove => groove.size > 9)
+  })
+}
+
+test "each run without a seed gets a fresh one" with scenarios {
+  with_tool(() => {
+    expect Set.of(List.filled_by(3, _ => run_command("yard --bare").stderr)).size == 3
+  })
+}
+
+test "the summary gives all of the unfinished area" with scenarios {
+  // The rock cuts off 4 by 1.2 meters.
+  divided = yard.replace(
+    "[1700, 1200], [2300, 1200], [2000, 1700]",
+    "[-9, 1200], [4009, 1200], [4009, 1400], [-9, 1400]",
+  )
+  with_tool(() => {
+    run = run_command("- --seed 1 --rings 0 --lines straight --angle 90", input: divided)
+    expect run.stderr == "seed 1: 10 passes, about 4.80 m² unfinished\n"
   })
 }

@@ -6,6 +6,11 @@ gardens=$(dirname "$0")/../gardens
 for garden in "$gardens"/*.json; do
   "$PROGRAM" "$garden" -o out.svg
   grep -q '</svg>' out.svg
+
+  # Another process makes the same picture from the same seed.
+  "$PROGRAM" "$garden" --seed 7 -o first.svg
+  "$PROGRAM" "$garden" --seed 7 -o second.svg
+  cmp first.svg second.svg
 done
 
 code=0
