@@ -19,7 +19,8 @@
 7. The same garden, seed and options give the same picture.
 
 ## Other rules
-- Grooves keep half a tine spacing from rocks and walls.
+- Grooves keep half a tine spacing from rocks and walls. That's measured every half spacing or so
+  along a groove, so a sharp corner may come up to a fifth nearer, and rounding may take 1.5 mm more.
 - When the rake is tipped, a tine goes on for at most four rake widths after another is lifted.
 - The seed gives a rock one to three rings, and gives as many to rocks whose ripples might meet.
   `--rings` takes 0 to 255.

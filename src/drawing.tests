@@ -163,6 +163,7 @@ fn Element.line(self) -> Line {
 }
 
 fn Element.marks(self) -> List<Mark> {
+  if @number("opacity") < 0.5 { panic("a mark can be seen") }
   @lines().map(line => {
     [from, to] = line else panic("a mark is straight")
     Mark { from, to, radius: @number("stroke-width") / 2.0, color: @get("stroke") }

@@ -35,3 +35,9 @@ test "lines stop at ripples and walls" {
     expect garden.boundary.encloses(groove) and first_ring.excludes(groove)
   }
 }
+
+test "a line that's cut off ends half a spacing from the outer ring's strip" {
+  level = grooves(yard([rectangle(2000, 1500, 3000, 2500)]), :straight, 0)
+    .filter(groove => groove[0].y == 1950)
+  expect level.map(groove => groove.map(point => point.x)) == [[50, 1550], [3450, 5950]]
+}

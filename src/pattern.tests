@@ -18,3 +18,10 @@ test "a wish changes only what it names" (seed: u32) {
   expect choose(yard(rocks), Wishes { seed, lines: :wavy }) == Pattern { ..free, lines: :wavy }
   expect choose(yard(rocks), Wishes { seed, angle: 0 }) == Pattern { ..free, heading: 0.0 }
 }
+
+test "the lines most often follow the longest wall" {
+  slopes =
+    List.filled_by(200, seed => choose(yard([]), Wishes { seed: u32(seed) }).heading.sin().abs())
+  along = slopes.count(slope => slope < 0.01)
+  expect along > slopes.count(slope => slope > 0.99) and along > 60
+}

@@ -4,6 +4,7 @@ import ./garden { Rake }
 import ./geometry { Bounds, Segment }
 import ./pattern { Wishes }
 import ./samples { random_garden, rectangle, yard }
+import ./stroke
 
 fn segments(line: [Point]) -> List<Segment> {
   List.filled_by(line.size - 1, at => Segment { from: line[at], to: line[at + 1] })
@@ -22,21 +23,25 @@ fn nearest_end(a: Segment, b: Segment) -> F64 {
   )
 }
 
+// Half a spacing is kept at points that are about half a spacing apart, so a sharp corner can come
+// nearer to the chord between two of them.
 fn expect_clear_grooves(garden: Garden, plan: Plan) {
+  clearance = 0.41 * garden.rake.spacing() - stroke.max_stray
   edges = garden.boundary.edges() + garden.rocks.flat_map(rock => rock.edges())
   for pass in plan.passes {
     expect pass.grooves.size == garden.rake.tines
     for segment in pass.grooves.flat_map(groove => segments(groove)) {
-      expect edges.all(edge => nearest_end(segment, edge) >= garden.rake.spacing() / 4.0)
+      expect edges.all(edge => nearest_end(segment, edge) >= clearance)
     }
   }
 }
 
+// A groove is tried against itself too.
 fn expect_no_crossings(plan: Plan) {
   grooves = plan.passes.flat_map(pass => pass.grooves)
   bounds = grooves.map(groove => Bounds.around(groove))
   for index, groove in grooves {
-    for earlier in 0..index {
+    for earlier in 0..=index {
       if not bounds[index].overlaps(bounds[earlier]) { continue }
       others = segments(grooves[earlier])
       for a in segments(groove) {

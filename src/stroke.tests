@@ -23,3 +23,11 @@ test "a dent isn't worth raking" {
   expect Stroke { body: poses([0, 50]) }.is_long_enough(rake)
   expect not Stroke { body: poses([0, 49]) }.is_long_enough(rake)
 }
+
+test "she starts and stops half a rake's width inside the ends, or else stands in the middle" {
+  rake = Rake { width: 400, tines: 1 }
+  long = Stroke { body: poses(List.filled_by(11, at => at * 100)) }
+  expect long.walked_line(rake).map(point => point.x)
+    == [200.0, 300.0, 400.0, 500.0, 600.0, 700.0, 800.0]
+  expect Stroke { body: poses([0, 150, 300]) }.walked_line(rake) == [vec2(150.0, 0.0)]
+}
