@@ -112,3 +112,18 @@ test "the marks lie over the gravel, and the directions lie over everything" {
   ]
   expect divided_yard().layers.filter(layer => order.has(layer)) == order
 }
+
+test "she can work from it with the smallest rakes, or one that's wider than the garden" {
+  site = Garden {
+    boundary: rectangle(0, 0, 300, 200),
+    rocks: [rectangle(100, 80, 130, 81)],
+    gate: vec2(0.0, 100.0),
+    rake: each(
+      Rake { width: 10, tines: 1 },
+      Rake { width: 70, tines: 7 },
+      Rake { width: 1000, tines: 2 },
+    ),
+  }
+
+  expect_workable_picture(site, Wishes { seed: u32(each(0..4)) })
+}

@@ -191,3 +191,21 @@ test "one awkward spot doesn't cost her the ground beyond it" {
   expect unfinished.square_meters(plan.grid, plan.unfinished) <= most_unfinished
   expect_rules(garden, wishes)
 }
+
+test "the rules hold at the far ends of the coordinates, and with the widest rake" {
+  (low, high, width) = each(
+    (-1_000_000, -997_000, 400),
+    (997_000, 1_000_000, 400),
+    (-1_000_000, 1_000_000, 1_000_000),
+    (-1_000_000, 1_000_000, 300_000),
+  )
+  middle = (low + high) / 2
+  garden = Garden {
+    boundary: rectangle(low, low, high, high),
+    rocks: [rectangle(middle, low, middle + 100, middle)],
+    gate: vector(Point { x: each(low, high), y: middle }),
+    rake: Rake { width, tines: 3 },
+  }
+
+  expect_rules(garden, Wishes { seed: u32(each(0..3)) })
+}
