@@ -24,14 +24,7 @@ pub fn Grid.cells_under(self, line: [Point]) -> List<Cell> {
 
   var cells = List<Cell>()
   for at in 1..line.size {
-    invariant every spot: Spot {
-      every done in 1..at {
-        if spot.is_between(line[done - 1], line[done]) { cells.has(@cell_under(spot)) }
-      }
-    }
-
     (from, to) = (line[at - 1], line[at])
-    prove every spot: Spot { spot.is_between(from, to) == spot.is_between(to, from) }
     cells.append(if from.y <= to.y { @cells_down(from, to) } else { @cells_down(to, from) })
   }
 

@@ -80,9 +80,4 @@ pub proof fn rectangle_has_the_usual_inside(low: Point, high: Point, spot: Spot)
       or spot.is_between(corners[1], corners[2])
       or spot.is_between(corners[2], corners[3])
       or spot.is_between(corners[3], corners[0]))
-  prove spot.crossings(corners, 4)
-      == (if spot.is_left_of(corners[1], corners[2]) { 1 } else { 0 })
-        + (if spot.is_left_of(corners[3], corners[0]) { 1 } else { 0 }) by {
-    unfold spot.crossings(corners, 4) 5
-  }
 }

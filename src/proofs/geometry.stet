@@ -178,7 +178,6 @@ proof fn sides_are_opposite(line: Segment, segment: Segment, spot: Spot) {
     product = spot.side_of(from, to) * (line.from.y - line.to.y)
     (first, last) = (line.side(from), line.side(to))
     (first_weight, last_weight) = (to.y * spot.scale - spot.y, spot.y - from.y * spot.scale)
-    prove product == first * first_weight + last * last_weight
     if to.y > from.y {
       mean_keeps_sign(product, first, last, first_weight, last_weight, 1)
     } else {
@@ -271,8 +270,6 @@ proof fn clear_line_keeps_its_side(outline: Outline, line: [Point]) {
   }
 
   clear_line_misses_edges(outline, line)
-  prove Spot.of(line[0]).is_between(line[0], line[1])
-  prove Spot.of(line[0]).is_on(line)
   prove every spot: Spot {
     every at in 1..line.size {
       if spot.is_between(line[at - 1], line[at]) {

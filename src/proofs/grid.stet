@@ -47,6 +47,9 @@ proof fn slope_is_within_columns(
     x = cells_per_rake_width * (spot.x - grid.left * spot.scale)
     y = cells_per_rake_width * (spot.y - grid.top * spot.scale)
     depth = y - start.y * spot.scale
+
+    // The spot's x follows from its depth as `entry` and `exit` do, and its depth is between
+    // theirs.
     prove x * drop == start.x * drop * spot.scale + (end.x - start.x) * depth
     prove row * grid.rake_width * spot.scale <= y <= (row + 1) * grid.rake_width * spot.scale
     prove start.y * spot.scale <= y <= end.y * spot.scale
@@ -93,7 +96,5 @@ proof fn floor_keeps_order(a: Int, b: Int, c: Int, d: Int, size: Int) {
   claim a.floor_div(size * b) <= c.floor_div(size * d)
 
   quotient = a.floor_div(size * b)
-  prove quotient * size * b <= a
   prove quotient * size * b * d <= c * b
-  prove quotient * size * d <= c
 }
