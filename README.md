@@ -37,7 +37,8 @@ takes about a minute and 1.3 GB. A narrower rake or more tines cost more.
 ## Reading the picture
 Start at the gate, and follow the blue dots to pass 1. Walk backward the way that its number points,
 pulling the rake over your footprints, and follow the dots to the next number. After the last pass,
-the green line leads back to the gate.
+the green line leads back to the gate. Numbers that are crowded together are drawn smaller, so you
+may have to zoom in.
 
 Amber ground is too tight for the rake. Red ground has room for it, but you can't get there, or you
 need it to walk out on.
@@ -45,21 +46,26 @@ need it to walk out on.
 ## What's proved and what's tested
 **Proved**
 - Every pass of a plan has exactly one groove for each tine.
-- The route check accepts just those routes that go from the gate and back to it, a square at a
-  time, over open squares that no earlier pass has raked. On such a route, you can stop after any
-  pass and still walk to the gate over unraked squares.
-- The test for whether a piece of a groove touches an edge of a rock or the wall misses no contact.
+- If a groove passes the groove check, all of it is inside the wall and outside every rock, and none
+  of it is on an edge. That covers every piece of it, and the places between whole millimeters.
+- If a plan passes the route check, its steps go from the gate and back to it, one open square at a
+  time, and never onto a square that holds any part of an earlier pass's groove. You can stop after
+  any pass, and still walk to the gate over such squares.
 
-**Checked on every run.** The layout and the ordering aren't proved. It's proved that no plan is
-returned unless it passes these checks, and one that failed would stop the program with no picture.
-- No groove touches a rock or the wall, or starts inside a rock or outside the garden.
-- The route passes the route check.
+**Checked on every run.** The layout and the ordering aren't proved, and nor is it proved that they
+always find a plan. It's proved that no plan is returned unless it passes both of those checks. One
+that failed would stop the program with no picture.
 
 **Only tested,** by examples and in generated gardens
-- Telling inside from outside, and working out which squares are open and which a pass rakes. The
-  checks above rely on these.
-- That grooves don't cut across each other, that ripples are evenly spaced and merge, and that each
-  pass is within reach of the route.
-- That ground which can be raked is raked, and that the rest is marked. The order isn't always the
-  shortest, and in a cramped spot it may leave gravel that a cleverer one would finish.
-- Reading the garden, drawing the plan, and getting the same picture from the same seed.
+- That an open square has no rock or wall in it, that the gate's square is just outside the wall, and
+  that the ridges between grooves count as raked. The route check relies on these.
+- The picture, since the proofs stop at the plan. Tests read the SVG back and follow it as you would.
+  It has your garden and the very grooves that were checked. One unbroken route runs through the
+  numbers in order, and crosses no rock, wall or earlier groove, except as you step off the pass that
+  you're finishing. Each number is on its pass, isn't covered, and points the way to go. Bare ground
+  is marked, in the color that says why.
+- That grooves don't cut across each other or themselves, that they keep their distance from rocks
+  and walls, that ripples are evenly spaced and merge, and that each pass is within reach of the route.
+- That ground which can be raked is raked. The order isn't always the shortest, and in a cramped spot
+  it may leave gravel that a cleverer one would finish.
+- Reading the garden and the options, and getting the same picture from the same seed.
