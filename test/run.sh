@@ -18,4 +18,11 @@ code=0
 [ "$code" = 2 ]
 grep -q 'no such file or folder' err
 
+# The picture doesn't replace a garden that comes in on standard input.
+cp "$gardens/temple.json" garden.json
+code=0
+"$PROGRAM" - -o garden.json < garden.json || code=$?
+cmp garden.json "$gardens/temple.json"
+[ "$code" = 2 ]
+
 "$PROGRAM" --help | grep -q usage
