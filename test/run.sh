@@ -18,11 +18,23 @@ code=0
 [ "$code" = 2 ]
 grep -q 'no such file or folder' err
 
-# The picture doesn't replace a garden that comes in on standard input.
+# However the garden's file comes in, and whatever name --out has for it, it's never replaced.
 cp "$gardens/temple.json" garden.json
-code=0
-"$PROGRAM" - -o garden.json < garden.json || code=$?
-cmp garden.json "$gardens/temple.json"
-[ "$code" = 2 ]
+ln garden.json hard.json
+ln -s garden.json soft.json
+for input in garden.json hard.json soft.json /dev/stdin -; do
+  for out in garden.json ./garden.json hard.json soft.json; do
+    code=0
+    "$PROGRAM" "$input" -o "$out" < garden.json 2> err || code=$?
+    cmp "$out" "$gardens/temple.json"
+    [ "$code" = 2 ]
+    grep -q "would overwrite the garden's own file" err
+  done
+
+  # Any other file may be.
+  echo old > out.svg
+  "$PROGRAM" "$input" -o out.svg < garden.json
+  grep -q '</svg>' out.svg
+done
 
 "$PROGRAM" --help | grep -q usage
