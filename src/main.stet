@@ -24,13 +24,23 @@ Options is cli.Cli { garden as "GARDEN", out as "-o --out", lines as "--lines" }
 type Failure = invalid_garden(Text) | cannot_start(Text) | write_failed(Text)
 
 fn read_source(options: Options) -> List<u8> {
-  if options.garden.path() is some(input)
-      and options.out is some(out)
-      and io.is_same_file(input, out.path()) {
-    fail Failure.cannot_start("--out would overwrite the garden's own file")
+  if options.garden.path() is some(input) {
+    refuse_overwrite(io.stat(input), options.out)
+    return io.read(input)
   }
 
-  io.reader_or_stdin(options.garden.path()).read_all()
+  redirected = io.open_stdin() else return io.read_stdin()
+  refuse_overwrite(redirected.stat(), options.out)
+  redirected.read_all()
+}
+
+fn refuse_overwrite(input: io.Stat?, out: cli.File?) {
+  if input is some(source)
+      and out is some(file)
+      and io.stat(file.path()) is some(target)
+      and source.is_same_file(target) {
+    fail Failure.cannot_start("--out would overwrite the garden's own file")
+  }
 }
 
 fn run(options: Options) {
