@@ -1,6 +1,6 @@
 import ./geometry { Point }
 import ./pattern { Lines, Wishes }
-import ./samples { rectangle, yard }
+import ./samples { outline, rectangle, yard }
 import ./stroke { Groove }
 
 fn grooves(garden: Garden, lines: Lines, angle: Int) -> List<Groove> {
@@ -19,6 +19,13 @@ test "straight lines fill an empty yard evenly, from wall to wall" {
 test "lanes are spread out to reach both walls" {
   spread = grooves(Garden { ..yard([]), boundary: rectangle(0, 0, 6000, 4270) }, :straight, 0)
   expect spread.size == 40 and spread[0][0].y == 50 and spread[39][0].y == 4220
+}
+
+test "a wall that's 5 mm out of true still gets its lane" {
+  boundary = outline([(0, 0), (6000, 0), (6000, 4270), (0, 4265)])
+  lines = grooves(Garden { ..yard([]), boundary }, :straight, 0)
+  expect lines.size == 40
+  expect lines[39] == [Point { x: 50, y: 4215 }, Point { x: 5950, y: 4215 }]
 }
 
 test "waves swell in the middle and lie flat along the walls" {
