@@ -1,7 +1,9 @@
+import random
+import vectors { vec2 }
 import ./geometry { Outline }
-import ./pattern { Wishes }
+import ./pattern { Lines, Wishes }
 import ./plan
-import ./samples { rectangle, yard }
+import ./samples { outline, rectangle, yard }
 
 // The square meters that are too tight to rake, and those that she couldn't walk out from.
 fn areas(rocks: List<Outline>) -> List<Text> {
@@ -26,4 +28,31 @@ test "ground that a rock cuts off has no way out" {
 
 test "a strip that's narrower than the rake is too tight" {
   expect areas([rectangle(-100, 300, 6100, 800)]) == ["1.80", "0.00"]
+}
+
+// An empty rectangle at any angle, as someone would measure it: at each corner and the middle of
+// each wall, and up to 10 mm out.
+fn measured_yard(shape: u32, degrees: Int) -> Garden {
+  var rng = random.new(shape)
+  size = vec2(F64(rng.between(3000, 6000)), F64(rng.between(3000, 6000)))
+  turn = vec2(F64(degrees).to_radians().cos(), F64(degrees).to_radians().sin())
+  boundary = outline(
+    [(0, 0), (1, 0), (2, 0), (2, 1), (2, 2), (1, 2), (0, 2), (0, 1)].map(((x, y)) => {
+      error = vec2(F64(rng.between(-10, 10)), F64(rng.between(-10, 10)))
+      corner = plane.rounded((size.times(vec2(F64(x), F64(y))) / 2.0 + error).rotate(turn))
+      (corner.x, corner.y)
+    })
+  )
+
+  Garden { ..yard([]), boundary, gate: plane.vector(boundary.corners[1]) }
+}
+
+test "an empty yard is finished, even if its walls are a little out of true" (
+  shape: u32,
+  seed: u32,
+  lines: Lines,
+  angle: pattern.Angle,
+) {
+  garden = measured_yard(shape, angle)
+  expect plan.make(garden, pattern.choose(garden, Wishes { seed, lines, angle })).unfinished == []
 }
