@@ -26,7 +26,8 @@
   `--rings` takes 0 to 255.
 - Ripples go by straight distance, so one can come from a rock beyond the wall or round a corner.
 - Ground lines most often follow the longest wall. They're spread to reach both sides of the garden,
-  and waves flatten toward those sides.
+  and waves flatten toward those sides. Where a side's wall is uneven or a little aslant, the outer
+  lane is set in far enough to clear it.
 - Ripples are raked before the ground lines wherever the way out allows.
 - A pass may be cut in two, shortened or left out to keep the way out open.
 - She starts and stops half a rake's width inside the ends of a pass, and takes at most eight steps

@@ -54,6 +54,48 @@ fn Extent.room_for(self, size: F64) -> Size {
   ((@length + 0.001) / size).floor().to_int(0, 1 << 40) else panic("a garden's size is bounded")
 }
 
+// The stretch that the lanes fill. It's set in at each side, unless that leaves no room for one.
+fn breadth_for_lanes(garden: Garden, across: Vector) -> Extent {
+  whole = Extent(garden, across)
+  near = setback(garden, across)
+  length = whole.length - near - setback(garden, -across)
+  if length >= F64(garden.rake.width) {
+    Extent { start: whole.start + near, length }
+  } else {
+    whole
+  }
+}
+
+// How far the outer lane keeps in from the garden's outermost corner. If the wall there is uneven
+// or aslant, a lane that was flush with that corner would fit nowhere else. So it's flush with the
+// corner that lets it rake the most of the strip along that side.
+fn setback(garden: Garden, inward: Vector) -> F64 {
+  width = F64(garden.rake.width)
+  side = Extent(garden, inward).start
+  walls = garden.boundary.edges().map(edge => {
+    (from, to) = (vector(edge.from), vector(edge.to))
+    Wall {
+      depth: max(from.dot(inward), to.dot(inward)) - side,
+      span: (to - from).cross(inward).abs(),
+    }
+  })
+
+  var best = 0.0, most_raked = 0.0, cleared = 0.0
+  for wall in walls.sorted_by(wall => wall.depth) {
+    cleared += wall.span
+    raked = cleared * (width - wall.depth)
+    if raked > most_raked {
+      best = wall.depth
+      most_raked = raked
+    }
+  }
+
+  best
+}
+
+// How far a wall reaches in from one side of the garden, and how far it runs along that side.
+data Wall { depth: F64, span: F64 }
+
 data Lanes {
   garden: read Garden,
   pattern: read Pattern,
@@ -65,7 +107,7 @@ data Lanes {
 
 fn Lanes.new(garden: Garden, pattern: Pattern) -> Lanes {
   along = vec2(pattern.heading.cos(), pattern.heading.sin())
-  breadth = Extent(garden, along.perpendicular())
+  breadth = breadth_for_lanes(garden, along.perpendicular())
   count = breadth.room_for(F64(garden.rake.width))
   Lanes { garden, pattern, along, length: Extent(garden, along), breadth, count }
 }
