@@ -20,6 +20,11 @@ test "a rock on the gate is refused" {
   expect Grid(yard([rectangle(2500, 3900, 3500, 4500)])) fails InvalidGarden { .. }
 }
 
+test "she comes in by the open side of a gateway that a rock has half blocked" {
+  grid = Grid(yard([rectangle(2500, 3800, 3050, 4000), rectangle(3020, 3800, 3050, 4500)]))
+  expect grid.steps_to_gate(1000, 1000) is not none
+}
+
 test "a walk is the shortest one that goes round the rocks" {
   expect Grid(yard([])).steps_to_gate(2950, 1150) == 30
   expect Grid(yard([])).steps_to_gate(2950, 1150, max_steps: 29) is none
