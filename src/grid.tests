@@ -1,3 +1,4 @@
+import random
 import ./garden { Rake }
 import ./geometry { Bounds, Outline }
 import ./plane { vector }
@@ -23,6 +24,27 @@ test "a rock on the gate is refused" {
 test "she comes in by the open side of a gateway that a rock has half blocked" {
   grid = Grid(yard([rectangle(2500, 3800, 3050, 4000), rectangle(3020, 3800, 3050, 4500)]))
   expect grid.steps_to_gate(1000, 1000) is not none
+}
+
+test "if there's a way in from anywhere outside the gate, there's one from where she starts" (
+  seed: u32,
+) {
+  var rng = random.new(seed)
+  for _ in 0..10 {
+    rocks = List.filled_by(3, _ => {
+      (left, top) = (rng.between(2500, 3300), rng.between(3500, 4100))
+      (long, short) = (rng.between(300, 700), rng.between(1, 100))
+      if rng.chance(0.5) {
+        rectangle(left, top, left + long, top + short)
+      } else {
+        rectangle(left, top, left + short, top + long)
+      }
+    })
+
+    grid = Grid(yard(rocks)) catch _ { continue }  // plan.tests says when a garden may be refused.
+    way_out = grid.walk(grid.at(3000, 3000), _ => true, cell => grid.center(cell).y > 4100.0)
+    expect (grid.steps_to_gate(3000, 3000) is none) == (way_out is none)
+  }
 }
 
 test "a walk is the shortest one that goes round the rocks" {
