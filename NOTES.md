@@ -35,7 +35,8 @@
 - A number's arrow points along the first half a rake's width of her track. Where two passes start
   close together, their numbers shrink, so that neither is hidden.
 - A gate that's given within a rake's width of the boundary is moved onto it. The wall is open for a
-  rake's width to each side. A gate with no room to stand outside it is refused.
+  rake's width to each side. A gate with no room to stand outside it is refused. If rocks divide the
+  gateway, she uses the part that leads to the most ground.
 - Gravel is unfinished if it's more than one and a half tine spacings, and more than one square, from
   every groove. That's judged at the middle of each square, so a thinner sliver may go unmarked.
 - A garden that can't be finished, or even entered, still gets its picture and exit code 0.

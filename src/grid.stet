@@ -53,14 +53,39 @@ pub fn Grid.new(garden: Garden) -> Grid {
       and garden.rocks.all(rock => plane.is_well_outside(center, rock, half_diagonal))
   })
 
-  doorstep = grid.cells_near([garden.gate, garden.gate], garden.gateway_radius()).filter(cell => {
+  doorsteps = grid.cells_near([garden.gate, garden.gate], garden.gateway_radius()).filter(cell => {
     grid.is_open[cell] and plane.is_well_outside(grid.center(cell), garden.boundary, half_diagonal)
   })
 
-  gate = doorstep.min_by(cell => (grid.center(cell) - garden.gate).length())
+  gate = grid.best_start(doorsteps.sorted_by(cell => (grid.center(cell) - garden.gate).length()))
     else fail InvalidGarden { message: "there's no room to stand outside the gate" }
   grid.gate = gate
   grid
+}
+
+// Rocks may shut some of these cells out, so this is the first of those that lead to the most
+// ground.
+fn Grid.best_start(self, cells: [Cell]) -> Cell? {
+  var best: Cell? = none, most = 0, reached = Set<Cell>()
+  for start in cells {
+    if reached.has(start) { continue }
+    before = reached.size
+    _ = @walk(
+      start,
+      _ => true,
+      cell => {
+        reached.add(cell)
+        false
+      },
+    )
+
+    if reached.size - before > most {
+      best = start
+      most = reached.size - before
+    }
+  }
+
+  best
 }
 
 fn cells_to_span(length: Int, rake_width: Int) -> Int {
