@@ -1,13 +1,14 @@
 import random
 import vectors { vec2 }
+import ./garden { Rake }
 import ./geometry { Outline }
 import ./pattern { Lines, Wishes }
 import ./plan
 import ./samples { outline, rectangle, yard }
 
 // The square meters that are too tight to rake, and those that she couldn't walk out from.
-fn areas(rocks: List<Outline>) -> List<Text> {
-  garden = yard(rocks)
+fn areas(rocks: List<Outline>, tines: Int = 4) -> List<Text> {
+  garden = Garden { ..yard(rocks), rake: Rake { width: 400, tines } }
   work = plan.make(garden, pattern.choose(garden, Wishes {
     seed: 1,
     rings: 0,
@@ -28,6 +29,10 @@ test "ground that a rock cuts off has no way out" {
 
 test "a strip that's narrower than the rake is too tight" {
   expect areas([rectangle(-100, 300, 6100, 800)]) == ["1.80", "0.00"]
+}
+
+test "such a strip is marked even if the rake has one tine" {
+  expect areas([rectangle(-100, 390, 6100, 400)], tines: 1) == ["1.80", "0.00"]
 }
 
 // An empty rectangle at any angle, as someone would measure it: at each corner and the middle of
