@@ -2,6 +2,7 @@ import random
 import vectors { vec2 }
 import ./garden { Rake }
 import ./geometry { Outline }
+import ./ground_lines
 import ./pattern { Lines, Wishes }
 import ./plan
 import ./samples { outline, rectangle, yard }
@@ -33,6 +34,32 @@ test "a strip that's narrower than the rake is too tight" {
 
 test "such a strip is marked even if the rake has one tine" {
   expect areas([rectangle(-100, 390, 6100, 400)], tines: 1) == ["1.80", "0.00"]
+}
+
+type HandWidth = Int where 250 <= it <= 600
+
+test "a pass that's left out is marked, whatever the rake" (
+  width: HandWidth,
+  angle: pattern.Angle,
+  seed: u32,
+) {
+  garden = Garden { ..yard([]), rake: Rake { width, tines: each(1, 2, 3, 5, 12) } }
+  grid = Grid(garden)
+  lanes =
+    ground_lines.strokes(garden, pattern.choose(garden, Wishes { seed, lines: :straight, angle }))
+  var raked = copy lanes
+  left_out = raked.remove(1 + Int(seed) % (lanes.size - 2))
+  bare = patches(
+    garden,
+    grid,
+    lanes.flat_map(lane => lane.lines()),
+    raked.flat_map(lane => lane.lines()),
+  )
+
+  for spot in left_out.spine() {
+    cell = grid.cell_at(spot)
+    expect bare.any(patch => patch.first <= cell <= patch.last and patch.reason is :no_way_out)
+  }
 }
 
 // An empty rectangle at any angle, as someone would measure it: at each corner and the middle of
