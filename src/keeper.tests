@@ -121,7 +121,10 @@ fn expect_legible_numbers(seen: Drawing, rake: Rake) {
 }
 
 // Gravel is unfinished if it's farther than this from every groove.
-fn max_bare(rake: Rake) -> F64 { max(1.5 * rake.spacing(), F64(rake.width) / 4.0) }
+pub fn max_bare(rake: Rake) -> F64 {
+  square = F64(rake.width) / 4.0
+  if rake.tines < 4 { rake.spacing() / 2.0 + square } else { max(1.5 * rake.spacing(), square) }
+}
 
 // That's judged at the middle of each square, so this allows for half a square's diagonal.
 fn expect_bare_ground_marked(seen: Drawing, rake: Rake) {

@@ -2,6 +2,7 @@
 import random
 import ./garden { Rake }
 import ./geometry { Bounds, Segment }
+import ./keeper
 import ./pattern { Wishes }
 import ./samples { random_garden, rectangle, yard }
 import ./stroke
@@ -92,9 +93,7 @@ fn expect_bare_ground_marked(garden: Garden, plan: Plan) {
     spot = vector(Point { x: rng.between(low.x, high.x), y: rng.between(low.y, high.y) })
     is_bare = plane.is_well_inside(spot, garden.boundary, cell_size + 1.0)
       and garden.rocks.all(rock => plane.is_well_outside(spot, rock, cell_size + 1.0))
-      and grooves.all(
-        groove => distance(spot, groove) > max(1.5 * garden.rake.spacing(), cell_size) + cell_size
-      )
+      and grooves.all(groove => distance(spot, groove) > keeper.max_bare(garden.rake) + cell_size)
     if is_bare { expect is_marked(plan, spot) }
   }
 
@@ -184,7 +183,7 @@ test "a plan that rakes a strip too early fails the check" {
 // In the first two, a ring's track is obstructed at a crease. In the last, two strokes both cover
 // the only way through.
 test "one awkward spot doesn't cost her the ground beyond it" {
-  (seed, most_unfinished) = each((2418, 0.5), (2307, 1.1), (799, 1.3))
+  (seed, most_unfinished) = each((2418, 1.8), (2307, 1.1), (799, 1.3))
   garden = random_garden(u32(seed))
   wishes = Wishes { seed: u32(seed) }
   plan = make(garden, pattern.choose(garden, wishes))

@@ -4,9 +4,6 @@ import ./grid { Cell, Grid }
 import ./plane { Vector }
 import ./stroke { max_stray }
 
-// A finished pattern leaves up to this many tine spacings bare, where it meets a wall at a slant.
-const max_bare = 1.5
-
 pub table Reason | label: Str {
   too_tight      | "too tight for the rake"
   no_way_out     | "no way in or out without stepping on grooves"
@@ -22,7 +19,7 @@ pub fn patches(
   laid_out: [List<Vector>],
   raked: [List<Vector>],
 ) -> List<Patch> {
-  radius = max(max_bare * garden.rake.spacing(), grid.cell_size)
+  radius = max_bare(garden.rake.spacing(), grid.cell_size)
   is_laid_out = cells_near(grid, laid_out, radius - max_stray)
   is_raked = cells_near(grid, raked, radius)
 
@@ -38,6 +35,13 @@ pub fn patches(
   }
 
   patches
+}
+
+// Gravel that's farther than this from every groove is unfinished. A groove's own strip reaches
+// half a spacing, and a finished pattern leaves up to a spacing more where it meets a wall at a
+// slant. That allowance stops at one cell, or it could hide a whole pass of a rake with few tines.
+fn max_bare(spacing: F64, cell_size: F64) -> F64 {
+  max(spacing / 2.0 + min(spacing, cell_size), cell_size)
 }
 
 pub fn square_meters(grid: Grid, patches: [Patch]) -> F64 {

@@ -56,7 +56,7 @@ test "a pass that's left out is marked, whatever the rake" (
     raked.flat_map(lane => lane.lines()),
   )
 
-  for spot in left_out.spine() {
+  for spot in left_out.walked_line(garden.rake) {
     cell = grid.cell_at(spot)
     expect bare.any(patch => patch.first <= cell <= patch.last and patch.reason is :no_way_out)
   }
