@@ -131,3 +131,14 @@ test "the summary gives all of the unfinished area" with scenarios {
     expect run.stderr == "seed 1: 10 passes, about 4.80 m² unfinished\n"
   })
 }
+
+test "a garden that's given in meters by mistake isn't called finished" with scenarios {
+  with_tool(() => {
+    (width, depth) = each((14, 8), (3, 2))
+    run = run_command("- --seed 1", input: """
+      \{"boundary": [[0, 0], [{width}, 0], [{width}, {depth}], [0, {depth}]],
+       "gate": [1, 0], "rake": \{"width": 400}}
+      """)
+    expect run.stderr.starts_with("seed 1: 0 passes, ") and run.stderr.ends_with(" unfinished\n")
+  })
+}

@@ -106,6 +106,15 @@ test "all of an unfinished area has the color that says why" {
   }
 }
 
+test "a crevice between a rock and the wall is marked" {
+  site = yard([rectangle(-100, 45, 6100, 400)])
+  wishes = Wishes { seed: 1, rings: 0, lines: :straight, angle: 0 }
+  seen = read_drawing(draw(site, plan.make(site, pattern.choose(site, wishes)), "", is_bare: false))
+  for x in 1..6000 by 37 {
+    expect seen.meanings_at(vec2(F64(x), 20.0)) == ["unfinished: too tight for the rake"]
+  }
+}
+
 test "the marks lie over the gravel, and the directions lie over everything" {
   order: List<Text> = [
     "wall", "gate", "gravel", "unfinished", "grooves", "rocks", "route", "numbers",
