@@ -1,7 +1,7 @@
 import ./drawing { Drawing, read_drawing }
 import ./keeper
 import ./pattern { Wishes }
-import ./samples { random_garden, rectangle, yard }
+import ./samples { outline, random_garden, rectangle, yard }
 
 test "a rock that sticks out of the garden is shown whole, above the key" {
   frame = Frame.around(yard([rectangle(-2000, 3000, 500, 7000)]), key_rows: 3)
@@ -112,6 +112,26 @@ test "a crevice between a rock and the wall is marked" {
   seen = read_drawing(draw(site, plan.make(site, pattern.choose(site, wishes)), "", is_bare: false))
   for x in 1..6000 by 37 {
     expect seen.meanings_at(vec2(F64(x), 20.0)) == ["unfinished: too tight for the rake"]
+  }
+}
+
+type Gap = Int where 3 <= it <= 300
+type Depth = Int where 500 <= it <= 1000
+
+test "so is one of any width, place and slant" (gap: Gap, left: Depth, right: Depth, seed: u32) {
+  site = yard([
+    outline([(-100, -100), (6100, -100), (6100, right), (-100, left)]),
+    outline([(-100, left + gap), (6100, right + gap), (6100, 1700), (-100, 1700)]),
+  ])
+  work = plan.make(site, pattern.choose(site, Wishes { seed }))
+  marks = read_drawing(draw(site, work, "", is_bare: false)).marks
+  middle =
+    [vec2(-100.0, F64(left)), vec2(6100.0, F64(right))].map(end => end + vec2(0.0, F64(gap) / 2.0))
+  for spot in plane.subdivided(middle, 37.0).filter(spot => 0.0 < spot.x < 6000.0) {
+    // A mark is drawn by squares, so it may stop half a square short.
+    expect marks.any(
+      mark => plane.distance_to_segment(spot, mark.from, mark.to) <= mark.radius + 50.0
+    )
   }
 }
 
