@@ -38,7 +38,9 @@
   rake's width to each side. A gate with no room to stand outside it is refused. If rocks divide the
   gateway, she uses the part that leads to the most ground.
 - Gravel is unfinished if it's more than one and a half tine spacings, and more than one square, from
-  every groove. With fewer than four tines, it's half a spacing plus one square.
-  That's judged at the middle of each square, so a thinner sliver may go unmarked.
+  every groove. With fewer than four tines, it's half a spacing plus one square. That's judged
+  at the middle of each square, and along walls and rocks. A crevice may go unmarked if it's under
+  3 mm wide or half a square long, or within a square and a half more of a groove. One that's marked
+  counts as whole squares in the summary. A plan with no passes is never called finished.
 - A garden that can't be finished, or even entered, still gets its picture and exit code 0.
 - The summary goes to standard error. `--out` may not name the garden's own file.

@@ -13,6 +13,8 @@ const cells_per_rake_width = 4
 // gate, and gives every cell that's ever looked at four neighbors.
 const margin = 2
 
+const half_root_two = 0.7072  // It's rounded up.
+
 // Cells are numbered row by row.
 pub type Cell = Int
 
@@ -35,7 +37,7 @@ pub fn Grid.new(garden: Garden) -> Grid {
   width = garden.rake.width
   bounds = garden.boundary.bounds
   cell_size = F64(width) / F64(cells_per_rake_width)
-  half_diagonal = cell_size * 0.7072
+  half_diagonal = cell_size * half_root_two
   rows = cells_to_span(bounds.high.y - bounds.low.y, width)
   var grid = Grid {
     left: bounds.low.x - margin * width,
@@ -91,6 +93,9 @@ fn Grid.best_start(self, cells: [Cell]) -> Cell? {
 fn cells_to_span(length: Int, rake_width: Int) -> Int {
   (length.ceil_div(rake_width) + 2 * margin) * cells_per_rake_width
 }
+
+// No part of a cell is farther than this from its center.
+pub fn Grid.half_diagonal(self) -> F64 { @cell_size * half_root_two }
 
 fn Grid.origin(self) -> Vector { vec2(F64(@left), F64(@top)) }
 

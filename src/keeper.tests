@@ -142,14 +142,15 @@ fn expect_bare_ground_marked(seen: Drawing, rake: Rake) {
   }
 }
 
-// The middle of a mark is bare gravel from end to end, and the key explains its color.
+// The middle of a mark is on bare gravel or a crevice from end to end, and the key explains its
+// color.
 fn expect_marks_on_bare_ground(seen: Drawing, rake: Rake) {
   grooves = seen.passes.flat_map(pass => pass)
   for mark in seen.marks {
     expect seen.key.get(mark.color) is some(meaning) and meaning.starts_with("unfinished: ")
     expect mark.radius <= F64(rake.width) / 3.0
     for spot in [mark.from, mark.to] {
-      expect seen.is_gravel(spot)
+      expect seen.is_gravel(spot) or seen.has_crevice_near(spot, rake)
       expect grooves.all(groove => distance(spot, groove) > max_bare(rake) - 0.1)
     }
 
@@ -159,6 +160,18 @@ fn expect_marks_on_bare_ground(seen: Drawing, rake: Rake) {
 
 fn Drawing.is_gravel(self, spot: Vector) -> Bool {
   is_inside(spot, @wall) and not @rocks.any(rock => is_inside(spot, rock))
+}
+
+// Whether there's gravel beside a wall or a rock, in the square around this spot.
+fn Drawing.has_crevice_near(self, spot: Vector, rake: Rake) -> Bool {
+  reach = 0.75 * F64(rake.width) / 4.0
+  (@rocks + [@wall]).flat_map(outline => spans(closed(outline))).any(((from, to)) => {
+    aside = (to - from).perpendicular().normalize_or_zero() / 2.0
+    plane.subdivided([from, to], reach / 50.0).any(point => {
+      (point - spot).length() <= reach + 1.5
+        and (@is_gravel(point + aside) or @is_gravel(point - aside))
+    })
+  })
 }
 
 // Where she goes once `done` passes are over: to the next, or else to the gate.

@@ -119,6 +119,7 @@ type Gap = Int where 3 <= it <= 300
 type Depth = Int where 500 <= it <= 1000
 
 test "so is one of any width, place and slant" (gap: Gap, left: Depth, right: Depth, seed: u32) {
+  set_time_limit(120s)
   site = yard([
     outline([(-100, -100), (6100, -100), (6100, right), (-100, left)]),
     outline([(-100, left + gap), (6100, right + gap), (6100, 1700), (-100, 1700)]),

@@ -72,7 +72,7 @@ pub fn make(garden: Garden, pattern: Pattern) -> Plan {
 
 pub fn Plan.summary(self) -> Text {
   passes = @passes.size.with_noun("pass", "passes")
-  if @unfinished.is_empty() { return "{passes}, all finished" }
+  if @unfinished.is_empty() and not @passes.is_empty() { return "{passes}, all finished" }
   "{passes}, about {unfinished.square_meters(@grid, @unfinished).to_fixed(2)} m² unfinished"
 }
 

@@ -1,8 +1,11 @@
 // Finds the gravel that a plan leaves bare, and says why.
 import ./garden { Garden }
 import ./grid { Cell, Grid }
-import ./plane { Vector }
+import ./plane { Vector, vector }
 import ./stroke { max_stray }
+
+// Nearer than this to an edge, rounding could put a position on the wrong side of it.
+const min_clearance = 1.0
 
 pub table Reason | label: Str {
   too_tight      | "too tight for the rake"
@@ -21,11 +24,10 @@ pub fn patches(
 ) -> List<Patch> {
   radius = max_bare(garden.rake.spacing(), grid.cell_size)
   is_laid_out = cells_near(grid, laid_out, radius - max_stray)
-  is_raked = cells_near(grid, raked, radius)
 
   var patches = List<Patch>()
-  for cell in 0..grid.is_open.size {
-    if is_raked[cell] or not is_gravel(garden, grid.center(cell)) { continue }
+  for cell, is_bare in bare_cells(garden, grid, raked, radius) {
+    if not is_bare { continue }
     reason: Reason = if is_laid_out[cell] { :no_way_out } else { :too_tight }
     if patches.last() is some(patch) and patch.last == cell - 1 and patch.reason == reason {
       patches[patches.size - 1].last = cell
@@ -35,6 +37,42 @@ pub fn patches(
   }
 
   patches
+}
+
+// Whether each cell has gravel that's farther than `radius` from every groove.
+fn bare_cells(garden: Garden, grid: Grid, raked: [List<Vector>], radius: F64) -> List<Bool> {
+  is_raked = cells_near(grid, raked, radius)
+  has_bare_middle = List.filled_by(
+    is_raked.size,
+    cell => not is_raked[cell] and is_gravel(garden, grid.center(cell)),
+  )
+
+  // A crevice may miss the middles of its cells, but it runs along a wall or a rock. The rim of an
+  // area that's already been found is left out, so that it isn't counted as larger than it is.
+  var is_bare = copy has_bare_middle
+  is_partly_raked = cells_near(grid, raked, radius + grid.half_diagonal())
+  for spot in gravel_along_edges(garden, grid.cell_size / 2.0) {
+    cell = grid.cell_at(spot)
+    if not is_partly_raked[cell] and not grid.neighbors(cell).any(next => has_bare_middle[next]) {
+      is_bare[cell] = true
+    }
+  }
+
+  is_bare
+}
+
+// Spots of gravel right beside the walls and rocks, at most `step` apart.
+fn gravel_along_edges(garden: Garden, step: F64) -> List<Vector> {
+  var spots = List<Vector>()
+  for edge in garden.boundary.edges() + garden.rocks.flat_map(rock => rock.edges()) {
+    (from, to) = (vector(edge.from), vector(edge.to))
+    aside = (to - from).perpendicular().normalize_or_zero() * 1.5 * min_clearance
+    for point in plane.subdivided([from, to], step) {
+      spots.append([point + aside, point - aside].filter(spot => is_gravel(garden, spot)))
+    }
+  }
+
+  spots
 }
 
 // Gravel that's farther than this from every groove is unfinished. A groove's own strip reaches
@@ -58,6 +96,6 @@ fn cells_near(grid: Grid, lines: [List<Vector>], radius: F64) -> List<Bool> {
 }
 
 fn is_gravel(garden: Garden, position: Vector) -> Bool {
-  plane.is_well_inside(position, garden.boundary, 1.0)
-    and garden.rocks.all(rock => plane.is_well_outside(position, rock, 1.0))
+  plane.is_well_inside(position, garden.boundary, min_clearance)
+    and garden.rocks.all(rock => plane.is_well_outside(position, rock, min_clearance))
 }

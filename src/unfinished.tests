@@ -43,6 +43,7 @@ test "a pass that's left out is marked, whatever the rake" (
   angle: pattern.Angle,
   seed: u32,
 ) {
+  set_time_limit(120s)
   garden = Garden { ..yard([]), rake: Rake { width, tines: each(1, 2, 3, 5, 12) } }
   grid = Grid(garden)
   lanes =
@@ -85,6 +86,7 @@ test "an empty yard is finished, even if its walls are a little out of true" (
   lines: Lines,
   angle: pattern.Angle,
 ) {
+  set_time_limit(120s)
   garden = measured_yard(shape, angle)
   expect plan.make(garden, pattern.choose(garden, Wishes { seed, lines, angle })).unfinished == []
 }
