@@ -37,6 +37,22 @@ fn expect_clear_grooves(garden: Garden, plan: Plan) {
   }
 }
 
+// The claim only counts a pass's grooves, so it would allow a dot, or one groove drawn for two
+// tines. Somewhere along each, the next has to be a spacing away, less what a wave's slope takes.
+fn expect_tines_abreast(rake: Rake, plan: Plan) {
+  spacing = rake.spacing()
+  for pass in plan.passes {
+    for tine, groove in pass.grooves {
+      expect groove.any(point => point != groove[0])
+      next = segments(pass.grooves.get(tine + 1) else continue)
+      expect plane.subdivided(groove.map(vector), spacing / 4.0).any(spot => {
+        next.all(segment => distance(spot, segment) >= 0.85 * spacing - 2.0 * stroke.max_stray)
+          and next.any(segment => distance(spot, segment) <= spacing + 2.0 * stroke.max_stray)
+      })
+    }
+  }
+}
+
 // A groove is tried against itself too.
 fn expect_no_crossings(plan: Plan) {
   grooves = plan.passes.flat_map(pass => pass.grooves)
@@ -116,6 +132,7 @@ fn expect_rules(garden: Garden, wishes: Wishes) {
   }
 
   expect_clear_grooves(garden, plan)
+  expect_tines_abreast(garden.rake, plan)
   expect_no_crossings(plan)
   expect_clean_steps(garden, plan)
   expect_grooves_in_reach(garden, plan)
