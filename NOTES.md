@@ -8,12 +8,24 @@
 - **How much room does she need?** The spec gives only the rake's width, so the walking grid's
   squares are a quarter of that, which is about a foot's width for an ordinary rake. A gap
   that's less than about three quarters of the rake's width may be too narrow for her.
+- **May she step back over the pass that she's finishing?** She may, for up to eight steps, which is
+  two rake widths. That assumes she can reach that far to rake over her footprints, and the picture
+  doesn't show where she has to. Without it, more passes would be cut in two or left out.
+- **How wide is the gate?** The spec gives only the gate, so every wall within a rake's width of it
+  counts as open. That includes a dividing wall that ends beside the gate, and the route may cross it
+  there. The garden's file could give the gate's two posts instead.
+- **Should a narrow wing get lanes of its own?** One set of lanes runs across the whole garden. So a
+  wing that's under two rake widths wide, or a strip beside an inner wall, may be left amber though
+  the rake would fit. Lanes of its own would fill it, but wouldn't line up with the rest.
+- **How large may a garden be?** There's no limit, so a huge one runs out of memory. A limit would
+  refuse it at once, and also refuse some that a large machine could plan.
 
 ## Rules that must always hold
 1. No groove enters a rock or leaves the garden.
 2. Every pass has exactly one groove for each tine.
 3. After every pass, I can still reach the gate over unraked ground.
-4. The route never takes me over raked ground, a rock or a wall, and it starts and ends at the gate.
+4. The route never takes me over an earlier pass, a rock, or a wall outside the gateway, and it starts
+   and ends at the gate.
 5. Grooves may meet, but never cut across one another.
 6. Areas that are left unraked are marked.
 7. The same garden, seed and options give the same picture.
@@ -28,6 +40,7 @@
 - Ground lines most often follow the longest wall. They're spread to reach both sides of the garden,
   and waves flatten toward those sides. Where a side's wall is uneven or a little aslant, the outer
   lane is set in far enough to clear it.
+- A rock whose corners are only a few millimeters apart may get each ring in several passes.
 - Ripples are raked before the ground lines wherever the way out allows.
 - A pass may be cut in two, shortened or left out to keep the way out open.
 - She starts and stops half a rake's width inside the ends of a pass, and takes at most eight steps
@@ -43,4 +56,5 @@
   3 mm wide or half a square long, or within a square and a half more of a groove. One that's marked
   counts as whole squares in the summary. A plan with no passes is never called finished.
 - A garden that can't be finished, or even entered, still gets its picture and exit code 0.
-- The summary goes to standard error. `--out` may not name the garden's own file.
+- The summary goes to standard error. `--out` may not name the garden's own file, even if that's
+  given as `- < FILE`.

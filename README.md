@@ -32,7 +32,8 @@ each other. The gate is a point on the boundary. The rake's width is that of the
 covers. It has five tines unless you say otherwise, and needs at least 10 mm for each.
 
 With that rake, a garden of 25 by 25 m takes under a second, and one of 200 by 200 m with 400 rocks
-takes about a minute and 1.3 GB. A narrower rake or more tines cost more.
+takes about a minute and 1.3 GB. A narrower rake or more tines cost more. There's no limit, so a
+garden that's far larger can run out of memory, with exit code 102.
 
 ## Reading the picture
 Start at the gate, and follow the blue dots to pass 1. Walk backward the way that its number points,
@@ -40,12 +41,13 @@ pulling the rake over your footprints, and follow the dots to the next number. A
 the green line leads back to the gate. Numbers that are crowded together are drawn smaller, so you
 may have to zoom in.
 
-Amber ground is too tight for the rake. Red ground has room for it, but you can't get there, or you
-need it to walk out on.
+Amber ground is too tight for the rake to follow this pattern, though another seed or angle may reach
+it. Red ground has room for the pattern, but no way was found to rake it and still walk out.
 
 ## What's proved and what's tested
 **Proved**
-- Every pass of a plan has exactly one groove for each tine.
+- Every pass of a plan has exactly one groove for each tine. That they lie side by side, a spacing
+  apart, is only tested.
 - If a groove passes the groove check, all of it is inside the wall and outside every rock, and none
   of it is on an edge. That covers every piece of it, and the places between whole millimeters.
 - If a plan passes the route check, its steps go from the gate and back to it, one open square at a
@@ -57,8 +59,9 @@ always find a plan. It's proved that no plan is returned unless it passes both o
 that failed would stop the program with no picture.
 
 **Only tested,** by examples and in generated gardens
-- That an open square has no rock or wall in it, that the gate's square is just outside the wall, and
-  that the ridges between grooves count as raked. The route check relies on these.
+- That an open square has no rock in it, and no wall unless it's in the gateway, that the gate's square
+  is just outside the wall, and that the ridges between grooves count as raked. The route check relies
+  on these. It doesn't look at your steps over the pass that you're raking.
 - The picture, since the proofs stop at the plan. Tests read the SVG back and follow it as you would.
   It has your garden and the very grooves that were checked. One unbroken route runs through the
   numbers in order, and crosses no rock, wall or earlier groove, except as you step off the pass that
@@ -66,6 +69,8 @@ that failed would stop the program with no picture.
   is marked, in the color that says why.
 - That grooves don't cut across each other or themselves, that they keep their distance from rocks
   and walls, that ripples are evenly spaced and merge, and that each pass is within reach of the route.
-- That ground which can be raked is raked. The order isn't always the shortest, and in a cramped spot
-  it may leave gravel that a cleverer one would finish.
-- Reading the garden and the options, and getting the same picture from the same seed.
+- That an empty yard is finished when the lines follow its walls, even if they're a little out of
+  true, and that rocks at the gate don't keep you out if there's a way in. The order isn't always the
+  shortest, and in a cramped spot it may leave out a whole pass that a cleverer one would finish.
+- Reading the garden and the options, getting the same picture from the same seed, and that `--out`
+  doesn't replace the garden's file.
