@@ -55,14 +55,14 @@ fn expect_clean_route(seen: Drawing, rake: Rake) {
 
 fn expect_no_climbing(seen: Drawing, line: Line) {
   expect not seen.rocks.any(rock => meet(line, closed(rock)))
-  if not meet(line, closed(seen.wall)) { return }
-
-  points = plane.subdivided(line, seen.gateway.radius / 50.0)
-  for at in 1..points.size {
-    if meet([points[at - 1], points[at]], closed(seen.wall)) {
-      expect (points[at] - seen.gateway.center).length() <= seen.gateway.radius
-    }
+  for spot in crossings(line, closed(seen.wall)) {
+    expect (spot - seen.gateway.center).length() <= seen.gateway.radius
   }
+}
+
+// Each place where her route meets the boundary.
+pub fn wall_crossings(seen: Drawing) -> List<Vector> {
+  (seen.walks + seen.tracks + [seen.way_out]).flat_map(line => crossings(line, closed(seen.wall)))
 }
 
 // So each number stands for the pass that it's drawn on. A groove may be a lead of four rake widths
@@ -215,6 +215,23 @@ fn meet(a: Line, b: Line) -> Bool {
   if not Bounds.around(a.map(exact)).overlaps(Bounds.around(b.map(exact))) { return false }
   others = pieces(b)
   pieces(a).any(piece => others.any(other => piece.touches(other)))
+}
+
+// The places where the lines meet. Where they run together, that's the ends of the first's piece.
+fn crossings(a: Line, b: Line) -> List<Vector> {
+  var spots = List<Vector>()
+  for (from, to) in spans(a) {
+    for (start, end) in spans(b).filter(((start, end)) => meet([from, to], [start, end])) {
+      slant = (to - from).cross(end - start)
+      if slant == 0.0 {
+        spots.append([from, to])
+      } else {
+        spots.push(from.mix(to, (start - from).cross(end - start) / slant))
+      }
+    }
+  }
+
+  spots
 }
 
 fn pieces(line: Line) -> List<Segment> {

@@ -1,7 +1,7 @@
 // These tests run the real main on a simulated machine.
 import vectors { vec2 }
-import server/scenarios { CommandResult, read_file, run_command }
-import ./drawing { Line, read_drawing }
+import server/scenarios { CommandResult, read_file, run_command, write_file }
+import ./drawing { Drawing, Line, read_drawing }
 import ./garden { Rake }
 import ./keeper
 
@@ -140,5 +140,45 @@ test "a garden that's given in meters by mistake isn't called finished" with sce
        "gate": [1, 0], "rake": \{"width": 400}}
       """)
     expect run.stderr.starts_with("seed 1: 0 passes, ") and run.stderr.ends_with(" unfinished\n")
+  })
+}
+
+// Plans the garden as the keeper would, and returns what she's told and the picture that she gets.
+fn saved_plan(source: Str, options: Str) -> (Text, Drawing) {
+  write_file("garden.json", source)
+  run = run_command("garden.json {options} -o plan.svg")
+  expect run.exit_code == 0 and run.stdout == ""
+  seen = read_drawing(read_file("plan.svg") else panic("the picture was saved"))
+  keeper.expect_workable(seen, garden.parse(source).rake)
+  (run.stderr, seen)
+}
+
+// A dividing wall runs up from the bottom wall, just to the right of the gate.
+fn divided_garden(gate_x: Int, rocks: Str) -> Text {
+  """
+    \{"boundary": [[0, 0], [6000, 0], [6000, 4000], [3050, 4000], [3050, 1200], [2950, 1200],
+                  [2950, 4000], [0, 4000]],
+     "gate": [{gate_x}, 4000], "rake": \{"width": 750}, "rocks": [{rocks}]}
+    """
+}
+
+test "the route keeps out of a dividing wall that ends beside the gate" with scenarios {
+  with_tool(() => {
+    (summary, seen) = saved_plan(divided_garden(2600, ""), "--seed 4")
+    expect summary.starts_with("seed 4: ")
+    expect seen.tracks.any(track => track[0].x > 3050.0)
+    for spot in keeper.wall_crossings(seen) {
+      expect spot.y.is_near(4000.0, 0.01) and 1850.0 <= spot.x <= 2950.0
+    }
+  })
+}
+
+test "if a rock shuts the whole gateway, she doesn't go in by the next wall" with scenarios {
+  shut = divided_garden(2800, "[[1500, 3400], [3000, 3400], [3000, 4020], [1500, 4020]]")
+  with_tool(() => {
+    (summary, seen) = saved_plan(shut, "--seed 1 --lines straight --angle 0")
+    expect summary.starts_with("seed 1: 0 passes")
+    expect keeper.wall_crossings(seen).is_empty()
+    expect seen.way_out.all(spot => spot.y > 4020.0 and 2050.0 < spot.x < 2950.0)
   })
 }
