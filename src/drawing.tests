@@ -9,6 +9,9 @@ pub data Disk { center: Vector, radius: F64 }
 // `arrow` leads from the disk's center to its point.
 pub data Badge { number: Int, disk: Disk, arrow: Vector }
 
+// A wall's color, which reaches this far to each side of a line.
+pub data Masonry { line: Line, reach: F64 }
+
 // A stripe of color over unfinished ground, with round ends.
 pub data Mark { from: Vector, to: Vector, radius: F64, color: Text }
 
@@ -17,6 +20,7 @@ pub data Drawing {
   bottom_right: Vector,
   wall: Line,
   gateway: Disk,
+  over_gateway: List<Masonry>,  // The gateway hides the rest of the wall.
   rocks: List<Line>,
   passes: List<List<Line>>,
   badges: List<Badge>,
@@ -37,6 +41,7 @@ pub fn read_drawing(svg: Str) -> Drawing {
     bottom_right: vec2(view[0] + view[2], view[1] + view[3]),
     wall: with_id(all, "wall").line(),
     gateway: with_id(all, "gate").disk(),
+    over_gateway: over_gateway(all),
     rocks: all.filter(element => element.is_rock()).map(element => element.line()),
     passes: passes(all),
     badges: badges(inside(all, "numbers")),
@@ -54,6 +59,14 @@ pub fn Drawing.meanings_at(self, spot: Vector) -> List<Text> {
   covering =
     @marks.filter(mark => plane.distance_to_segment(spot, mark.from, mark.to) <= mark.radius)
   Set.of(covering.filter_map(mark => @key.get(mark.color).map(meaning => copy meaning))).keys()
+}
+
+fn over_gateway(all: [Element]) -> List<Masonry> {
+  color = with_id(all, "wall").get("stroke")
+  gate = all.find_where(element => element.ids.has("gate")) else panic("there's a gate")
+  all[gate..]
+    .filter(element => element.attributes.get("stroke") == color)
+    .map(wall => Masonry { line: wall.line(), reach: wall.number("stroke-width") / 2.0 })
 }
 
 fn passes(all: [Element]) -> List<List<Line>> {

@@ -1,14 +1,19 @@
 // Follows a picture as the keeper would, with no help from the plan or its grid.
 import random
 import vectors { vec2 }
-import ./drawing { Badge, Drawing, Line }
+import ./drawing { Badge, Disk, Drawing, Line }
 import ./garden { Rake }
 import ./geometry { Bounds, Outline, Point, Segment }
 import ./plane { Vector }
 
+// The picture gives the gate and the route to a tenth of a millimeter.
+const rounding = 0.3
+
 pub fn expect_workable(seen: Drawing, rake: Rake) {
   expect_one_route(seen)
   expect_clean_route(seen, rake)
+  expect_start_outside_gateway(seen)
+  expect_solid_walls_shown(seen)
   expect_tracks_on_their_passes(seen, rake)
   expect_arrows_ahead(seen, rake)
   expect_legible_numbers(seen, rake)
@@ -56,7 +61,87 @@ fn expect_clean_route(seen: Drawing, rake: Rake) {
 fn expect_no_climbing(seen: Drawing, line: Line) {
   expect not seen.rocks.any(rock => meet(line, closed(rock)))
   for spot in crossings(line, closed(seen.wall)) {
-    expect (spot - seen.gateway.center).length() <= seen.gateway.radius
+    expect distance(spot, seen.opening()) <= rounding
+  }
+}
+
+// The part of the wall that's open, from one post to the other.
+fn Drawing.opening(self) -> Line {
+  to_post(@wall.reversed(), @gateway).reversed() + to_post(@wall, @gateway)
+}
+
+// Follows the wall from the gate, a little at a time, until it's a rake's width from the gate or
+// turns by more than 40 degrees.
+fn to_post(wall: Line, gate: Disk) -> Line {
+  walls = spans(closed(wall))
+  first = walls.find_min_by(((from, to)) => plane.distance_to_segment(gate.center, from, to))
+    else panic("a wall has sides")
+  var line: Line = [gate.center]
+  for at in first..first + walls.size {
+    (from, corner) = walls[at % walls.size]
+    for point in plane.subdivided([line[line.size - 1], corner], gate.radius / 400.0) {
+      if (point - gate.center).length() > gate.radius { return line + [point] }
+    }
+
+    line.push(corner)
+    onward = walls[(at + 1) % walls.size].1 - corner
+    cosine = (corner - from).normalize_or_zero().dot(onward.normalize_or_zero())
+    if cosine < (40.0).to_radians().cos() and corner != gate.center { break }
+  }
+
+  line
+}
+
+// Spots of solid wall, each with the direction that leads out of the garden.
+fn Drawing.solid_spots(self) -> List<(Vector, Vector)> {
+  opening = @opening()
+  spans(closed(@wall)).flat_map(((from, to)) => {
+    outward = -(to - from).perpendicular().normalize_or_zero()
+    plane.subdivided([from, to], @gateway.radius / 20.0)
+      .filter(spot => (spot - @gateway.center).length() < 2.0 * @gateway.radius)
+      .filter(spot => distance(spot, opening) > rounding)
+      .map(spot => (spot, outward))
+  })
+}
+
+// She starts with the gateway straight ahead of her, or else it's the wall that's nearest to her.
+fn expect_start_outside_gateway(seen: Drawing) {
+  (doorstep, opening) = (seen.walk(0)[0], seen.opening())
+  is_ahead = spans(opening).any(((from, to)) => {
+    part = (doorstep - from).dot(to - from) / (to - from).length_squared()
+    0.0 <= part <= 1.0
+      and crossings([doorstep, from.mix(to, part)], closed(seen.wall))
+        .all(spot => distance(spot, opening) <= rounding)
+  })
+
+  expect is_ahead or seen.solid_spots().all(((spot, _)) => {
+    (spot - seen.gateway.center).length() > seen.gateway.radius
+      or (spot - doorstep).length() >= distance(doorstep, opening) - rounding
+  })
+}
+
+// The gateway's color hides no solid wall, and no wall is drawn along the gateway.
+fn expect_solid_walls_shown(seen: Drawing) {
+  (gate, opening) = (seen.gateway, seen.opening())
+  for (spot, outward) in seen.solid_spots() {
+    // A wall is rounded off beside a post, so this looks at a fifth of a rake's width only if the
+    // wall doesn't lead to one.
+    is_past_post = spans(closed(seen.wall)).any(((from, to)) => {
+      plane.distance_to_segment(spot, from, to) <= rounding
+        and [from, to].any(end => distance(end, opening) <= rounding)
+    })
+
+    stone = spot + outward * if is_past_post { 0.0 } else { gate.radius / 5.0 }
+    if (stone - gate.center).length() < gate.radius - rounding {
+      expect seen.over_gateway.any(wall => distance(stone, wall.line) <= wall.reach)
+    }
+  }
+
+  for wall in seen.over_gateway {
+    for (from, to) in spans(opening)
+        .filter(((from, to)) => (to - from).length() > gate.radius / 10.0) {
+      expect distance(from.mix(to, 0.5), wall.line) > rounding
+    }
   }
 }
 

@@ -1,7 +1,7 @@
 import ./drawing { Drawing, read_drawing }
 import ./keeper
 import ./pattern { Wishes }
-import ./samples { outline, random_garden, rectangle, yard }
+import ./samples { outline, random_garden, rectangle, walled_garden, yard }
 
 test "a rock that sticks out of the garden is shown whole, above the key" {
   frame = Frame.around(yard([rectangle(-2000, 3000, 500, 7000)]), key_rows: 3)
@@ -36,6 +36,11 @@ fn expect_workable_picture(site: Garden, wishes: Wishes) {
 test "the keeper can work from the picture of any garden" (shape: u32, wishes: Wishes) {
   set_time_limit(120s)
   expect_workable_picture(random_garden(shape), wishes)
+}
+
+test "she can work from it whatever walls are near the gate" (shape: u32, seed: u32) {
+  set_time_limit(120s)
+  expect_workable_picture(walled_garden(shape), Wishes { seed })
 }
 
 test "she can work from it if rocks are in her way, or cut the garden in two" {

@@ -4,7 +4,7 @@ import random
 import vectors { vec2 }
 import ./garden { Garden, Rake }
 import ./geometry { Outline, Point }
-import ./plane
+import ./plane { Vector }
 
 pub fn outline(pairs: [(Int, Int)]) -> Outline {
   Outline(pairs.map(((x, y)) => Point { x, y })) catch _ { panic("a sample's outline is simple") }
@@ -44,6 +44,48 @@ pub fn random_garden(seed: u32) -> Garden {
   gate = plane.vector(wall.from).mix(plane.vector(wall.to), F64(rng.below(4)) / 4.0)
   Garden {
     boundary,
+    rocks,
+    gate,
+    rake: Rake { width: rng.between(250, 600), tines: rng.between(1, 7) },
+  }
+}
+
+// A garden at any angle, with other walls near its gate. A dividing wall, a notch or a wing stands
+// on one side, and the gate is on or beside that, sometimes right at a corner or behind a rock.
+pub fn walled_garden(seed: u32) -> Garden {
+  var rng = random.new(seed)
+  base = F64(rng.between(4, if rng.chance(0.5) { 120 } else { 700 }))
+  depth = F64(rng.between(30, if rng.chance(0.5) { 300 } else { 1200 }))
+  tip = vec2(F64(rng.between(-400, 400)), if rng.chance(0.7) { -depth } else { depth })
+  feature: List<Vector> = if rng.chance(0.5) {
+    [vec2(base, 0.0), tip + vec2(base, 0.0), tip, vec2(0.0, 0.0)]
+  } else {
+    [vec2(base, 0.0), tip, vec2(0.0, 0.0)]
+  }
+
+  sides = [vec2(-1400.0, 0.0), vec2(-1400.0, -2000.0), vec2(1600.0, -2000.0), vec2(1600.0, 0.0)]
+  heading = if rng.chance(0.3) { 0.0 } else { tau * rng.float() }
+  corners = (feature + sides).map(
+    corner => plane.rounded(corner.rotate(vec2(heading.cos(), heading.sin())))
+  )
+
+  at = rng.below(feature.size)
+  from = plane.vector(corners[at])
+  way = plane.vector(
+    corners[(at + if rng.chance(0.5) { 1 } else { corners.size - 1 }) % corners.size]
+  ) - from
+  along = if rng.chance(0.2) { 0.0 } else { rng.float() * min(way.length(), 500.0) }
+  gate = from + way.normalize_or_zero() * along
+
+  var rocks = List<Outline>()
+  for _ in 0..rng.below(3) {
+    center = plane.rounded(gate + vec2(rng.float() - 0.5, rng.float() - 0.5) * 1600.0)
+    size = rng.between(100, 500)
+    rocks.push(star(edit rng, center, size))
+  }
+
+  Garden {
+    boundary: Outline(corners) catch _ { panic("a sample's outline is simple") },
     rocks,
     gate,
     rake: Rake { width: rng.between(250, 600), tines: rng.between(1, 7) },
