@@ -24,7 +24,7 @@ pub fn Rake.clearance(self) -> F64 { @spacing() / 2.0 - 0.01 }
 // The gate is a point on the boundary.
 pub data Garden { boundary: Outline, rocks: List<Outline>, gate: Vector, rake: Rake }
 
-// The wall is open this far to each side of the gate.
+// The gateway reaches at most this far from the gate.
 pub fn Garden.gateway_radius(self) -> F64 { F64(@rake.width) }
 
 pub data InvalidGarden { message: Text }

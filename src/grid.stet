@@ -3,6 +3,7 @@ part grid_exact, proofs/grid
 
 import vectors { vec2 }
 import ./garden { Garden, InvalidGarden, Width }
+import ./gateway { Gateway }
 import ./geometry { Point }
 import ./plane { Vector }
 import ./spot { Spot }
@@ -48,21 +49,31 @@ pub fn Grid.new(garden: Garden) -> Grid {
     columns: cells_to_span(bounds.high.x - bounds.low.x, width),
   }
 
+  gateway = Gateway(garden)
   grid.is_open = List.filled_by(rows * grid.columns, cell => {
     center = grid.center(cell)
-    is_in_gateway = (center - garden.gate).length() + half_diagonal <= garden.gateway_radius()
+    is_in_gateway = gateway.has_room_at(center, half_diagonal)
     (is_in_gateway or plane.is_well_inside(center, garden.boundary, half_diagonal))
       and garden.rocks.all(rock => plane.is_well_outside(center, rock, half_diagonal))
   })
 
-  doorsteps = grid.cells_near([garden.gate, garden.gate], garden.gateway_radius()).filter(cell => {
-    grid.is_open[cell] and plane.is_well_outside(grid.center(cell), garden.boundary, half_diagonal)
-  })
-
-  gate = grid.best_start(doorsteps.sorted_by(cell => (grid.center(cell) - garden.gate).length()))
+  gate = grid.best_start(grid.doorsteps(garden, gateway))
     else fail InvalidGarden { message: "there's no room to stand outside the gate" }
   grid.gate = gate
   grid
+}
+
+// The cells where she could stand outside the gateway, best first. A short gateway may have none
+// straight in front of it, so those that are just past a post come next.
+fn Grid.doorsteps(self, garden: Garden, gateway: Gateway) -> List<Cell> {
+  outside = @cells_near([garden.gate, garden.gate], gateway.radius)
+    .filter(
+      cell => @is_open[cell]
+        and plane.is_well_outside(@center(cell), garden.boundary, @half_diagonal())
+    )
+    .sorted_by(cell => (@center(cell) - garden.gate).length())
+  outside.filter(cell => gateway.is_ahead_of(@center(cell)))
+    + outside.filter(cell => gateway.is_nearest_to(@center(cell)))
 }
 
 // Rocks may shut some of these cells out, so this is the first of those that lead to the most

@@ -2,7 +2,7 @@ import random
 import ./garden { Rake }
 import ./geometry { Bounds, Outline }
 import ./plane { vector }
-import ./samples { random_garden, rectangle, yard }
+import ./samples { outline, random_garden, rectangle, walled_garden, yard }
 
 fn Grid.at(self, x: Int, y: Int) -> Cell { @cell_at(vec2(F64(x), F64(y))) }
 
@@ -24,6 +24,34 @@ test "a rock on the gate is refused" {
 test "she comes in by the open side of a gateway that a rock has half blocked" {
   grid = Grid(yard([rectangle(2500, 3800, 3050, 4000), rectangle(3020, 3800, 3050, 4500)]))
   expect grid.steps_to_gate(1000, 1000) is not none
+}
+
+// A yard with a notch in its bottom wall, from x = 3000 to `right`.
+fn notched_yard(right: Int, gate: Vector) -> Garden {
+  notch = [(right, 4000), (right, 3000), (3000, 3000), (3000, 4000)]
+  Garden {
+    ..yard([]),
+    boundary: outline([(0, 0), (6000, 0), (6000, 4000)] + notch + [(0, 4000)]),
+    gate,
+  }
+}
+
+test "she starts in front of a gate in the side of a notch, even if the other side is nearer" {
+  grid = Grid(notched_yard(3250, vec2(3000.0, 3520.0)))
+  expect grid.center(grid.gate) == vec2(3150.0, 3550.0)
+  expect grid.steps_to_gate(1000, 1000) is not none
+  expect not grid.is_open[grid.at(3250, 3550)]
+}
+
+test "a gate in a notch that's too narrow to stand in is refused" {
+  expect Grid(notched_yard(3100, vec2(3000.0, 3800.0))) fails InvalidGarden { .. }
+}
+
+test "a gateway that's too short to get through isn't refused" {
+  boundary = outline([(0, 0), (6000, 0), (3030, 4000), (3000, 4000)])
+  grid = Grid(Garden { ..yard([]), boundary, gate: vec2(3015.0, 4000.0) })
+  expect grid.center(grid.gate) == vec2(3050.0, 4150.0)
+  expect grid.steps_to_gate(3000, 1000) is none
 }
 
 test "if there's a way in from anywhere outside the gate, there's one from where she starts" (
@@ -104,12 +132,19 @@ fn Grid.rim(self, cell: Cell, scale: F64) -> List<Vector> {
   corners.map(corner => @center(cell) + corner * (scale * @cell_size / 2.0))
 }
 
+// Whether any of the line is on or inside the square with this rim.
+fn reaches_into(line: [Point], rim: [Point]) -> Bool {
+  square = Outline(rim) catch _ { panic("a square is simple") }
+  line.size >= 2 and not square.excludes(line)
+}
+
 // This judges by the exact tests, which are proved, where the grid goes by distances in floats.
 test "no open cell has any rock or wall in it, and one with room to spare is open" (shape: u32) {
-  garden = random_garden(shape)
+  garden = if each(true, false) { random_garden(shape) } else { walled_garden(shape) }
   grid = Grid(garden) catch _ { return }  // plan.tests says when a garden may be refused.
   wall = in_quarters(garden.boundary)
   rocks = garden.rocks.map(in_quarters)
+  solid = Gateway(garden).solid_line().map(quarters)
   for cell, is_open in grid.is_open {
     rim = grid.rim(cell, if is_open { 1.0 } else { 1.5 })
     exact = rim.map(quarters)
@@ -118,6 +153,7 @@ test "no open cell has any rock or wall in it, and one with room to spare is ope
       rock => rock.excludes(exact) and not square.overlaps(Bounds.around(rock.corners[..1]))
     )
     is_in_gateway = rim.all(corner => (corner - garden.gate).length() <= F64(garden.rake.width))
+      and not reaches_into(solid, exact)
     expect is_open == (is_clear and (wall.encloses(exact) or is_in_gateway))
   }
 

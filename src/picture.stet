@@ -3,6 +3,7 @@ import markup
 import vectors { vec2 }
 import ./directions
 import ./garden { Garden, Rake }
+import ./gateway { Gateway }
 import ./geometry { Bounds, Outline }
 import ./plan { Pass, Plan }
 import ./plane { Vector, vector }
@@ -12,6 +13,9 @@ import ./unfinished { Reason }
 const paper = "#f6f2e8"
 const gravel = "#ddd6c4"
 const wall = "#5b4636"
+
+// In rake widths.
+const wall_thickness = 0.35
 
 // The picture's longer side is about this many pixels.
 const pixels = 1400.0
@@ -100,10 +104,22 @@ fn draw_ground(garden: Garden) -> Html {
   width = F64(garden.rake.width)
   outline = outline_path(garden.boundary)
   """
-    <path id="wall" d="{outline}" fill="none" stroke="{wall}" stroke-width="{number(width * 0.7)}" stroke-linejoin="miter"/>
-    <circle id="gate" cx="{number(garden.gate.x)}" cy="{number(garden.gate.y)}" r="{number(garden.gateway_radius())}" fill="#c9c0aa"/>
+    <path id="wall" d="{outline}" fill="none" stroke="{wall}" stroke-width="{number(2.0 * wall_thickness * width)}" stroke-linejoin="miter"/>
+    <circle id="gate" cx="{number(garden.gate.x)}" cy="{number(garden.gate.y)}" r="{number(garden.gateway_radius())}" fill="#c9c0aa"/>{draw_solid_wall(garden)}
     <path id="gravel" d="{outline}" fill="{gravel}"/>
     <clipPath id="inside"><use href="#gravel"/></clipPath>
+    """
+}
+
+// The gate's disk hides any wall that it covers, so the solid wall is drawn again on top. Its
+// corners are cut off, or they could jut across the gateway.
+fn draw_solid_wall(garden: Garden) -> Html {
+  gateway = Gateway(garden)
+  thickness = wall_thickness * F64(garden.rake.width)
+  if gateway.solid_walls_within(gateway.radius + thickness).is_empty() { return "" }
+
+  """
+    <path id="solid-wall" d="{path(gateway.solid_line())}" fill="none" stroke="{wall}" stroke-width="{number(2.0 * thickness)}" stroke-linecap="butt" stroke-linejoin="bevel"/>
     """
 }
 

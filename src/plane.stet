@@ -11,7 +11,7 @@ pub fn distance_to_segment(point: Vector, from: Vector, to: Vector) -> F64 {
   (point - nearest_on_segment(point, from, to)).length()
 }
 
-fn nearest_on_segment(point: Vector, from: Vector, to: Vector) -> Vector {
+pub fn nearest_on_segment(point: Vector, from: Vector, to: Vector) -> Vector {
   span = to - from
   if span.length_squared() == 0.0 { return from }
   from + span * ((point - from).dot(span) / span.length_squared()).clamp(0.0, 1.0)
@@ -28,6 +28,11 @@ pub fn nearest_on_outline(point: Vector, outline: Outline) -> Vector {
   }
 
   nearest
+}
+
+// The radians by which a line turns at a corner. They're positive if it turns clockwise.
+pub fn turn(from: Vector, corner: Vector, to: Vector) -> F64 {
+  (corner - from).cross(to - corner).atan2((corner - from).dot(to - corner))
 }
 
 // Rounds a position, which has to be within the range of coordinates.

@@ -66,14 +66,13 @@ fn guide_around(rock: Outline, radius: F64, step: F64) -> Guide {
   var guide = Guide()
   for index, edge in rock.edges() {
     (from, to) = (vector(edge.from), vector(edge.to))
-    ahead = vector(rock.edge(index + 1).to) - to
     outward = -(to - from).perpendicular().normalize_or_zero()
     edge_steps = plane.parts_in((to - from).length(), step)
     for at in 0..=edge_steps {
       guide.push(Station { origin: from.mix(to, F64(at) / F64(edge_steps)), across: outward })
     }
 
-    turn = (to - from).cross(ahead).atan2((to - from).dot(ahead))
+    turn = plane.turn(from, to, vector(rock.edge(index + 1).to))
     if turn <= 0.0 { continue }
     fan_steps = plane.parts_in(turn * radius, step)
     for at in 1..=fan_steps {
