@@ -1,6 +1,7 @@
 // A day's work in the garden: the passes in order, and the route that joins them.
 import ./garden { Garden }
-import ./geometry { Point }
+import ./gateway { Gateway }
+import ./geometry { Point, Segment }
 import ./grid { Cell, Grid }
 import ./ground_lines
 import ./pattern { Pattern }
@@ -38,6 +39,11 @@ pub fn make(garden: Garden, pattern: Pattern) -> Plan {
 
   claim if succeeds { route.is_safe(result.grid, result.legs()) }
   claim if succeeds { result.keeps_off_grooves() }
+  claim if succeeds {
+    every leg in result.legs() {
+      every cell in leg.steps { has_no_solid_wall(garden, result.grid, cell) }
+    }
+  }
 
   grid = Grid(garden)
   rings = ripples.strokes(garden, pattern)
@@ -63,9 +69,9 @@ pub fn make(garden: Garden, pattern: Pattern) -> Plan {
     panic("a groove was laid over a rock or a wall")
   }
 
-  if not route.passes_check(plan.grid, plan.legs()) {
-    panic("the route that was planned isn't safe")
-  }
+  legs = plan.legs()
+  if not route.passes_check(plan.grid, legs) { panic("the route that was planned isn't safe") }
+  if not is_off_walls(garden, plan.grid, legs) { panic("the route was laid through a wall") }
 
   plan
 }
@@ -90,6 +96,39 @@ fn is_in_gravel(garden: Garden, groove: Groove) -> Bool {
   claim if result { stays_on_gravel(garden, groove) }
 
   garden.boundary.encloses(groove) and garden.rocks.all(rock => rock.excludes(groove))
+}
+
+// Any part of the boundary that's in the cell is in the gateway.
+spec fn has_no_solid_wall(garden: Garden, grid: Grid, cell: Int) -> Bool {
+  every wall in garden.boundary.edges() {
+    every spot: Spot {
+      if spot.is_on([wall.from, wall.to]) and grid.cell_under(spot) == cell {
+        is_gateway(Gateway(garden), wall, grid, cell)
+      }
+    }
+  }
+}
+
+// Whether this is one of the gate's own walls, and all of the cell is within a rake's width of the
+// gate.
+fn is_gateway(gateway: Gateway, wall: Segment, grid: Grid, cell: Cell) -> Bool {
+  gateway.own_walls.has(wall)
+    and (grid.center(cell) - gateway.gate).length() + grid.half_diagonal() <= gateway.radius
+}
+
+fn is_off_walls(garden: Garden, grid: Grid, legs: [Leg]) -> Bool {
+  claim if result {
+    every leg in legs {
+      every cell in leg.steps { has_no_solid_wall(garden, grid, cell) }
+    }
+  }
+
+  gateway = Gateway(garden)
+  walked = Set.of(legs.flat_map(leg => leg.steps))
+  garden.boundary.edges().all(wall => {
+    grid.cells_under([wall.from, wall.to])
+      .all(cell => not walked.has(cell) or is_gateway(gateway, wall, grid, cell))
+  })
 }
 
 // Her steps once `done` passes are over: to and along the next, or else back to the gate.

@@ -4,7 +4,7 @@ import ./garden { Rake }
 import ./geometry { Bounds, Segment }
 import ./keeper
 import ./pattern { Wishes }
-import ./samples { random_garden, rectangle, yard }
+import ./samples { outline, random_garden, rectangle, yard }
 import ./stroke
 
 fn segments(line: [Point]) -> List<Segment> {
@@ -171,6 +171,27 @@ test "so does one that touches only with a later piece, or touches only the last
   start: List<Point> = [Point { x: 500, y: 500 }, Point { x: 500, y: 1500 }]
   expect is_in_gravel(garden, start + [Point { x: 999, y: 1500 }, start[0]])
   expect not is_in_gravel(garden, start + [Point { x: each(0, 1000), y: 1500 }, start[0]])
+}
+
+test "a step onto any wall but the gateway fails the check" {
+  notch = [(3250, 4000), (3250, 3000), (3150, 3000), (3150, 4000)]
+  garden = Garden {
+    ..yard([]),
+    boundary: outline([(0, 0), (6000, 0), (6000, 4000)] + notch + [(0, 4000)]),
+  }
+
+  grid = Grid(garden)
+  (x, y, is_allowed) = each(
+    (3050, 3950, true),
+    (2750, 4050, true),
+    (2550, 4050, false),
+    (3150, 3850, false),
+    (3250, 4050, false),
+    (50, 1000, false),
+  )
+  steps: List<Cell> = [grid.gate, grid.cell_at(vector(Point { x, y }))]
+  legs = [Leg { steps: [grid.gate], raked: [] }, Leg { steps, raked: [] }]
+  expect is_off_walls(garden, grid, legs) == is_allowed
 }
 
 fn plain_plan(tines: Int) -> Plan {
