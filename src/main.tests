@@ -132,17 +132,6 @@ test "the summary gives all of the unfinished area" with scenarios {
   })
 }
 
-test "a garden that's given in meters by mistake isn't called finished" with scenarios {
-  with_tool(() => {
-    (width, depth) = each((14, 8), (3, 2))
-    run = run_command("- --seed 1", input: """
-      \{"boundary": [[0, 0], [{width}, 0], [{width}, {depth}], [0, {depth}]],
-       "gate": [1, 0], "rake": \{"width": 400}}
-      """)
-    expect run.stderr.starts_with("seed 1: 0 passes, ") and run.stderr.ends_with(" unfinished\n")
-  })
-}
-
 // Plans the garden as the keeper would, and returns what she's told and the picture that she gets.
 fn saved_plan(source: Str, options: Str) -> (Text, Drawing) {
   write_file("garden.json", source)
@@ -180,5 +169,48 @@ test "if a rock shuts the whole gateway, she doesn't go in by the next wall" wit
     expect summary.starts_with("seed 1: 0 passes")
     expect keeper.wall_crossings(seen).is_empty()
     expect seen.way_out.all(spot => spot.y > 4020.0 and 2050.0 < spot.x < 2950.0)
+  })
+}
+
+fn empty_garden(width: Int, height: Int, rake: Str) -> Text {
+  """
+    \{"boundary": [[0, 0], [{width}, 0], [{width}, {height}], [0, {height}]],
+     "gate": [{min(1000, width / 6)}, {height}], "rake": \{{rake}}}
+    """
+}
+
+// The message for a garden that's refused. There's no picture, printed or saved.
+fn refusal(source: Str) -> Text {
+  write_file("plan.svg", "yesterday's plan")
+  run = run_command("- --seed 1 --lines straight --angle 0 -o plan.svg", input: source)
+  expect run.exit_code == 1 and run.stdout == "" and read_file("plan.svg") == "yesterday's plan"
+  expect run_command("- --seed 1", input: source) == run
+  run.stderr
+}
+
+test "a garden that's given in meters by mistake is refused" with scenarios {
+  with_tool(() => {
+    (width, height) = each((6, 4), (14, 8), (3, 2))
+    expect refusal(empty_garden(width, height, `"width": 400`)).contains("millimeters")
+  })
+}
+
+test "a garden that's over either limit is refused" with scenarios {
+  with_tool(() => {
+    (source, limit) = each(
+      (empty_garden(4000, 200_001, `"width": 400, "tines": 4`), "500 rake widths"),
+      (empty_garden(50_001, 4000, `"width": 400, "tines": 20`), "2,500 tine spacings"),
+    )
+    message = refusal(source)
+    expect message.contains("too large") and message.contains(limit)
+  })
+}
+
+test "one that's exactly at both limits is planned" with scenarios {
+  set_time_limit(120s)
+  with_tool(() => {
+    source = empty_garden(200_000, 4000, `"width": 400`)
+    run = run_command("- --seed 1 --lines straight --angle 0 -o plan.svg", input: source)
+    expect run == CommandResult { stderr: "seed 1: 10 passes, all finished\n" }
   })
 }

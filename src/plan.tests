@@ -246,3 +246,26 @@ test "the rules hold at the far ends of the coordinates, and with the widest rak
 
   expect_rules(garden, Wishes { seed: u32(each(0..3)) })
 }
+
+test "a plan with no passes isn't called finished, even if nothing is marked" {
+  garden = Garden {
+    ..yard([]),
+    boundary: rectangle(0, 0, each(3, 14), 2),
+    gate: vector(Point { x: 1, y: 0 }),
+  }
+
+  summary = make(garden, pattern.choose(garden, Wishes { seed: 1 })).summary()
+  expect summary.starts_with("0 passes, ") and summary.ends_with(" unfinished")
+}
+
+test "the rules hold in a garden that's as long as the limits allow" {
+  set_time_limit(120s)
+  garden = Garden {
+    boundary: rectangle(0, 0, 200_000, 4000),
+    rocks: [],
+    gate: vector(Point { x: 1000, y: 4000 }),
+    rake: Rake { width: 400 },
+  }
+
+  expect_rules(garden, Wishes { seed: 1, lines: :straight, angle: 0 })
+}
