@@ -37,3 +37,48 @@ test "a damaged file is read or refused, and never crashes" (position: u16, new_
     return
   }
 }
+
+// The message for a rectangle whose top left has `corner` for both its x and its y.
+fn size_complaint(corner: Int, across: Int, down: Int, rake: Rake, rocks: Str) -> Text {
+  (right, bottom) = (corner + across, corner + down)
+  source = """
+    \{"boundary": [[{corner}, {corner}], [{right}, {corner}], [{right}, {bottom}], [{corner}, {bottom}]],
+     "gate": [{corner}, {corner}], "rake": {json.encode(rake)}, "rocks": [{rocks}]}
+    """
+  _ = parse(source) catch e { return e.message }
+  "none"
+}
+
+type TineCount = Int where 1 <= it <= 40
+type Extra = Int where 0 <= it <= 999
+
+test "a garden is accepted just if its longer side is within the limits, whatever the rake" (
+  tines: TineCount,
+  extra: Extra,
+  corner: i16,
+  share: Extra,
+) {
+  rake = Rake { width: 10 * tines + extra, tines }
+  largest = min(500 * rake.width, 2500 * rake.width / tines)
+  (longer, expected) = each(
+    (1 + share % (rake.width - 1), "millimeters"),
+    (rake.width - 1, "millimeters"),
+    (rake.width, "none"),
+    (largest, "none"),
+    (largest + 1, "too large"),
+    (largest * (2 + share), "too large"),
+  )
+  shorter = max(1, longer * share / 999)
+  (across, down) = each((longer, shorter), (shorter, longer))
+  expect size_complaint(Int(corner), across, down, rake, "").contains(expected)
+
+  // The size is the first thing to mend, so it's named before a rock that has shrunk to a point.
+  if expected != "none" {
+    expect size_complaint(Int(corner), across, down, rake, "[[1, 1]]").contains(expected)
+  }
+}
+
+test "a garden in meters is told so, even if its lengths have fractions" {
+  source = `{"boundary": [[0, 0], [6.5, 0], [6.5, 4]], "gate": [1, 0], "rake": {"width": 400}}`
+  expect complaint(valid, source).contains("millimeters")
+}
