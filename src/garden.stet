@@ -1,10 +1,15 @@
 // The garden as its keeper describes it.
 import json { Json }
+import vectors { vec2 }
 import ./geometry { Coordinate, Outline, Point }
 import ./plane { Vector, vector }
 
 // Grooves are rounded to whole millimeters, so they need this much room to stay apart.
 const min_tine_spacing = 10
+
+// The most that a garden may measure in x or in y.
+const max_rake_widths = 500
+const max_tine_spacings = 2500
 
 pub type Tines = Int where 1 <= it <= 100_000
 pub type Width = Int where 1 <= it <= 1_000_000
@@ -36,12 +41,15 @@ data GardenFile { boundary: List<Pair>, rocks: List<List<Pair>> = [], gate: Pair
 GardenFile is Json
 
 pub fn parse(source: [u8]) -> Garden {
-  file = json.decode_strict<GardenFile>(source) catch e { fail InvalidGarden { message: "{e}" } }
+  file = json.decode_strict<GardenFile>(source) catch e { fail unreadable(source, "{e}") }
   if file.rake.width < file.rake.tines * min_tine_spacing {
     fail InvalidGarden {
       message: "the rake needs {min_tine_spacing} mm for each tine (all lengths are in millimeters)",
     }
   }
+
+  corners = file.boundary.map(pair => vector(point(pair)))
+  if size_fault(corners, file.rake) is some(message) { fail InvalidGarden { message } }
 
   boundary = parse_outline(file.boundary, "the boundary")
   var rocks = List<Outline>()
@@ -54,6 +62,41 @@ pub fn parse(source: [u8]) -> Garden {
   }
 
   Garden { boundary, rocks, gate, rake: file.rake }
+}
+
+// What's wrong with the size of a garden that has these corners. With fewer than three, it has no
+// size.
+fn size_fault(corners: [Vector], rake: Rake) -> Text? {
+  if corners.size < 3 { return none }
+  var low = corners[0], high = corners[0]
+  for corner in corners {
+    low = low.min(corner)
+    high = high.max(corner)
+  }
+
+  size = max(high.x - low.x, high.y - low.y)
+  if size < F64(rake.width) {
+    return "the garden is less than a rake's width across (all lengths are in millimeters)"
+  }
+
+  limit = min(max_rake_widths * rake.width, max_tine_spacings * rake.width / rake.tines)
+  if size <= F64(limit) { return none }
+  "the garden is too large: it may be at most {max_rake_widths} rake widths and "
+    + "{max_tine_spacings.with_commas()} tine spacings across, "
+    + "which is {limit.with_commas()} mm with this rake"
+}
+
+// Just enough of the file to tell the garden's size, whatever its coordinates are.
+data Measures { boundary: List<[F64; 2]>, rake: Rake }
+
+Measures is Json
+
+// A garden in meters may have fractions, and a huge one may have coordinates that are out of range.
+// Mending just those wouldn't help, so she's told of its size too.
+fn unreadable(source: [u8], complaint: Str) -> InvalidGarden {
+  measures = json.decode<Measures>(source) catch _ { return InvalidGarden { message: complaint } }
+  fault = size_fault(measures.boundary.map(pair => vec2(pair[0], pair[1])), measures.rake)
+  InvalidGarden { message: if fault is some(size) { "{complaint}, and {size}" } else { complaint } }
 }
 
 fn point(pair: Pair) -> Point { Point { x: pair[0], y: pair[1] } }
