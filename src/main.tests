@@ -214,3 +214,17 @@ test "one that's exactly at both limits is planned" with scenarios {
     expect run == CommandResult { stderr: "seed 1: 10 passes, all finished\n" }
   })
 }
+
+test "a tray with a little marked ground isn't said to have 0.00 m² unfinished" with scenarios {
+  tray = """
+    \{"boundary": [[0, 0], [300, 0], [300, 200], [0, 200]], "gate": [50, 200],
+     "rake": \{"width": 40, "tines": 4}, "rocks": [[[130, 80], [170, 75], [175, 110], [140, 120]]]}
+    """
+  with_tool(() => {
+    (summary, seen) = saved_plan(tray, "--seed 1 --angle 30")
+    expect summary == "seed 1: 10 passes, under 0.01 m² unfinished\n" and not seen.marks.is_empty()
+
+    // It's in the picture's title and its key.
+    expect read_file("plan.svg")?.count(summary.trim()) == 2
+  })
+}
