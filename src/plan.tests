@@ -269,3 +269,24 @@ test "the rules hold in a garden that's as long as the limits allow" {
 
   expect_rules(garden, Wishes { seed: 1, lines: :straight, angle: 0 })
 }
+
+// With this rake, each square is a ten-thousandth of a square meter.
+test "the summary gives any unfinished area to the nearest hundredth, but never as nothing" {
+  garden = Garden {
+    boundary: rectangle(0, 0, 300, 200),
+    rocks: [],
+    gate: vector(Point { x: 50, y: 200 }),
+    rake: Rake { width: 40, tines: 4 },
+  }
+
+  var plan = make(garden, pattern.choose(garden, Wishes { seed: 1 }))
+  if each(false, true) { plan.passes = [] }
+  for squares in 1..400 {
+    plan.unfinished = [Patch { first: 1, last: squares, reason: :too_tight }]
+    allowed = [squares + 49, squares + 50].map(rounded => {
+      if rounded < 100 { "under 0.01" } else { "about 0.0{rounded / 100}" }
+    })
+
+    expect allowed.any(area => plan.summary().ends_with(" passes, {area} m² unfinished"))
+  }
+}
