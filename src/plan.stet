@@ -79,7 +79,9 @@ pub fn make(garden: Garden, pattern: Pattern) -> Plan {
 pub fn Plan.summary(self) -> Text {
   passes = @passes.size.with_noun("pass", "passes")
   if @unfinished.is_empty() and not @passes.is_empty() { return "{passes}, all finished" }
-  "{passes}, about {unfinished.square_meters(@grid, @unfinished).to_fixed(2)} m² unfinished"
+  figure = unfinished.square_meters(@grid, @unfinished).to_fixed(2)
+  area = if figure == "0.00" { "under 0.01" } else { "about {figure}" }
+  "{passes}, {area} m² unfinished"
 }
 
 // Every part of the groove is strictly inside the wall, and strictly outside every rock.
