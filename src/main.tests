@@ -3,7 +3,9 @@ import vectors { vec2 }
 import server/scenarios { CommandResult, read_file, run_command, write_file }
 import ./drawing { Drawing, Line, read_drawing }
 import ./garden { Rake }
+import ./geometry { Point }
 import ./keeper
+import ./samples
 
 const yard = """
   \{"boundary": [[0, 0], [4000, 0], [4000, 3000], [0, 3000]],
@@ -226,5 +228,18 @@ test "a tray with a little marked ground isn't said to have 0.00 m² unfinished"
 
     // It's in the picture's title and its key.
     expect read_file("plan.svg")?.count(summary.trim()) == 2
+  })
+}
+
+test "a round rock gets one pass for each ring, with 200 corners or with 720" with scenarios {
+  set_time_limit(120s)
+  rock = samples.round_rock(Point { x: 3000, y: 2000 }, 500, each(200, 720))
+  source = """
+    \{"boundary": [[0, 0], [6000, 0], [6000, 4000], [0, 4000]], "gate": [1000, 4000],
+     "rake": \{"width": 400}, "rocks": [{rock.corners.map(corner => [corner.x, corner.y])}]}
+    """
+  with_tool(() => {
+    (summary, _) = saved_plan(source, "--seed 1 --lines straight --angle 0 --rings 3")
+    expect summary == "seed 1: 23 passes, all finished\n"
   })
 }

@@ -14,6 +14,18 @@ pub fn rectangle(left: Int, top: Int, right: Int, bottom: Int) -> Outline {
   outline([(left, top), (right, top), (right, bottom), (left, bottom)])
 }
 
+pub fn round_rock(center: Point, radius: Int, corners: Size) -> Outline {
+  traced(center, corners, angle => vec2(angle.cos(), angle.sin()) * F64(radius))
+}
+
+// A curve's outline, with this many corners. `offset` gives the way from the center for an angle.
+fn traced(center: Point, corners: Size, offset: fn(F64) -> Vector) -> Outline {
+  outline(List.filled_by(corners, corner => {
+    point = plane.rounded(plane.vector(center) + offset(tau * F64(corner) / F64(corners)))
+    (point.x, point.y)
+  }))
+}
+
 // A garden of 6 by 4 meters, with its gate in the bottom wall and a rake whose tines are 100 apart.
 pub fn yard(rocks: List<Outline>) -> Garden {
   Garden {
