@@ -1,5 +1,8 @@
+import random
+import ./garden { Rake }
+import ./geometry { Point }
 import ./pattern { Wishes }
-import ./samples { outline, rectangle, yard }
+import ./samples { outline, rectangle, traced_rock, yard }
 
 fn ripples(rocks: List<Outline>, rings: Int) -> List<Stroke> {
   garden = yard(rocks)
@@ -59,4 +62,33 @@ test "a wall cuts a ring open" {
 test "rings go on to the garden's far corner, and no further" {
   rocks = [rectangle(-100, -100, 100, 100)]
   expect ripples(rocks, 255).size == 17 and ripples(rocks, 255) == ripples(rocks, 17)
+}
+
+test "each ring is one stroke at its right distance, however finely the rock is traced" (
+  shape: u32,
+) {
+  set_time_limit(120s)
+  var rng = random.new(shape)
+  radius = rng.between(200, 800)
+  rake = Rake { width: rng.between(200, 400), tines: rng.between(1, 5) }
+  is_at_wall = rng.chance(0.3)
+  rock = traced_rock(edit rng, Point { x: 3000, y: if is_at_wall { 0 } else { 2000 } }, radius)
+  garden = Garden { ..yard([rock]), rake }
+  rings = strokes(garden, pattern.choose(garden, Wishes { seed: 1, rings: 2 }))
+  expect rings.size == 2
+  for index, ring in rings {
+    expect ring.is_loop != is_at_wall
+    for tine, line in ring.lines() {
+      distance = F64(index * rake.width) + (F64(tine) + 0.5) * rake.spacing()
+      for point in plane.simplified(line, 0.1) {
+        expect distance - 0.01
+          <= (plane.nearest_on_outline(point, rock) - point).length()
+          <= distance + 1.5
+      }
+
+      if is_at_wall {
+        expect max(line[0].y, line[line.size - 1].y) < rake.spacing()
+      }
+    }
+  }
 }

@@ -15,13 +15,34 @@ pub fn rectangle(left: Int, top: Int, right: Int, bottom: Int) -> Outline {
 }
 
 pub fn round_rock(center: Point, radius: Int, corners: Size) -> Outline {
-  traced(center, corners, angle => vec2(angle.cos(), angle.sin()) * F64(radius))
+  traced(center, corners, (_, angle) => vec2(angle.cos(), angle.sin()) * F64(radius))
 }
 
-// A curve's outline, with this many corners. `offset` gives the way from the center for an angle.
-fn traced(center: Point, corners: Size, offset: fn(F64) -> Vector) -> Outline {
+// A rock that's traced with up to 800 corners, and is within `radius` of its center. It's an oval
+// or a slab at any angle, or has shallow bays, and the hand that traced it may have shaken.
+pub fn traced_rock(edit rng: random.Rng, center: Point, radius: Int) -> Outline {
+  (is_slab, lobes) = (rng.chance(0.3), F64(rng.between(2, 5)))
+  (bay, squash) = (if rng.chance(0.5) { 0.0 } else { 0.2 * rng.float() }, 0.6 + 0.4 * rng.float())
+  (heading, shake) = (tau * rng.float(), F64(rng.below(3)))
+  corners = rng.between(24, min(800, radius))
+  wobbles = List.filled_by(corners, _ => shake * rng.float())
+  traced(center, corners, (corner, angle) => {
+    shape = if is_slab {
+      0.7 / max(angle.cos().abs(), angle.sin().abs())
+    } else {
+      1.0 - bay * (1.0 + (lobes * angle).cos())
+    }
+
+    way = vec2(angle.cos(), squash * angle.sin()).rotate(vec2(heading.cos(), heading.sin()))
+    way * (F64(radius) * shape - wobbles[corner])
+  })
+}
+
+// A curve's outline, with this many corners. `offset` leads from the center to a corner, given its
+// index and angle.
+fn traced(center: Point, corners: Size, offset: fn(Int, F64) -> Vector) -> Outline {
   outline(List.filled_by(corners, corner => {
-    point = plane.rounded(plane.vector(center) + offset(tau * F64(corner) / F64(corners)))
+    point = plane.rounded(plane.vector(center) + offset(corner, tau * F64(corner) / F64(corners)))
     (point.x, point.y)
   }))
 }
