@@ -4,7 +4,7 @@ import ./garden { Rake }
 import ./geometry { Bounds, Segment }
 import ./keeper
 import ./pattern { Wishes }
-import ./samples { outline, random_garden, rectangle, yard }
+import ./samples { outline, random_garden, rectangle, traced_rock, yard }
 import ./stroke
 
 fn segments(line: [Point]) -> List<Segment> {
@@ -142,6 +142,18 @@ fn expect_rules(garden: Garden, wishes: Wishes) {
 test "the rules hold in any garden" (shape: u32, wishes: Wishes) {
   set_time_limit(120s)
   expect_rules(random_garden(shape), wishes)
+}
+
+test "the rules hold where a finely traced rock meets walls and other rocks" (
+  shape: u32,
+  seed: u32,
+) {
+  set_time_limit(120s)
+  var rng = random.new(shape), garden = random_garden(shape)
+  center = Point { x: rng.between(-1000, 1000), y: rng.between(-1000, 1000) }
+  radius = rng.between(200, 400)
+  garden.rocks.push(traced_rock(edit rng, center, radius))
+  expect_rules(garden, Wishes { seed })
 }
 
 test "the rules hold for the smallest rakes, and for one that's wider than the garden" {

@@ -3,35 +3,88 @@
 // Every groove stays at one distance from its rock, and stops where another rock is nearer than
 // that. So two ripples that meet end at the same crease, where the sweep joins them into one.
 import vectors { vec2 }
-import ./garden { Garden }
+import ./garden { Garden, Rake }
 import ./geometry { Outline }
 import ./pattern { Pattern }
 import ./plane { Vector, vector }
 import ./stroke { Stroke }
 import ./sweep { Guide, Station }
+import ./tracing
 
 // More than a distance's rounding error, and far too little to see.
 const hair = 0.001
+
+// A smoothed rock gets this many times as many stations, since it may still have short edges.
+const fine_stations = 4.0
 
 pub fn strokes(garden: Garden, pattern: Pattern) -> List<Stroke> {
   width = F64(garden.rake.width)
   farthest = garden.rocks.map(rock => farthest_gravel(garden, rock))
   var strokes = List<Stroke>()
   for ring in 0..(pattern.rings.max() else 0) {
-    // A rock that has run out of rings or of garden keeps its index, with an empty guide.
-    guides = List.filled_by(garden.rocks.size, rock => {
-      if ring >= pattern.rings[rock] or F64(ring) * width > farthest[rock] { return Guide() }
-      guide_around(garden.rocks[rock], F64(ring + 1) * width, sweep.step(garden.rake))
-    })
-
-    strokes.append(
-      sweep.strokes(guides, garden.rake, F64(ring) * width, (rock, position, distance) => {
-        is_clear(garden, rock, position, distance)
-      })
+    offset = F64(ring) * width
+    has_ring = List.filled_by(
+      garden.rocks.size,
+      rock => ring < pattern.rings[rock] and offset <= farthest[rock],
     )
+    strokes.append(ring_strokes(garden, has_ring, offset))
   }
 
   strokes
+}
+
+// One ring round each rock that has it, starting `offset` from the rock.
+//
+// A finely traced outline is full of tiny dents. They cut each groove into arcs that may be too
+// short to hold a station, and the sweep can't join the ring where those are missing. So it's tried
+// with such rocks smoothed too, and that's used if it mends anything. A ring that's whole stays as
+// it is, so that a seed keeps its pattern.
+fn ring_strokes(garden: Garden, has_ring: [Bool], offset: F64) -> List<Stroke> {
+  step = sweep.step(garden.rake)
+  as_given = swept(garden, has_ring, offset, _ => step)
+  is_fine = List.filled_by(
+    garden.rocks.size,
+    rock => has_ring[rock] and tracing.is_fine(garden.rocks[rock], garden.rake),
+  )
+  if not is_fine.has(true) or as_given.all(stroke => stroke.is_loop) { return as_given }
+
+  rocks = List.filled_by(garden.rocks.size, index => {
+    rock = garden.rocks[index]
+    if is_fine[index] { tracing.smoothed(rock, offset + garden.rake.spacing() / 2.0) } else { rock }
+  })
+
+  smoothed = swept(Garden { ..garden, rocks }, has_ring, offset, rock => if is_fine[rock] {
+    step / fine_stations
+  } else {
+    step
+  })
+
+  if mends(smoothed, as_given, garden.rake) { smoothed } else { as_given }
+}
+
+// Whether these strokes have fewer loose ends than the others, or fill a gap that those leave.
+fn mends(strokes: [Stroke], others: [Stroke], rake: Rake) -> Bool {
+  strokes.count(stroke => not stroke.is_loop) < others.count(stroke => not stroke.is_loop)
+    or groove_length(strokes) > groove_length(others) + F64(rake.tines) * sweep.step(rake)
+}
+
+fn groove_length(strokes: [Stroke]) -> F64 {
+  var total = 0.0
+  for line in strokes.flat_map(stroke => stroke.lines()) { total += plane.line_length(line) }
+  total
+}
+
+// `step` gives the distance between a rock's stations.
+fn swept(garden: Garden, has_ring: [Bool], offset: F64, step: fn(Int) -> F64) -> List<Stroke> {
+  // A rock without this ring keeps its index, with an empty guide.
+  guides = List.filled_by(garden.rocks.size, rock => {
+    if not has_ring[rock] { return Guide() }
+    guide_around(garden.rocks[rock], offset + F64(garden.rake.width), step(rock))
+  })
+
+  sweep.strokes(guides, garden.rake, offset, (rock, position, distance) => {
+    is_clear(garden, rock, position, distance)
+  })
 }
 
 // No gravel is farther than this from the rock.

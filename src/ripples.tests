@@ -1,8 +1,7 @@
 import random
-import ./garden { Rake }
 import ./geometry { Point }
 import ./pattern { Wishes }
-import ./samples { outline, rectangle, traced_rock, yard }
+import ./samples { outline, rectangle, round_rock, traced_rock, yard }
 
 fn ripples(rocks: List<Outline>, rings: Int) -> List<Stroke> {
   garden = yard(rocks)
@@ -64,10 +63,9 @@ test "rings go on to the garden's far corner, and no further" {
   expect ripples(rocks, 255).size == 17 and ripples(rocks, 255) == ripples(rocks, 17)
 }
 
-test "each ring is one stroke at its right distance, however finely the rock is traced" (
-  shape: u32,
-) {
-  set_time_limit(120s)
+// Each of the rock's two rings is one stroke at the right distance, which runs right up to any
+// wall.
+fn expect_whole_rings(shape: u32) {
   var rng = random.new(shape)
   radius = rng.between(200, 800)
   rake = Rake { width: rng.between(200, 400), tines: rng.between(1, 5) }
@@ -91,4 +89,17 @@ test "each ring is one stroke at its right distance, however finely the rock is 
       }
     }
   }
+}
+
+test "a rock's rings are whole, however finely it's traced" (shape: u32) {
+  set_time_limit(120s)
+  expect_whole_rings(shape)
+}
+
+test "a break just short of the wall is mended too" { expect_whole_rings(u32(each(311, 2084))) }
+
+test "a fine rock's ring is left as it is if it's whole, so that a seed keeps its pattern" {
+  garden = yard([round_rock(Point { x: 3000, y: each(0, 2000) }, 500, 200)])
+  expect tracing.is_fine(garden.rocks[0], garden.rake)
+  expect ripples(garden.rocks, 1) == swept(garden, [true], 0.0, _ => sweep.step(garden.rake))
 }
