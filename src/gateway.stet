@@ -53,14 +53,17 @@ pub fn Gateway.solid_line(self) -> List<Vector> {
   @solid_walls.map(wall => vector(wall.from)) + [vector(last.to)]
 }
 
-// Whether the gateway is straight ahead of the position, and not past a post or behind solid wall.
+// Whether the gateway is straight ahead of the position, with no solid wall in the way. If there's
+// no such wall by the gate, it counts as ahead from anywhere.
 pub fn Gateway.is_ahead_of(self, position: Vector) -> Bool {
+  beside = @solid_walls_within(@radius)
+  if beside.is_empty() { return true }
+
   threshold = @nearest_to(position)
-  @solid_walls_within(@radius).all(wall => {
+  is_past_end = @own_walls.any(wall => [vector(wall.from), vector(wall.to)].has(threshold))
+  not is_past_end and not beside.any(wall => {
     (from, to) = (vector(wall.from), vector(wall.to))
-    threshold != from
-      and threshold != to
-      and not (divides(from, to, position, threshold) and divides(position, threshold, from, to))
+    divides(from, to, position, threshold) and divides(position, threshold, from, to)
   })
 }
 

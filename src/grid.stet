@@ -64,7 +64,7 @@ pub fn Grid.new(garden: Garden) -> Grid {
 }
 
 // The cells where she could stand outside the gateway, best first. A short gateway may have none
-// straight in front of it, so those that are just past a post come next.
+// straight in front of it, so those that are just past its corners come next.
 fn Grid.doorsteps(self, garden: Garden, gateway: Gateway) -> List<Cell> {
   outside = @cells_near([garden.gate, garden.gate], gateway.radius)
     .filter(

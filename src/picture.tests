@@ -43,6 +43,10 @@ test "she can work from it whatever walls are near the gate" (shape: u32, seed: 
   expect_workable_picture(walled_garden(shape), Wishes { seed })
 }
 
+test "she doesn't start before solid wall that's beside a bend in the gateway" {
+  expect_workable_picture(walled_garden(u32(each(30, 2009))), Wishes { seed: 1 })
+}
+
 test "she can work from it if rocks are in her way, or cut the garden in two" {
   rocks = each(
     [rectangle(2000, 2200, 4000, 2600), rectangle(900, 700, 1300, 1100)],
