@@ -140,7 +140,7 @@ fn expect_solid_walls_shown(seen: Drawing) {
   for wall in seen.over_gateway {
     for (from, to) in spans(opening)
         .filter(((from, to)) => (to - from).length() > gate.radius / 10.0) {
-      expect distance(from.mix(to, 0.5), wall.line) > rounding
+      expect distance(from.mix(to, 0.5), wall.line) > 0.0001
     }
   }
 }

@@ -30,7 +30,12 @@ test "the picture shows the garden as it was given, and the very grooves that we
 fn expect_workable_picture(site: Garden, wishes: Wishes) {
   // plan.tests says when a garden may be refused.
   work = plan.make(site, pattern.choose(site, wishes)) catch _ { return }
-  keeper.expect_workable(read_drawing(draw(site, work, "", is_bare: false)), site.rake)
+  var seen = read_drawing(draw(site, work, "", is_bare: false))
+
+  // The picture rounds the gate's place, which could move it to the other side of a hairline wall.
+  expect (seen.gateway.center - site.gate).length() < 0.1
+  seen.gateway.center = site.gate
+  keeper.expect_workable(seen, site.rake)
 }
 
 test "the keeper can work from the picture of any garden" (shape: u32, wishes: Wishes) {
@@ -45,6 +50,10 @@ test "she can work from it whatever walls are near the gate" (shape: u32, seed: 
 
 test "she doesn't start before solid wall that's beside a bend in the gateway" {
   expect_workable_picture(walled_garden(u32(each(30, 2009))), Wishes { seed: 1 })
+}
+
+test "a gate may be in one side of a hairline wall" {
+  expect_workable_picture(walled_garden(u32(each(3752, 5358))), Wishes { seed: 1 })
 }
 
 test "she can work from it if rocks are in her way, or cut the garden in two" {

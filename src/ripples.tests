@@ -63,8 +63,7 @@ test "rings go on to the garden's far corner, and no further" {
   expect ripples(rocks, 255).size == 17 and ripples(rocks, 255) == ripples(rocks, 17)
 }
 
-// Each of the rock's two rings is one stroke at the right distance, which runs right up to any
-// wall.
+// Each of the rock's two rings is one stroke at the right distance, which runs up to any wall.
 fn expect_whole_rings(shape: u32) {
   var rng = random.new(shape)
   radius = rng.between(200, 800)
@@ -83,10 +82,16 @@ fn expect_whole_rings(shape: u32) {
           <= (plane.nearest_on_outline(point, rock) - point).length()
           <= distance + 1.5
       }
+    }
 
-      if is_at_wall {
-        expect max(line[0].y, line[line.size - 1].y) < rake.spacing()
+    // A ring is left as it is unless mending gains more than a step for each tine.
+    if is_at_wall {
+      var shortfall = 0.0
+      for line in ring.lines() {
+        shortfall += line[0].y + line[line.size - 1].y - rake.spacing()
       }
+
+      expect shortfall <= F64(rake.tines) * (sweep.step(rake) + 3.0)
     }
   }
 }

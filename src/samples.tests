@@ -102,6 +102,9 @@ pub fn walled_garden(seed: u32) -> Garden {
     corner => plane.rounded(corner.rotate(vec2(heading.cos(), heading.sin())))
   )
 
+  // Rounding can make a hairline wall touch itself, and the program refuses such a boundary.
+  boundary = Outline(corners) catch _ { return walled_garden(seed +% 1) }
+
   at = rng.below(feature.size)
   from = plane.vector(corners[at])
   way = plane.vector(
@@ -118,7 +121,7 @@ pub fn walled_garden(seed: u32) -> Garden {
   }
 
   Garden {
-    boundary: Outline(corners) catch _ { panic("a sample's outline is simple") },
+    boundary,
     rocks,
     gate,
     rake: Rake { width: rng.between(250, 600), tines: rng.between(1, 7) },
