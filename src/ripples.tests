@@ -103,6 +103,10 @@ test "a rock's rings are whole, however finely it's traced" (shape: u32) {
 
 test "a break just short of the wall is mended too" { expect_whole_rings(u32(each(311, 2084))) }
 
+test "so is one across a bay, where even long edges leave only short arcs" {
+  expect_whole_rings(2118)
+}
+
 test "a fine rock's ring is left as it is if it's whole, so that a seed keeps its pattern" {
   garden = yard([round_rock(Point { x: 3000, y: each(0, 2000) }, 500, 200)])
   expect tracing.is_fine(garden.rocks[0], garden.rake)

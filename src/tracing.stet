@@ -3,16 +3,15 @@ import ./garden { Rake }
 import ./geometry { Outline, Point }
 import ./plane { vector }
 
-// A rock with no more corners than this is always taken as it's given.
-const max_coarse_corners = 12
-
 // How far smoothing may move a ring. It's a little more than rounding can dent an outline.
 const tolerance = 1.5
 
+// A rock is finely traced if it has two dozen corners, or half as many with two very close
+// together.
 pub fn is_fine(rock: Outline, rake: Rake) -> Bool {
-  rock.corners.size > max_coarse_corners
-    and rock.edges()
-      .any(edge => (vector(edge.to) - vector(edge.from)).length() < F64(rake.width) / 4.0)
+  has_tiny_edge = rock.edges()
+    .any(edge => (vector(edge.to) - vector(edge.from)).length() < F64(rake.width) / 20.0)
+  rock.corners.size >= if has_tiny_edge { 12 } else { 24 }
 }
 
 // Fills the dents that hardly show in a ring that's at least `distance` away. Nothing is cut off,
