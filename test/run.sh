@@ -37,4 +37,13 @@ for input in garden.json hard.json soft.json /dev/stdin -; do
   grep -q '</svg>' out.svg
 done
 
+# The largest garden that a file can give, with the finest rake, is refused before any work is done.
+echo old > out.svg
+code=0
+echo '{"boundary": [[-1000000, -1000000], [1000000, -1000000], [0, 1000000]], "gate": [0, 1000000],
+  "rake": {"width": 10, "tines": 1}}' | "$PROGRAM" - -o out.svg 2> err || code=$?
+[ "$code" = 1 ]
+grep -q 'too large' err
+[ "$(cat out.svg)" = old ]
+
 "$PROGRAM" --help | grep -q usage
