@@ -31,9 +31,20 @@ boundary and the rocks are polygons that don't cross themselves, and rocks may o
 each other. The gate is a point on the boundary. The rake's width is that of the strip which one pass
 covers. It has five tines unless you say otherwise, and needs at least 10 mm for each.
 
-With that rake, a garden of 25 by 25 m takes under a second, and one of 200 by 200 m with 400 rocks
-takes about a minute and 1.3 GB. A narrower rake or more tines cost more. There's no limit, so a
-garden that's far larger can run out of memory, with exit code 102.
+Only the gate's own wall is open. From the gate, the gateway follows the boundary each way until it's
+a rake's width from the gate, or until it reaches a corner where the wall turns by more than 40
+degrees. A gate that's exactly on such a corner opens both walls that meet there. All other wall is
+solid, however near the gate, and the picture shows it solid. You start and end outside the gateway
+itself. If rocks shut the whole gateway, you get no passes, and a gate with no room to stand outside
+it is refused.
+
+A garden's size is its boundary's width in x or its height in y, whichever is larger. That has to be
+at least one rake's width, and at most 500 rake widths and 2,500 tine spacings. A tine spacing is the
+rake's width divided by its tines. Any other size is refused at once, with exit code 1 and no picture,
+and the file named by `--out` is left as it was.
+
+With the rake above, the limit is 200 m. A garden of 25 by 25 m takes under a second, and one of 200
+by 200 m with 400 rocks takes a minute or two and 1.3 GB.
 
 ## Reading the picture
 Start at the gate, and follow the blue dots to pass 1. Walk backward the way that its number points,
@@ -53,24 +64,28 @@ it. Red ground has room for the pattern, but no way was found to rake it and sti
 - If a plan passes the route check, its steps go from the gate and back to it, one open square at a
   time, and never onto a square that holds any part of an earlier pass's groove. You can stop after
   any pass, and still walk to the gate over such squares.
+- If a plan passes the wall check, no square that you step on holds any part of the boundary, except
+  the gate's own walls in squares within a rake's width of the gate. Finding which walls those are is
+  only tested.
 
 **Checked on every run.** The layout and the ordering aren't proved, and nor is it proved that they
-always find a plan. It's proved that no plan is returned unless it passes both of those checks. One
+always find a plan. It's proved that no plan is returned unless it passes all three checks. One
 that failed would stop the program with no picture.
 
 **Only tested,** by examples and in generated gardens
-- That an open square has no rock in it, and no wall unless it's in the gateway, that the gate's square
-  is just outside the wall, and that the ridges between grooves count as raked. The route check relies
-  on these. It doesn't look at your steps over the pass that you're raking.
+- That an open square has no rock in it, that the gate's square is just outside the gateway, and that
+  the ridges between grooves count as raked. The route check relies on these. It lets you step on the
+  pass that you're raking, and doesn't count those steps.
 - The picture, since the proofs stop at the plan. Tests read the SVG back and follow it as you would.
   It has your garden and the very grooves that were checked. One unbroken route runs through the
-  numbers in order, and crosses no rock, wall or earlier groove, except as you step off the pass that
-  you're finishing. Each number is on its pass, isn't covered, and points the way to go. Bare ground
-  is marked, in the color that says why.
+  numbers in order, and crosses no rock, solid wall or earlier groove, except as you step off the pass
+  that you're finishing. Solid wall is drawn solid. Each number is on its pass, isn't covered, and
+  points the way to go. Bare ground is marked, in the color that says why.
 - That grooves don't cut across each other or themselves, that they keep their distance from rocks
-  and walls, that ripples are evenly spaced and merge, and that each pass is within reach of the route.
+  and walls, that ripples are evenly spaced and merge, that a finely traced rock's rings are whole,
+  and that each pass is within reach of the route.
 - That an empty yard is finished when the lines follow its walls, even if they're a little out of
   true, and that rocks at the gate don't keep you out if there's a way in. The order isn't always the
   shortest, and in a cramped spot it may leave out a whole pass that a cleverer one would finish.
-- Reading the garden and the options, getting the same picture from the same seed, and that `--out`
-  doesn't replace the garden's file.
+- Reading the garden and the options, the limits on size, the summary, getting the same picture from
+  the same seed, and that `--out` doesn't replace the garden's file.
