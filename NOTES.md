@@ -1,12 +1,9 @@
 # Notes
 
 ## Open questions about the spec
-- **What if there's nowhere to stand outside the gateway?** Rocks that shut the gateway give no
-  passes. But if they also cover all the ground outside it, or the gate is in the side of a narrow
-  slot, there's no place to start. I took it that such a garden is refused, like one with a rock on
-  its gate.
-- **Should a tiny kink in the wall end the gateway?** Any turn of over 40 degrees does, however short
-  the walls beside it. So a wall that's traced every millimeter or two may leave too short a gateway.
+- **May a stage's way out step off its last pass differently from the whole plan?** The plan steps off
+  toward the next pass, which may be the long way round to the gate. I took "shortest" to cover all of
+  the green line, so it may use any of the eight steps that rule 5 allows, where that saves walking.
 
 ## Rules that must always hold
 1. No groove enters a rock or leaves the garden.
@@ -18,7 +15,11 @@
    I'm finishing, but none over an earlier one.
 6. Grooves may meet, but never cut across one another.
 7. Areas that are left unraked are marked.
-8. The same garden, seed and options give the same picture.
+8. The same garden, seed and options give the same picture, or the same list.
+9. In any stage, I walk in from the gate and out again without stepping on anything raked by then,
+   except to step off the pass that I'm finishing.
+10. Stages that follow one another rake exactly the whole plan's grooves, each once, and the list
+    agrees with the picture.
 
 ## Other rules
 - Grooves keep half a tine spacing from rocks and walls. That's measured every half spacing or so
@@ -45,6 +46,7 @@
   close together, their numbers shrink, so that neither is hidden.
 - A gate that's given within a rake's width of the boundary is moved onto it, and counts as on a
   corner if that's where it lands. The gateway's reach is measured in a straight line from there.
+  A sharp corner ends it however short the walls beside that are, so even a tiny kink does.
 - She starts straight in front of the gateway. If that's no use, she may start just past one of its
   corners, but no nearer to solid wall. A gate with no room to stand outside it is refused. If rocks
   divide the gateway, she uses the part that leads to the most ground.
@@ -61,3 +63,13 @@
 - A garden that can't be finished, or even entered, still gets its picture and exit code 0.
 - The summary goes to standard error. `--out` may not name the garden's own file, even if that's
   given as `- < FILE`.
+- A stage's walks in and out are the shortest in steps from square to square. Of two ways out that are
+  as short, she takes the one that's off her last pass sooner.
+- A pass's number has the same place and size in a stage as in the whole plan, and so does a rock's.
+  The key calls a stage of one pass "passes 7-7 of 19".
+- The list's rock is the nearest to the start as it's printed. Its pegs are at bends of the track as
+  it's drawn, and each string reaches the farthest bend that it can.
+- The rulers span all that's drawn, with rocks beyond the wall. Both have labels the same distance
+  apart, which is 1, 2 or 5 times a power of ten. One that's too short for two labels is lengthened.
+- Every rock is numbered, even one beyond the wall or under another. If its number has no room on it,
+  that stands aside, with a line to the rock.
