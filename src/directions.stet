@@ -43,9 +43,7 @@ fn walk_path(plan: Plan, passes_done: Size, steps: [Cell], end: Vector) -> Text 
 
   last = plan.passes[passes_done - 1]
   start = last.spine[last.spine.size - 1]
-  left_at = last.track.find_last_where(cell => cell == plan.grid.cell_at(start))
-    else panic("a track follows its spine")
-  path(smoothed(plan.grid, start, last.track[left_at..] + steps[1..], end))
+  path(smoothed(plan.grid, start, last.track[last.stop(plan.grid)..] + steps[1..], end))
 }
 
 // Joins the middles of the steps, which turns a staircase into a slope without leaving its cells.

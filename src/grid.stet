@@ -203,6 +203,23 @@ pub fn Grid.walk(
   none
 }
 
+// How many steps it takes to each cell that can be reached in at most `max_steps`, nearest first.
+pub fn Grid.steps_from(
+  self,
+  start: Cell,
+  can_enter: fn(Cell) -> Bool,
+  max_steps: Int = Int.max_value(),
+) -> Map<Cell, Int> {
+  var steps = Map<Cell, Int>()
+  _ = @walk(start, can_enter, cell => {
+    nearer = @neighbors(cell).filter_map(next => steps.get(next).map(count => count + 1))
+    steps[cell] = nearer.min() else 0
+    false
+  }, max_steps)
+
+  steps
+}
+
 fn retrace(came_from: Map<Cell, Cell>, end: Cell, steps: Int) -> List<Cell> {
   var cells: List<Cell> = [end]
   for at in 0..steps {

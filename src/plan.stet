@@ -118,7 +118,7 @@ fn is_gateway(gateway: Gateway, wall: Segment, grid: Grid, cell: Cell) -> Bool {
     and (grid.center(cell) - gateway.gate).length() + grid.half_diagonal() <= gateway.radius
 }
 
-fn is_off_walls(garden: Garden, grid: Grid, legs: [Leg]) -> Bool {
+pub fn is_off_walls(garden: Garden, grid: Grid, legs: [Leg]) -> Bool {
   claim if result {
     every leg in legs {
       every cell in leg.steps { has_no_solid_wall(garden, grid, cell) }
@@ -168,13 +168,23 @@ fn Plan.legs(self) -> List<Leg> {
   claim every done in 0..result.size { result[done].steps == @steps_after(done) }
   claim every done in 0..@passes.size { @passes[done].is_within(@grid, result[done].raked) }
 
-  raking = @passes.map(pass => Leg { steps: pass.approach + pass.track, raked: pass.raked(@grid) })
-  raking + [Leg { steps: @way_out, raked: [] }]
+  legs_of(@grid, @passes, @way_out)
+}
+
+pub fn legs_of(grid: Grid, passes: [Pass], way_out: [Cell]) -> List<Leg> {
+  raking = passes.map(pass => Leg { steps: pass.approach + pass.track, raked: pass.raked(grid) })
+  raking + [Leg { steps: way_out, raked: [] }]
+}
+
+// Where in the track she stops raking, and starts to step off.
+pub fn Pass.stop(self, grid: Grid) -> Size {
+  @track.find_last_where(cell => cell == grid.cell_at(@spine[@spine.size - 1]))
+    else panic("a track follows its spine")
 }
 
 // The cells under its grooves, and the ridges between them. The first list should hold them all,
 // but it's worked out in floats, so the exact cells are added for the proof's sake.
-fn Pass.raked(self, grid: Grid) -> List<Cell> {
+pub fn Pass.raked(self, grid: Grid) -> List<Cell> {
   claim @is_within(grid, result)
 
   var cells = grid.cells_raked_by(@lines())

@@ -9,7 +9,7 @@ import ./plane { Vector }
 import ./stroke { Stroke, max_stray }
 
 // How many steps she may take from the end of a stroke, and still rake over her own footprints.
-const reach = 8
+pub const reach = 8
 
 // She walks the approach, and then the track as she rakes. The track's last cell is left unraked.
 pub data Task { stroke: Stroke, approach: List<Cell>, track: List<Cell> }

@@ -1,0 +1,84 @@
+// Some of a plan's passes, raked in one visit: in from the gate, and out again.
+import ./garden { Garden }
+import ./grid { Cell, Grid }
+import ./plan { Pass, Plan }
+import ./route { Leg }
+import ./schedule
+
+// Passes are numbered from 1, and both ends are included. `last` may be past the plan's end.
+pub data Range { first: Int, last: Int } where 1 <= first <= last
+
+// `earlier` has the passes that were raked before she came. The first of `passes` is approached
+// from the gate, and `way_out` leads from the end of the last one to the gate.
+pub data Stage { earlier: [Pass], passes: List<Pass>, way_out: List<Cell> }
+
+// The range starts after the plan's last pass.
+pub data PastTheEnd {}
+
+// The new walks aren't proved, so they're checked as the whole plan's route is.
+pub fn make(garden: Garden, whole: Plan, range: Range) -> Stage {
+  if range.first > whole.passes.size { fail PastTheEnd {} }
+
+  grid = whole.grid
+  earlier = whole.passes[..range.first - 1]
+  var passes = copy whole.passes[range.first - 1..min(range.last, whole.passes.size)]
+  last = passes.size - 1
+
+  var ground = Ground { grid, is_raked: List.filled(grid.is_open.size, false) }
+  for pass in earlier { ground.rake(pass) }
+  passes[0].approach = ground.walk(grid.gate, passes[0].track[0])
+
+  for pass in passes[..last] { ground.rake(pass) }
+  (track, way_out) = ground.finish_with(passes[last])
+  passes[last].track = track
+
+  stage = Stage { earlier, passes, way_out }
+  legs = stage.legs(grid)
+  if not route.passes_check(grid, legs) { panic("the stage's route isn't safe") }
+  if not plan.is_off_walls(garden, grid, legs) { panic("the stage's route goes through a wall") }
+
+  stage
+}
+
+// The first leg stands for her earlier visits, which left her at the gate.
+fn Stage.legs(self, grid: Grid) -> List<Leg> {
+  before = Leg { steps: [grid.gate], raked: @earlier.flat_map(pass => pass.raked(grid)) }
+  [before] + plan.legs_of(grid, @passes, @way_out)
+}
+
+// The garden at some moment of the work.
+data Ground { grid: read Grid, is_raked: List<Bool> }
+
+fn Ground.rake(edit self, pass: Pass) {
+  for cell in pass.raked(@grid) { @is_raked[cell] = true }
+}
+
+// The shortest walk over unraked ground.
+fn Ground.walk(self, from: Cell, to: Cell) -> List<Cell> {
+  @grid.walk(from, cell => not @is_raked[cell], cell => cell == to)
+    else panic("the rest of the plan's route joins them")
+}
+
+// Rakes her last pass, and returns its track and her walk from there to the gate. The plan's track
+// steps off toward the next pass, which may be the long way home, so this chooses its own way off.
+fn Ground.finish_with(edit self, pass: Pass) -> (List<Cell>, List<Cell>) {
+  stop = pass.stop(@grid)
+  ways_off = @short_walks(pass.track[stop])
+  @rake(pass)
+
+  steps_home = @grid.steps_from(@grid.gate, cell => not @is_raked[cell])
+  step_off = ways_off
+      .filter(way => steps_home.has(end(way)))
+      .min_by(way => way.size + (steps_home.get(end(way)) else panic("it leads home")))
+    else panic("the plan's own way off leads home")
+  (pass.track[..stop] + step_off, @walk(end(step_off), @grid.gate))
+}
+
+// A walk to each cell that she could step off to, the shortest first.
+fn Ground.short_walks(self, from: Cell) -> List<List<Cell>> {
+  @grid
+    .steps_from(from, cell => not @is_raked[cell], max_steps: schedule.reach)
+    .map((cell, _) => @walk(from, cell))
+}
+
+fn end(steps: [Cell]) -> Cell { steps[steps.size - 1] }
