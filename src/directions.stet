@@ -4,6 +4,7 @@ import ./garden { Rake }
 import ./grid { Cell, Grid }
 import ./plan { Pass, Plan }
 import ./plane { Vector, vector }
+import ./stage { Stage }
 import ./svg { number, path }
 
 pub const walk_color = "#22618f"
@@ -12,17 +13,21 @@ pub const way_out_color = "#1d8a45"
 // From a badge's center to its point, in radii.
 const arrow_length = 1.8
 
-pub fn draw(plan: Plan, rake: Rake) -> Html {
+// Only the stage's passes are drawn, but each badge has the size that it has in the whole plan.
+pub fn draw(plan: Plan, stage: Stage, rake: Rake) -> Html {
   width = F64(rake.width)
   starts = plan.passes.map(pass => pass.spine[0])
   var tracks = List<Html>(), walks = List<Html>(), badges = List<Html>()
-  for index, pass in plan.passes {
+  for index, pass in stage.passes {
+    pass_number = stage.number(index)
     tracks.push("<path d='{path(plane.simplified(pass.spine, width / 50.0))}'/>\n")
-    badges.push(draw_badge(pass, index + 1, badge_radius(starts, index, width), width))
-    walks.push("<path d='{walk_path(plan, index, pass.approach, pass.spine[0])}'/>\n")
+    badges.push(draw_badge(pass, pass_number, badge_radius(starts, pass_number - 1, width), width))
+    walks.push(
+      "<path d='{walk_path(plan.grid, stage.passes[..index], pass.approach, pass.spine[0])}'/>\n"
+    )
   }
 
-  way_out = walk_path(plan, plan.passes.size, plan.way_out, plan.grid.center(plan.grid.gate))
+  way_out = walk_path(plan.grid, stage.passes, stage.way_out, plan.grid.center(plan.grid.gate))
   """
     <g id="route" fill="none" stroke="{walk_color}">
     <g stroke-width="{number(width * 0.04)}" opacity="0.4">{tracks}</g>
@@ -36,14 +41,10 @@ pub fn draw(plan: Plan, rake: Rake) -> Html {
 }
 
 // Her way from the end of the spine that she raked last, through these steps, to `end`.
-fn walk_path(plan: Plan, passes_done: Size, steps: [Cell], end: Vector) -> Text {
-  if passes_done == 0 {
-    return path(smoothed(plan.grid, plan.grid.center(steps[0]), steps, end))
-  }
-
-  last = plan.passes[passes_done - 1]
+fn walk_path(grid: Grid, done: [Pass], steps: [Cell], end: Vector) -> Text {
+  last = done.last() else return path(smoothed(grid, grid.center(steps[0]), steps, end))
   start = last.spine[last.spine.size - 1]
-  path(smoothed(plan.grid, start, last.track[last.stop(plan.grid)..] + steps[1..], end))
+  path(smoothed(grid, start, last.track[last.stop(grid)..] + steps[1..], end))
 }
 
 // Joins the middles of the steps, which turns a staircase into a slope without leaving its cells.

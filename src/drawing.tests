@@ -23,6 +23,7 @@ pub data Drawing {
   over_gateway: List<Masonry>,  // The gateway hides the rest of the wall.
   rocks: List<Line>,
   passes: List<List<Line>>,
+  groove_colors: List<Text>,  // For each pass.
   badges: List<Badge>,
   walks: List<Line>,   // The dotted lines.
   tracks: List<Line>,  // The pale lines along the passes.
@@ -44,6 +45,7 @@ pub fn read_drawing(svg: Str) -> Drawing {
     over_gateway: over_gateway(all),
     rocks: all.filter(element => element.is_rock()).map(element => element.line()),
     passes: passes(all),
+    groove_colors: all.filter(element => element.is_pass()).map(group => group.get("stroke")),
     badges: badges(inside(all, "numbers")),
     walks: route.filter(path => path.is_dotted()).map(path => path.line()),
     tracks: route.filter(path => path.attributes.has("opacity")).map(path => path.line()),
@@ -153,6 +155,10 @@ fn Element.get(self, name: Str) -> Text { @attributes.get(name) else panic("it h
 fn Element.number(self, name: Str) -> F64 { to_number(@get(name)) }
 
 fn Element.is_dotted(self) -> Bool { @attributes.has("stroke-dasharray") }
+
+fn Element.is_pass(self) -> Bool {
+  @name == "g" and @ids.last() is some(id) and id.starts_with("pass-")
+}
 
 // A rock's facets let its body show through.
 fn Element.is_rock(self) -> Bool {

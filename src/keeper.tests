@@ -10,6 +10,13 @@ import ./plane { Vector }
 const rounding = 0.3
 
 pub fn expect_workable(seen: Drawing, rake: Rake) {
+  expect seen.earlier() == 0
+  expect_workable_stage(seen, rake)
+  expect_bare_ground_marked(seen, rake)
+}
+
+// A stage leaves the ground of later passes bare and unmarked.
+pub fn expect_workable_stage(seen: Drawing, rake: Rake) {
   expect_one_route(seen)
   expect_clean_route(seen, rake)
   expect_start_outside_gateway(seen)
@@ -17,14 +24,16 @@ pub fn expect_workable(seen: Drawing, rake: Rake) {
   expect_tracks_on_their_passes(seen, rake)
   expect_arrows_ahead(seen, rake)
   expect_legible_numbers(seen, rake)
-  expect_bare_ground_marked(seen, rake)
   expect_marks_on_bare_ground(seen, rake)
 }
 
+// How many passes were raked before she came. They have no numbers.
+fn Drawing.earlier(self) -> Size { @passes.size - @badges.size }
+
 // One unbroken line leads from outside the gate, through the numbers in order, and back.
 fn expect_one_route(seen: Drawing) {
-  count = seen.passes.size
-  expect seen.badges.size == count and seen.walks.size == count and seen.tracks.size == count
+  count = seen.badges.size
+  expect seen.walks.size == count and seen.tracks.size == count
 
   doorstep = seen.walk(0)[0]
   expect (doorstep - seen.gateway.center).length() < seen.gateway.radius
@@ -33,7 +42,7 @@ fn expect_one_route(seen: Drawing) {
 
   var here = doorstep
   for done, track in seen.tracks {
-    start = seen.badges.first_where(badge => badge.number == done + 1)?.disk.center
+    start = seen.badges.first_where(badge => badge.number == seen.earlier() + done + 1)?.disk.center
     expect seen.walks[done].first() == here and seen.walks[done].last() == start
     expect track.first() == start
     here = track[track.size - 1]
@@ -47,12 +56,14 @@ fn expect_clean_route(seen: Drawing, rake: Rake) {
   // She's still finishing a pass for up to eight steps after its track, and from anywhere in a
   // cell.
   step_off = 9.0 * F64(rake.width) / 4.0
-  for done in 0..=seen.passes.size {
+  for done in 0..=seen.tracks.size {
     walk = seen.walk(done)
     track = seen.tracks.get(done) else walk.last_items(1)
     expect_no_climbing(seen, walk + track)
-    for earlier, grooves in seen.passes[..done] {
-      after_raking = if earlier == done - 1 { beyond(walk, step_off) } else { walk }
+    raked = seen.passes[..seen.earlier() + done]
+    for index, grooves in raked {
+      is_finishing = done > 0 and index == raked.size - 1
+      after_raking = if is_finishing { beyond(walk, step_off) } else { walk }
       expect not grooves.any(groove => meet(after_raking + track, groove))
     }
   }
@@ -154,7 +165,7 @@ pub fn wall_crossings(seen: Drawing) -> List<Vector> {
 // beyond where the rake is level, and she keeps half a width back from there.
 fn expect_tracks_on_their_passes(seen: Drawing, rake: Rake) {
   width = F64(rake.width)
-  for index, grooves in seen.passes {
+  for index, grooves in seen.passes[seen.earlier()..] {
     expect grooves.size == rake.tines
     for point in plane.subdivided(seen.tracks[index], width) {
       expect grooves.any(groove => distance(point, groove) <= width / 2.0)
@@ -172,7 +183,7 @@ fn expect_arrows_ahead(seen: Drawing, rake: Rake) {
   width = F64(rake.width)
   for badge in seen.badges {
     start = badge.disk.center
-    track = plane.subdivided(seen.tracks[badge.number - 1], width / 50.0)
+    track = plane.subdivided(seen.tracks[badge.number - 1 - seen.earlier()], width / 50.0)
     ways = plane.leading_part(track, width / 2.0).map(point => point - start)
     if ways.max_by(way => way.length()) is some(longest) and longest.length() > width / 50.0 {
       // If the track turns sharply, either side of the turn will do, but not a mere stub.

@@ -7,12 +7,15 @@ import ./gateway { Gateway }
 import ./geometry { Bounds, Outline }
 import ./plan { Pass, Plan }
 import ./plane { Vector, vector }
+import ./stage { Stage }
 import ./svg { number, pair, path }
 import ./unfinished { Reason }
 
 const paper = "#f6f2e8"
 const gravel = "#ddd6c4"
 const wall = "#5b4636"
+const finished_groove = "#a59b84"
+const stage_groove = "#7d3c70"
 
 // In rake widths.
 const wall_thickness = 0.35
@@ -23,15 +26,18 @@ const pixels = 1400.0
 // The key's longest line, in row heights.
 const key_width = 22.0
 
-// A bare picture has no route, numbers, marks or key.
-pub fn draw(garden: Garden, plan: Plan, caption: Str, is_bare: Bool) -> Text {
-  frame = Frame.around(garden, key_rows: if is_bare { 0 } else { key(plan).size + 1 })
+// With a stage, it shows the garden as that leaves it. A bare picture has no route, numbers, marks
+// or key, and its grooves are all alike.
+pub fn draw(garden: Garden, plan: Plan, caption: Str, is_bare: Bool, stage: Stage? = none) -> Text {
+  shown = stage else Stage.all_of(plan)
+  legend = key(plan, stage)
+  frame = Frame.around(garden, key_rows: if is_bare { 0 } else { legend.size + 1 })
   size = frame.high - frame.low
   scale = pixels / max(size.x, size.y)
   rocks = List.filled_by(garden.rocks.size, index => draw_rock(garden.rocks[index], index + 1))
   var notes = List<Html>()
   if not is_bare {
-    notes = [directions.draw(plan, garden.rake), draw_key(plan, caption, frame)]
+    notes = [directions.draw(plan, shown, garden.rake), draw_key(legend, caption, frame)]
   }
 
   marks: Html = if is_bare { "" } else { draw_unfinished(plan) }
@@ -42,7 +48,7 @@ pub fn draw(garden: Garden, plan: Plan, caption: Str, is_bare: Bool) -> Text {
     <rect x="{number(frame.low.x)}" y="{number(frame.low.y)}" width="{number(size.x)}" height="{number(size.y)}" fill="{paper}"/>
     {draw_ground(garden)}
     {marks}
-    {draw_grooves(plan.passes, garden.rake)}
+    {draw_grooves(shown, garden.rake, stands_out: stage is not none and not is_bare)}
     <g id="rocks">{rocks}</g>
     {notes}
     </svg>
@@ -69,11 +75,16 @@ fn Frame.around(garden: Garden, key_rows: Size) -> Frame {
 }
 
 // A color and its meaning, for each thing that this plan's picture shows.
-fn key(plan: Plan) -> List<(Text, Text)> {
-  var rows: List<(Text, Text)> = [
-    (directions.walk_color, "rake from each number, and walk the dots to the next"),
-    (directions.way_out_color, "the way back to the gate"),
-  ]
+fn key(plan: Plan, stage: Stage?) -> List<(Text, Text)> {
+  var rows = List<(Text, Text)>()
+  if stage is some(part) {
+    name = "passes {part.number(0)}-{part.number(part.passes.size - 1)} of {plan.passes.size}"
+    rows.push((stage_groove, "{name}: the grooves to rake in this stage"))
+    rows.push((finished_groove, "finished grooves, from earlier passes"))
+  }
+
+  rows.push((directions.walk_color, "rake from each number, and walk the dots to the next"))
+  rows.push((directions.way_out_color, "the way back to the gate"))
   for reason in Reason.all {
     if plan.unfinished.any(patch => patch.reason == reason) {
       rows.push((tint(reason), "unfinished: {reason.label}"))
@@ -83,9 +94,9 @@ fn key(plan: Plan) -> List<(Text, Text)> {
   rows
 }
 
-fn draw_key(plan: Plan, caption: Str, frame: Frame) -> Html {
+fn draw_key(legend: [(Text, Text)], caption: Str, frame: Frame) -> Html {
   var rows = List<Html>()
-  for index, (color, meaning) in key(plan) {
+  for index, (color, meaning) in legend {
     y = 45 + 25 * index
     rows.push(
       "<circle cx='7' cy='{y - 5}' r='7' fill='{color}'/><text x='22' y='{y}'>{meaning}</text>\n"
@@ -145,23 +156,32 @@ fn draw_unfinished(plan: Plan) -> Html {
     """
 }
 
-// Each pass is a group with a path for each tine. They're all drawn twice, as a shadow and as the
-// lit side of the groove.
-fn draw_grooves(passes: [Pass], rake: Rake) -> Html {
-  var groups = List<Html>()
-  for index, pass in passes {
-    var paths = List<Html>()
-    for groove in pass.grooves { paths.push("<path d='{path(groove.map(vector))}'/>") }
-    groups.push("<g id='pass-{index + 1}'>{paths}</g>\n")
-  }
+// The grooves are all drawn twice, as a shadow and as the lit side. Those that stand out have their
+// own color for both, which makes them bolder too.
+fn draw_grooves(stage: Stage, rake: Rake, stands_out: Bool) -> Html {
+  earlier = draw_passes(stage.earlier, first_number: 1)
+  var own = draw_passes(stage.passes, first_number: stage.number(0))
+  if stands_out { own = "<g stroke='{stage_groove}'>\n{own}</g>" }
 
   shift = number(rake.spacing() * 0.18)
   """
     <g fill="none" stroke-width="{number(rake.spacing() * 0.3)}">
     <use href="#grooves" x="{shift}" y="{shift}" stroke="#f8f4e9"/>
-    <g stroke="#a59b84"><g id="grooves">
-    {groups}</g></g></g>
+    <g stroke="{finished_groove}"><g id="grooves">
+    {earlier}{own}</g></g></g>
     """
+}
+
+// Each pass is a group with a path for each tine.
+fn draw_passes(passes: [Pass], first_number: Int) -> Html {
+  var groups = List<Html>()
+  for index, pass in passes {
+    var paths = List<Html>()
+    for groove in pass.grooves { paths.push("<path d='{path(groove.map(vector))}'/>") }
+    groups.push("<g id='pass-{first_number + index}'>{paths}</g>\n")
+  }
+
+  "{groups}"
 }
 
 // A rock has a facet for each edge, which rises to a flat top and is lit from the upper left. The

@@ -2,6 +2,7 @@ import ./drawing { Drawing, read_drawing }
 import ./keeper
 import ./pattern { Wishes }
 import ./samples { outline, random_garden, rectangle, walled_garden, yard }
+import ./stage { Range }
 
 test "a rock that sticks out of the garden is shown whole, above the key" {
   frame = Frame.around(yard([rectangle(-2000, 3000, 500, 7000)]), key_rows: 3)
@@ -174,4 +175,54 @@ test "she can work from it with the smallest rakes, or one that's wider than the
   }
 
   expect_workable_picture(site, Wishes { seed: u32(each(0..4)) })
+}
+
+// She can work from the stage's picture, and it's the whole plan's picture as far as that goes.
+fn expect_stage_picture(site: Garden, work: Plan, range: Range) {
+  part = stage.make(site, work, range) catch _ { panic("the range is in the plan") }
+  whole = read_drawing(draw(site, work, "", is_bare: false))
+  var seen = read_drawing(draw(site, work, "", is_bare: false, stage: part))
+  seen.gateway.center = site.gate
+  keeper.expect_workable_stage(seen, site.rake)
+
+  Range { first, last } = range
+  expect seen.passes == whole.passes[..last] and seen.marks == whole.marks
+  expect seen.badges == whole.badges[first - 1..last]
+  expect seen.tracks == whole.tracks[first - 1..last]
+  expect seen.walks[1..] == whole.walks[first..last]
+  expect seen.way_out.last() == whole.way_out.last()
+
+  for index, color in seen.groove_colors {
+    is_earlier = index + 1 < first
+    expect (color == whole.groove_colors[index]) == is_earlier
+    expect seen.key.get(color)
+      == if is_earlier {
+        "finished grooves, from earlier passes"
+      } else {
+        "passes {first}-{last} of {work.passes.size}: the grooves to rake in this stage"
+      }
+  }
+}
+
+test "she can work from the picture of any stage" (
+  shape: u32,
+  is_walled: Bool,
+  seed: u32,
+  a: u8,
+  b: u8,
+) {
+  set_time_limit(120s)
+  site = if is_walled { walled_garden(shape) } else { random_garden(shape) }
+  work = plan.make(site, pattern.choose(site, Wishes { seed })) catch _ { return }
+  if work.passes.is_empty() { return }
+  ends = [a, b].map(end => Int(end) % work.passes.size + 1).sorted()
+  expect_stage_picture(site, work, Range { first: ends[0], last: ends[1] })
+}
+
+test "a bare picture of a stage is the garden as that stage leaves it" {
+  site = yard([rectangle(-100, 300, 6100, 400), rectangle(2700, 1600, 3400, 2300)])
+  work = plan.make(site, pattern.choose(site, Wishes { seed: 1 }))
+  part = stage.make(site, work, Range { first: each(1, 3, 5), last: 5 })
+  expect draw(site, work, "", is_bare: true, stage: part)
+    == draw(site, Plan { ..work, passes: work.passes[..5] }, "", is_bare: true)
 }

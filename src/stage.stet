@@ -12,6 +12,14 @@ pub data Range { first: Int, last: Int } where 1 <= first <= last
 // from the gate, and `way_out` leads from the end of the last one to the gate.
 pub data Stage { earlier: [Pass], passes: List<Pass>, way_out: List<Cell> }
 
+// The whole plan, as one day's work with its own route.
+pub fn Stage.all_of(whole: Plan) -> Stage {
+  Stage { earlier: [], passes: whole.passes, way_out: whole.way_out }
+}
+
+// The number that the whole plan gives to one of `passes`.
+pub fn Stage.number(self, index: Size) -> Int { @earlier.size + index + 1 }
+
 // The range starts after the plan's last pass.
 pub data PastTheEnd {}
 
