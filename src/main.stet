@@ -6,6 +6,7 @@ import ./garden
 import ./pattern
 import ./picture
 import ./plan
+import ./stage
 
 // Plans a raked pattern for a gravel garden, and draws it as SVG.
 data Options {
@@ -16,9 +17,14 @@ data Options {
   lines: pattern.Lines?,   // the shape of the ground lines
   angle: pattern.Angle?,   // their direction, in degrees clockwise from the x axis
   bare: Bool,              // draw only the raked garden, with no numbers, route or marks
+  passes: stage.Range?,    // show only this stage of the plan, such as 11-20 or 7
 }
+  where passes is none or seed is not none,
+    "--passes needs --seed, or each stage would be of another plan"
 
-Options is cli.Cli { garden as "GARDEN", out as "-o --out", lines as "--lines" }
+Options is cli.Cli {
+  garden as "GARDEN", out as "-o --out", lines as "--lines", passes as "--passes A-B"
+}
 
 // The ways that a run can fail. Each one holds the message for the user.
 type Failure = invalid_garden(Text) | cannot_start(Text) | write_failed(Text)
@@ -56,7 +62,12 @@ fn run(options: Options) {
 
   work = plan.make(site, design) catch e { fail Failure.invalid_garden(e.message) }
   summary = "seed {seed}: {work.summary()}"
-  svg = picture.draw(site, work, summary, is_bare: options.bare)
+  part = options.passes.map(range => stage.make(site, work, range)) catch stage.PastTheEnd {} {
+    count = work.passes.size.with_noun("pass", "passes")
+    fail Failure.cannot_start("--passes starts past the end of the plan, which has {count}")
+  }
+
+  svg = picture.draw(site, work, summary, is_bare: options.bare, stage: part)
   io.save_or_print(options.out?.path(), add => add(svg)) catch e {
     fail Failure.write_failed("{e}")
   }

@@ -243,3 +243,77 @@ test "a round rock gets one pass for each ring, with 200 corners or with 720" wi
     expect summary == "seed 1: 23 passes, all finished\n"
   })
 }
+
+const strip = """
+  \{"boundary": [[0, 0], [6000, 0], [6000, 1200], [0, 1200]], "gate": [1000, 1200],
+   "rake": \{"width": 400}}
+  """
+
+const one_rock = """
+  \{"boundary": [[0, 0], [6000, 0], [6000, 4000], [0, 4000]], "gate": [1000, 4000],
+   "rake": \{"width": 400}, "rocks": [[[2700, 1700], [3400, 1600], [3500, 2200], [2900, 2400]]]}
+  """
+
+const straight = "--seed 1 --lines straight --angle 0"
+const wavy = "--seed 1 --lines wavy --angle 0 --rings 2"
+
+test "a stage's picture has the grooves so far, and its own numbers and route" with scenarios {
+  with_tool(() => {
+    run = run_command("- {wavy} --passes 3-10 -o plan.svg", input: one_rock)
+    expect run == CommandResult { stderr: "seed 1: 19 passes, all finished\n" }
+    seen = read_drawing(read_file("plan.svg") else panic("the picture was saved"))
+    expect seen.passes.size == 10
+    expect seen.badges.map(badge => badge.number) == [3, 4, 5, 6, 7, 8, 9, 10]
+    expect seen.key.values().any(meaning => meaning.starts_with("passes 3-10 of 19"))
+    keeper.expect_workable_stage(seen, Rake { width: 400 })
+  })
+}
+
+test "a stage may be one pass, or run past the last" with scenarios {
+  with_tool(() => {
+    (short, full) = each(("2", "2-2"), ("2-99", "2-3"))
+    run = run_command("- {straight} --passes {short}", input: strip)
+    expect run.stdout.contains("passes {full} of 3")
+    expect run == run_command("- {straight} --passes {full}", input: strip)
+  })
+}
+
+test "the last stage leaves the bare garden as the whole plan does" with scenarios {
+  with_tool(() => {
+    expect run_command("yard --seed 1 --bare --passes 4-999") == run_command("yard --seed 1 --bare")
+  })
+}
+
+// The message for options that are refused. Nothing is printed or saved.
+fn option_refusal(options: Str, source: Str = strip) -> Text {
+  write_file("plan.svg", "yesterday's plan")
+  run = run_command("- {options} -o plan.svg", input: source)
+  expect run.exit_code == 2 and run.stdout == "" and read_file("plan.svg") == "yesterday's plan"
+  expect run_command("- {options}", input: source) == run
+  run.stderr
+}
+
+test "a stage needs a seed" with scenarios {
+  with_tool(() => {
+    expect option_refusal("--lines straight --angle 0 --passes 1-2").contains("needs --seed")
+  })
+}
+
+test "a range that's malformed, has a 0 or runs backward is refused" with scenarios {
+  with_tool(() => {
+    for range in [
+      "", "x", "1-", "-2", "1-2-3", "1--2", "+1", "1.5", "1,2", "0", "0-2", "1-0", "3-2",
+    ] {
+      expect option_refusal("{straight} --passes={range}").contains("A or A-B")
+    }
+  })
+}
+
+test "a stage that starts past the last pass is refused, with the count" with scenarios {
+  shut = divided_garden(2800, "[[1500, 3400], [3000, 3400], [3000, 4020], [1500, 4020]]")
+  with_tool(() => {
+    expect option_refusal("{straight} --passes {each("4-6", "4", "9".repeat(30))}")
+      == "rake: --passes starts past the end of the plan, which has 3 passes\n"
+    expect option_refusal("{straight} --passes 1", shut).ends_with(" 0 passes\n")
+  })
+}

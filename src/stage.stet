@@ -8,6 +8,27 @@ import ./schedule
 // Passes are numbered from 1, and both ends are included. `last` may be past the plan's end.
 pub data Range { first: Int, last: Int } where 1 <= first <= last
 
+pub Range is Shown {
+  fn text(self) -> Text { "{@first}-{@last}" }
+}
+
+pub Range is FromText {
+  misfit = "must be A or A-B, with passes counted from 1 and A no greater than B"
+
+  fn read(text: Str) -> Range? {
+    (start, end) = text.cut('-')
+    first = try pass_number(start)
+    last = try pass_number(end else start)
+    if 1 <= first <= last { Range { first, last } } else { none }
+  }
+}
+
+// A number that's too long for an Int is past the last pass, just as the largest Int is.
+fn pass_number(digits: Str) -> Int? {
+  if digits.is_empty() or not digits.bytes.all(digit => digit.is_digit()) { return none }
+  digits.to_int() else Int.max_value()
+}
+
 // `earlier` has the passes that were raked before she came. The first of `passes` is approached
 // from the gate, and `way_out` leads from the end of the last one to the gate.
 pub data Stage { earlier: [Pass], passes: List<Pass>, way_out: List<Cell> }

@@ -106,3 +106,9 @@ test "a walk in over an earlier stage's grooves fails the check" {
   stage.passes[0].approach = there + there.reversed() + stage.passes[0].approach
   expect not route.passes_check(grid, stage.legs(grid))
 }
+
+test "a range is one number or two" {
+  expect Range.read("11-20") == Range { first: 11, last: 20 }
+  expect Range.read(each("7", "7-7", "07")) == Range { first: 7, last: 7 }
+  expect Range.read("2-{"9".repeat(30)}") == Range { first: 2, last: Int.max_value() }
+}
