@@ -28,11 +28,13 @@ pub fn draw(plan: Plan, stage: Stage, rake: Rake) -> Html {
   }
 
   way_out = walk_path(plan.grid, stage.passes, stage.way_out, plan.grid.center(plan.grid.gate))
+
+  // The dots lie over the green line, since she may well leave by the way that she came.
   """
     <g id="route" fill="none" stroke="{walk_color}">
     <g stroke-width="{number(width * 0.04)}" opacity="0.4">{tracks}</g>
-    <g stroke-width="{number(width * 0.08)}" stroke-dasharray="0 {number(width * 0.15)}">{walks}</g>
     <path id="way-out" d="{way_out}" stroke="{way_out_color}" stroke-width="{number(width * 0.14)}"/>
+    <g stroke-width="{number(width * 0.08)}" stroke-dasharray="0 {number(width * 0.15)}">{walks}</g>
     <path d="{path([plan.grid.center(plan.grid.gate); 2])}" stroke="{way_out_color}" stroke-width="{number(width * 0.35)}"/>
     </g>
     <g id="numbers" text-anchor="middle" font-weight="bold" fill="{walk_color}">

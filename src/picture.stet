@@ -15,7 +15,7 @@ const paper = "#f6f2e8"
 const gravel = "#ddd6c4"
 const wall = "#5b4636"
 const finished_groove = "#a59b84"
-const stage_groove = "#7d3c70"
+const stage_groove = "#c07fb0"
 
 // In rake widths.
 const wall_thickness = 0.35
