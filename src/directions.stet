@@ -3,7 +3,7 @@ import markup
 import ./garden { Rake }
 import ./grid { Cell, Grid }
 import ./plan { Pass, Plan }
-import ./plane { Vector, vector }
+import ./plane { Vector }
 import ./stage { Stage }
 import ./svg { number, path }
 
@@ -75,7 +75,7 @@ fn badge_radius(starts: [Vector], own: Size, rake_width: F64) -> F64 {
 // A numbered disk where the pass starts, with a point that shows which way to pull.
 fn draw_badge(pass: Pass, pass_number: Int, radius: F64, rake_width: F64) -> Html {
   center = pass.spine[0]
-  ahead = heading(pass, rake_width) * radius
+  ahead = pass.heading(rake_width) * radius
   side = ahead.perpendicular() * 0.8
   arrow =
     path([center + ahead * 0.6 + side, center + ahead * arrow_length, center + ahead * 0.6 - side])
@@ -84,21 +84,4 @@ fn draw_badge(pass: Pass, pass_number: Int, radius: F64, rake_width: F64) -> Htm
     <path d="{arrow}Z"/><circle cx="{number(center.x)}" cy="{number(center.y)}" r="{number(radius)}"/><text x="{number(center.x)}" y="{number(center.y + font_size * 0.36)}" font-size="{number(font_size)}" fill="#fff">{pass_number}</text>
 
     """
-}
-
-// The way that she sets off. It looks half a rake's width ahead, since a pass may start just before
-// a sharp turn.
-fn heading(pass: Pass, rake_width: F64) -> Vector {
-  ways = plane.leading_part(pass.spine, rake_width / 2.0).map(point => point - pass.spine[0])
-  way = ways.max_by(way => way.length()) else panic("a spine has a point")
-  if way.length() >= 1.0 { way.normalize_or_zero() } else { groove_heading(pass) }
-}
-
-// She rakes a short pass from one spot, so this is the direction of its middle groove there.
-fn groove_heading(pass: Pass) -> Vector {
-  line = pass.grooves[pass.grooves.size / 2].map(vector)
-  spans = List.filled_by(line.size - 1, at => (line[at], line[at + 1]))
-  (from, to) = spans.min_by(span => plane.distance_to_segment(pass.spine[0], span.0, span.1))
-    else panic("a groove has two points")
-  (to - from).normalize_or_zero()
 }

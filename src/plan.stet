@@ -20,6 +20,7 @@ pub data Pass {
   spine: List<Vector>,
   approach: List<Cell>,
   track: List<Cell>,
+  ring: Int? = none,  // Which ring of a ripple it is. It's none for a ground line.
 }
 
 // `way_out` leads from the end of the last pass to the gate.
@@ -54,6 +55,7 @@ pub fn make(garden: Garden, pattern: Pattern) -> Plan {
     spine: task.stroke.walked_line(garden.rake),
     approach: task.approach,
     track: task.track,
+    ring: task.stroke.ring,
   })
 
   laid_out = (rings + lanes).flat_map(stroke => stroke.lines())
@@ -193,3 +195,20 @@ pub fn Pass.raked(self, grid: Grid) -> List<Cell> {
 }
 
 fn Pass.lines(self) -> List<List<Vector>> { @grooves.map(groove => groove.map(vector)) }
+
+// The way that she sets off. It looks half a rake's width ahead, since a pass may start just before
+// a sharp turn.
+pub fn Pass.heading(self, rake_width: F64) -> Vector {
+  ways = plane.leading_part(@spine, rake_width / 2.0).map(point => point - @spine[0])
+  way = ways.max_by(way => way.length()) else panic("a spine has a point")
+  if way.length() >= 1.0 { way.normalize_or_zero() } else { @groove_heading() }
+}
+
+// She rakes a short pass from one spot, so this is the direction of its middle groove there.
+fn Pass.groove_heading(self) -> Vector {
+  line = @grooves[@grooves.size / 2].map(vector)
+  spans = List.filled_by(line.size - 1, at => (line[at], line[at + 1]))
+  (from, to) = spans.min_by(span => plane.distance_to_segment(@spine[0], span.0, span.1))
+    else panic("a groove has two points")
+  (to - from).normalize_or_zero()
+}

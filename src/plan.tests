@@ -116,13 +116,32 @@ fn expect_bare_ground_marked(garden: Garden, plan: Plan) {
   for groove in grooves { expect not is_marked(plan, vector(groove.from)) }
 }
 
+// A groove of ring 2 is between one and two rake widths from the nearest rock, and so on. A ground
+// line is outside all of that rock's rings.
+fn expect_rings_counted(garden: Garden, design: Pattern, plan: Plan) {
+  for pass in plan.passes {
+    start = vector(pass.grooves[0][0])
+    widths = garden.rocks.map(rock => {
+      (plane.nearest_on_outline(start, rock) - start).length() / F64(garden.rake.width)
+    })
+
+    nearest = widths.find_min_by(away => away)
+    if pass.ring is some(ring) {
+      expect nearest is some(rock) and F64(ring - 1) < widths[rock] < F64(ring)
+    } else if nearest is some(rock) {
+      expect widths[rock] > F64(design.rings[rock])
+    }
+  }
+}
+
 fn is_marked(plan: Plan, spot: Vector) -> Bool {
   cell = plan.grid.cell_at(spot)
   plan.unfinished.any(patch => patch.first <= cell <= patch.last)
 }
 
 fn expect_rules(garden: Garden, wishes: Wishes) {
-  plan = make(garden, pattern.choose(garden, wishes)) catch e {
+  design = pattern.choose(garden, wishes)
+  plan = make(garden, design) catch e {
     // The gate is refused only when something crowds it.
     is_crowded =
       garden.rocks.any(rock => not plane.is_well_outside(garden.gate, rock, F64(garden.rake.width)))
@@ -137,6 +156,7 @@ fn expect_rules(garden: Garden, wishes: Wishes) {
   expect_clean_steps(garden, plan)
   expect_grooves_in_reach(garden, plan)
   expect_bare_ground_marked(garden, plan)
+  expect_rings_counted(garden, design, plan)
 }
 
 test "the rules hold in any garden" (shape: u32, wishes: Wishes) {

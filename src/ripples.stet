@@ -27,7 +27,9 @@ pub fn strokes(garden: Garden, pattern: Pattern) -> List<Stroke> {
       garden.rocks.size,
       rock => ring < pattern.rings[rock] and offset <= farthest[rock],
     )
-    strokes.append(ring_strokes(garden, has_ring, offset))
+    for stroke in take ring_strokes(garden, has_ring, offset) {
+      strokes.push(Stroke { ..stroke, ring: ring + 1 })
+    }
   }
 
   strokes

@@ -110,5 +110,6 @@ test "so is one across a bay, where even long edges leave only short arcs" {
 test "a fine rock's ring is left as it is if it's whole, so that a seed keeps its pattern" {
   garden = yard([round_rock(Point { x: 3000, y: each(0, 2000) }, 500, 200)])
   expect tracing.is_fine(garden.rocks[0], garden.rake)
-  expect ripples(garden.rocks, 1) == swept(garden, [true], 0.0, _ => sweep.step(garden.rake))
+  as_given = swept(garden, [true], 0.0, _ => sweep.step(garden.rake))
+  expect ripples(garden.rocks, 1) == as_given.map(stroke => Stroke { ..stroke, ring: 1 })
 }

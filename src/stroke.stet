@@ -20,6 +20,7 @@ pub data Stroke {
   body: List<Pose>,
   lead_out: List<Pose> = [],
   is_loop: Bool = false,  // The body's last pose is its first, and there are no leads.
+  ring: Int? = none,      // Which ring of a ripple it is, counting outward from 1.
 }
 
 // The exact line that each tine draws.
@@ -61,6 +62,7 @@ pub fn Stroke.reversed(self) -> Stroke {
     body: @body.reversed(),
     lead_out: @lead_in.reversed(),
     is_loop: @is_loop,
+    ring: @ring,
   }
 }
 
@@ -69,9 +71,12 @@ pub fn Stroke.reversed(self) -> Stroke {
 pub fn Stroke.cut(self, at: Size) -> List<Stroke> {
   require at < @body.size
 
-  if @is_loop { return [Stroke { body: @body[at..] + @body[1..at + 1] }] }
+  if @is_loop {
+    return [Stroke { body: @body[at..] + @body[1..at + 1], ring: @ring }]
+  }
+
   [
-    Stroke { lead_in: @lead_in, body: @body[..at + 1] },
-    Stroke { body: @body[at..], lead_out: @lead_out },
+    Stroke { lead_in: @lead_in, body: @body[..at + 1], ring: @ring },
+    Stroke { body: @body[at..], lead_out: @lead_out, ring: @ring },
   ]
 }
