@@ -6,21 +6,24 @@ import ./garden
 import ./pattern
 import ./picture
 import ./plan
-import ./stage
+import ./stage { Stage }
+import ./steps
 
 // Plans a raked pattern for a gravel garden, and draws it as SVG.
 data Options {
   garden: cli.FileOrDash,  // the garden as JSON, or - for standard input
-  out: cli.File?,          // where to save the picture, in place of printing it
+  out: cli.File?,          // where to save the picture or the list, in place of printing it
   seed: u32?,              // which pattern to make, in place of a fresh one
   rings: u8?,              // how many rings each rock gets
   lines: pattern.Lines?,   // the shape of the ground lines
   angle: pattern.Angle?,   // their direction, in degrees clockwise from the x axis
   bare: Bool,              // draw only the raked garden, with no numbers, route or marks
   passes: stage.Range?,    // show only this stage of the plan, such as 11-20 or 7
+  steps: Bool,             // list the passes in words, in place of the picture
 }
   where passes is none or seed is not none,
-    "--passes needs --seed, or each stage would be of another plan"
+    "--passes needs --seed, or each stage would be of another plan",
+    not (steps and bare), "--steps gives no picture, so it can't go with --bare"
 
 Options is cli.Cli {
   garden as "GARDEN", out as "-o --out", lines as "--lines", passes as "--passes A-B"
@@ -67,8 +70,13 @@ fn run(options: Options) {
     fail Failure.cannot_start("--passes starts past the end of the plan, which has {count}")
   }
 
-  svg = picture.draw(site, work, summary, is_bare: options.bare, stage: part)
-  io.save_or_print(options.out?.path(), add => add(svg)) catch e {
+  sheet = if options.steps {
+    steps.list(site, part else Stage.all_of(work), summary)
+  } else {
+    picture.draw(site, work, summary, is_bare: options.bare, stage: part)
+  }
+
+  io.save_or_print(options.out?.path(), add => add(sheet)) catch e {
     fail Failure.write_failed("{e}")
   }
 
