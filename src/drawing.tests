@@ -15,6 +15,9 @@ pub data Masonry { line: Line, reach: F64 }
 // A stripe of color over unfinished ground, with round ends.
 pub data Mark { from: Vector, to: Vector, radius: F64, color: Text }
 
+// Some text, the point that it's anchored to, and the corners of a box that surely holds it.
+pub data Label { text: Text, anchor: Vector, low: Vector, high: Vector }
+
 pub data Drawing {
   top_left: Vector,
   bottom_right: Vector,
@@ -29,6 +32,8 @@ pub data Drawing {
   tracks: List<Line>,  // The pale lines along the passes.
   way_out: Line,       // It's empty in a bare picture.
   marks: List<Mark>,
+  top_ruler: List<Label>,
+  left_ruler: List<Label>,
   key: Map<Text, Text>,  // What each color means.
   layers: List<Text>,    // The elements' ids, from the back to the front.
 }
@@ -51,6 +56,8 @@ pub fn read_drawing(svg: Str) -> Drawing {
     tracks: route.filter(path => path.attributes.has("opacity")).map(path => path.line()),
     way_out: route.filter(path => path.ids.has("way-out")).flat_map(path => path.line()),
     marks: inside(all, "unfinished").flat_map(path => path.marks()),
+    top_ruler: inside(all, "top-ruler").map(text => text.label()),
+    left_ruler: inside(all, "left-ruler").map(text => text.label()),
     key: key(inside(all, "key")),
     layers: Set.of(all.flat_map(element => element.ids)).keys(),
   }
@@ -167,6 +174,16 @@ fn Element.is_rock(self) -> Bool {
 
 fn Element.disk(self) -> Disk {
   Disk { center: vec2(@number("cx"), @number("cy")), radius: @number("r") }
+}
+
+// No character here is wider than 0.7 of the font's size, or taller than 0.8.
+fn Element.label(self) -> Label {
+  (anchor, font_size) = (vec2(@number("x"), @number("y")), @number("font-size"))
+  size = vec2(0.7 * F64(@text.size), 0.8) * font_size
+  before = if @get("text-anchor") == "end" { size.x } else { size.x / 2.0 }
+  drop = @attributes.get("dy").map(ems => to_number(ems.trim_suffix("em"))) else 0.0
+  low = anchor + vec2(-before, drop * font_size - size.y)
+  Label { text: @text, anchor, low, high: low + size }
 }
 
 fn Element.lines(self) -> List<Line> {

@@ -1,7 +1,7 @@
 // Follows a picture as the keeper would, with no help from the plan or its grid.
 import random
 import vectors { vec2 }
-import ./drawing { Badge, Disk, Drawing, Line }
+import ./drawing { Badge, Disk, Drawing, Label, Line }
 import ./garden { Rake }
 import ./geometry { Bounds, Outline, Point, Segment }
 import ./plane { Vector }
@@ -25,6 +25,7 @@ pub fn expect_workable_stage(seen: Drawing, rake: Rake) {
   expect_arrows_ahead(seen, rake)
   expect_legible_numbers(seen, rake)
   expect_marks_on_bare_ground(seen, rake)
+  expect_true_rulers(seen)
 }
 
 // How many passes were raked before she came. They have no numbers.
@@ -213,6 +214,47 @@ fn expect_legible_numbers(seen: Drawing, rake: Rake) {
     }
 
     if has_room { expect badge.disk.radius >= width / 4.0 }
+  }
+}
+
+// Each label is at the coordinate that it names. They're above and to the left of all that's drawn.
+pub fn expect_true_rulers(seen: Drawing) {
+  (across, down) = (seen.top_ruler, seen.left_ruler)
+  expect across.all(label => label.text.to_float() == label.anchor.x)
+  expect down.all(label => label.text.to_float() == label.anchor.y)
+  expect 4 <= max(across.size, down.size) <= 15 and min(across.size, down.size) >= 2
+
+  step = across[1].anchor.x - across[0].anchor.x
+  expect ["1", "2", "5"].has("{step}".trim_chars("0"))
+  for places in [across.map(label => label.anchor.x), down.map(label => label.anchor.y)] {
+    expect (places[0] / step).round() * step == places[0]
+    for index, place in places { expect place == places[0] + F64(index) * step }
+  }
+
+  for corner in seen.wall + seen.rocks.flat_map(rock => rock) {
+    expect across[0].anchor.x - step < corner.x < across[across.size - 1].anchor.x + step
+    expect down[0].anchor.y - step < corner.y < down[down.size - 1].anchor.y + step
+    expect across.all(label => label.high.y < corner.y)
+    expect down.all(label => label.high.x < corner.x)
+  }
+
+  expect_in_the_clear(seen, across + down)
+}
+
+// The labels are all in the picture, and none is over another, a pass's number or the gateway.
+fn expect_in_the_clear(seen: Drawing, labels: [Label]) {
+  disks = seen.badges.map(badge => Disk { ..badge.disk, radius: badge.arrow.length() })
+  for index, label in labels {
+    expect label.low.max(seen.top_left) == label.low
+    expect label.high.min(seen.bottom_right) == label.high
+    for disk in disks + [seen.gateway] {
+      expect (disk.center.max(label.low).min(label.high) - disk.center).length() >= disk.radius
+    }
+
+    for other in labels[..index] {
+      overlap = label.high.min(other.high) - label.low.max(other.low)
+      expect overlap.x <= 0.0 or overlap.y <= 0.0
+    }
   }
 }
 

@@ -7,6 +7,7 @@ import ./gateway { Gateway }
 import ./geometry { Bounds, Outline }
 import ./plan { Pass, Plan }
 import ./plane { Vector, vector }
+import ./rulers { Rulers }
 import ./stage { Stage }
 import ./svg { number, pair, path }
 import ./unfinished { Reason }
@@ -23,11 +24,14 @@ const wall_thickness = 0.35
 // The picture's longer side is about this many pixels.
 const pixels = 1400.0
 
+// The size of the rulers' labels, in row heights.
+const label_size = 0.55
+
 // The key's longest line, in row heights.
 const key_width = 22.0
 
-// With a stage, it shows the garden as that leaves it. A bare picture has no route, numbers, marks
-// or key, and its grooves are all alike.
+// With a stage, it shows the garden as that leaves it. A bare picture has no route, numbers, marks,
+// rulers or key, and its grooves are all alike.
 pub fn draw(garden: Garden, plan: Plan, caption: Str, is_bare: Bool, stage: Stage? = none) -> Text {
   shown = stage else Stage.all_of(plan)
   legend = key(plan, stage)
@@ -36,8 +40,12 @@ pub fn draw(garden: Garden, plan: Plan, caption: Str, is_bare: Bool, stage: Stag
   scale = pixels / max(size.x, size.y)
   rocks = List.filled_by(garden.rocks.size, index => draw_rock(garden.rocks[index], index + 1))
   var notes = List<Html>()
-  if not is_bare {
-    notes = [directions.draw(plan, shown, garden.rake), draw_key(legend, caption, frame)]
+  if frame.rulers is some(rulers) {
+    notes = [
+      rulers.draw(),
+      directions.draw(plan, shown, garden.rake),
+      draw_key(legend, caption, frame),
+    ]
   }
 
   marks: Html = if is_bare { "" } else { draw_unfinished(plan) }
@@ -58,8 +66,15 @@ pub fn draw(garden: Garden, plan: Plan, caption: Str, is_bare: Bool, stage: Stag
 }
 
 // The part of the plane that the picture shows. The key is below the garden, and `key_corner` is
-// its top left.
-data Frame { low: Vector, high: Vector, key_corner: Vector, row_height: F64 }
+// its top left. The rulers are beyond the garden's margin, so they hide nothing. A bare picture has
+// no key rows, and gets no rulers.
+data Frame {
+  low: Vector,
+  high: Vector,
+  key_corner: Vector,
+  row_height: F64,
+  rulers: Rulers? = none,
+}
 
 fn Frame.around(garden: Garden, key_rows: Size) -> Frame {
   margin = 1.5 * F64(garden.rake.width)
@@ -67,11 +82,19 @@ fn Frame.around(garden: Garden, key_rows: Size) -> Frame {
   low = vector(bounds.low) - vec2(margin, margin)
   high = vector(bounds.high) + vec2(margin, margin)
   row_height = max(high.x - low.x, high.y - low.y) / 56.0
-  key_corner = vec2(low.x + margin, high.y)
-  if key_rows == 0 { return Frame { low, high, key_corner, row_height } }
+  if key_rows == 0 { return Frame { low, high, key_corner: high, row_height } }
 
+  rulers = Rulers(low, high, text_size: label_size * row_height)
+  (top_left, bottom_right) = rulers.extent()
+  key_corner = vec2(low.x + margin, bottom_right.y)
   key_size = vec2(key_width, F64(key_rows) + 1.0) * row_height
-  Frame { low, high: high.max(key_corner + key_size), key_corner, row_height }
+  Frame {
+    low: top_left,
+    high: bottom_right.max(key_corner + key_size),
+    key_corner,
+    row_height,
+    rulers,
+  }
 }
 
 // A color and its meaning, for each thing that this plan's picture shows.

@@ -1,4 +1,5 @@
 import ./drawing { Drawing, read_drawing }
+import ./grid { Grid }
 import ./keeper
 import ./pattern { Wishes }
 import ./samples { outline, random_garden, rectangle, walled_garden, yard }
@@ -225,4 +226,30 @@ test "a bare picture of a stage is the garden as that stage leaves it" {
   part = stage.make(site, work, Range { first: each(1, 3, 5), last: 5 })
   expect draw(site, work, "", is_bare: true, stage: part)
     == draw(site, Plan { ..work, passes: work.passes[..5] }, "", is_bare: true)
+}
+
+type Place = Int where -1_000_000 <= it <= 800_000
+type Side = Int where 1 <= it <= 200_000
+
+test "the rulers suit a garden of any size, shape and place" (
+  left: Place,
+  top: Place,
+  width: Side,
+  height: Side,
+  is_narrow: Bool,
+) {
+  set_time_limit(120s)
+  depth = if is_narrow { height % 20 + 1 } else { height }
+
+  // Only the frame matters here, so the plan has no passes.
+  site = Garden {
+    boundary: rectangle(left, top, left + width, top + depth),
+    rocks: [],
+    gate: vec2(F64(left), F64(top)),
+    rake: Rake { width: max(10, max(width, depth) / each(1, 30, 500)), tines: 1 },
+  }
+
+  squares = Grid(yard([]))
+  work = Plan { grid: squares, passes: [], way_out: [squares.gate], unfinished: [] }
+  keeper.expect_true_rulers(read_drawing(draw(site, work, "", is_bare: false)))
 }

@@ -20,4 +20,4 @@ cat summary
 grep -Eq 'all finished|about [0-9]\.[0-9]+ m' summary
 passes=$(sed 's/.*: \(.*\) passes.*/\1/; s/,//' summary)
 [ "$(awk -F '<path ' '/^<g id=.pass-/ && NF == 6' large.svg | wc -l)" -eq "$passes" ]
-[ "$(grep -c '>[0-9]*</text>' large.svg)" -eq "$passes" ]
+[ "$(sed -n '/<g id="numbers"/,/<\/g>/p' large.svg | grep -c '>[0-9]*</text>')" -eq "$passes" ]
