@@ -10,6 +10,9 @@ import ./svg { number, path }
 pub const walk_color = "#22618f"
 pub const way_out_color = "#1d8a45"
 
+// In rake widths.
+const max_badge_radius = 0.3
+
 // From a badge's center to its point, in radii.
 const arrow_length = 1.8
 
@@ -60,6 +63,9 @@ fn smoothed(grid: Grid, start: Vector, steps: [Cell], end: Vector) -> List<Vecto
   plane.simplified(line, grid.cell_size * 0.4)
 }
 
+// No part of a badge is farther than this from the start of its pass.
+pub fn badge_reach(rake: Rake) -> F64 { arrow_length * max_badge_radius * F64(rake.width) }
+
 // Where passes start close together, their badges shrink, so that neither hides the other's number.
 fn badge_radius(starts: [Vector], own: Size, rake_width: F64) -> F64 {
   var nearest_squared = F64.infinity()
@@ -69,7 +75,7 @@ fn badge_radius(starts: [Vector], own: Size, rake_width: F64) -> F64 {
     }
   }
 
-  min(rake_width * 0.3, nearest_squared.sqrt() / (arrow_length + 1.0))
+  min(rake_width * max_badge_radius, nearest_squared.sqrt() / (arrow_length + 1.0))
 }
 
 // A numbered disk where the pass starts, with a point that shows which way to pull.

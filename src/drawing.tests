@@ -32,6 +32,8 @@ pub data Drawing {
   tracks: List<Line>,  // The pale lines along the passes.
   way_out: Line,       // It's empty in a bare picture.
   marks: List<Mark>,
+  rock_numbers: List<Label>,  // Each one's box is the plate that it's on.
+  pointers: List<Line>,       // From a rock's number to the rock, if it isn't on it.
   top_ruler: List<Label>,
   left_ruler: List<Label>,
   key: Map<Text, Text>,  // What each color means.
@@ -56,6 +58,10 @@ pub fn read_drawing(svg: Str) -> Drawing {
     tracks: route.filter(path => path.attributes.has("opacity")).map(path => path.line()),
     way_out: route.filter(path => path.ids.has("way-out")).flat_map(path => path.line()),
     marks: inside(all, "unfinished").flat_map(path => path.marks()),
+    rock_numbers: plates(inside(all, "rock-numbers").filter(part => part.name != "path")),
+    pointers: inside(all, "rock-numbers")
+      .filter(part => part.name == "path")
+      .map(path => path.line()),
     top_ruler: inside(all, "top-ruler").map(text => text.label()),
     left_ruler: inside(all, "left-ruler").map(text => text.label()),
     key: key(inside(all, "key")),
@@ -105,6 +111,17 @@ fn badges(parts: [Element]) -> List<Badge> {
       disk,
       arrow: tip - disk.center,
     }
+  })
+}
+
+fn plates(parts: [Element]) -> List<Label> {
+  parts.chunks(2).map(pair => {
+    [plate, text] = pair else panic("a rock's number has a plate")
+    low = vec2(plate.number("x"), plate.number("y"))
+    high = low + vec2(plate.number("width"), plate.number("height"))
+    label = text.label()
+    if label.anchor.max(low).min(high) != label.anchor { panic("a number is on its plate") }
+    Label { ..label, low, high }
   })
 }
 

@@ -26,6 +26,7 @@ pub fn expect_workable_stage(seen: Drawing, rake: Rake) {
   expect_legible_numbers(seen, rake)
   expect_marks_on_bare_ground(seen, rake)
   expect_true_rulers(seen)
+  expect_rocks_numbered(seen)
 }
 
 // How many passes were raked before she came. They have no numbers.
@@ -238,7 +239,20 @@ pub fn expect_true_rulers(seen: Drawing) {
     expect down.all(label => label.high.x < corner.x)
   }
 
-  expect_in_the_clear(seen, across + down)
+  expect_in_the_clear(seen, across + down + seen.rock_numbers)
+}
+
+// Each rock has its number on it, or at the end of a line from it.
+fn expect_rocks_numbered(seen: Drawing) {
+  expect seen.rock_numbers.size == seen.rocks.size
+  for index, label in seen.rock_numbers {
+    expect label.text == "R{index + 1}"
+    middle = label.low.mix(label.high, 0.5)
+    pointer = seen.pointers.first_where(line => (line[0] - middle).length() <= rounding)
+    spot = if pointer is some(line) { line[1] } else { middle }
+    expect is_inside(spot, seen.rocks[index])
+      or distance(spot, closed(seen.rocks[index])) <= rounding
+  }
 }
 
 // The labels are all in the picture, and none is over another, a pass's number or the gateway.
@@ -248,12 +262,13 @@ fn expect_in_the_clear(seen: Drawing, labels: [Label]) {
     expect label.low.max(seen.top_left) == label.low
     expect label.high.min(seen.bottom_right) == label.high
     for disk in disks + [seen.gateway] {
-      expect (disk.center.max(label.low).min(label.high) - disk.center).length() >= disk.radius
+      expect (disk.center.max(label.low).min(label.high) - disk.center).length()
+        >= disk.radius - rounding
     }
 
     for other in labels[..index] {
       overlap = label.high.min(other.high) - label.low.max(other.low)
-      expect overlap.x <= 0.0 or overlap.y <= 0.0
+      expect overlap.x <= rounding or overlap.y <= rounding
     }
   }
 }

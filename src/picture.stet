@@ -10,6 +10,7 @@ import ./plane { Vector, vector }
 import ./rulers { Rulers }
 import ./stage { Stage }
 import ./svg { number, pair, path }
+import ./tags { Tag }
 import ./unfinished { Reason }
 
 const paper = "#f6f2e8"
@@ -35,7 +36,8 @@ const key_width = 22.0
 pub fn draw(garden: Garden, plan: Plan, caption: Str, is_bare: Bool, stage: Stage? = none) -> Text {
   shown = stage else Stage.all_of(plan)
   legend = key(plan, stage)
-  frame = Frame.around(garden, key_rows: if is_bare { 0 } else { legend.size + 1 })
+  rock_tags = if is_bare { List<Tag>() } else { tags.place(garden, plan) }
+  frame = Frame.around(garden, key_rows: if is_bare { 0 } else { legend.size + 1 }, rock_tags)
   size = frame.high - frame.low
   scale = pixels / max(size.x, size.y)
   rocks = List.filled_by(garden.rocks.size, index => draw_rock(garden.rocks[index], index + 1))
@@ -43,6 +45,7 @@ pub fn draw(garden: Garden, plan: Plan, caption: Str, is_bare: Bool, stage: Stag
   if frame.rulers is some(rulers) {
     notes = [
       rulers.draw(),
+      tags.draw(rock_tags),
       directions.draw(plan, shown, garden.rake),
       draw_key(legend, caption, frame),
     ]
@@ -76,11 +79,17 @@ data Frame {
   rulers: Rulers? = none,
 }
 
-fn Frame.around(garden: Garden, key_rows: Size) -> Frame {
+fn Frame.around(garden: Garden, key_rows: Size, rock_tags: [Tag] = []) -> Frame {
   margin = 1.5 * F64(garden.rake.width)
   bounds = Bounds.around(garden.boundary.corners + garden.rocks.flat_map(rock => rock.corners))
-  low = vector(bounds.low) - vec2(margin, margin)
-  high = vector(bounds.high) + vec2(margin, margin)
+  var low = vector(bounds.low) - vec2(margin, margin)
+  var high = vector(bounds.high) + vec2(margin, margin)
+  for tag in rock_tags {
+    reach = vec2(tag.disk.radius, tag.disk.radius)
+    low = low.min(tag.disk.center - reach)
+    high = high.max(tag.disk.center + reach)
+  }
+
   row_height = max(high.x - low.x, high.y - low.y) / 56.0
   if key_rows == 0 { return Frame { low, high, key_corner: high, row_height } }
 

@@ -158,7 +158,7 @@ test "so is one of any width, place and slant" (gap: Gap, left: Depth, right: De
 
 test "the marks lie over the gravel, and the directions lie over everything" {
   order: List<Text> = [
-    "wall", "gate", "gravel", "unfinished", "grooves", "rocks", "route", "numbers",
+    "wall", "gate", "gravel", "unfinished", "grooves", "rocks", "rock-numbers", "route", "numbers",
   ]
   expect divided_yard().layers.filter(layer => order.has(layer)) == order
 }
@@ -192,6 +192,7 @@ fn expect_stage_picture(site: Garden, work: Plan, range: Range) {
   expect seen.tracks == whole.tracks[first - 1..last]
   expect seen.walks[1..] == whole.walks[first..last]
   expect seen.way_out.last() == whole.way_out.last()
+  expect seen.rock_numbers == whole.rock_numbers
 
   for index, color in seen.groove_colors {
     is_earlier = index + 1 < first
@@ -252,4 +253,41 @@ test "the rulers suit a garden of any size, shape and place" (
   squares = Grid(yard([]))
   work = Plan { grid: squares, passes: [], way_out: [squares.gate], unfinished: [] }
   keeper.expect_true_rulers(read_drawing(draw(site, work, "", is_bare: false)))
+}
+
+fn numbered_yard(rocks: List<Outline>) -> Drawing {
+  site = yard(rocks)
+  work = plan.make(site, pattern.choose(site, Wishes { seed: 1 })) catch _ { panic("there's room") }
+  seen = read_drawing(draw(site, work, "", is_bare: false))
+  keeper.expect_workable(seen, site.rake)
+  seen
+}
+
+test "a rock's number is on the part that shows, even if it's hollow or half covered" {
+  horseshoe = outline([
+    (500, 500),
+    (2500, 500),
+    (2500, 2500),
+    (2100, 2500),
+    (2100, 900),
+    (900, 900),
+    (900, 2500),
+    (500, 2500),
+  ])
+  seen =
+    numbered_yard([horseshoe, rectangle(3500, 1000, 5000, 2000), rectangle(3400, 900, 4500, 2100)])
+  expect seen.pointers.is_empty() and seen.rock_numbers[1].low.x > 4500.0
+}
+
+test "it stands aside from the gateway, and from a pebble that it would hide" {
+  rock = each(rectangle(3100, 3900, 3300, 4100), rectangle(2000, 2000, 2040, 2040))
+  seen = numbered_yard([rock])
+  label = seen.rock_numbers[0]
+  expect seen.pointers.size == 1 and (label.anchor - seen.pointers[0][1]).length() < 500.0
+  expect seen.rocks[0].all(corner => corner.max(label.low).min(label.high) != corner)
+}
+
+test "every rock of a heap gets its number, even outside the wall" {
+  heap = List.filled(40, rectangle(-900, -900, each(-899, -500), -500))
+  expect numbered_yard(heap).rock_numbers.size == 40
 }
