@@ -67,8 +67,8 @@
   as short, she takes the one that's off her last pass sooner.
 - A pass's number has the same place and size in a stage as in the whole plan, and so does a rock's.
   The key calls a stage of one pass "passes 7-7 of 19".
-- The list's rock is the nearest to the start as it's printed. Its pegs are at bends of the track as
-  it's drawn, and each string reaches the farthest bend that it can.
+- The list's rock is the nearest to the start as it's printed. Each stretch of string reaches as
+  far along the track as it can.
 - The rulers span all that's drawn, with rocks beyond the wall. Both have labels the same distance
   apart, which is 1, 2 or 5 times a power of ten. One that's too short for two labels is lengthened.
 - Every rock is numbered, even one beyond the wall or under another. If its number has no room on it,

@@ -23,7 +23,7 @@ pub fn draw(plan: Plan, stage: Stage, rake: Rake) -> Html {
   var tracks = List<Html>(), walks = List<Html>(), badges = List<Html>()
   for index, pass in stage.passes {
     pass_number = stage.number(index)
-    tracks.push("<path d='{path(pass.bends(width).map(at => pass.spine[at]))}'/>\n")
+    tracks.push("<path d='{path(plane.simplified(pass.spine, width / 50.0))}'/>\n")
     badges.push(draw_badge(pass, pass_number, badge_radius(starts, pass_number - 1, width), width))
     walks.push(
       "<path d='{walk_path(plan.grid, stage.passes[..index], pass.approach, pass.spine[0])}'/>\n"

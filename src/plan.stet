@@ -196,9 +196,6 @@ pub fn Pass.raked(self, grid: Grid) -> List<Cell> {
 
 pub fn Pass.lines(self) -> List<List<Vector>> { @grooves.map(groove => groove.map(vector)) }
 
-// Which points of the spine are drawn. The list puts its pegs at some of the same ones.
-pub fn Pass.bends(self, rake_width: F64) -> List<Int> { plane.bends(@spine, rake_width / 50.0) }
-
 // The way that she sets off. It looks half a rake's width ahead, since a pass may start just before
 // a sharp turn.
 pub fn Pass.heading(self, rake_width: F64) -> Vector {

@@ -82,14 +82,9 @@ pub fn parts_in(length: F64, max_part: F64) -> Int {
 
 // Drops the points that a line can do without and stay within the tolerance (Douglas-Peucker).
 pub fn simplified(line: [Vector], tolerance: F64) -> List<Vector> {
-  bends(line, tolerance).map(at => line[at])
-}
-
-// The indexes of the points that are left when the line is simplified, with both of its ends.
-pub fn bends(line: [Vector], tolerance: F64) -> List<Int> {
   require line.size >= 1
 
-  var kept: List<Int> = [0], from = 0, ends: List<Int> = [line.size - 1]
+  var kept: List<Vector> = [line[0]], from = 0, ends: List<Int> = [line.size - 1]
   while ends.last() is some(to) {
     var farthest: Int? = none, greatest = tolerance
     for at in from + 1..to {
@@ -103,7 +98,7 @@ pub fn bends(line: [Vector], tolerance: F64) -> List<Int> {
     if farthest is some(at) {
       ends.push(at)
     } else {
-      kept.push(to)
+      kept.push(line[to])
       from = to
       _ = ends.pop()
     }

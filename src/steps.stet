@@ -37,22 +37,21 @@ fn nearest_rock(garden: Garden, position: Vector) -> Size {
 
 fn course(garden: Garden, pass: Pass) -> Text {
   width = F64(garden.rake.width)
-  places = pegs(pass.spine, pass.bends(width), max_stray * width).map(place)
+  places = pegs(pass.spine, max_stray * width).map(place)
   via = if places.is_empty() { "" } else { " via {places.join(" ")}" }
   (from, to) = (place(pass.spine[0]), place(pass.spine[pass.spine.size - 1]))
   "from {from} heading {degrees(pass.heading(width))}°{via} to {to}"
 }
 
 // Where a string from one end of the track to the other has to be pegged, to stay within the
-// tolerance. `bends` has the indexes of the track's ends and of the places for pegs, and a string
-// from each to the next has to be within it. Each string reaches as far as it can.
-fn pegs(track: [Vector], bends: [Int], tolerance: F64) -> List<Vector> {
-  var found = List<Vector>(), from = bends[0]
-  while from < track.size - 1 {
-    to = bends.last_where(to => to > from and is_straight(track[from..to + 1], tolerance))
-      else panic("a string reaches the next bend")
-    if to < track.size - 1 { found.push(track[to]) }
-    from = to
+// tolerance. Each stretch of it reaches as far as it can, so no peg could be left out.
+fn pegs(track: [Vector], tolerance: F64) -> List<Vector> {
+  var found = List<Vector>(), rest = track
+  while not is_straight(rest, tolerance) {
+    var end = rest.size - 2
+    while not is_straight(rest[..end + 1], tolerance) { end -= 1 }
+    found.push(rest[end])
+    rest = rest[end..]
   }
 
   found

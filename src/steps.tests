@@ -42,6 +42,14 @@ fn expect_together(a: [Vector], b: [Vector], gap: F64) {
 // The list gives whole millimeters, and the picture gives tenths.
 const rounding = 0.8
 
+fn expect_in_order(pegs: [Vector], track: [Vector]) {
+  var ahead = track
+  for peg in pegs {
+    at = ahead.find_where(point => (point - peg).length() <= rounding) else panic("it's ahead")
+    ahead = ahead[at..]
+  }
+}
+
 // Returns the length of the pass's longest groove.
 fn expect_step_as_drawn(step: Step, seen: Drawing, index: Size, width: F64) -> F64 {
   (badge, track) = (seen.badges[index], seen.tracks[index])
@@ -49,11 +57,8 @@ fn expect_step_as_drawn(step: Step, seen: Drawing, index: Size, width: F64) -> F
   expect (step.string[0] - badge.disk.center).length() <= rounding
   expect (step.string[step.string.size - 1] - track[track.size - 1]).length() <= rounding
 
-  var ahead = track[..]
-  for peg in step.string {
-    ahead =
-      ahead[ahead.find_where(bend => (bend - peg).length() <= rounding) else panic("it's ahead")..]
-  }
+  // The track is drawn with a line that's twice this wide.
+  expect step.string.all(peg => distance(peg, track) <= width / 50.0 + rounding)
 
   angle = F64(step.heading).to_radians()
   off = (badge.arrow - vec2(angle.cos(), angle.sin()) * badge.arrow.length()).length()
@@ -92,6 +97,7 @@ test "the list of any stage agrees with its picture" (shape: u32, seed: u32, a: 
     step = read_step(lines[index + 1]) else panic("the line can be read")
     total += expect_step_as_drawn(step, seen, index, width)
     expect (step.name == "line") == (pass.ring is none)
+    expect_in_order(step.string, pass.spine)
     expect_together(step.string, pass.spine, width / 10.0 + rounding)
 
     ends = [pass.spine[0], pass.spine[pass.spine.size - 1]]
@@ -117,16 +123,21 @@ fn listed(site: Garden, part: Stage) -> List<Text> {
   list(site, part, "").lines().filter(line => line.contains(" from ")).map(line => copy line)
 }
 
-fn pegs_for(track: [Vector]) -> List<Vector> { pegs(track, plane.bends(track, 8.0), 40.0) }
+fn pegs_for(track: [Vector]) -> List<Vector> { pegs(track, tolerance: 40.0) }
 
-test "a circle gets few more pegs than it has to have" {
+test "a gentle wave needs only the peg that brings the string to its middle" {
+  wave = List.filled_by(200, at => vec2(40.0 * F64(at), -30.0 * (F64(at) * tau / 60.0).cos()))
+  expect pegs_for(wave[..196]).size == 1
+}
+
+test "a circle gets at most one peg more than it has to have" {
   size = 200.0 + 97.0 * F64(each(0..100))
   circle = List.filled_by(2001, at => {
     vec2((tau * F64(at) / 2000.0).cos(), (tau * F64(at) / 2000.0).sin()) * size
   })
 
   fewest_strings = (tau / (2.0 * (1.0 - 40.0 / size).acos())).ceil()
-  expect fewest_strings <= F64(pegs_for(circle).size + 1) <= 1.5 * fewest_strings
+  expect fewest_strings <= F64(pegs_for(circle).size + 1) <= fewest_strings + 1.0
 }
 
 test "a track gets a peg only once it strays too far, even by doubling back" {
