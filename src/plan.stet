@@ -103,7 +103,7 @@ fn is_in_gravel(garden: Garden, groove: Groove) -> Bool {
 }
 
 // Any part of the boundary that's in the cell is in the gateway.
-spec fn has_no_solid_wall(garden: Garden, grid: Grid, cell: Int) -> Bool {
+pub spec fn has_no_solid_wall(garden: Garden, grid: Grid, cell: Int) -> Bool {
   every wall in garden.boundary.edges() {
     every spot: Spot {
       if spot.is_on([wall.from, wall.to]) and grid.cell_under(spot) == cell {
@@ -147,7 +147,7 @@ spec fn Plan.keeps_off_grooves(self) -> Bool {
   }
 }
 
-spec fn Pass.is_off(self, grid: Grid, steps: [Int]) -> Bool {
+pub spec fn Pass.is_off(self, grid: Grid, steps: [Int]) -> Bool {
   every groove in @grooves {
     every spot: Spot {
       if spot.is_on(groove) { not steps.has(grid.cell_under(spot)) }
@@ -155,7 +155,7 @@ spec fn Pass.is_off(self, grid: Grid, steps: [Int]) -> Bool {
   }
 }
 
-spec fn Pass.is_within(self, grid: Grid, cells: [Int]) -> Bool {
+pub spec fn Pass.is_within(self, grid: Grid, cells: [Int]) -> Bool {
   every groove in @grooves {
     every spot: Spot {
       if spot.is_on(groove) { cells.has(grid.cell_under(spot)) }
@@ -174,6 +174,12 @@ fn Plan.legs(self) -> List<Leg> {
 }
 
 pub fn legs_of(grid: Grid, passes: [Pass], way_out: [Cell]) -> List<Leg> {
+  claim result.size == passes.size + 1 and result[passes.size].steps == way_out
+  claim every done in 0..passes.size {
+    result[done].steps == passes[done].approach + passes[done].track
+      and passes[done].is_within(grid, result[done].raked)
+  }
+
   raking = passes.map(pass => Leg { steps: pass.approach + pass.track, raked: pass.raked(grid) })
   raking + [Leg { steps: way_out, raked: [] }]
 }

@@ -46,6 +46,16 @@ pub data PastTheEnd {}
 
 // The new walks aren't proved, so they're checked as the whole plan's route is.
 pub fn make(garden: Garden, whole: Plan, range: Range) -> Stage {
+  claim fails == (range.first > whole.passes.size)
+  claim if succeeds { result.is_part_of(whole, range) }
+  claim if succeeds { route.is_safe(whole.grid, result.legs(whole.grid)) }
+  claim if succeeds { result.keeps_off_grooves(whole.grid) }
+  claim if succeeds {
+    every leg in result.legs(whole.grid) {
+      every cell in leg.steps { plan.has_no_solid_wall(garden, whole.grid, cell) }
+    }
+  }
+
   if range.first > whole.passes.size { fail PastTheEnd {} }
 
   grid = whole.grid
@@ -69,8 +79,41 @@ pub fn make(garden: Garden, whole: Plan, range: Range) -> Stage {
   stage
 }
 
+// It finds the grooves before the range raked, and rakes just those of the range, in order. Between
+// its passes, she walks as she does in the whole plan.
+spec fn Stage.is_part_of(self, whole: Plan, range: Range) -> Bool {
+  @earlier.size == range.first - 1
+    and @earlier.size + @passes.size == min(range.last, whole.passes.size)
+    and every at in 0..@earlier.size { @earlier[at].grooves == whole.passes[at].grooves }
+    and every at in 0..@passes.size {
+      planned = whole.passes[@earlier.size + at]
+      @passes[at].grooves == planned.grooves
+        and (at == 0 or @passes[at].approach == planned.approach)
+        and (at == @passes.size - 1 or @passes[at].track == planned.track)
+    }
+}
+
+// Her steps once `done` of its passes are over: to and along the next, or else back to the gate.
+spec fn Stage.steps_after(self, done: Int) -> [Int] {
+  if 0 <= done < @passes.size { @passes[done].approach + @passes[done].track } else { @way_out }
+}
+
+// She never steps on a cell that holds any part of a groove that she found there, or of an earlier
+// pass of this stage.
+spec fn Stage.keeps_off_grooves(self, grid: Grid) -> Bool {
+  every done in 0..=@passes.size {
+    every pass in @earlier { pass.is_off(grid, @steps_after(done)) }
+      and every before in 0..done { @passes[before].is_off(grid, @steps_after(done)) }
+  }
+}
+
 // The first leg stands for her earlier visits, which left her at the gate.
 fn Stage.legs(self, grid: Grid) -> List<Leg> {
+  claim result.size == @passes.size + 2 and result[0].steps == [grid.gate]
+  claim every pass in @earlier { pass.is_within(grid, result[0].raked) }
+  claim every done in 0..=@passes.size { result[done + 1].steps == @steps_after(done) }
+  claim every done in 0..@passes.size { @passes[done].is_within(grid, result[done + 1].raked) }
+
   before = Leg { steps: [grid.gate], raked: @earlier.flat_map(pass => pass.raked(grid)) }
   [before] + plan.legs_of(grid, @passes, @way_out)
 }
