@@ -65,8 +65,8 @@
   given as `- < FILE`.
 - A stage's walks in and out are the shortest in steps from square to square. Of two ways out that are
   as short, she takes the one that's off her last pass sooner.
-- A pass's number has the same place and size in a stage as in the whole plan, and so does a rock's.
-  The key calls a stage of one pass "passes 7-7 of 19".
+- A pass's number has the same place in a stage as in the whole plan, and so does a rock's. It shrinks
+  only for other numbers of that stage. The key calls a stage of one pass "passes 7-7 of 19".
 - The list's rock is the nearest to the start as it's printed. Each stretch of string reaches as
   far along the track as it can.
 - The rulers span all that's drawn, with rocks beyond the wall. Both have labels the same distance

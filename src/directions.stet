@@ -2,7 +2,7 @@
 import markup
 import ./garden { Rake }
 import ./grid { Cell, Grid }
-import ./plan { Pass, Plan }
+import ./plan { Pass }
 import ./plane { Vector }
 import ./stage { Stage }
 import ./svg { number, path }
@@ -16,21 +16,19 @@ const max_badge_radius = 0.3
 // From a badge's center to its point, in radii.
 const arrow_length = 1.8
 
-// Only the stage's passes are drawn, but each badge has the size that it has in the whole plan.
-pub fn draw(plan: Plan, stage: Stage, rake: Rake) -> Html {
+pub fn draw(grid: Grid, stage: Stage, rake: Rake) -> Html {
   width = F64(rake.width)
-  starts = plan.passes.map(pass => pass.spine[0])
+  starts = stage.passes.map(pass => pass.spine[0])
   var tracks = List<Html>(), walks = List<Html>(), badges = List<Html>()
   for index, pass in stage.passes {
-    pass_number = stage.number(index)
     tracks.push("<path d='{path(plane.simplified(pass.spine, width / 50.0))}'/>\n")
-    badges.push(draw_badge(pass, pass_number, badge_radius(starts, pass_number - 1, width), width))
+    badges.push(draw_badge(pass, stage.number(index), badge_radius(starts, index, width), width))
     walks.push(
-      "<path d='{walk_path(plan.grid, stage.passes[..index], pass.approach, pass.spine[0])}'/>\n"
+      "<path d='{walk_path(grid, stage.passes[..index], pass.approach, pass.spine[0])}'/>\n"
     )
   }
 
-  way_out = walk_path(plan.grid, stage.passes, stage.way_out, plan.grid.center(plan.grid.gate))
+  way_out = walk_path(grid, stage.passes, stage.way_out, grid.center(grid.gate))
 
   // The dots lie over the green line, since she may well leave by the way that she came.
   """
@@ -38,7 +36,7 @@ pub fn draw(plan: Plan, stage: Stage, rake: Rake) -> Html {
     <g stroke-width="{number(width * 0.04)}" opacity="0.4">{tracks}</g>
     <path id="way-out" d="{way_out}" stroke="{way_out_color}" stroke-width="{number(width * 0.14)}"/>
     <g stroke-width="{number(width * 0.08)}" stroke-dasharray="0 {number(width * 0.15)}">{walks}</g>
-    <path d="{path([plan.grid.center(plan.grid.gate); 2])}" stroke="{way_out_color}" stroke-width="{number(width * 0.35)}"/>
+    <path d="{path([grid.center(grid.gate); 2])}" stroke="{way_out_color}" stroke-width="{number(width * 0.35)}"/>
     </g>
     <g id="numbers" text-anchor="middle" font-weight="bold" fill="{walk_color}">
     {badges}</g>

@@ -46,7 +46,7 @@ pub fn draw(garden: Garden, plan: Plan, caption: Str, is_bare: Bool, stage: Stag
     notes = [
       rulers.draw(),
       tags.draw(rock_tags),
-      directions.draw(plan, shown, garden.rake),
+      directions.draw(plan.grid, shown, garden.rake),
       draw_key(legend, caption, frame),
     ]
   }

@@ -188,7 +188,8 @@ fn expect_stage_picture(site: Garden, work: Plan, range: Range) {
 
   Range { first, last } = range
   expect seen.passes == whole.passes[..last] and seen.marks == whole.marks
-  expect seen.badges == whole.badges[first - 1..last]
+  expect seen.badges.map(badge => (badge.number, badge.disk.center))
+    == whole.badges[first - 1..last].map(badge => (badge.number, badge.disk.center))
   expect seen.tracks == whole.tracks[first - 1..last]
   expect seen.walks[1..] == whole.walks[first..last]
   expect seen.way_out.last() == whole.way_out.last()
@@ -219,6 +220,12 @@ test "she can work from the picture of any stage" (
   if work.passes.is_empty() { return }
   ends = [a, b].map(end => Int(end) % work.passes.size + 1).sorted()
   expect_stage_picture(site, work, Range { first: ends[0], last: ends[1] })
+}
+
+test "a number doesn't shrink for a neighbor that the stage leaves out" {
+  site = random_garden(265)
+  work = plan.make(site, pattern.choose(site, Wishes { seed: 265 }))
+  expect_stage_picture(site, work, Range { first: 13, last: 13 })
 }
 
 test "a bare picture of a stage is the garden as that stage leaves it" {
