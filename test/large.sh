@@ -21,3 +21,14 @@ grep -Eq 'all finished|about [0-9]\.[0-9]+ m' summary
 passes=$(sed 's/.*: \(.*\) passes.*/\1/; s/,//' summary)
 [ "$(awk -F '<path ' '/^<g id=.pass-/ && NF == 6' large.svg | wc -l)" -eq "$passes" ]
 [ "$(sed -n '/<g id="numbers"/,/<\/g>/p' large.svg | grep -c '>[0-9]*</text>')" -eq "$passes" ]
+[ "$(grep -c '>R[0-9]*</text>' large.svg)" -eq 64 ]
+
+# A stage from the middle has the grooves so far, and the numbers that its list has.
+"$PROGRAM" large.json --seed 1 --lines wavy --passes 201-300 -o stage.svg
+"$PROGRAM" large.json --seed 1 --lines wavy --passes 201-300 --steps -o steps.txt
+grep -q "passes 201-300 of $passes" stage.svg
+grep '^<g id=.pass-' large.svg | head -n 300 > expected
+grep '^<g id=.pass-' stage.svg | cmp - expected
+seq 201 300 > expected
+sed -n '/<g id="numbers"/,/<\/g>/s/.*>\([0-9]*\)<\/text>/\1/p' stage.svg | cmp - expected
+sed -n 's/^\([0-9]*\)\. .*/\1/p' steps.txt | cmp - expected
