@@ -9,13 +9,15 @@ Build it with `stet build -o tmp/rake`, and try:
     tmp/rake gardens/temple.json -o tmp/fresh.svg
     tmp/rake gardens/temple.json --seed 3 --rings 2 --lines wavy --angle 0 -o tmp/waves.svg
     tmp/rake gardens/courtyard.json --seed 4 --bare > tmp/bare.svg
+    tmp/rake gardens/temple.json --seed 1 --passes 11-20 -o tmp/stage.svg
+    tmp/rake gardens/temple.json --seed 1 --passes 11-20 --steps
 
 Each run reports its seed, as in `seed 4: 68 passes, about 0.49 m² unfinished`. Give `--seed` and
 the same options to get that pattern again. The seed chooses whatever you leave out of `--rings`,
 `--lines` and `--angle`. `--bare` draws just the raked garden.
 
 The exit code is 1 for a mistake in the garden, 2 for a wrong option or a file that can't be read,
-and 3 if the picture can't be written.
+and 3 if the picture or the list can't be written.
 
 ## Describing a garden
 
@@ -55,6 +57,36 @@ may have to zoom in.
 Amber ground is too tight for the rake to follow this pattern, though another seed or angle may reach
 it. Red ground has room for the pattern, but no way was found to rake it and still walk out.
 
+The rulers along the top and left are in your file's millimeters. A dark plate that says R2 marks the
+second rock in the file. A bare picture has neither.
+
+## Working in stages
+`--passes 11-20` draws one stage of the plan, and needs `--seed`. `--passes 7` is just pass 7, and a
+stage that ends past the last pass ends with the last.
+
+The stage's grooves are bold and pink, and only they have numbers. Earlier passes show as finished
+grooves, and later ones as plain gravel. The dots come in from the gate by the shortest way that's
+still unraked, and after the stage, the green line leads back by the shortest way. The whole plan's
+unfinished ground is marked. With `--bare`, you get the garden as it stands after the stage.
+
+## The written list
+`--steps` gives a list in place of the picture, for the whole plan or for the stage in `--passes`.
+
+    seed 1: 19 passes, all finished
+    9. line from (4240, 936) heading 2° via (5480, 1053) to (5800, 1000), 2.23 m
+    10. line from (5800, 600) heading 175° to (3760, 597), 2.61 m
+    total 4.84 m
+
+The first line sums up the whole plan. A ripple says `ring 2 of rock 1` in place of `line`. Rings
+count outward, and the rock is the nearest to its start. `from` and `to` are the ends of your track,
+and the heading is the way that the pass's number points, in degrees clockwise from the x axis. A
+string through the pegs after `via` stays within a tenth of the rake's width of your track. The length
+is that of the pass's longest groove.
+
+These are refused with exit code 2, and leave the file named by `--out` as it was: `--passes` without
+`--seed`, a range that's malformed, has a 0, runs backward or starts past the last pass, and `--steps`
+with `--bare`.
+
 ## What's proved and what's tested
 **Proved**
 - Every pass of a plan has exactly one groove for each tine. That they lie side by side, a spacing
@@ -67,10 +99,18 @@ it. Red ground has room for the pattern, but no way was found to rake it and sti
 - If a plan passes the wall check, no square that you step on holds any part of the boundary, except
   the gate's own walls in squares within a rake's width of the gate. Finding which walls those are is
   only tested.
+- A stage has exactly the whole plan's grooves for its passes, in order, and counts exactly those
+  before it as raked. So stages that follow one another rake each groove once. Between its passes, it
+  has the whole plan's steps. A range that has been read is refused only if it starts past the last
+  pass.
+- If a stage passes the route and wall checks, all that's said of those above holds for it too. Its
+  steps go from the gate and back, and never onto a square that holds any part of a groove from an
+  earlier pass, whether of this stage or of one before.
 
-**Checked on every run.** The layout and the ordering aren't proved, and nor is it proved that they
-always find a plan. It's proved that no plan is returned unless it passes all three checks. One
-that failed would stop the program with no picture.
+**Checked on every run.** The layout, the ordering and a stage's walks in and out aren't proved, and
+nor is it proved that they're always found. It's proved that no plan is returned unless it passes all
+three checks, and no stage unless it passes the route and wall checks. One that failed would stop the
+program with no picture or list.
 
 **Only tested,** by examples and in generated gardens
 - That an open square has no rock in it, that the gate's square is just outside the gateway, and that
@@ -81,6 +121,10 @@ that failed would stop the program with no picture.
   numbers in order, and crosses no rock, solid wall or earlier groove, except as you step off the pass
   that you're finishing. Solid wall is drawn solid. Each number is on its pass, isn't covered, and
   points the way to go. Bare ground is marked, in the color that says why.
+- That a stage's walks in and out are the shortest, and that it steps off its last pass within eight
+  steps. Its picture is followed in the same way, and compared with the whole plan's.
+- The list, which is read back and compared with the picture. The rulers and the rocks' numbers, and
+  that they hide neither a pass's number nor the gateway.
 - That grooves don't cut across each other or themselves, that they keep their distance from rocks
   and walls, that ripples are evenly spaced and merge, that a finely traced rock's rings are whole,
   and that each pass is within reach of the route.
