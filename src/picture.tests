@@ -239,6 +239,20 @@ test "a bare picture of a stage is the garden as that stage leaves it" {
 type Place = Int where -1_000_000 <= it <= 800_000
 type Side = Int where 1 <= it <= 200_000
 
+// Only the frame matters here, so the plan has no passes.
+fn expect_rulers_for(boundary: Outline, rake_width: Int) {
+  site = Garden {
+    boundary,
+    rocks: [],
+    gate: vector(boundary.corners[0]),
+    rake: Rake { width: rake_width, tines: 1 },
+  }
+
+  squares = Grid(yard([])) catch _ { panic("the gate has room") }
+  work = Plan { grid: squares, passes: [], way_out: [squares.gate], unfinished: [] }
+  keeper.expect_true_rulers(read_drawing(draw(site, work, "", is_bare: false)))
+}
+
 test "the rulers suit a garden of any size, shape and place" (
   left: Place,
   top: Place,
@@ -248,18 +262,18 @@ test "the rulers suit a garden of any size, shape and place" (
 ) {
   set_time_limit(120s)
   depth = if is_narrow { height % 20 + 1 } else { height }
+  rake_width = max(10, max(width, depth) / each(1, 30, 500))
+  expect_rulers_for(rectangle(left, top, left + width, top + depth), rake_width)
+}
 
-  // Only the frame matters here, so the plan has no passes.
-  site = Garden {
-    boundary: rectangle(left, top, left + width, top + depth),
-    rocks: [],
-    gate: vec2(F64(left), F64(top)),
-    rake: Rake { width: max(10, max(width, depth) / each(1, 30, 500)), tines: 1 },
+test "the widest label fits, at either end of a tiny garden's ruler" {
+  for left in [-151_909, -1_000_000, -999_985] {
+    for width in 1..=30 {
+      expect_rulers_for(rectangle(left, left, left + width, left + 16), 10)
+    }
   }
 
-  squares = Grid(yard([]))
-  work = Plan { grid: squares, passes: [], way_out: [squares.gate], unfinished: [] }
-  keeper.expect_true_rulers(read_drawing(draw(site, work, "", is_bare: false)))
+  expect_rulers_for(rectangle(-151_909, 0, -151_905, 16), 10)
 }
 
 fn numbered_yard(rocks: List<Outline>) -> Drawing {

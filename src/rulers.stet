@@ -52,7 +52,7 @@ fn multiples(low: F64, high: F64, step: F64) -> List<Int> {
 
 // The corners of a box that holds the rulers and their labels, even one such as -1000000.
 pub fn Rulers.extent(self) -> (Vector, Vector) {
-  (@low - vec2(7.0, 3.0) * @text_size, @high + vec2(2.5, 0.5) * @text_size)
+  (@low - vec2(7.5, 3.0) * @text_size, @high + vec2(3.5, 0.5) * @text_size)
 }
 
 pub fn Rulers.draw(self) -> Html {
