@@ -98,11 +98,14 @@ fn distance(spot: Vector, outline: Outline) -> F64 {
 fn nearest_clear(center: Vector, radius: F64, taken: [Disk]) -> Disk {
   var circle = 1
   loop {
+    away = F64(circle) * radius / 2.0
+    in_reach = taken.filter(
+      other => ((other.center - center).length() - away).abs() <= other.radius + radius
+    )
     for at in 0..8 * circle {
       angle = tau * F64(at) / F64(8 * circle)
-      offset = vec2(angle.cos(), angle.sin()) * (F64(circle) * radius / 2.0)
-      disk = Disk { center: center + offset, radius }
-      if disk.is_clear_of(taken) { return disk }
+      disk = Disk { center: center + vec2(angle.cos(), angle.sin()) * away, radius }
+      if disk.is_clear_of(in_reach) { return disk }
     }
 
     circle += 1
