@@ -1,9 +1,10 @@
 # Notes
 
 ## Open questions about the spec
-- **May a stage's way out step off its last pass differently from the whole plan?** The plan steps off
-  toward the next pass, which may be the long way round to the gate. I took "shortest" to cover all of
-  the green line, so it may use any of the eight steps that rule 5 allows, where that saves walking.
+- **With `--one-way`, should the joins that can't be avoided be spread over several lines?** If the gate
+  isn't where the lines end, she has to work back to it in short passes. I took "as few passes as you
+  can" to mean the fewest joins in all, so they mostly fall on one line, and its neighbors stay whole.
+  Spreading them would take more joins.
 
 ## Rules that must always hold
 1. No groove enters a rock or leaves the garden.
@@ -20,6 +21,9 @@
    except to step off the pass that I'm finishing.
 10. Stages that follow one another rake exactly the whole plan's grooves, each once, and the list
     agrees with the picture.
+11. With `--one-way`, I pull the ground lines the way that the angle points, and the picture and the
+    list agree on that.
+12. Without `--one-way`, every picture, list and summary is as it was before that option.
 
 ## Other rules
 - Grooves keep half a tine spacing from rocks and walls. That's measured every half spacing or so
@@ -38,7 +42,8 @@
 - Tracing a rock finely doesn't break its rings. Where it would, the ring passes over the outline's
   slightest dents, and may lie up to 1.5 mm farther out. A rock counts as finely traced if it has 24
   corners, or 12 with an edge that's under a twentieth of the rake's width.
-- Ripples are raked before the ground lines wherever the way out allows.
+- Ripples are raked before the ground lines wherever the way out allows. With `--one-way`, keeping a
+  line whole comes first, so a ripple may be left until later, as her way back from the lines' ends.
 - A pass may be cut in two, shortened or left out to keep the way out open.
 - She starts and stops half a rake's width inside the ends of a pass, and takes at most eight steps
   from there to unraked ground. Footprints on ground that's never raked stay there.
@@ -63,8 +68,9 @@
 - A garden that can't be finished, or even entered, still gets its picture and exit code 0.
 - The summary goes to standard error. `--out` may not name the garden's own file, even if that's
   given as `- < FILE`.
-- A stage's walks in and out are the shortest in steps from square to square. Of two ways out that are
-  as short, she takes the one that's off her last pass sooner.
+- A stage's walks in and out are the shortest in steps from square to square, even where the green
+  line then differs from the whole plan's. Of two ways out that are as short, she takes the one that's
+  off her last pass sooner.
 - A pass's number has the same place in a stage as in the whole plan, and so does a rock's. It shrinks
   only for other numbers of that stage. The key calls a stage of one pass "passes 7-7 of 19".
 - The list's rock is the nearest to the start as it's printed. Each stretch of string reaches as
