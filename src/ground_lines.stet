@@ -1,6 +1,5 @@
 // Fills the open ground with lanes, each as wide as the rake.
 import math { tau }
-import vectors { vec2 }
 import ./garden { Garden }
 import ./pattern { Pattern }
 import ./plane { Vector, vector }
@@ -14,6 +13,7 @@ const steepness = 0.07
 // How much one lane's amplitude may differ from the next one's, in tine spacings.
 const swell = 0.4
 
+// Each one runs toward the pattern's heading.
 pub fn strokes(garden: Garden, pattern: Pattern) -> List<Stroke> {
   lanes = Lanes(garden, pattern)
   List.filled_by(lanes.count, lane => lane).flat_map(lane => {
@@ -106,7 +106,7 @@ data Lanes {
 }
 
 fn Lanes.new(garden: Garden, pattern: Pattern) -> Lanes {
-  along = vec2(pattern.heading.cos(), pattern.heading.sin())
+  along = pattern.along()
   breadth = breadth_for_lanes(garden, along.perpendicular())
   count = breadth.room_for(F64(garden.rake.width))
   Lanes { garden, pattern, along, length: Extent(garden, along), breadth, count }

@@ -2,8 +2,9 @@
 import graph
 import math { tau }
 import random
+import vectors { vec2 }
 import ./garden { Garden }
-import ./plane { vector }
+import ./plane { Vector, vector }
 
 pub type Lines = straight | wavy
 
@@ -11,7 +12,13 @@ pub type Lines = straight | wavy
 pub type Angle = Int where -360 <= it <= 360
 
 // The seed decides whatever isn't given.
-pub data Wishes { seed: u32, rings: u8? = none, lines: Lines? = none, angle: Angle? = none }
+pub data Wishes {
+  seed: u32,
+  rings: u8? = none,
+  lines: Lines? = none,
+  angle: Angle? = none,
+  is_one_way: Bool = false,
+}
 
 pub data Pattern {
   rings: List<Size>,  // For each rock. Ripples that meet have as many, so that they can merge.
@@ -19,7 +26,11 @@ pub data Pattern {
   heading: F64,     // The direction of the ground lines, in radians.
   wavelength: F64,  // In rake widths.
   phase: F64,
+  is_one_way: Bool,  // Whether every ground line has to be pulled toward the heading.
 }
+
+// The heading as a unit vector.
+pub fn Pattern.along(self) -> Vector { vec2(@heading.cos(), @heading.sin()) }
 
 // Lines look best along the longest wall, so that's the likeliest of these turns away from it.
 const turns = [0, 0, 0, 0, 90, 90, 30, -30, 45, -45]
@@ -40,6 +51,7 @@ pub fn choose(garden: Garden, wishes: Wishes) -> Pattern {
     heading: wishes.angle.map(degrees => F64(degrees).to_radians()) else heading,
     wavelength: 4.0 + 3.0 * rng.float(),
     phase: tau * rng.float(),
+    is_one_way: wishes.is_one_way,
   }
 }
 

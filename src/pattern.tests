@@ -17,6 +17,8 @@ test "a wish changes only what it names" (seed: u32) {
   expect choose(yard(rocks), Wishes { seed, rings: 7 }) == Pattern { ..free, rings: [7, 7, 7] }
   expect choose(yard(rocks), Wishes { seed, lines: :wavy }) == Pattern { ..free, lines: :wavy }
   expect choose(yard(rocks), Wishes { seed, angle: 0 }) == Pattern { ..free, heading: 0.0 }
+  expect choose(yard(rocks), Wishes { seed, is_one_way: true })
+    == Pattern { ..free, is_one_way: true }
 }
 
 test "the lines most often follow the longest wall" {

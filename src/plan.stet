@@ -49,7 +49,8 @@ pub fn make(garden: Garden, pattern: Pattern) -> Plan {
   grid = Grid(garden)
   rings = ripples.strokes(garden, pattern)
   lanes = ground_lines.strokes(garden, pattern)
-  order = schedule.make(grid, garden.rake, rings, lanes)
+  one_way = if pattern.is_one_way { pattern.along() } else { none }
+  order = schedule.make(grid, garden.rake, rings, lanes, one_way)
   passes = order.tasks.map(task => Pass {
     grooves: task.stroke.grooves(garden.rake),
     spine: task.stroke.walked_line(garden.rake),

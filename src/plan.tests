@@ -322,3 +322,16 @@ test "the summary gives any unfinished area to the nearest hundredth, but never 
     expect allowed.any(area => plan.summary().ends_with(" passes, {area} m² unfinished"))
   }
 }
+
+test "she can work back along a line with a rake that has one tine" {
+  garden = Garden {
+    boundary: rectangle(0, 0, 4004, 4146),
+    rocks: [],
+    gate: vector(Point { x: 0, y: 1388 }),
+    rake: Rake { width: 429, tines: 1 },
+  }
+
+  wishes = Wishes { seed: 1228, angle: 0, is_one_way: true }
+  expect make(garden, pattern.choose(garden, wishes)).unfinished.is_empty()
+  expect_rules(garden, wishes)
+}

@@ -18,10 +18,18 @@ pub data Task { stroke: Stroke, approach: List<Cell>, track: List<Cell> }
 pub data Schedule { tasks: List<Task>, way_out: List<Cell> }
 
 // Strokes that she couldn't walk out from are left out, and others may be cut or shortened.
-pub fn make(grid: Grid, rake: Rake, ripples: [Stroke], ground_lines: [Stroke]) -> Schedule {
+// `one_way` is the way that the ground lines run, if she may not pull them backward.
+pub fn make(
+  grid: Grid,
+  rake: Rake,
+  ripples: [Stroke],
+  ground_lines: [Stroke],
+  one_way: Vector? = none,
+) -> Schedule {
   var planner = Planner {
     grid,
     rake,
+    is_one_way: one_way is not none,
     here: grid.gate,
     cover: List.filled(grid.is_open.size, 0),
     job_sum: List.filled(grid.is_open.size, 0),
@@ -31,8 +39,13 @@ pub fn make(grid: Grid, rake: Rake, ripples: [Stroke], ground_lines: [Stroke]) -
   for line in ground_lines { planner.add(line, :ground_line) }
 
   // The ripples should be raked first wherever they can be, so they're un-raked last.
-  while planner.advance(:ground_line) {}
-  while planner.advance(none) or planner.give_way() {}
+  if one_way is some(way) {
+    while planner.advance_one_way(way) or planner.advance(:ripple) or planner.give_way() {}
+  } else {
+    while planner.advance(:ground_line) {}
+    while planner.advance(none) or planner.give_way() {}
+  }
+
   planner.finish()
 }
 
@@ -51,6 +64,7 @@ data Undone { stroke: Stroke, track: List<Cell>, onward: List<Cell> }
 data Planner {
   grid: read Grid,
   rake: Rake,
+  is_one_way: Bool,
   here: Cell,
   jobs: List<Job> = [],
   undone: List<Undone> = [],
@@ -121,13 +135,21 @@ fn Planner.find_contact(self, kind: Kind?, is_wanted: fn(Contact) -> Bool) -> Co
 // Un-rakes a job, or else cuts one so that it ends where she can get to it. Returns false if
 // neither can be done.
 fn Planner.advance(edit self, kind: Kind?) -> Bool {
-  if @find_contact(kind, contact => @can_start_with(contact)) is some(contact) {
-    if @jobs[contact.job].stroke.is_loop { @cut(contact) } else { @undo(contact) }
-    return true
-  }
-
+  if @take_whole(kind) { return true }
   contact = @find_contact(kind, contact => @can_cut(contact)) else return false
   @cut(contact)
+  true
+}
+
+// The same, for ground lines that are all pulled this way.
+fn Planner.advance_one_way(edit self, way: Vector) -> Bool {
+  @take_whole(:ground_line) or @cut_ahead(way)
+}
+
+// Makes the nearest move that adds no join. Returns false if there isn't one.
+fn Planner.take_whole(edit self, kind: Kind?) -> Bool {
+  contact = @find_contact(kind, contact => @can_start_with(contact)) else return false
+  if @jobs[contact.job].stroke.is_loop { @cut(contact) } else { @undo(contact) }
   true
 }
 
@@ -142,20 +164,25 @@ data Ending { is_reversed: Bool, step_off: List<Cell> }
 fn Planner.ending(self, contact: Contact) -> Ending? {
   track = @jobs[contact.job].track
   for (is_reversed, end) in [(false, track[track.size - 1]), (true, track[0])] {
+    if is_reversed and @is_one_way and @jobs[contact.job].kind is :ground_line { continue }
     if @grid.steps_apart(end, contact.cell) > reach { continue }
     if @obstruction(contact.job) is not none { return none }
-
-    // She steps off by the shortest way, which may come out a little way from the contact.
-    step_off = @grid.walk(
-      end,
-      cell => @is_unraked_before(contact.job, cell),
-      cell => @is_unraked(cell) and @unraked_walk(cell, contact.cell, 2 * reach) is not none,
-      max_steps: reach,
-    ) else continue
+    step_off = @step_off(end, contact) else continue
     return Ending { is_reversed, step_off }
   }
 
   none
+}
+
+// She steps off by the shortest way, which may come out a little way from the contact. `shut` has
+// any of the job's own cells that she can't use.
+fn Planner.step_off(self, end: Cell, contact: Contact, shut: [Cell] = []) -> List<Cell>? {
+  @grid.walk(
+    end,
+    cell => @is_unraked_before(contact.job, cell) and not shut.has(cell),
+    cell => @is_unraked(cell) and @unraked_walk(cell, contact.cell, 2 * reach) is not none,
+    max_steps: reach,
+  )
 }
 
 fn Planner.unraked_walk(
@@ -201,6 +228,70 @@ fn Planner.can_cut(self, contact: Contact) -> Bool {
 fn Planner.cut(edit self, contact: Contact) {
   stroke = @jobs[contact.job].stroke
   @replace(contact.job, stroke.cut(@nearest_pose(contact.cell, stroke.spine())))
+}
+
+// The pose to cut a job at, and how much of its length is beyond her longest pass.
+data Cut { job: Size, at: Size, out_of_reach: F64 }
+
+// When she can't get to the end of any line, she has to work along one in pieces. Each is as long
+// as she can step back from, and she takes the line with the least left, since one end leads to the
+// next. Returns false if no line can be cut.
+fn Planner.cut_ahead(edit self, way: Vector) -> Bool {
+  cuts = @foremost_contacts(way).filter_map(contact => @farthest_cut(contact))
+  cut = cuts.min_by(cut => cut.out_of_reach) else return false
+  (piece, rest) = @jobs[cut.job].stroke.split(cut.at, @rake)
+  @replace(cut.job, [piece, rest])
+  true
+}
+
+// For each ground line that she can get to, the contact that's farthest this way.
+fn Planner.foremost_contacts(self, way: Vector) -> List<Contact> {
+  var foremost = Map<Size, Contact>()
+  _ = @find_contact(:ground_line, contact => {
+    edit best = foremost.get_or_insert(contact.job, contact)
+    if (@grid.center(contact.cell) - @grid.center(best.cell)).dot(way) > 0.0 { best = contact }
+    false
+  })
+
+  foremost.values()
+}
+
+// The last place where she could end a pass, and still step back to the contact. It leaves at least
+// a rake's width of the line, if any such place does.
+fn Planner.farthest_cut(self, contact: Contact) -> Cut? {
+  if @obstruction(contact.job) is not none { return none }
+  width = F64(@rake.width)
+  stroke = @jobs[contact.job].stroke
+  spine = stroke.spine()
+
+  // A line may be very long, so the cuts are tried on just the stretch that bears on them.
+  radius = F64(reach) * @grid.cell_size + 2.0 * width
+  distances = spine.map(point => (point - @grid.center(contact.cell)).length())
+  first = try distances.find_where(distance => distance <= radius)
+  last = try distances.find_last_where(distance => distance <= radius)
+  stretch = stroke.stretch(first, last)
+
+  poses = List.filled_by(stretch.body.size, at => first + at)
+  farthest = try poses.last_where(at => @can_end_at(contact, stretch, at - first))
+  without_stub = poses[..farthest - first + 1].last_where(at => {
+    plane.line_length(spine[at..]) >= width and @can_end_at(contact, stretch, at - first)
+  })
+
+  Cut {
+    job: contact.job,
+    at: without_stub else farthest,
+    out_of_reach: plane.line_length(spine[farthest..]),
+  }
+}
+
+// Whether she could rake up to this pose and step off, if the rest had already been raked.
+fn Planner.can_end_at(self, contact: Contact, stroke: Stroke, at: Size) -> Bool {
+  (piece, rest) = stroke.split(at, @rake)
+  if not (piece.is_long_enough(@rake) and rest.is_long_enough(@rake)) { return false }
+  shut = @grid.cells_raked_by(rest.lines(), slack: max_stray)
+  track = @grid.steps_along(piece.walked_line(@rake))
+  not track.any(cell => shut.has(cell))
+    and @step_off(track[track.size - 1], contact, shut) is not none
 }
 
 fn Planner.replace(edit self, job: Size, parts: [Stroke]) {

@@ -1,3 +1,4 @@
+import vectors { vec2 }
 import ./garden { Garden }
 import ./geometry { Point }
 import ./ground_lines
@@ -5,13 +6,14 @@ import ./pattern { Wishes }
 import ./ripples
 import ./samples { rectangle, yard }
 
-fn schedule_for(garden: Garden, rings: u8, angle: Int) -> Schedule {
+fn schedule_for(garden: Garden, rings: u8, angle: Int, is_one_way: Bool = false) -> Schedule {
   chosen = pattern.choose(garden, Wishes { seed: 1, rings, lines: :straight, angle })
   make(
     Grid(garden),
     garden.rake,
     ripples.strokes(garden, chosen),
     ground_lines.strokes(garden, chosen),
+    if is_one_way { chosen.along() } else { none },
   )
 }
 
@@ -54,4 +56,50 @@ test "nothing is raked behind a rock that cuts the garden in two" {
 test "she gets through a gap that's too narrow to rake" {
   lanes = ends(schedule_for(yard([rectangle(-100, 1500, 5680, 2500)]), 0, each(0, 90)))
   expect lanes.count(lane => lane.0.y < 1500) >= 3
+}
+
+test "pulled one way, every line is whole if the gate is where they end" {
+  lanes = ends(schedule_for(yard([]), 0, 90, is_one_way: true))
+  expect lanes.size == 15 and lanes.all(((from, to)) => from.y < 100 and to.y > 3900)
+}
+
+// She stops two squares short of a pass's end and has eight steps back, but a join spoils a square.
+// So a pass gains nine squares, and a line of forty takes five.
+test "if the gate is where they start, she works back along one line in the fewest passes" {
+  lanes = ends(schedule_for(yard([]), 0, 270, is_one_way: true))
+  expect lanes.all(((from, to)) => from.y > to.y)
+  expect lanes.count(((from, to)) => from.y > 3900 and to.y < 100) == 14
+  expect lanes.count(lane => lane.0.x == 3000) == 5 and lanes.size == 19
+}
+
+test "a line that's only just out of reach isn't left with a stub" {
+  garden = Garden {
+    ..yard([]),
+    boundary: rectangle(0, 0, 2000 + 50 * each(0..20), 400),
+    gate: vec2(0.0, 200.0),
+  }
+
+  lanes = ends(schedule_for(garden, 0, 0, is_one_way: true))
+  expect lanes.all(((from, to)) => to.x - from.x >= 400)
+  expect lanes[0].1.x >= garden.boundary.bounds.high.x - 90
+}
+
+fn raked_length(schedule: Schedule) -> F64 {
+  var total = 0.0
+  for line in schedule.tasks.flat_map(task => task.stroke.lines()) {
+    total += plane.line_length(line)
+  }
+
+  total
+}
+
+test "pulling one way costs her no groove, wherever the gate is" {
+  garden = Garden {
+    ..yard([]),
+    gate: each(vec2(0.0, 0.0), vec2(0.0, 2000.0), vec2(1000.0, 4000.0)),
+  }
+
+  angle = each(0, 10, 135, 270)
+  expect raked_length(schedule_for(garden, 0, angle, is_one_way: true))
+    .is_near(raked_length(schedule_for(garden, 0, angle)), 0.01)
 }

@@ -80,3 +80,24 @@ pub fn Stroke.cut(self, at: Size) -> List<Stroke> {
     Stroke { body: @body[at..], lead_out: @lead_out, ring: @ring },
   ]
 }
+
+// Cuts a ground line in two, so that she can rake up to the second part once that's finished.
+pub fn Stroke.split(self, at: Size, rake: Rake) -> (Stroke, Stroke) {
+  [piece, rest] = @cut(at) else panic("a ground line isn't a loop")
+  if rake.tines > 1 or at == 0 { return (piece, rest) }
+
+  // A lone tine's ridge spreads half a rake's width, which is just where she'd stop. So she stops a
+  // pose sooner, and reaches out.
+  (Stroke { ..piece, body: @body[..at], lead_out: [@body[at]] }, rest)
+}
+
+// The part between two poses of the body, including both. It keeps the lead at an end that it
+// shares.
+pub fn Stroke.stretch(self, first: Size, last: Size) -> Stroke {
+  Stroke {
+    lead_in: if first == 0 { @lead_in } else { [] },
+    body: @body[first..last + 1],
+    lead_out: if last == @body.size - 1 { @lead_out } else { [] },
+    ring: @ring,
+  }
+}

@@ -31,3 +31,18 @@ test "she starts and stops half a rake's width inside the ends, or else stands i
     == [200.0, 300.0, 400.0, 500.0, 600.0, 700.0, 800.0]
   expect Stroke { body: poses([0, 150, 300]) }.walked_line(rake) == [vec2(150.0, 0.0)]
 }
+
+test "a split loses none of the line, though she reaches out with a lone tine" {
+  whole = Stroke { lead_in: poses([0]), body: poses([1, 2, 3, 4]), lead_out: poses([5]) }
+  expect whole.split(2, Rake { width: 400, tines: 1 })
+    == (
+      Stroke { lead_in: poses([0]), body: poses([1, 2]), lead_out: poses([3]) },
+      Stroke { body: poses([3, 4]), lead_out: poses([5]) },
+    )
+}
+
+test "a stretch has a lead only where the whole stroke ends" {
+  whole = Stroke { lead_in: poses([0]), body: poses([1, 2, 3, 4]), lead_out: poses([5]) }
+  expect whole.stretch(0, 3) == whole
+  expect whole.stretch(1, 2) == Stroke { body: poses([2, 3]) }
+}
