@@ -112,7 +112,12 @@ fn Planner.obstruction(self, job: Size) -> Cell? {
 }
 
 // The nearest contact that's wanted, with a job of this kind or of any.
-fn Planner.find_contact(self, kind: Kind?, is_wanted: fn(Contact) -> Bool) -> Contact? {
+fn Planner.find_contact(
+  self,
+  kind: Kind?,
+  is_wanted: fn(Contact) -> Bool,
+  max_steps: Int = Int.max_value(),
+) -> Contact? {
   var found: Contact? = none
   _ = @grid.walk(
     @here,
@@ -128,6 +133,7 @@ fn Planner.find_contact(self, kind: Kind?, is_wanted: fn(Contact) -> Bool) -> Co
 
       false
     },
+    max_steps,
   )
   found
 }
@@ -141,14 +147,24 @@ fn Planner.advance(edit self, kind: Kind?) -> Bool {
   true
 }
 
-// The same, for ground lines that are all pulled this way.
+// The same, for ground lines that are all pulled this way. A ripple may be raked either way round,
+// so it can bring her back from the lines' ends, and no line is cut until the ripples have been
+// tried.
 fn Planner.advance_one_way(edit self, way: Vector) -> Bool {
-  @take_whole(:ground_line) or @cut_ahead(way)
+  // After a ripple she looks for a line only around it, rather than search the garden for each
+  // ring.
+  max_steps = if @undone.last() is some(last) and last.stroke.ring is not none {
+    last.track.size + reach
+  } else {
+    Int.max_value()
+  }
+
+  @take_whole(:ground_line, max_steps) or @take_whole(none) or @cut_ahead(way)
 }
 
 // Makes the nearest move that adds no join. Returns false if there isn't one.
-fn Planner.take_whole(edit self, kind: Kind?) -> Bool {
-  contact = @find_contact(kind, contact => @can_start_with(contact)) else return false
+fn Planner.take_whole(edit self, kind: Kind?, max_steps: Int = Int.max_value()) -> Bool {
+  contact = @find_contact(kind, contact => @can_start_with(contact), max_steps) else return false
   if @jobs[contact.job].stroke.is_loop { @cut(contact) } else { @undo(contact) }
   true
 }

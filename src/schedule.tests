@@ -103,3 +103,18 @@ test "pulling one way costs her no groove, wherever the gate is" {
   expect raked_length(schedule_for(garden, 0, angle, is_one_way: true))
     .is_near(raked_length(schedule_for(garden, 0, angle)), 0.01)
 }
+
+test "pulled one way, rings still come first if no line needs them" {
+  garden = yard([rectangle(2700, 1700, 3300, 2300)])
+  tasks = schedule_for(garden, 2, 90, is_one_way: true).tasks
+  expect tasks[0].stroke.ring == 1 and tasks[1].stroke.ring == 2
+  expect tasks[2..].all(task => task.stroke.ring is none)
+}
+
+test "she comes back round a ring, rather than cut a line" {
+  garden = yard([rectangle(2700, 900, 3300, 3100)])
+  chosen = pattern.choose(garden, Wishes { seed: 1, rings: 1, lines: :straight, angle: 270 })
+  tasks = schedule_for(garden, 1, 270, is_one_way: true).tasks
+  expect tasks.size == ground_lines.strokes(garden, chosen).size + 1
+  for line in ground_lines.strokes(garden, chosen) { expect tasks.any(task => task.stroke == line) }
+}
