@@ -17,12 +17,14 @@ data Options {
   rings: u8?,              // how many rings each rock gets
   lines: pattern.Lines?,   // the shape of the ground lines
   angle: pattern.Angle?,   // their direction, in degrees clockwise from the x axis
+  one_way: Bool,           // pull every ground line the way that --angle points, not to and fro
   bare: Bool,              // draw only the raked garden, with no numbers, route or marks
   passes: stage.Range?,    // show only this stage of the plan, such as 11-20 or 7
   steps: Bool,             // list the passes in words, in place of the picture
 }
   where passes is none or seed is not none,
     "--passes needs --seed, or each stage would be of another plan",
+    not one_way or angle is not none, "--one-way needs --angle, to say which way to pull",
     not (steps and bare), "--steps gives no picture, so it can't go with --bare"
 
 Options is cli.Cli {
@@ -61,6 +63,7 @@ fn run(options: Options) {
     rings: options.rings,
     lines: options.lines,
     angle: options.angle,
+    is_one_way: options.one_way,
   })
 
   work = plan.make(site, design) catch e { fail Failure.invalid_garden(e.message) }
