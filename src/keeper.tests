@@ -394,3 +394,12 @@ fn pieces(line: Line) -> List<Segment> {
 fn spans(line: Line) -> List<(Vector, Vector)> {
   List.filled_by(line.size - 1, at => (line[at], line[at + 1]))
 }
+
+// A pass's arrow, its track and each of its grooves all go this way. A wave sways by 24 degrees.
+pub fn expect_pulled(seen: Drawing, index: Size, way: Vector) {
+  badge = seen.badges[index]
+  expect badge.points_along(way)
+  for line in seen.passes[badge.number - 1] + [seen.tracks[index]] {
+    expect spans(line).all(((from, to)) => from == to or (to - from).dot(way) > 0.0)
+  }
+}

@@ -1,7 +1,7 @@
 import ./drawing { Drawing, read_drawing }
 import ./grid { Grid }
 import ./keeper
-import ./pattern { Wishes }
+import ./pattern { Angle, Wishes }
 import ./samples { outline, random_garden, rectangle, walled_garden, yard }
 import ./stage { Range }
 
@@ -211,12 +211,13 @@ test "she can work from the picture of any stage" (
   shape: u32,
   is_walled: Bool,
   seed: u32,
+  is_one_way: Bool,
   a: u8,
   b: u8,
 ) {
   set_time_limit(120s)
   site = if is_walled { walled_garden(shape) } else { random_garden(shape) }
-  work = plan.make(site, pattern.choose(site, Wishes { seed })) catch _ { return }
+  work = plan.make(site, pattern.choose(site, Wishes { seed, is_one_way })) catch _ { return }
   if work.passes.is_empty() { return }
   ends = [a, b].map(end => Int(end) % work.passes.size + 1).sorted()
   expect_stage_picture(site, work, Range { first: ends[0], last: ends[1] })
@@ -311,4 +312,39 @@ test "it stands aside from the gateway, and from a pebble that it would hide" {
 test "every rock of a heap gets its number, even outside the wall" {
   heap = List.filled(40, rectangle(-900, -900, each(-899, -500), -500))
   expect numbered_yard(heap).rock_numbers.size == 40
+}
+
+// Returns the picture, once it has followed each of its ground lines.
+fn expect_one_way(site: Garden, seed: u32, angle: Angle) -> Drawing? {
+  design = pattern.choose(site, Wishes { seed, angle, is_one_way: true })
+  work = plan.make(site, design) catch _ { return none }
+  seen = read_drawing(draw(site, work, "", is_bare: false))
+  turn = F64(angle).to_radians()
+  for index, pass in work.passes {
+    if pass.ring is none {
+      keeper.expect_pulled(seen, index, vec2(turn.cos(), turn.sin()))
+    }
+  }
+
+  seen
+}
+
+test "every ground line of a one-way picture goes the way that the angle points" (
+  shape: u32,
+  is_walled: Bool,
+  seed: u32,
+  angle: Angle,
+) {
+  set_time_limit(120s)
+  _ = expect_one_way(
+    if is_walled { walled_garden(shape) } else { random_garden(shape) },
+    seed,
+    angle,
+  )
+}
+
+test "so does one that she rakes from one spot" {
+  site = Garden { ..yard([]), boundary: rectangle(0, 3600, 6000, 4000) }
+  seen = expect_one_way(site, 1, each(90, -90)) else panic("the gate has room")
+  expect seen.tracks.size == 15 and seen.tracks.all(track => track.first() == track.last())
 }

@@ -1,5 +1,5 @@
 // A day's work in the garden: the passes in order, and the route that joins them.
-import ./garden { Garden }
+import ./garden { Garden, Rake }
 import ./gateway { Gateway }
 import ./geometry { Point, Segment }
 import ./grid { Cell, Grid }
@@ -46,6 +46,12 @@ pub fn make(garden: Garden, pattern: Pattern) -> Plan {
     }
   }
 
+  claim if succeeds and pattern.is_one_way {
+    every pass in result.passes {
+      if pass.ring is none { pass.travels(pattern.along(), garden.rake) }
+    }
+  }
+
   grid = Grid(garden)
   rings = ripples.strokes(garden, pattern)
   lanes = ground_lines.strokes(garden, pattern)
@@ -70,6 +76,11 @@ pub fn make(garden: Garden, pattern: Pattern) -> Plan {
 
   if not plan.passes.all(pass => pass.grooves.all(groove => is_in_gravel(garden, groove))) {
     panic("a groove was laid over a rock or a wall")
+  }
+
+  if one_way is some(way)
+      and plan.passes.any(pass => pass.ring is none and not pass.travels(way, garden.rake)) {
+    panic("a ground line is pulled the wrong way")
   }
 
   legs = plan.legs()
@@ -209,6 +220,13 @@ pub fn Pass.heading(self, rake_width: F64) -> Vector {
   ways = plane.leading_part(@spine, rake_width / 2.0).map(point => point - @spine[0])
   way = ways.max_by(way => way.length()) else panic("a spine has a point")
   if way.length() >= 1.0 { way.normalize_or_zero() } else { @groove_heading() }
+}
+
+// Whether she sets off within a right angle of this way, and ends farther along it, unless she
+// rakes the pass from one spot.
+fn Pass.travels(self, way: Vector, rake: Rake) -> Bool {
+  progress = @spine[@spine.size - 1] - @spine[0]
+  @heading(F64(rake.width)).dot(way) > 0.0 and (progress.length() < 1.0 or progress.dot(way) > 0.0)
 }
 
 // She rakes a short pass from one spot, so this is the direction of its middle groove there.

@@ -335,3 +335,11 @@ test "she can work back along a line with a rake that has one tine" {
   expect make(garden, pattern.choose(garden, wishes)).unfinished.is_empty()
   expect_rules(garden, wishes)
 }
+
+test "a line that's pulled backward fails the check, even from one spot" {
+  (right, rake) = (vector(Point { x: 1, y: 0 }), Rake { width: 400, tines: 4 })
+  var pass = copy plain_plan(4).passes[each(0, 1)]
+  goes_right = pass.spine[0].x < 3000.0
+  if each(false, true) { pass.spine = [pass.spine[0]] }
+  expect pass.travels(right, rake) == goes_right and pass.travels(-right, rake) != goes_right
+}

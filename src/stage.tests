@@ -47,12 +47,13 @@ test "the walks in and out are the shortest that the squares allow" (
   shape: u32,
   is_walled: Bool,
   seed: u32,
+  is_one_way: Bool,
   a: u8,
   b: u8,
 ) {
   set_time_limit(120s)
   site = if is_walled { walled_garden(shape) } else { random_garden(shape) }
-  whole = plan.make(site, pattern.choose(site, Wishes { seed })) catch _ { return }
+  whole = plan.make(site, pattern.choose(site, Wishes { seed, is_one_way })) catch _ { return }
   if whole.passes.is_empty() { return }
   ends = [a, b].map(end => Int(end) % whole.passes.size + 1).sorted()
   expect_shortest_walks(site, whole, Range { first: ends[0], last: ends[1] })

@@ -79,11 +79,17 @@ fn expect_step_as_drawn(step: Step, seen: Drawing, index: Size, width: F64) -> F
   longest
 }
 
-test "the list of any stage agrees with its picture" (shape: u32, seed: u32, a: u8, b: u8) {
+test "the list of any stage agrees with its picture" (
+  shape: u32,
+  seed: u32,
+  is_one_way: Bool,
+  a: u8,
+  b: u8,
+) {
   set_time_limit(120s)
   site = random_garden(shape)
   width = F64(site.rake.width)
-  work = plan.make(site, pattern.choose(site, Wishes { seed })) catch _ { return }
+  work = plan.make(site, pattern.choose(site, Wishes { seed, is_one_way })) catch _ { return }
   if work.passes.is_empty() { return }
   first = Int(a) % work.passes.size + 1
   part = stage.make(site, work, Range { first, last: first + Int(b) })
