@@ -287,10 +287,14 @@ fn Planner.farthest_cut(self, contact: Contact) -> Cut? {
   last = try distances.find_last_where(distance => distance <= radius)
   stretch = stroke.stretch(first, last)
 
-  poses = List.filled_by(stretch.body.size, at => first + at)
+  // A rake with many tines has poses far closer than the squares, so not all of them are tried.
+  stride = @rake.tines.ceil_div(10)
+  poses = List.filled_by(stretch.body.size.ceil_div(stride), index => first + index * stride)
   farthest = try poses.last_where(at => @can_end_at(contact, stretch, at - first))
-  without_stub = poses[..farthest - first + 1].last_where(at => {
-    plane.line_length(spine[at..]) >= width and @can_end_at(contact, stretch, at - first)
+  without_stub = poses.last_where(at => {
+    at <= farthest
+      and plane.line_length(spine[at..]) >= width
+      and @can_end_at(contact, stretch, at - first)
   })
 
   Cut {

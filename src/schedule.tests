@@ -66,7 +66,8 @@ test "pulled one way, every line is whole if the gate is where they end" {
 // She stops two squares short of a pass's end and has eight steps back, but a join spoils a square.
 // So a pass gains nine squares, and a line of forty takes five.
 test "if the gate is where they start, she works back along one line in the fewest passes" {
-  lanes = ends(schedule_for(yard([]), 0, 270, is_one_way: true))
+  garden = Garden { ..yard([]), rake: Rake { width: 400, tines: each(4, 25) } }
+  lanes = ends(schedule_for(garden, 0, 270, is_one_way: true))
   expect lanes.all(((from, to)) => from.y > to.y)
   expect lanes.count(((from, to)) => from.y > 3900 and to.y < 100) == 14
   expect lanes.count(lane => lane.0.x == 3000) == 5 and lanes.size == 19
