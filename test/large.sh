@@ -32,3 +32,10 @@ grep '^<g id=.pass-' stage.svg | cmp - expected
 seq 201 300 > expected
 sed -n '/<g id="numbers"/,/<\/g>/s/.*>\([0-9]*\)<\/text>/\1/p' stage.svg | cmp - expected
 sed -n 's/^\([0-9]*\)\. .*/\1/p' steps.txt | cmp - expected
+
+# Pulled one way, it's as nearly finished, and no line heads more than a wave's sway from the angle.
+"$PROGRAM" large.json --seed 1 --lines wavy --angle 90 --one-way --steps -o one-way.txt 2> summary
+cat summary
+grep -Eq 'all finished|about [0-9]\.[0-9]+ m' summary
+awk '$2 == "line" { lines++; if ($7 + 0 < 65 || $7 + 0 > 115) astray++ }
+  END { exit lines < 150 || astray }' one-way.txt
