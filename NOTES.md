@@ -45,6 +45,9 @@
 - Ripples are raked before the ground lines wherever the way out allows. With `--one-way`, keeping a
   line whole comes first, so a ripple may be left until later, as her way back from the lines' ends.
 - A pass may be cut in two, shortened or left out to keep the way out open.
+- With `--one-way`, a line may be cut many times. A cut leaves at least a rake's width of the line
+  beyond it, if any cut that she can step back from does. With one tine, she stops a tenth of a rake's
+  width sooner before such a join, and reaches out.
 - She starts and stops half a rake's width inside the ends of a pass, and takes at most eight steps
   from there to unraked ground. Footprints on ground that's never raked stay there.
 - A number's arrow points along the first half a rake's width of her track. Where two passes start

@@ -11,6 +11,7 @@ Build it with `stet build -o tmp/rake`, and try:
     tmp/rake gardens/courtyard.json --seed 4 --bare > tmp/bare.svg
     tmp/rake gardens/temple.json --seed 1 --passes 11-20 -o tmp/stage.svg
     tmp/rake gardens/temple.json --seed 1 --passes 11-20 --steps
+    tmp/rake gardens/temple.json --seed 1 --angle 180 --one-way -o tmp/even.svg
 
 Each run reports its seed, as in `seed 4: 68 passes, about 0.49 m² unfinished`. Give `--seed` and
 the same options to get that pattern again. The seed chooses whatever you leave out of `--rings`,
@@ -46,7 +47,7 @@ rake's width divided by its tines. Any other size is refused at once, with exit 
 and the file named by `--out` is left as it was.
 
 With the rake above, the limit is 200 m. A garden of 25 by 25 m takes under a second, and one of 200
-by 200 m with 400 rocks takes a minute or two and 1.3 GB.
+by 200 m with 400 rocks takes a minute or two and 1.3 GB. With `--one-way`, allow three minutes.
 
 ## Reading the picture
 Start at the gate, and follow the blue dots to pass 1. Walk backward the way that its number points,
@@ -59,6 +60,20 @@ it. Red ground has room for the pattern, but no way was found to rake it and sti
 
 The rulers along the top and left are in your file's millimeters. A dark plate that says R2 marks the
 second rock in the file. A bare picture has neither.
+
+## Pulling one way
+A plan has you rake to and fro, which can leave stripes like a lawn's. With `--one-way`, you pull every
+ground line the way that `--angle` points: to the right at 0, down the picture at 90, to the left at
+180, and up at 270 or -90. A wavy line sways about that heading. The rings and lanes are the same as
+without it, and ripples still go either way round. It works with `--passes`, `--steps` and `--bare`,
+so give it for every stage.
+
+You get the fewest joins if the lines end at the gate's wall. Otherwise you have to work back from
+their ends to the gate. The plan takes you round a ripple where it can, and elsewhere along one line,
+in passes of about two rake widths.
+
+`--one-way` without `--angle` is refused with exit code 2, and leaves the file named by `--out` as it
+was.
 
 ## Working in stages
 `--passes 11-20` draws one stage of the plan, and needs `--seed`. `--passes 7` is just pass 7, and a
@@ -110,7 +125,8 @@ with `--bare`.
 **Checked on every run.** The layout, the ordering and a stage's walks in and out aren't proved, and
 nor is it proved that they're always found. It's proved that no plan is returned unless it passes all
 three checks, and no stage unless it passes the route and wall checks. One that failed would stop the
-program with no picture or list.
+program with no picture or list. Nor is a one-way plan returned unless each ground line sets off
+within 90 degrees of the pattern's direction, and ends farther that way or is raked from one spot.
 
 **Only tested,** by examples and in generated gardens
 - That an open square has no rock in it, that the gate's square is just outside the gateway, and that
@@ -125,6 +141,9 @@ program with no picture or list.
   steps. Its picture is followed in the same way, and compared with the whole plan's.
 - The list, which is read back and compared with the picture. The rulers and the rocks' numbers, and
   that they hide neither a pass's number nor the gateway.
+- That a one-way picture's arrows, tracks and grooves go the way of `--angle`, and that its list agrees.
+  That an empty yard loses no groove by it, and has the fewest joins, is tried only in examples. Among
+  rocks or slanting walls, a cleverer order may save a join or two.
 - That grooves don't cut across each other or themselves, that they keep their distance from rocks
   and walls, that ripples are evenly spaced and merge, that a finely traced rock's rings are whole,
   and that each pass is within reach of the route.
