@@ -103,35 +103,35 @@ These are refused with exit code 2, and leave the file named by `--out` as it wa
 with `--bare`.
 
 ## What's proved and what's tested
-**Proved**
-- Every pass of a plan has exactly one groove for each tine. That they lie side by side, a spacing
-  apart, is only tested.
-- If a groove passes the groove check, all of it is inside the wall and outside every rock, and none
-  of it is on an edge. That covers every piece of it, and the places between whole millimeters.
-- If a plan passes the route check, its steps go from the gate and back to it, one open square at a
-  time, and never onto a square that holds any part of an earlier pass's groove. You can stop after
-  any pass, and still walk to the gate over such squares.
-- If a plan passes the wall check, no square that you step on holds any part of the boundary, except
-  the gate's own walls in squares within a rake's width of the gate. Finding which walls those are is
-  only tested.
-- A stage has exactly the whole plan's grooves for its passes, in order, and counts exactly those
-  before it as raked. So stages that follow one another rake each groove once. Between its passes, it
-  has the whole plan's steps. A range that has been read is refused only if it starts past the last
-  pass.
-- If a stage passes the route and wall checks, all that's said of those above holds for it too. Its
-  steps go from the gate and back, and never onto a square that holds any part of a groove from an
-  earlier pass, whether of this stage or of one before.
+The program works out a plan, and then checks it. Your route is a series of steps between squares,
+each a quarter of the rake's width.
 
-**Checked on every run.** The layout, the ordering and a stage's walks in and out aren't proved, and
-nor is it proved that they're always found. It's proved that no plan is returned unless it passes all
-three checks, and no stage unless it passes the route and wall checks. One that failed would stop the
-program with no picture or list. Nor is a one-way plan returned unless each ground line sets off
-within 90 degrees of the pattern's direction, and ends farther that way or is raked from one spot.
+**Checked on every run.** It's proved that the checks let no plan through that breaks one of these
+rules. Such a plan would stop the program, with no picture or list. It's only tested that plans do
+pass the checks.
+- Every part of every groove is inside the wall and outside every rock, and touches neither.
+- Your route goes from the gate and back to it, one open square at a time. It never enters a square
+  that holds any part of an earlier pass's groove.
+- You can stop after any pass, and still walk to the gate in that way.
+- No square that you step on holds any of the wall, except in the gateway.
+- A stage's route keeps the three rules above, and the grooves of earlier stages count as raked.
+- With `--one-way`, your track along a ground line sets off within 90 degrees of the lines' direction.
+  It ends farther that way, unless you rake the pass from one spot.
+
+**Proved outright**
+- Every pass has exactly one groove for each tine.
+- A stage has exactly the whole plan's grooves for its passes, in order, so stages that follow one
+  another rake each groove once. Between its passes, you walk as in the whole plan.
+- Once a range of passes has been read, it's refused only if it starts past the last pass.
+
+None of this says how much gets raked, or that what's left is marked. Nor does it limit your steps
+over the pass that you're raking.
 
 **Only tested,** by examples and in generated gardens
-- That an open square has no rock in it, that the gate's square is just outside the gateway, and that
-  the ridges between grooves count as raked. The route check relies on these. It lets you step on the
-  pass that you're raking, and doesn't count those steps.
+- What the route's rules rely on: which walls are the gateway and how far it reaches, that the gate's
+  square is just outside it, that an open square has no rock in it, and that the ridges between
+  grooves count as raked.
+- That a pass's grooves lie side by side, a tine spacing apart.
 - The picture, since the proofs stop at the plan. Tests read the SVG back and follow it as you would.
   It has your garden and the very grooves that were checked. One unbroken route runs through the
   numbers in order, and crosses no rock, solid wall or earlier groove, except as you step off the pass
@@ -143,12 +143,14 @@ within 90 degrees of the pattern's direction, and ends farther that way or is ra
   that they hide neither a pass's number nor the gateway.
 - That a one-way picture's arrows, tracks and grooves go the way of `--angle`, and that its list agrees.
   That an empty yard loses no groove by it, and has the fewest joins, is tried only in examples. Among
-  rocks or slanting walls, a cleverer order may save a join or two.
+  rocks, a plan can have many more joins than it needs. REVIEWS.md shows 15 where 2 would do.
 - That grooves don't cut across each other or themselves, that they keep their distance from rocks
   and walls, that ripples are evenly spaced and merge, that a finely traced rock's rings are whole,
   and that each pass is within reach of the route.
 - That an empty yard is finished when the lines follow its walls, even if they're a little out of
-  true, and that rocks at the gate don't keep you out if there's a way in. The order isn't always the
-  shortest, and in a cramped spot it may leave out a whole pass that a cleverer one would finish.
+  true. Passes don't overlap, so a yard under four rake widths across may keep a bare strip.
+- That rocks at the gate don't keep you out if there's a way in. The order isn't always the shortest,
+  and in a cramped spot it may leave out a whole pass that a cleverer one would finish.
 - Reading the garden and the options, the limits on size, the summary, getting the same picture from
-  the same seed, and that `--out` doesn't replace the garden's file.
+  the same seed, and that `--out` doesn't replace the garden's file. A garden that's piped in, as by
+  `cat`, has no such protection.
