@@ -62,3 +62,77 @@ and the options are `--seed 1 --angle 0 --lines straight`, unless others are giv
    though its lines end at the gate's wall. It gets 1 to and fro, and none with the gate at [6050,6200].
 6. **Is three minutes too long for the largest garden?** An empty one of 200 by 200 m, with the gate at
    [0,0] and `--seed 1 --angle 45`, takes 15 s, and 176 s with `--one-way`.
+
+## 2027-01-07, second review, at 31713ce
+Two more bugs were found. The code hasn't changed since the review above, so its bug is still open.
+
+### What I tried
+- Whether a real rake could make each pass beside a dividing wall or a narrow rock, and the order of
+  ripples and lines. Those gave the bugs.
+- How much gets raked, to and fro and one way, in 3,000 generated gardens with wings, dividing walls
+  and rocks on the wall. None panicked. Of those with any passes, I looked at the 14 with the largest
+  share of red, and rocks had shut that ground off.
+- 750 of those against a build from before `--one-way`. Each picture, list or refusal was the same.
+- 874 stages in rectangular gardens, against a search of my own. Each had the whole plan's grooves,
+  and its walks in and out were the shortest, to within the two steps that the picture can show.
+- 1,200 lone rocks with 5 to 300 corners, whose rings were all whole. 900 groups of up to four rocks,
+  in either order and finely traced, where neither added a pass of ripples.
+- About 1,600 empty yards, and the list for the largest garden with wavy lines, which took 28 s.
+- A byte order mark, UTF-16, two gardens in one file, repeated and malformed options, a hard link as
+  `--out`, and a full or closed output. Nothing was wrong.
+
+### Bug 1: one pass rakes both sides of a solid wall at once
+Save this as g.json, and run `rake g.json --seed 1 --angle 90 --lines straight --passes 10`. It has a
+dividing wall, 120 mm thick, from y = 2400 to 4000.
+
+    {"boundary": [[0,0],[6000,0],[6000,4000],[3060,4000],[3060,2400],[2940,2400],[2940,4000],[0,4000]],
+     "gate": [1000,4000], "rake": {"width": 400}}
+
+**The right answer** has no pass with a wall or a rock between two tines that are down, since the
+rake's head would have to go through it. NOTES.md lets the rake be tipped, but tipping lifts one end,
+and can't lift the middle while both ends rake. The strips beside the wall should be raked some other
+way, or marked, as SPEC.md says of "areas that cannot be finished".
+
+**The program** says `15 passes, all finished`. In pass 10, the three middle grooves stop at the wall's
+end, at about y = 2360. The outer two, at x = 2840 and 3160, run on to y = 3960, one on each side of
+the wall for 1.56 m. She can't rake that, and nothing warns her. `--one-way` does the same in pass 8.
+
+- With the dividing wall of the owner's own case, [[0,0],[6000,0],[6000,4000],[3050,4000],[3050,1200],
+  [2950,1200],[2950,4000],[0,4000]], the gate at [2600,4000] and this rake, 10 of the seeds from 1 to
+  100 do it with no other option. One is `--seed 26`, in pass 14. With her 750 mm rake, I saw none.
+- It happens with a rock too. Put [[2900,1400],[3100,1400],[3100,2600],[2900,2600]] in a plain yard of
+  6000 by 4000 with the first gate and options, and add `--rings 0`. Passes 3 and 11 each have a groove
+  on both sides of the rock for 600 mm.
+
+### Bug 2: a rock by the gate puts other rocks' ripples after the ground lines
+Save this as g.json, and run `rake g.json --seed 1 --rings 3 --angle 0 --lines straight --steps`.
+
+    {"boundary": [[0,0],[12000,0],[12000,6000],[0,6000]], "gate": [1000,6000], "rake": {"width": 400},
+     "rocks": [[[1500,5300],[2000,5200],[2100,5700],[1600,5800]],
+               [[7700,2700],[8400,2600],[8500,3200],[7900,3400]]]}
+
+**The right answer** has rock 2's rings as passes 1 to 3. NOTES.md says "Ripples are raked before the
+ground lines wherever the way out allows". Rock 1's rings cover the gate and have to wait, but rock 2
+stands in the open, 7 m away. The way out does allow it: in a scratch copy that orders the passes
+differently, those rings come first, there are still 35 passes, all finished, and the proved checks on
+the route accept the plan.
+
+**The program** makes them passes 26 to 28, after 25 of the 29 ground lines. So she ends most of the
+lines around rock 2 against a ripple that isn't there yet. The plan is safe, and only its order is
+wrong. In 151 of 796 generated gardens with ripples, the copy raked more ripples before the first
+line, with the same summary. It didn't with seeds 0 to 99 in either garden in gardens/.
+
+### Gaps for the owner to decide
+The numbers go on from those above. What's left bare in these is marked.
+
+7. **May `--one-way` leave ground that to and fro finishes?** Take the empty yard [[0,0],[5800,0],
+   [5800,6900],[2900,6900],[2900,5200],[2600,5200],[2600,6900],[0,6900]], with the gate at [5800,0], a
+   500 mm rake and `--seed 765 --angle 90`. It's all finished to and fro, and has 0.06 m² of red one
+   way. With one tine and rocks, I saw up to 0.6 m² more left.
+8. **Which empty yards should be finished?** README.md says those whose lines follow the walls, unless
+   they're under four rake widths across. These two are wider, and aren't finished.
+   - The L-shaped [[0,0],[8000,0],[8000,6000],[3900,6000],[3900,3000],[0,3000]], with the gate at
+     [1000,0], a 400 mm rake and `--seed 1 --angle 0 --lines straight`, keeps 0.22 m².
+   - A yard of 3600 by 1900, with the gate at [900,0], a 400 mm rake of one tine and
+     `--seed 624 --angle 0 --lines wavy`, keeps 0.09 m². With more tines, every rectangle that I
+     tried was finished.
