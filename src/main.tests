@@ -476,3 +476,30 @@ test "--one-way needs an angle, and the help says what it's for" with scenarios 
     })
   })
 }
+
+const thick_divider = """
+  \{"boundary": [[0, 0], [6000, 0], [6000, 4000], [3060, 4000], [3060, 2400], [2940, 2400],
+                [2940, 4000], [0, 4000]],
+   "gate": [1000, 4000], "rake": \{"width": 400}}
+  """
+
+const narrow_rock = """
+  \{"boundary": [[0, 0], [6000, 0], [6000, 4000], [0, 4000]], "gate": [1000, 4000],
+   "rake": \{"width": 400}, "rocks": [[[2900, 1400], [3100, 1400], [3100, 2600], [2900, 2600]]]}
+  """
+
+// The x of each straight groove that runs up or down past this y.
+fn columns_at(grooves: [Line], y: F64) -> List<F64> {
+  grooves.filter(groove => (groove[0].y - y) * (groove[1].y - y) <= 0.0).map(groove => groove[0].x)
+}
+
+test "a pass goes on along only one side of a dividing wall or a narrow rock" with scenarios {
+  with_tool(() => {
+    (source, top, bottom) = each((thick_divider, 2400, 3900), (narrow_rock, 1400, 2600))
+    (_, seen) = saved_plan(source, "--seed 1 --angle 90 --lines straight --rings 0")
+    for y in top..=bottom by 70 {
+      beside = seen.passes.flat_map(pass => columns_at(pass, F64(y)))
+      expect beside.has(2840.0) != beside.has(3160.0)
+    }
+  })
+}
