@@ -4,7 +4,7 @@ import ./garden { Rake }
 import ./geometry { Bounds, Segment }
 import ./keeper
 import ./pattern { Wishes }
-import ./samples { outline, random_garden, rectangle, traced_rock, yard }
+import ./samples { outline, random_garden, rectangle, splintered_garden, traced_rock, yard }
 import ./stroke
 
 fn segments(line: [Point]) -> List<Segment> {
@@ -51,6 +51,56 @@ fn expect_tines_abreast(rake: Rake, plan: Plan) {
       })
     }
   }
+}
+
+// No spot of a wall or a rock has a tine down on each side of it.
+fn expect_nothing_between_tines(garden: Garden, design: Pattern, plan: Plan) {
+  edges = garden.boundary.edges() + garden.rocks.flat_map(rock => rock.edges())
+  spots = edges.flat_map(edge => {
+    plane.subdivided([vector(edge.from), vector(edge.to)], garden.rake.spacing() / 2.0)
+  })
+
+  for pass in plan.passes {
+    grooves = pass.grooves.map(groove => segments(groove))
+    for spot in spots {
+      if pass.ring is none {
+        expect not is_within_line(spot, grooves, design.along())
+      } else {
+        expect not is_within_ripple(spot, grooves, garden.rake)
+      }
+    }
+  }
+}
+
+// Along a ground line, the rake's head is square to the lines' direction, even in a wave.
+fn is_within_line(spot: Vector, grooves: [List<Segment>], along: Vector) -> Bool {
+  var sides = Set<Bool>()
+  for groove in grooves {
+    for segment in groove {
+      (from, to) = (vector(segment.from) - spot, vector(segment.to) - spot)
+      if (from.dot(along) > 0.0) != (to.dot(along) > 0.0) { sides.add(from.cross(to) > 0.0) }
+    }
+  }
+
+  sides.size == 2
+}
+
+// Along a ripple, it's square to the grooves, and has its tines a spacing apart.
+fn is_within_ripple(spot: Vector, grooves: [List<Segment>], rake: Rake) -> Bool {
+  var ways = List<(Int, Vector)>()
+  for tine, groove in grooves {
+    segment = groove.min_by(segment => distance(spot, segment)) else panic("a groove has a segment")
+    nearest = plane.nearest_on_segment(spot, vector(segment.from), vector(segment.to))
+    is_end = [groove[0].from, groove[groove.size - 1].to].has(plane.rounded(nearest))
+    if not is_end { ways.push((tine, nearest - spot)) }
+  }
+
+  ways.any(((tine, way)) => ways.any(((other, other_way)) => {
+    span = F64(other - tine) * rake.spacing()
+    way.dot(other_way) < 0.0
+      and (way - other_way).length().is_near(span, 2.0 * stroke.max_stray)
+      and (way.length() + other_way.length()).is_near(span, 2.0 * stroke.max_stray)
+  }))
 }
 
 // A groove is tried against itself too.
@@ -152,6 +202,7 @@ fn expect_rules(garden: Garden, wishes: Wishes) {
 
   expect_clear_grooves(garden, plan)
   expect_tines_abreast(garden.rake, plan)
+  expect_nothing_between_tines(garden, design, plan)
   expect_no_crossings(plan)
   expect_clean_steps(garden, plan)
   expect_grooves_in_reach(garden, plan)
@@ -174,6 +225,15 @@ test "the rules hold where a finely traced rock meets walls and other rocks" (
   radius = rng.between(200, 400)
   garden.rocks.push(traced_rock(edit rng, center, radius))
   expect_rules(garden, Wishes { seed })
+}
+
+test "the rules hold among walls and rocks that are narrower than the rake" (
+  shape: u32,
+  seed: u32,
+  is_one_way: Bool,
+) {
+  set_time_limit(120s)
+  expect_rules(splintered_garden(shape), Wishes { seed, rings: u8(each(0, 1)), is_one_way })
 }
 
 test "the rules hold for the smallest rakes, and for one that's wider than the garden" {

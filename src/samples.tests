@@ -128,6 +128,36 @@ pub fn walled_garden(seed: u32) -> Garden {
   }
 }
 
+// A garden with things that are narrower than the rake: a dividing wall that may taper to a point,
+// slivers of rock at any angle, and pebbles down to a millimeter across.
+pub fn splintered_garden(seed: u32) -> Garden {
+  var rng = random.new(seed)
+  (left, thickness, top) = (rng.between(900, 2000), rng.between(1, 250), rng.between(500, 2000))
+  tip = if rng.chance(0.3) { left } else { left + thickness }
+  divider = [(left + thickness, 2400), (tip, top), (left, top), (left, 2400)]
+
+  var rocks = List<Outline>()
+  for _ in 0..rng.below(4) {
+    (x, y) = (rng.between(0, 3000), rng.between(0, 2400))
+    (end_x, end_y) = (x + rng.between(-500, 500), y + rng.between(50, 900))
+    breadth = rng.between(1, 200)
+    rocks.push(outline([(x, y), (x + breadth, y), (end_x + breadth, end_y), (end_x, end_y)]))
+  }
+
+  for _ in 0..rng.below(6) {
+    (x, y) = (rng.between(0, 3000), rng.between(0, 2400))
+    size = rng.between(1, if rng.chance(0.5) { 3 } else { 60 })
+    rocks.push(rectangle(x, y, x + size, y + size))
+  }
+
+  Garden {
+    boundary: outline([(0, 0), (3000, 0), (3000, 2400)] + divider + [(0, 2400)]),
+    rocks,
+    gate: vec2(450.0, 2400.0),
+    rake: Rake { width: rng.between(250, 600), tines: rng.between(2, 9) },
+  }
+}
+
 // Its corners go once round the center, so it can't cross itself.
 fn star(edit rng: random.Rng, center: Point, radius: Int) -> Outline {
   count = rng.between(4, 10)
