@@ -23,13 +23,16 @@
     agrees with the picture.
 11. With `--one-way`, I pull the ground lines the way that the angle points, and the picture and the
     list agree on that.
-12. Without `--one-way`, every picture, list and summary is as it was before that option.
+12. No pass has a wall or a rock between two tines that are down at once, and ground left bare for
+    that reason is marked like any other.
 
 ## Other rules
 - Grooves keep half a tine spacing from rocks and walls. That's measured every half spacing or so
   along a groove, so a sharp corner may come up to a fifth nearer, and rounding may take 1.5 mm more.
 - The rake may be tipped, so that each groove can run right up to a wall or a ripple. Every pass has
   a stretch with all its tines down. A tine goes on for at most four rake widths after another is lifted.
+- Where a wall or a rock would come between the tines, the side with more left to rake goes on, and
+  the other stops. Both sides may go on past a ripple.
 - A walking square is a quarter of the rake's width. A gap or a gateway that's less than about three
   quarters of the rake's width may be too narrow for her.
 - The seed gives a rock one to three rings, and gives as many to rocks whose ripples might meet.

@@ -16,10 +16,12 @@ const swell = 0.4
 // Each one runs toward the pattern's heading.
 pub fn strokes(garden: Garden, pattern: Pattern) -> List<Stroke> {
   lanes = Lanes(garden, pattern)
+  solids = garden.solids()
   List.filled_by(lanes.count, lane => lane).flat_map(lane => {
     sweep.strokes(
       [lanes.guide(lane)],
       garden.rake,
+      solids,
       0.0,
       (_, position, _) => is_open_ground(garden, pattern, position),
     )

@@ -1,4 +1,5 @@
 // Approximate geometry, for laying patterns out. Lengths are in millimeters here too.
+import math { pi }
 import vectors { Vec2, vec2 }
 import ./geometry { Bounds, Outline, Point }
 
@@ -125,4 +126,51 @@ pub fn is_well_outside(position: Vector, outline: Outline, clearance: F64) -> Bo
 
 fn distance_to_bounds(position: Vector, bounds: Bounds) -> F64 {
   (position.max(vector(bounds.low)).min(vector(bounds.high)) - position).length()
+}
+
+// Whether an edge of any outline passes among the points, which is to say through their convex
+// hull, or would if it were moved by up to `margin` in x and in y.
+pub fn is_any_edge_among(outlines: [Outline], points: [Vector], margin: F64) -> Bool {
+  var low = points[0], high = points[0]
+  for point in points {
+    low = low.min(point - vec2(margin, margin))
+    high = high.max(point + vec2(margin, margin))
+  }
+
+  for outline in outlines {
+    if are_apart(low, high, vector(outline.bounds.low), vector(outline.bounds.high)) { continue }
+    for index in 0..outline.corners.size {
+      edge = outline.edge(index)
+      (from, to) = (vector(edge.from), vector(edge.to))
+      if are_apart(low, high, from.min(to), from.max(to)) { continue }
+      if hulls_meet(square_around(from, margin) + square_around(to, margin), points) { return true }
+    }
+  }
+
+  false
+}
+
+// Whether there's a gap between two upright rectangles.
+fn are_apart(low: Vector, high: Vector, other_low: Vector, other_high: Vector) -> Bool {
+  high.x < other_low.x or other_high.x < low.x or high.y < other_low.y or other_high.y < low.y
+}
+
+fn square_around(center: Vector, half_side: F64) -> List<Vector> {
+  corners = [vec2(-1.0, -1.0), vec2(1.0, -1.0), vec2(1.0, 1.0), vec2(-1.0, 1.0)]
+  corners.map(corner => center + corner * half_side)
+}
+
+// Two convex hulls are apart just if the ways from one to the other span less than a half turn.
+fn hulls_meet(points: [Vector], others: [Vector]) -> Bool {
+  ahead = others[0] - points[0]
+  var least = 0.0, most = 0.0
+  for point in points {
+    for other in others {
+      angle = ahead.cross(other - point).atan2(ahead.dot(other - point))
+      least = min(least, angle)
+      most = max(most, angle)
+    }
+  }
+
+  most - least >= pi or ahead == Vector.zero()
 }

@@ -1,8 +1,9 @@
 // Carries the rake along guide lines, and cuts its path into strokes wherever something is in the
 // way. Ripples and ground lines differ only in their guides and in what they have to keep off.
 import ./garden { Rake }
+import ./geometry { Outline }
 import ./plane { Vector }
-import ./stroke { Pose, Stroke }
+import ./stroke { Pose, Stroke, max_stray }
 
 // How far a tine may go on after another has been lifted, in rake widths.
 const max_lead = 4.0
@@ -21,10 +22,12 @@ pub type Guide = List<Station>
 pub fn step(rake: Rake) -> F64 { min(rake.spacing() / 2.0, F64(rake.width) / 10.0) }
 
 // The rake's near edge is `offset` from each origin. `is_clear` is given a guide's index, a tine's
-// position and its distance from the origin, and says whether a groove may go there.
+// position and its distance from the origin, and says whether a groove may go there. `solids` are
+// the wall and the rocks, which can't come between two tines that are down.
 pub fn strokes(
   guides: [Guide],
   rake: Rake,
+  solids: [Outline],
   offset: F64,
   is_clear: fn(Int, Vector, F64) -> Bool,
 ) -> List<Stroke> {
@@ -44,7 +47,7 @@ pub fn strokes(
     traces.all(trace => trace.node_at[station] is not none)
   })
 
-  Sweep { traces, is_level, rake }.strokes().filter(stroke => stroke.is_long_enough(rake))
+  Sweep { traces, is_level, rake, solids }.strokes().filter(stroke => stroke.is_long_enough(rake))
 }
 
 fn Station.position(self, distance: F64) -> Vector { @origin + @across * distance }
@@ -148,7 +151,7 @@ fn Trace.join_pieces(edit self, max_gap: F64) {
 }
 
 // A trace for each tine. The rake is level at the stations where every tine is clear.
-data Sweep { traces: List<Trace>, is_level: List<Bool>, rake: Rake }
+data Sweep { traces: List<Trace>, is_level: List<Bool>, rake: Rake, solids: [Outline] }
 
 type Direction = forward | backward
 
@@ -176,7 +179,35 @@ fn Sweep.successor(self, station: Int) -> Int? {
   longest = max_corner * F64(@rake.width)
   are_together =
     runs.all(run => run.arrival == runs[0].arrival and plane.line_length(run.line) <= longest)
-  if are_together { runs[0].arrival } else { none }
+  if are_together and @first_straddle(runs.map(run => run.line)) is none {
+    runs[0].arrival
+  } else {
+    none
+  }
+}
+
+// Moves the tines along their lines, and finds the first point that they can't all go on to because
+// something solid would come between them. A tine is lifted once its line has ended.
+fn Sweep.first_straddle(self, lines: [List<Vector>]) -> Size? {
+  var at = 1
+  while lines.any(line => line.size > at) {
+    if @straddles(lines, at) { return at }
+    at += 1
+  }
+
+  none
+}
+
+// This looks at all the ground that's swept on the way to that point, since a pebble may be shorter
+// than a step.
+fn Sweep.straddles(self, lines: [List<Vector>], at: Size) -> Bool {
+  var places = List<Vector>()
+  for line in lines {
+    if line.size > at { places.extend(line[at - 1..at + 1]) }
+  }
+
+  is_lone_tine = places.size <= 2
+  not is_lone_tine and plane.is_any_edge_among(@solids, places, max_stray)
 }
 
 fn Sweep.strokes(self) -> List<Stroke> {
@@ -222,7 +253,7 @@ fn Sweep.stroke_from(self, first: Int, successors: [Int?], edit is_used: List<Bo
 // The poses beyond one end of a body. A run that leads to another body is shared with it, and the
 // two grooves meet halfway.
 fn Sweep.lead(self, station: Int, direction: Direction) -> List<Pose> {
-  poses_along(@runs(station, direction).map(run => {
+  lines = @runs(station, direction).map(run => {
     steps = run.line.size - 1
     share = if run.arrival is none {
       steps
@@ -233,7 +264,41 @@ fn Sweep.lead(self, station: Int, direction: Direction) -> List<Pose> {
     }
 
     plane.leading_part(run.line[..share + 1], max_lead * F64(@rake.width))
-  }))
+  })
+
+  poses_along(@kept_to_one_side(lines))
+}
+
+// Where something solid would come between the tines, the rake is tipped to the side that has the
+// most left to rake. The other tines' lines end there.
+fn Sweep.kept_to_one_side(self, take lines: List<List<Vector>>) -> List<List<Vector>> {
+  while @first_straddle(lines) is some(at) {
+    side = @sides(lines, at).max_by(side => {
+      lines[side.start..side.end].sum(line => max(line.size - at, 0))
+    }) else panic("a rake has a tine")
+
+    for tine, edit line in lines {
+      if not side.start <= tine < side.end { line.truncate(at) }
+    }
+  }
+
+  lines
+}
+
+// A range of tines, which doesn't include its end.
+data Side { start: Size, end: Size }
+
+// Divides the tines into ranges that could each go on to this point of their lines.
+fn Sweep.sides(self, lines: [List<Vector>], at: Size) -> List<Side> {
+  var sides = List<Side>(), start = 0
+  for tine in 1..lines.size {
+    if lines[tine].size > at and @straddles(lines[start..tine + 1], at) {
+      sides.push(Side { start, end: tine })
+      start = tine
+    }
+  }
+
+  sides + [Side { start, end: lines.size }]
 }
 
 // Moves each tine along its line, a point at a time after the first, and leaves it at the end.
