@@ -68,6 +68,8 @@
   at the middle of each square, and along walls and rocks. A crevice may go unmarked if it's under
   3 mm wide or half a square long, or within a square and a half more of a groove. One that's marked
   counts as whole squares in the summary. A plan with no passes is never called finished.
+- Where a tine stopped so that the rake keeps to one side, the gravel along that wall or rock gets
+  no such square and a half, so that even one missing groove can be marked.
 - Wherever the summary's figure would be 0.00, it says "under 0.01 m² unfinished", in the picture too.
 - A garden's size is judged before its outlines and gate are. If a fraction or a coordinate that's out
   of range makes the file unreadable, the message names a wrong size too.

@@ -503,3 +503,17 @@ test "a pass goes on along only one side of a dividing wall or a narrow rock" wi
     }
   })
 }
+
+test "the strip on the other side is marked" with scenarios {
+  with_tool(() => {
+    (source, top, bottom) = each((thick_divider, 2550, 3900), (narrow_rock, 1550, 2450))
+    (summary, seen) = saved_plan(source, "--seed 1 --angle 90 --lines straight --rings 0")
+    expect summary.ends_with(" m² unfinished\n")
+    for y in top..=bottom by 70 {
+      is_left_raked = seen.passes.any(pass => columns_at(pass, F64(y)).has(2840.0))
+      (raked, bare) = if is_left_raked { (2890.0, 3110.0) } else { (3110.0, 2890.0) }
+      expect seen.meanings_at(vec2(bare, F64(y))) == ["unfinished: too tight for the rake"]
+      expect seen.meanings_at(vec2(raked, F64(y))).is_empty()
+    }
+  })
+}

@@ -2,7 +2,7 @@ import ./drawing { Drawing, read_drawing }
 import ./grid { Grid }
 import ./keeper
 import ./pattern { Angle, Wishes }
-import ./samples { outline, random_garden, rectangle, walled_garden, yard }
+import ./samples { outline, random_garden, rectangle, splintered_garden, walled_garden, yard }
 import ./stage { Range }
 
 test "a rock that sticks out of the garden is shown whole, above the key" {
@@ -48,6 +48,11 @@ test "the keeper can work from the picture of any garden" (shape: u32, wishes: W
 test "she can work from it whatever walls are near the gate" (shape: u32, seed: u32) {
   set_time_limit(120s)
   expect_workable_picture(walled_garden(shape), Wishes { seed })
+}
+
+test "she can work from it where the rake keeps to one side of things" (shape: u32, seed: u32) {
+  set_time_limit(120s)
+  expect_workable_picture(splintered_garden(shape), Wishes { seed, rings: 0 })
 }
 
 test "she doesn't start before solid wall that's beside a bend in the gateway" {

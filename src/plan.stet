@@ -66,9 +66,10 @@ pub fn make(garden: Garden, pattern: Pattern) -> Plan {
   })
 
   laid_out = (rings + lanes).flat_map(stroke => stroke.lines())
+  given_up = rings.flat_map(ring => ring.given_up) + lanes.flat_map(lane => lane.given_up)
   raked = passes.flat_map(pass => pass.lines())
   plan = Plan {
-    unfinished: unfinished.patches(garden, grid, laid_out, raked),
+    unfinished: unfinished.patches(garden, grid, laid_out, raked, given_up),
     grid,
     passes,
     way_out: order.way_out,

@@ -247,12 +247,20 @@ fn Sweep.stroke_from(self, first: Int, successors: [Int?], edit is_used: List<Bo
     last = next
   }
 
-  Stroke { lead_in: @lead(first, :backward).reversed(), body, lead_out: @lead(last, :forward) }
+  (before, after) = (@lead(first, :backward), @lead(last, :forward))
+  Stroke {
+    lead_in: before.poses.reversed(),
+    body,
+    lead_out: after.poses,
+    given_up: before.given_up + after.given_up,
+  }
 }
+
+data Lead { poses: List<Pose>, given_up: List<List<Vector>> }
 
 // The poses beyond one end of a body. A run that leads to another body is shared with it, and the
 // two grooves meet halfway.
-fn Sweep.lead(self, station: Int, direction: Direction) -> List<Pose> {
+fn Sweep.lead(self, station: Int, direction: Direction) -> Lead {
   lines = @runs(station, direction).map(run => {
     steps = run.line.size - 1
     share = if run.arrival is none {
@@ -266,23 +274,26 @@ fn Sweep.lead(self, station: Int, direction: Direction) -> List<Pose> {
     plane.leading_part(run.line[..share + 1], max_lead * F64(@rake.width))
   })
 
-  poses_along(@kept_to_one_side(lines))
+  @kept_to_one_side(lines)
 }
 
 // Where something solid would come between the tines, the rake is tipped to the side that has the
 // most left to rake. The other tines' lines end there.
-fn Sweep.kept_to_one_side(self, take lines: List<List<Vector>>) -> List<List<Vector>> {
+fn Sweep.kept_to_one_side(self, take lines: List<List<Vector>>) -> Lead {
+  var given_up = List<List<Vector>>()
   while @first_straddle(lines) is some(at) {
     side = @sides(lines, at).max_by(side => {
       lines[side.start..side.end].sum(line => max(line.size - at, 0))
     }) else panic("a rake has a tine")
 
     for tine, edit line in lines {
-      if not side.start <= tine < side.end { line.truncate(at) }
+      if side.start <= tine < side.end or line.size <= at { continue }
+      given_up.push(line[at - 1..])
+      line.truncate(at)
     }
   }
 
-  lines
+  Lead { poses: poses_along(lines), given_up }
 }
 
 // A range of tines, which doesn't include its end.

@@ -16,17 +16,19 @@ pub table Reason | label: Str {
 pub data Patch { first: Cell, last: Cell, reason: Reason }
 
 // `laid_out` has the lines of the whole pattern, and `raked` those that the plan gets to.
+// `given_up` has those that were left out of the pattern, so that the rake straddles nothing.
 pub fn patches(
   garden: Garden,
   grid: Grid,
   laid_out: [List<Vector>],
   raked: [List<Vector>],
+  given_up: [List<Vector>] = [],
 ) -> List<Patch> {
   radius = max_bare(garden.rake.spacing(), grid.cell_size)
   is_laid_out = cells_near(grid, laid_out, radius - max_stray)
 
   var patches = List<Patch>()
-  for cell, is_bare in bare_cells(garden, grid, raked, radius) {
+  for cell, is_bare in bare_cells(garden, grid, raked, given_up, radius) {
     if not is_bare { continue }
     reason: Reason = if is_laid_out[cell] { :no_way_out } else { :too_tight }
     if patches.last() is some(patch) and patch.last == cell - 1 and patch.reason == reason {
@@ -40,25 +42,55 @@ pub fn patches(
 }
 
 // Whether each cell has gravel that's farther than `radius` from every groove.
-fn bare_cells(garden: Garden, grid: Grid, raked: [List<Vector>], radius: F64) -> List<Bool> {
+fn bare_cells(
+  garden: Garden,
+  grid: Grid,
+  raked: [List<Vector>],
+  given_up: [List<Vector>],
+  radius: F64,
+) -> List<Bool> {
   is_raked = cells_near(grid, raked, radius)
   has_bare_middle = List.filled_by(
     is_raked.size,
     cell => not is_raked[cell] and is_gravel(garden, grid.center(cell)),
   )
 
-  // A crevice may miss the middles of its cells, but it runs along a wall or a rock. The rim of an
-  // area that's already been found is left out, so that it isn't counted as larger than it is.
-  var is_bare = copy has_bare_middle
+  // A crevice may miss the middles of its cells, but it runs along a wall or a rock.
+  spots = gravel_along_edges(garden, grid.cell_size / 2.0)
   is_partly_raked = cells_near(grid, raked, radius + grid.half_diagonal())
-  for spot in gravel_along_edges(garden, grid.cell_size / 2.0) {
-    cell = grid.cell_at(spot)
-    if not is_partly_raked[cell] and not grid.neighbors(cell).any(next => has_bare_middle[next]) {
+  crevices = spots.map(spot => grid.cell_at(spot)).filter(cell => not is_partly_raked[cell])
+
+  // One groove that's given up leaves a strip that's too narrow to be found by cells.
+  is_given_up = cells_near(grid, given_up, radius)
+  strips = bare_spots(grid, spots.filter(spot => is_given_up[grid.cell_at(spot)]), raked, radius)
+    .flat_map(spot => grid.cells_near([spot, spot], grid.half_diagonal()))
+
+  // The rim of an area that's already been found is left out, so that it isn't counted as larger
+  // than it is.
+  var is_bare = copy has_bare_middle
+  for cell in crevices + strips {
+    if not is_raked[cell] and not grid.neighbors(cell).any(next => has_bare_middle[next]) {
       is_bare[cell] = true
     }
   }
 
   is_bare
+}
+
+// The spots that are farther than `radius` from every groove.
+fn bare_spots(grid: Grid, spots: [Vector], raked: [List<Vector>], radius: F64) -> List<Vector> {
+  if spots.is_empty() { return [] }
+  var by_cell = spots.group_by(spot => grid.cell_at(spot))
+  for line in raked {
+    for at in 1..line.size {
+      for cell in grid.cells_near(line[at - 1..at + 1], radius + grid.half_diagonal()) {
+        edit bare = by_cell.get(cell) else continue
+        bare.retain(spot => plane.distance_to_segment(spot, line[at - 1], line[at]) > radius)
+      }
+    }
+  }
+
+  by_cell.values().flat_map(bare => bare)
 }
 
 // Spots of gravel right beside the walls and rocks, at most `step` apart.
