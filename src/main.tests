@@ -517,3 +517,36 @@ test "the strip on the other side is marked" with scenarios {
     }
   })
 }
+
+// The rocks stand in a row, whose ripples lead most of the way from the gate to the far wall.
+fn row_of_rocks(count: Size, is_mirrored: Bool) -> Text {
+  (top, down) = if is_mirrored { (4800, -1) } else { (0, 1) }
+  rocks = List.filled_by(count, rock => {
+    corners = [(1500, 3600), (2200, 3700), (2300, 3100), (1700, 2900)]
+    corners.map(((x, y)) => [x + 2400 * rock, top + down * y])
+  })
+
+  length = 2400 * (count + 1)
+  """
+    \{"boundary": [[0, 0], [{length}, 0], [{length}, 4800], [0, 4800]],
+     "gate": [0, {top + down * 1600}], "rake": \{"width": 400}, "rocks": {rocks}}
+    """
+}
+
+test "pulled one way, a row of rocks takes at most two more passes than to and fro" with scenarios {
+  set_time_limit(120s)
+  source = row_of_rocks(each(1..=7), each(false, true))
+  with_tool(() => {
+    to_and_fro = run_command("- {straight} --rings 2 --steps", input: source).stdout
+    one_way = one_way_list(source, "{straight} --rings 2")
+    expect one_way[0].ends_with(" passes, all finished")
+    expect one_way.size <= to_and_fro.lines().size + 2
+  })
+}
+
+test "so five of them take 47" with scenarios {
+  with_tool(() => {
+    (summary, _) = saved_plan(row_of_rocks(5, false), "{straight} --rings 2 --one-way")
+    expect summary == "seed 1: 47 passes, all finished\n"
+  })
+}
