@@ -1,3 +1,4 @@
+import random
 import vectors { vec2 }
 import ./garden { Garden }
 import ./geometry { Point }
@@ -118,4 +119,28 @@ test "she comes back round a ring, rather than cut a line" {
   tasks = schedule_for(garden, 1, 270, is_one_way: true).tasks
   expect tasks.size == ground_lines.strokes(garden, chosen).size + 1
   for line in ground_lines.strokes(garden, chosen) { expect tasks.any(task => task.stroke == line) }
+}
+
+// She can cross to the ripple with a join in each lane, and may need one more at each of its ends.
+test "however long the yard, she has no more joins than it takes to come back by a ripple" (
+  seed: u32,
+) {
+  set_time_limit(120s)
+  var rng = random.new(seed)
+  (length, rock_y) = (rng.between(9000, 14_000), rng.between(0, 4600))
+  (gate_x, angle) = if rng.chance(0.5) { (0, 0) } else { (length, 180) }
+  gate_y = rng.between(300, 4500)
+  garden = Garden {
+    boundary: rectangle(0, 0, length, 4800),
+    rocks: [
+      rectangle(rng.between(900, 1300), rock_y, length - rng.between(900, 1300), rock_y + 200),
+    ],
+    gate: vec2(F64(gate_x), F64(gate_y)),
+    rake: Rake { width: 400, tines: rng.between(2, 6) },
+  }
+
+  chosen = pattern.choose(garden, Wishes { seed: 1, rings: 1, lines: :straight, angle })
+  whole = ripples.strokes(garden, chosen).size + ground_lines.strokes(garden, chosen).size
+  lanes_between = max((gate_y - (rock_y + 100)).abs() - 500, 0).ceil_div(400)
+  expect schedule_for(garden, 1, angle, is_one_way: true).tasks.size <= whole + lanes_between + 2
 }
