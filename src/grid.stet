@@ -186,15 +186,15 @@ pub fn Grid.walk(
   is_goal: fn(Cell) -> Bool,
   max_steps: Int = Int.max_value(),
 ) -> List<Cell>? {
-  var came_from = Map<Cell, Cell>(), queue = Deque<(Cell, Int)>()
-  came_from[start] = start
+  var trail = Trail(@is_open.size), queue = Deque<(Cell, Int)>()
+  trail.mark(start, 0)
   queue.push_back((start, 0))
   while queue.pop_front() is some((cell, steps)) {
-    if is_goal(cell) { return retrace(came_from, cell, steps) }
+    if is_goal(cell) { return @retrace(trail, cell, steps) }
     if steps == max_steps { continue }
-    for next in @neighbors(cell) {
-      if @is_open[next] and can_enter(next) and not came_from.has(next) {
-        came_from[next] = cell
+    for side, next in @neighbors(cell) {
+      if @is_open[next] and trail.side(next) is none and can_enter(next) {
+        trail.mark(next, u8(side))
         queue.push_back((next, steps + 1))
       }
     }
@@ -220,11 +220,31 @@ pub fn Grid.steps_from(
   steps
 }
 
-fn retrace(came_from: Map<Cell, Cell>, end: Cell, steps: Int) -> List<Cell> {
+fn Grid.retrace(self, trail: Trail, end: Cell, steps: Int) -> List<Cell> {
   var cells: List<Cell> = [end]
   for at in 0..steps {
-    cells.push(came_from.get(cells[at]) else panic("the search came this way"))
+    side = trail.side(cells[at]) else panic("the search came this way")
+    cells.push(cells[at] - @neighbors(0)[side])
   }
 
   cells.reversed()
+}
+
+const page_size = 2048
+
+// For each cell that a search has come to, which neighbor it is of the cell before. A search may
+// cover a dozen cells or millions, so a page is filled in only when it's needed.
+data Trail { pages: List<List<u8?>> }
+
+fn Trail.new(cells: Size) -> Trail { Trail { pages: List.filled(cells.ceil_div(page_size), []) } }
+
+fn Trail.side(self, cell: Size) -> u8? {
+  page = @pages[cell / page_size]
+  if page.is_empty() { none } else { page[cell % page_size] }
+}
+
+fn Trail.mark(edit self, cell: Size, side: u8) {
+  edit page = @pages[cell / page_size]
+  if page.is_empty() { page = List.filled(page_size, none) }
+  page[cell % page_size] = side
 }
