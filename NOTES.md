@@ -1,10 +1,7 @@
 # Notes
 
 ## Open questions about the spec
-- **With `--one-way`, should the joins that can't be avoided be spread over several lines?** If the gate
-  isn't where the lines end, she has to work back to it in short passes. I took "as few passes as you
-  can" to mean the fewest joins in all, so they mostly fall on one line, and its neighbors stay whole.
-  Spreading them would take more joins.
+None.
 
 ## Rules that must always hold
 1. No groove enters a rock or leaves the garden.
@@ -48,6 +45,8 @@
 - Ripples are raked before the ground lines wherever the way out allows. With `--one-way`, keeping a
   line whole comes first, so a ripple may be left until later, as her way back from the lines' ends.
 - A pass may be cut in two, shortened or left out to keep the way out open.
+- With `--one-way`, the aim is the fewest joins in all. She leaves the line that she's working back
+  along, for another or to cut a ripple, only if that saves a pass and costs no length of groove.
 - With `--one-way`, a line may be cut many times. A cut leaves at least a rake's width of the line
   beyond it, if any cut that she can step back from does. With one tine, she stops a tenth of a rake's
   width sooner before such a join, and reaches out.

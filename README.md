@@ -69,8 +69,10 @@ without it, and ripples still go either way round. It works with `--passes`, `--
 so give it for every stage.
 
 You get the fewest joins if the lines end at the gate's wall. Otherwise you have to work back from
-their ends to the gate. The plan takes you round a ripple where it can, and elsewhere along one line,
-in passes of about two rake widths.
+their ends to the gate. Expect a join for about every two rake widths of open ground on that way,
+mostly along one line. Ripples are your way back wherever they save joins, even if you have to cross
+to them with a join in each lane. So a row of rocks from near the gate to near the far wall takes
+only about two. The plan looks ahead for such a way, but may not find the very fewest joins.
 
 `--one-way` without `--angle` is refused with exit code 2, and leaves the file named by `--out` as it
 was.

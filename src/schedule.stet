@@ -3,6 +3,8 @@
 // It works backward, from the finished garden with her at the gate. Each move un-rakes a stroke
 // that ends beside ground which she can reach, and leaves her at its start. That only ever adds to
 // the ground she can reach, so no move can spoil a later one.
+part schedule_ahead
+
 import ./garden { Rake }
 import ./grid { Cell, Grid }
 import ./plane { Vector }
@@ -26,11 +28,41 @@ pub fn make(
   ground_lines: [Stroke],
   one_way: Vector? = none,
 ) -> Schedule {
+  var best = draft(grid, rake, ripples, ground_lines, one_way, looks_ahead: false)
+
+  // Looking ahead can spread the joins or misjudge them, so it's kept only where it saves some.
+  if best.has_worked_back {
+    other = draft(grid, rake, ripples, ground_lines, one_way, looks_ahead: true)
+    if other.undone.size < best.undone.size and other.raked_length() > best.raked_length() - 1.0 {
+      best = other
+    }
+  }
+
+  best.finish(grid)
+}
+
+// The moves, without the walks between them.
+data Draft {
+  undone: List<Undone> = [],
+  unraked_after: List<Int>,       // For each cell, how many moves it takes to free it.
+  has_worked_back: Bool = false,  // Whether a line was cut because it's pulled one way.
+}
+
+fn draft(
+  grid: Grid,
+  rake: Rake,
+  ripples: [Stroke],
+  ground_lines: [Stroke],
+  one_way: Vector?,
+  looks_ahead: Bool,
+) -> Draft {
   var planner = Planner {
     grid,
     rake,
     is_one_way: one_way is not none,
+    looks_ahead,
     here: grid.gate,
+    draft: Draft { unraked_after: List.filled(grid.is_open.size, 0) },
     cover: List.filled(grid.is_open.size, 0),
     job_sum: List.filled(grid.is_open.size, 0),
   }
@@ -46,7 +78,16 @@ pub fn make(
     while planner.advance(none) or planner.give_way() {}
   }
 
-  planner.finish()
+  take planner.draft
+}
+
+fn Draft.raked_length(self) -> F64 {
+  var total = 0.0
+  for undone in @undone {
+    for line in undone.stroke.lines() { total += plane.line_length(line) }
+  }
+
+  total
 }
 
 type Kind = ripple | ground_line
@@ -58,16 +99,18 @@ data Job { stroke: Stroke, kind: Kind, raked: List<Cell>, track: List<Cell> }
 // An unraked cell that she can reach, beside a job that's still raked.
 data Contact { cell: Cell, job: Size }
 
-// A job that's been un-raked, and the walk from its track to whatever she does next.
-data Undone { stroke: Stroke, track: List<Cell>, onward: List<Cell> }
+// A job that's been un-raked.
+data Undone { stroke: Stroke, track: List<Cell> }
 
 data Planner {
   grid: read Grid,
   rake: Rake,
   is_one_way: Bool,
+  looks_ahead: Bool,
+  course: Course? = none,  // What's left of the cuts that she last looked ahead to.
   here: Cell,
   jobs: List<Job> = [],
-  undone: List<Undone> = [],
+  draft: Draft,
 
   // For each cell, how many of the jobs that are still raked cover it, and the sum of their
   // indexes. Where there's just one, the sum says which.
@@ -82,6 +125,7 @@ fn Planner.add(edit self, stroke: Stroke, kind: Kind) {
   for cell in raked {
     @cover[cell] += 1
     @job_sum[cell] += @jobs.size
+    @draft.unraked_after[cell] = Int.max_value()
   }
 
   @jobs.push(Job { stroke, kind, raked, track: @grid.steps_along(stroke.walked_line(@rake)) })
@@ -91,6 +135,7 @@ fn Planner.remove(edit self, job: Size) {
   for cell in @jobs[job].raked {
     @cover[cell] -= 1
     @job_sum[cell] -= job
+    if @is_unraked(cell) { @draft.unraked_after[cell] = @draft.undone.size }
   }
 
   @jobs[job].raked = []
@@ -153,13 +198,16 @@ fn Planner.advance(edit self, kind: Kind?) -> Bool {
 fn Planner.advance_one_way(edit self, way: Vector) -> Bool {
   // After a ripple she looks for a line only around it, rather than search the garden for each
   // ring.
-  max_steps = if @undone.last() is some(last) and last.stroke.ring is not none {
+  max_steps = if @draft.undone.last() is some(last) and last.stroke.ring is not none {
     last.track.size + reach
   } else {
     Int.max_value()
   }
 
-  @take_whole(:ground_line, max_steps) or @take_whole(none) or @cut_ahead(way)
+  @take_whole(:ground_line, max_steps)
+    or @take_whole(none)
+    or (@looks_ahead and @cut_on_course(way))
+    or @cut_ahead(@foremost_contacts(way))
 }
 
 // Makes the nearest move that adds no join. Returns false if there isn't one.
@@ -201,12 +249,7 @@ fn Planner.step_off(self, end: Cell, contact: Contact, shut: [Cell] = []) -> Lis
   )
 }
 
-fn Planner.unraked_walk(
-  self,
-  from: Cell,
-  to: Cell,
-  max_steps: Int = Int.max_value(),
-) -> List<Cell>? {
+fn Planner.unraked_walk(self, from: Cell, to: Cell, max_steps: Int) -> List<Cell>? {
   @grid.walk(from, cell => @is_unraked(cell), cell => cell == to, max_steps)
 }
 
@@ -214,10 +257,9 @@ fn Planner.undo(edit self, contact: Contact) {
   Ending { is_reversed, step_off } = @ending(contact) else panic("the contact is at an end")
   job = @jobs[contact.job]
   track = if is_reversed { job.track.reversed() } else { job.track }
-  @undone.push(Undone {
+  @draft.undone.push(Undone {
     stroke: if is_reversed { job.stroke.reversed() } else { job.stroke },
     track: track + step_off[1..],
-    onward: @unraked_walk(step_off[step_off.size - 1], @here) else panic("she can reach a contact"),
   })
 
   @here = track[0]
@@ -252,11 +294,12 @@ data Cut { job: Size, at: Size, out_of_reach: F64 }
 // When she can't get to the end of any line, she has to work along one in pieces. Each is as long
 // as she can step back from, and she takes the line with the least left, since one end leads to the
 // next. Returns false if no line can be cut.
-fn Planner.cut_ahead(edit self, way: Vector) -> Bool {
-  cuts = @foremost_contacts(way).filter_map(contact => @farthest_cut(contact))
+fn Planner.cut_ahead(edit self, contacts: [Contact]) -> Bool {
+  cuts = contacts.filter_map(contact => @farthest_cut(contact))
   cut = cuts.min_by(cut => cut.out_of_reach) else return false
   (piece, rest) = @jobs[cut.job].stroke.split(cut.at, @rake)
   @replace(cut.job, [piece, rest])
+  @draft.has_worked_back = true
   true
 }
 
@@ -359,14 +402,19 @@ fn Planner.without_lead(self, contact: Contact) -> List<Stroke>? {
   none
 }
 
-// Turns the moves round, so that time runs forward.
-fn Planner.finish(self) -> Schedule {
-  var tasks = List<Task>()
-  var walk = @unraked_walk(@grid.gate, @here) else panic("she came here from the gate")
-  for undone in reverse @undone {
-    tasks.push(Task { stroke: undone.stroke, approach: walk, track: undone.track })
-    walk = undone.onward
+// Turns the moves round, so that time runs forward, and adds the walks between them.
+fn Draft.finish(self, grid: Grid) -> Schedule {
+  var tasks = List<Task>(), here = grid.gate
+  for index, undone in reverse @undone {
+    approach = @walk(grid, here, undone.track[0], index + 1)
+    tasks.push(Task { stroke: undone.stroke, approach, track: undone.track })
+    here = undone.track[undone.track.size - 1]
   }
 
-  Schedule { tasks, way_out: walk }
+  Schedule { tasks, way_out: @walk(grid, here, grid.gate, 0) }
+}
+
+fn Draft.walk(self, grid: Grid, from: Cell, to: Cell, moves: Size) -> List<Cell> {
+  grid.walk(from, cell => @unraked_after[cell] <= moves, cell => cell == to)
+    else panic("each move ends on ground that she can reach")
 }
