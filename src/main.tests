@@ -550,3 +550,21 @@ test "so five of them take 47" with scenarios {
     expect summary == "seed 1: 47 passes, all finished\n"
   })
 }
+
+test "a rock in the open has its rings first, though another's cover the gate" with scenarios {
+  source = """
+    \{"boundary": [[0, 0], [12000, 0], [12000, 6000], [0, 6000]], "gate": [1000, 6000],
+     "rake": \{"width": 400},
+     "rocks": [[[1500, 5300], [2000, 5200], [2100, 5700], [1600, 5800]],
+               [[7700, 2700], [8400, 2600], [8500, 3200], [7900, 3400]]]}
+    """
+  with_tool(() => {
+    (summary, _) = saved_plan(source, "{straight} --rings 3")
+    expect summary == "seed 1: 35 passes, all finished\n"
+    lines =
+      run_command("garden.json {straight} --rings 3 --steps").stdout.lines().map(line => copy line)
+    for ring in 1..=3 {
+      expect lines[ring].starts_with("{ring}. ring {ring} of rock 2 ")
+    }
+  })
+}
