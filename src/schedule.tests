@@ -144,3 +144,58 @@ test "however long the yard, she has no more joins than it takes to come back by
   lanes_between = max((gate_y - (rock_y + 100)).abs() - 500, 0).ceil_div(400)
   expect schedule_for(garden, 1, angle, is_one_way: true).tasks.size <= whole + lanes_between + 2
 }
+
+// A slow model of the way out, which judges any order of strokes. She can stand on each one's
+// track, and step off one of its ends to ground from which she can still walk to the gate.
+fn can_rake_in_order(grid: Grid, rake: Rake, strokes: [Stroke], is_one_way: Bool) -> Bool {
+  var raked = Set<Cell>()
+  for stroke in strokes {
+    before = copy raked
+    raked.extend(grid.cells_raked_by(stroke.lines(), slack: max_stray))
+    to_gate = grid.steps_from(grid.gate, cell => not raked.has(cell))
+    track = grid.steps_along(stroke.walked_line(rake))
+    var ends = track.last_items(1) + track.first_items(1)
+    if is_one_way and stroke.ring is none { ends.truncate(1) }
+    can_step_off = ends.any(end => {
+      grid.steps_from(end, cell => not before.has(cell), 8).any((cell, _) => to_gate.has(cell))
+    })
+
+    if track.any(cell => before.has(cell)) or not can_step_off { return false }
+  }
+
+  true
+}
+
+// Tries each ripple just before the last line that it waits for, and before the first.
+fn expect_no_needless_wait(garden: Garden, rings: u8, angle: Int, is_one_way: Bool) {
+  grid = Grid(garden) catch _ { return }  // plan.tests says when a garden may be refused.
+  strokes = schedule_for(garden, rings, angle, is_one_way).tasks.map(task => task.stroke)
+  expect can_rake_in_order(grid, garden.rake, strokes, is_one_way)
+  for index, stroke in strokes {
+    if stroke.ring is none { continue }
+    first_line = strokes[..index].find_where(earlier => earlier.ring is none) else continue
+    last_line = strokes[..index].find_last_where(earlier => earlier.ring is none) else continue
+    for place in [first_line, last_line] {
+      sooner = strokes[..place] + [stroke] + strokes[place..index] + strokes[index + 1..]
+      expect not can_rake_in_order(grid, garden.rake, sooner, is_one_way)
+    }
+  }
+}
+
+// The rocks' ripples may cover the gate, or shut ground into a corner or between them.
+fn scattered_yard(seed: u32) -> Garden {
+  var rng = random.new(seed)
+  count = rng.between(2, 5)
+  yard(List.filled_by(count, _ => {
+    (x, y) = (rng.between(0, 5800), rng.between(0, 3600))
+    rectangle(x, y, x + rng.between(100, 500), y + rng.between(100, 400))
+  }))
+}
+
+test "no ripple waits for a line, if she could rake it sooner and still walk out" (
+  seed: u32,
+  angle: pattern.Angle,
+) {
+  set_time_limit(120s)
+  expect_no_needless_wait(scattered_yard(seed), u8(1 + seed % 2), angle, each(false, true))
+}
