@@ -22,6 +22,7 @@ None.
     list agree on that.
 12. No pass has a wall or a rock between two tines that are down at once, and ground left bare for
     that reason is marked like any other.
+13. To and fro, I rake ripples before the ground lines wherever my way out allows.
 
 ## Other rules
 - Grooves keep half a tine spacing from rocks and walls. That's measured every half spacing or so
@@ -42,8 +43,10 @@ None.
 - Tracing a rock finely doesn't break its rings. Where it would, the ring passes over the outline's
   slightest dents, and may lie up to 1.5 mm farther out. A rock counts as finely traced if it has 24
   corners, or 12 with an edge that's under a twentieth of the rake's width.
-- Ripples are raked before the ground lines wherever the way out allows. With `--one-way`, keeping a
-  line whole comes first, so a ripple may be left until later, as her way back from the lines' ends.
+- A ripple waits only for lines that she needs it to get out from. Where either of two would do, just
+  one waits. Lines get more cuts to spare a ripple its wait only if that costs no length of groove.
+  With `--one-way`, keeping a line whole comes first, so a ripple may also wait as her way back from
+  the lines' ends.
 - A pass may be cut in two, shortened or left out to keep the way out open.
 - With `--one-way`, the aim is the fewest joins in all. She leaves the line that she's working back
   along, for another or to cut a ripple, only if that saves a pass and costs no length of groove.

@@ -3,8 +3,9 @@
 // It works backward, from the finished garden with her at the gate. Each move un-rakes a stroke
 // that ends beside ground which she can reach, and leaves her at its start. That only ever adds to
 // the ground she can reach, so no move can spoil a later one.
-part schedule_ahead
+part schedule_ahead, schedule_ripples
 
+import ./cover { Cover }
 import ./garden { Rake }
 import ./grid { Cell, Grid }
 import ./plane { Vector }
@@ -28,17 +29,56 @@ pub fn make(
   ground_lines: [Stroke],
   one_way: Vector? = none,
 ) -> Schedule {
-  var best = draft(grid, rake, ripples, ground_lines, one_way, looks_ahead: false)
+  work = Work { grid, rake, ripples, ground_lines, is_one_way: one_way is not none }
+  best = if one_way is some(way) { work.best_one_way(way) } else { work.best_to_and_fro() }
+  best.finish(grid)
+}
+
+data Work {
+  grid: read Grid,
+  rake: Rake,
+  ripples: [Stroke],
+  ground_lines: [Stroke],
+  is_one_way: Bool,
+}
+
+// The ripples should be raked first wherever they can be, so they're un-raked last.
+fn Work.best_to_and_fro(self) -> Draft {
+  var planner = Planner(self)
+  while planner.advance(:ground_line) {}
+  while planner.advance(none) or planner.give_way() {}
+  plain = @with_ripples_first(planner.into_draft())
+  if plain.waiting_ripples() == 0 { return plain }
+
+  // That draft would rather take a ripple than cut a line, once it has had to take one. More cuts
+  // are kept only if fewer ripples wait.
+  planner = Planner(self)
+  while planner.advance(:ground_line, planner.steps_to_search())
+    or planner.advance(none)
+    or planner.give_way() {}
+  other = @with_ripples_first(planner.into_draft())
+  is_better = other.waiting_ripples() < plain.waiting_ripples() and other.rakes_as_much_as(plain)
+  if is_better { other } else { plain }
+}
+
+fn Work.best_one_way(self, way: Vector) -> Draft {
+  var best = @one_way_draft(way, looks_ahead: false)
 
   // Looking ahead can spread the joins or misjudge them, so it's kept only where it saves some.
   if best.has_worked_back {
-    other = draft(grid, rake, ripples, ground_lines, one_way, looks_ahead: true)
-    if other.undone.size < best.undone.size and other.raked_length() > best.raked_length() - 1.0 {
-      best = other
-    }
+    other = @one_way_draft(way, looks_ahead: true)
+    if other.undone.size < best.undone.size and other.rakes_as_much_as(best) { best = other }
   }
 
-  best.finish(grid)
+  @with_ripples_first(best)
+}
+
+fn Work.one_way_draft(self, way: Vector, looks_ahead: Bool) -> Draft {
+  var planner = Planner(self)
+  while planner.advance_one_way(way, looks_ahead)
+    or planner.advance(:ripple)
+    or planner.give_way() {}
+  planner.into_draft()
 }
 
 // The moves, without the walks between them.
@@ -48,37 +88,9 @@ data Draft {
   has_worked_back: Bool = false,  // Whether a line was cut because it's pulled one way.
 }
 
-fn draft(
-  grid: Grid,
-  rake: Rake,
-  ripples: [Stroke],
-  ground_lines: [Stroke],
-  one_way: Vector?,
-  looks_ahead: Bool,
-) -> Draft {
-  var planner = Planner {
-    grid,
-    rake,
-    is_one_way: one_way is not none,
-    looks_ahead,
-    here: grid.gate,
-    draft: Draft { unraked_after: List.filled(grid.is_open.size, 0) },
-    cover: List.filled(grid.is_open.size, 0),
-    job_sum: List.filled(grid.is_open.size, 0),
-  }
-
-  for ripple in ripples { planner.add(ripple, :ripple) }
-  for line in ground_lines { planner.add(line, :ground_line) }
-
-  // The ripples should be raked first wherever they can be, so they're un-raked last.
-  if one_way is some(way) {
-    while planner.advance_one_way(way) or planner.advance(:ripple) or planner.give_way() {}
-  } else {
-    while planner.advance(:ground_line) {}
-    while planner.advance(none) or planner.give_way() {}
-  }
-
-  take planner.draft
+// It allows a millimeter for rounding.
+fn Draft.rakes_as_much_as(self, other: Draft) -> Bool {
+  @raked_length() > other.raked_length() - 1.0
 }
 
 fn Draft.raked_length(self) -> F64 {
@@ -99,61 +111,66 @@ data Job { stroke: Stroke, kind: Kind, raked: List<Cell>, track: List<Cell> }
 // An unraked cell that she can reach, beside a job that's still raked.
 data Contact { cell: Cell, job: Size }
 
-// A job that's been un-raked.
-data Undone { stroke: Stroke, track: List<Cell> }
+// A job that's been un-raked. `step_off` leads on from its track to unraked ground.
+data Undone { stroke: Stroke, raked: List<Cell>, track: List<Cell>, step_off: List<Cell> = [] }
+
+fn Undone.ended(take self, ending: Ending) -> Undone {
+  step_off = ending.step_off[1..]
+  if not ending.is_reversed { return Undone { ..self, step_off } }
+  Undone { stroke: @stroke.reversed(), raked: @raked, track: @track.reversed(), step_off }
+}
 
 data Planner {
   grid: read Grid,
   rake: Rake,
   is_one_way: Bool,
-  looks_ahead: Bool,
   course: Course? = none,  // What's left of the cuts that she last looked ahead to.
   here: Cell,
   jobs: List<Job> = [],
   draft: Draft,
-
-  // For each cell, how many of the jobs that are still raked cover it, and the sum of their
-  // indexes. Where there's just one, the sum says which.
-  cover: List<Int>,
-  job_sum: List<Int>,
+  cover: Cover,  // Of the jobs that are still raked.
 }
+
+fn Planner.new(work: Work) -> Planner {
+  var planner = Planner {
+    grid: work.grid,
+    rake: work.rake,
+    is_one_way: work.is_one_way,
+    here: work.grid.gate,
+    draft: Draft { unraked_after: List.filled(work.grid.is_open.size, 0) },
+    cover: Cover(work.grid),
+  }
+
+  for ripple in work.ripples { planner.add(ripple, :ripple) }
+  for line in work.ground_lines { planner.add(line, :ground_line) }
+  planner
+}
+
+fn Planner.into_draft(take self) -> Draft { take @draft }
 
 fn Planner.add(edit self, stroke: Stroke, kind: Kind) {
   // The cells come from the exact lines, so that no part of a stroke rakes a cell that the whole
   // didn't. The route may already use such a cell.
   raked = @grid.cells_raked_by(stroke.lines(), slack: max_stray)
-  for cell in raked {
-    @cover[cell] += 1
-    @job_sum[cell] += @jobs.size
-    @draft.unraked_after[cell] = Int.max_value()
-  }
-
+  @cover.add(@jobs.size, raked)
+  for cell in raked { @draft.unraked_after[cell] = Int.max_value() }
   @jobs.push(Job { stroke, kind, raked, track: @grid.steps_along(stroke.walked_line(@rake)) })
 }
 
 fn Planner.remove(edit self, job: Size) {
+  @cover.remove(job, @jobs[job].raked)
   for cell in @jobs[job].raked {
-    @cover[cell] -= 1
-    @job_sum[cell] -= job
-    if @is_unraked(cell) { @draft.unraked_after[cell] = @draft.undone.size }
+    if @cover.is_unraked(cell) { @draft.unraked_after[cell] = @draft.undone.size }
   }
 
   @jobs[job].raked = []
 }
 
-fn Planner.is_unraked(self, cell: Cell) -> Bool { @cover[cell] == 0 }
-
-fn Planner.sole_job(self, cell: Cell) -> Int? {
-  if @cover[cell] == 1 { @job_sum[cell] } else { none }
-}
-
-fn Planner.is_unraked_before(self, job: Size, cell: Cell) -> Bool {
-  @is_unraked(cell) or @sole_job(cell) == job
-}
-
 // A cell of the job's track that she couldn't stand on, even before it's raked.
 fn Planner.obstruction(self, job: Size) -> Cell? {
-  @jobs[job].track.first_where(cell => not (@grid.is_open[cell] and @is_unraked_before(job, cell)))
+  @jobs[job].track.first_where(
+    cell => not (@grid.is_open[cell] and @cover.is_unraked_before(job, cell))
+  )
 }
 
 // The nearest contact that's wanted, with a job of this kind or of any.
@@ -166,10 +183,10 @@ fn Planner.find_contact(
   var found: Contact? = none
   _ = @grid.walk(
     @here,
-    cell => @is_unraked(cell),
+    cell => @cover.is_unraked(cell),
     cell => {
       for neighbor in @grid.neighbors(cell) {
-        job = @sole_job(neighbor) else continue
+        job = @cover.sole_job(neighbor) else continue
         if (kind is none or kind == @jobs[job].kind) and is_wanted(Contact { cell, job }) {
           found = Contact { cell, job }
           return true
@@ -185,9 +202,9 @@ fn Planner.find_contact(
 
 // Un-rakes a job, or else cuts one so that it ends where she can get to it. Returns false if
 // neither can be done.
-fn Planner.advance(edit self, kind: Kind?) -> Bool {
-  if @take_whole(kind) { return true }
-  contact = @find_contact(kind, contact => @can_cut(contact)) else return false
+fn Planner.advance(edit self, kind: Kind?, max_steps: Int = Int.max_value()) -> Bool {
+  if @take_whole(kind, max_steps) { return true }
+  contact = @find_contact(kind, contact => @can_cut(contact), max_steps) else return false
   @cut(contact)
   true
 }
@@ -195,19 +212,20 @@ fn Planner.advance(edit self, kind: Kind?) -> Bool {
 // The same, for ground lines that are all pulled this way. A ripple may be raked either way round,
 // so it can bring her back from the lines' ends, and no line is cut until the ripples have been
 // tried.
-fn Planner.advance_one_way(edit self, way: Vector) -> Bool {
-  // After a ripple she looks for a line only around it, rather than search the garden for each
-  // ring.
-  max_steps = if @draft.undone.last() is some(last) and last.stroke.ring is not none {
-    last.track.size + reach
+fn Planner.advance_one_way(edit self, way: Vector, looks_ahead: Bool) -> Bool {
+  @take_whole(:ground_line, @steps_to_search())
+    or @take_whole(none)
+    or (looks_ahead and @cut_on_course(way))
+    or @cut_ahead(@foremost_contacts(way))
+}
+
+// After a ripple she looks for a line only around it, rather than search the garden for each ring.
+fn Planner.steps_to_search(self) -> Int {
+  if @draft.undone.last() is some(last) and last.is_ripple() {
+    last.track.size + last.step_off.size + reach
   } else {
     Int.max_value()
   }
-
-  @take_whole(:ground_line, max_steps)
-    or @take_whole(none)
-    or (@looks_ahead and @cut_on_course(way))
-    or @cut_ahead(@foremost_contacts(way))
 }
 
 // Makes the nearest move that adds no join. Returns false if there isn't one.
@@ -243,26 +261,22 @@ fn Planner.ending(self, contact: Contact) -> Ending? {
 fn Planner.step_off(self, end: Cell, contact: Contact, shut: [Cell] = []) -> List<Cell>? {
   @grid.walk(
     end,
-    cell => @is_unraked_before(contact.job, cell) and not shut.has(cell),
-    cell => @is_unraked(cell) and @unraked_walk(cell, contact.cell, 2 * reach) is not none,
+    cell => @cover.is_unraked_before(contact.job, cell) and not shut.has(cell),
+    cell => @cover.is_unraked(cell) and @unraked_walk(cell, contact.cell, 2 * reach) is not none,
     max_steps: reach,
   )
 }
 
 fn Planner.unraked_walk(self, from: Cell, to: Cell, max_steps: Int) -> List<Cell>? {
-  @grid.walk(from, cell => @is_unraked(cell), cell => cell == to, max_steps)
+  @grid.walk(from, cell => @cover.is_unraked(cell), cell => cell == to, max_steps)
 }
 
 fn Planner.undo(edit self, contact: Contact) {
-  Ending { is_reversed, step_off } = @ending(contact) else panic("the contact is at an end")
+  ending = @ending(contact) else panic("the contact is at an end")
   job = @jobs[contact.job]
-  track = if is_reversed { job.track.reversed() } else { job.track }
-  @draft.undone.push(Undone {
-    stroke: if is_reversed { job.stroke.reversed() } else { job.stroke },
-    track: track + step_off[1..],
-  })
-
-  @here = track[0]
+  undone = Undone { stroke: job.stroke, raked: job.raked, track: job.track }.ended(ending)
+  @here = undone.track[0]
+  @draft.undone.push(undone)
   @remove(contact.job)
 }
 
@@ -373,9 +387,9 @@ fn Planner.give_way(edit self) -> Bool {
 
 // Unlike `find_contact`, this also stops where several jobs cover a cell.
 fn Planner.nearest_obstacle(self) -> Contact? {
-  steps = try @grid.walk(@here, _ => true, cell => not @is_unraked(cell))
+  steps = try @grid.walk(@here, _ => true, cell => not @cover.is_unraked(cell))
   blocked = steps[steps.size - 1]
-  job = @sole_job(blocked)
+  job = @cover.sole_job(blocked)
     else @jobs.find_where(job => job.raked.has(blocked))
     else panic("a job covers the cell")
   Contact { cell: steps[steps.size - 2], job }
@@ -407,8 +421,9 @@ fn Draft.finish(self, grid: Grid) -> Schedule {
   var tasks = List<Task>(), here = grid.gate
   for index, undone in reverse @undone {
     approach = @walk(grid, here, undone.track[0], index + 1)
-    tasks.push(Task { stroke: undone.stroke, approach, track: undone.track })
-    here = undone.track[undone.track.size - 1]
+    track = undone.track + undone.step_off
+    here = track[track.size - 1]
+    tasks.push(Task { stroke: undone.stroke, approach, track })
   }
 
   Schedule { tasks, way_out: @walk(grid, here, grid.gate, 0) }

@@ -5,7 +5,7 @@ import ./geometry { Point }
 import ./ground_lines
 import ./pattern { Wishes }
 import ./ripples
-import ./samples { rectangle, yard }
+import ./samples { outline, rectangle, yard }
 
 fn schedule_for(garden: Garden, rings: u8, angle: Int, is_one_way: Bool = false) -> Schedule {
   chosen = pattern.choose(garden, Wishes { seed: 1, rings, lines: :straight, angle })
@@ -198,4 +198,21 @@ test "no ripple waits for a line, if she could rake it sooner and still walk out
 ) {
   set_time_limit(120s)
   expect_no_needless_wait(scattered_yard(seed), u8(1 + seed % 2), angle, each(false, true))
+}
+
+// The gate is in a porch, and the ring that covers it has to wait.
+test "to and fro, she cuts a line rather than keep another ripple waiting" {
+  porch = [(3800, 4000), (3800, 4700), (2600, 4700), (2600, 4000)]
+  garden = Garden {
+    ..yard([
+      rectangle(3900, 3700, 5800, 3800),
+      rectangle(600, 3700, 800, 3800),
+      rectangle(3300, 4700, 4500, 4800),
+    ]),
+    boundary: outline([(0, 2000), (6000, 2000), (6000, 4000)] + porch + [(0, 4000)]),
+    gate: vec2(3000.0, 4700.0),
+  }
+
+  expect schedule_for(garden, 2, 0).tasks.map(task => task.stroke.ring is not none)
+    == List.filled(5, true) + List.filled(5, false) + [true]
 }

@@ -40,7 +40,7 @@ fn Planner.cut_on_course(edit self, way: Vector) -> Bool {
 
 // Returns none if no cut seems to lead to a line's end.
 fn Planner.best_course(self, way: Vector) -> Course? {
-  var job_at = List<Size?>.filled(@cover.size, none)
+  var job_at = List<Size?>.filled(@grid.is_open.size, none)
   for index, job in @jobs {
     for cell in job.raked { job_at[cell] = index }
   }
@@ -49,7 +49,7 @@ fn Planner.best_course(self, way: Vector) -> Course? {
     planner: self,
     way,
     job_at,
-    is_reached: List.filled(@cover.size, false),
+    is_reached: List.filled(@grid.is_open.size, false),
     openings: List.filled(@jobs.size, Opening { extent: -F64.infinity(), course: none }),
   }
 
