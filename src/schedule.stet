@@ -124,7 +124,7 @@ data Planner {
   grid: read Grid,
   rake: Rake,
   is_one_way: Bool,
-  course: Course? = none,  // What's left of the cuts that she last looked ahead to.
+  course: List<Int> = [],  // The jobs to cut next, if she has looked ahead.
   here: Cell,
   jobs: List<Job> = [],
   draft: Draft,

@@ -5,41 +5,39 @@
 // what each would open up, so the planner still decides whether it can be made.
 part of schedule
 
-// How a series of cuts begins: with so many in this job.
-data Course { job: Size, cuts: Int, has_left_job: Bool = false }
-
-// The same series, with a cut in this job at its end.
-fn extended(course: Course?, job: Size) -> Course {
-  start = course else return Course { job, cuts: 1 }
-  if start.has_left_job or start.job != job { return Course { ..start, has_left_job: true } }
-  Course { job, cuts: start.cuts + 1 }
-}
-
-// Makes the cut that seems to lead to the fewest others. Returns false if it can't. A forecast
-// covers the whole garden, so she keeps to one for as long as it stays on one line.
+// Makes the cut that seems to lead to the fewest others. Returns false if it can't.
 fn Planner.cut_on_course(edit self, way: Vector) -> Bool {
-  Course { job, cuts, .. } = if @course.take() is some(rest)
-      and not @jobs[rest.job].raked.is_empty() {
-    rest
-  } else {
-    @best_course(way) else return false
+  // A forecast covers the whole garden, and its errors add up. So she follows half of each one.
+  if @course.is_empty() or @jobs[@course[0]].raked.is_empty() {
+    best = @best_course(way)
+    @course = best.first_items(best.size.ceil_div(2))
   }
 
-  if @jobs[job].kind is :ripple {
-    beside = @find_contact(none, contact => contact.job == job and @can_cut(contact))
-    @cut(beside else return false)
-    return true
+  if @course.is_empty() { return false }
+  job = @course.remove(0)
+  if not @cut_job(job, way) {
+    @course.clear()
+    return false
   }
 
-  if not @cut_ahead(@foremost_contacts(way).filter(contact => contact.job == job)) { return false }
-
-  // The rest of the line is the job that was added last.
-  if cuts > 1 { @course = Course { job: @jobs.size - 1, cuts: cuts - 1 } }
+  // The rest of a line is the job that was added last.
+  @course = @course.map(later => if later == job { @jobs.size - 1 } else { later })
   true
 }
 
-// Returns none if no cut seems to lead to a line's end.
-fn Planner.best_course(self, way: Vector) -> Course? {
+fn Planner.cut_job(edit self, job: Size, way: Vector) -> Bool {
+  if @jobs[job].kind is :ground_line {
+    return @cut_ahead(@foremost_contacts(way).filter(contact => contact.job == job))
+  }
+
+  beside =
+    @find_contact(none, contact => contact.job == job and @can_cut(contact)) else return false
+  @cut(beside)
+  true
+}
+
+// The job for each cut that she should make, in order. It's empty if none leads to a line's end.
+fn Planner.best_course(self, way: Vector) -> List<Int> {
   var job_at = List<Size?>.filled(@grid.is_open.size, none)
   for index, job in @jobs {
     for cell in job.raked { job_at[cell] = index }
@@ -50,23 +48,32 @@ fn Planner.best_course(self, way: Vector) -> Course? {
     way,
     job_at,
     is_reached: List.filled(@grid.is_open.size, false),
-    openings: List.filled(@jobs.size, Opening { extent: -F64.infinity(), course: none }),
+    openings: List.filled(@jobs.size, Opening { extent: -F64.infinity(), last_cut: none }),
   }
 
-  var front = forecast.spread([Foothold { cell: @here, course: none }])
+  var front = forecast.spread([Foothold { cell: @here, last_cut: none }])
   while not front.is_empty() {
     forecast.cut_all()
     front = forecast.spread(front)
   }
 
-  forecast.toward_last_end
+  var jobs = List<Int>(), next = forecast.toward_last_end
+  while next is some(cut) {
+    jobs.push(forecast.cuts[cut].job)
+    next = forecast.cuts[cut].previous
+  }
+
+  jobs.reversed()
 }
 
-// A cell that she'd get to, and the cuts that would take her there.
-data Foothold { cell: Cell, course: Course? }
+// A cut that she could make, once she has made the previous one.
+data ImaginedCut { job: Size, previous: Size? }
+
+// A cell that she'd get to, and the last of the cuts that would take her there.
+data Foothold { cell: Cell, last_cut: Size? }
 
 // A job would be un-raked this far in the lines' direction.
-data Opening { extent: F64, course: Course? }
+data Opening { extent: F64, last_cut: Size? }
 
 data Forecast {
   planner: read Planner,
@@ -74,8 +81,9 @@ data Forecast {
   job_at: List<Size?>,  // One of the jobs that cover each cell.
   is_reached: List<Bool>,
   openings: List<Opening>,
+  cuts: List<ImaginedCut> = [],
   foremost: Map<Size, Foothold> = Map(),  // Beside each job that's in her way in this round.
-  toward_last_end: Course? = none,
+  toward_last_end: Size? = none,
 }
 
 // Goes as far as she could without another cut. Returns the footholds where she's stopped.
@@ -109,11 +117,11 @@ fn Forecast.step(edit self, from: Foothold, cell: Cell) -> Foothold? {
       return none
     }
 
-    @openings[job] = Opening { extent: F64.infinity(), course: from.course }
-    if @planner.jobs[job].kind is :ground_line { @toward_last_end = from.course }
+    @openings[job] = Opening { extent: F64.infinity(), last_cut: from.last_cut }
+    if @planner.jobs[job].kind is :ground_line { @toward_last_end = from.last_cut }
   }
 
-  Foothold { cell, course: @openings[job].course }
+  Foothold { cell, last_cut: @openings[job].last_cut }
 }
 
 fn Forecast.ahead(self, cell: Cell) -> F64 { @planner.grid.center(cell).dot(@way) }
@@ -141,7 +149,8 @@ fn Forecast.cut_all(edit self) {
     }
 
     if extent > @openings[index].extent {
-      @openings[index] = Opening { extent, course: extended(from.course, index) }
+      @openings[index] = Opening { extent, last_cut: @cuts.size }
+      @cuts.push(ImaginedCut { job: index, previous: from.last_cut })
     }
   }
 }
