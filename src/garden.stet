@@ -32,9 +32,6 @@ pub data Garden { boundary: Outline, rocks: List<Outline>, gate: Vector, rake: R
 // The gateway reaches at most this far from the gate.
 pub fn Garden.gateway_radius(self) -> F64 { F64(@rake.width) }
 
-// The outlines of the wall and the rocks.
-pub fn Garden.solids(self) -> List<Outline> { [@boundary] + @rocks }
-
 pub data InvalidGarden { message: Text }
 
 type Pair = [Coordinate; 2]

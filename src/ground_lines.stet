@@ -1,6 +1,7 @@
 // Fills the open ground with lanes, each as wide as the rake.
 import math { tau }
 import ./garden { Garden }
+import ./geometry { Outline }
 import ./pattern { Pattern }
 import ./plane { Vector, vector }
 import ./ripples
@@ -16,34 +17,34 @@ const swell = 0.4
 // Each one runs toward the pattern's heading.
 pub fn strokes(garden: Garden, pattern: Pattern) -> List<Stroke> {
   lanes = Lanes(garden, pattern)
-  solids = garden.solids()
   List.filled_by(lanes.count, lane => lane).flat_map(lane => {
+    rocks = lanes.rocks_beside(lane)
     sweep.strokes(
       [lanes.guide(lane)],
       garden.rake,
-      solids,
+      [copy garden.boundary] + rocks.map(rock => garden.rocks[rock]),
       0.0,
-      (_, position, _) => is_open_ground(garden, pattern, position),
+      (_, position, _) => is_open_ground(garden, pattern, rocks, position),
     )
   })
 }
 
-fn is_open_ground(garden: Garden, pattern: Pattern, position: Vector) -> Bool {
-  for rock, outline in garden.rocks {
-    if not plane.is_well_outside(position, outline, ripples.extent(garden, pattern, rock)) {
-      return false
-    }
+// `rocks` has the index of each rock that may be in the way.
+fn is_open_ground(garden: Garden, pattern: Pattern, rocks: [Int], position: Vector) -> Bool {
+  for rock in rocks {
+    extent = ripples.extent(garden, pattern, rock)
+    if not plane.is_well_outside(position, garden.rocks[rock], extent) { return false }
   }
 
   plane.is_well_inside(position, garden.boundary, garden.rake.clearance())
 }
 
-// The stretch that the garden takes up in one direction.
+// The stretch that an outline takes up in one direction.
 data Extent { start: F64, length: F64 }
 
-fn Extent.new(garden: Garden, direction: Vector) -> Extent {
+fn Extent.new(outline: Outline, direction: Vector) -> Extent {
   var low = F64.infinity(), high = -F64.infinity()
-  for corner in garden.boundary.corners {
+  for corner in outline.corners {
     low = min(low, vector(corner).dot(direction))
     high = max(high, vector(corner).dot(direction))
   }
@@ -58,7 +59,7 @@ fn Extent.room_for(self, size: F64) -> Size {
 
 // The stretch that the lanes fill. It's set in at each side, unless that leaves no room for one.
 fn breadth_for_lanes(garden: Garden, across: Vector) -> Extent {
-  whole = Extent(garden, across)
+  whole = Extent(garden.boundary, across)
   near = setback(garden, across)
   length = whole.length - near - setback(garden, -across)
   if length >= F64(garden.rake.width) {
@@ -73,7 +74,7 @@ fn breadth_for_lanes(garden: Garden, across: Vector) -> Extent {
 // corner that lets it rake the most of the strip along that side.
 fn setback(garden: Garden, inward: Vector) -> F64 {
   width = F64(garden.rake.width)
-  side = Extent(garden, inward).start
+  side = Extent(garden.boundary, inward).start
   walls = garden.boundary.edges().map(edge => {
     (from, to) = (vector(edge.from), vector(edge.to))
     Wall {
@@ -111,7 +112,7 @@ fn Lanes.new(garden: Garden, pattern: Pattern) -> Lanes {
   along = pattern.along()
   breadth = breadth_for_lanes(garden, along.perpendicular())
   count = breadth.room_for(F64(garden.rake.width))
-  Lanes { garden, pattern, along, length: Extent(garden, along), breadth, count }
+  Lanes { garden, pattern, along, length: Extent(garden.boundary, along), breadth, count }
 }
 
 // The first and last lanes are flush with the garden's sides, and the slack is shared among the
@@ -133,6 +134,17 @@ fn Lanes.amplitude(self, lane: Size) -> F64 {
 }
 
 fn Lanes.wavelength(self) -> F64 { @pattern.wavelength * F64(@garden.rake.width) }
+
+// The indexes of the rocks that may reach the lane, or whose ripples may.
+fn Lanes.rocks_beside(self, lane: Size) -> List<Int> {
+  half_width = F64(@garden.rake.width) / 2.0
+  middle = @near_edge(lane) + half_width
+  List.filled_by(@garden.rocks.size, rock => rock).filter(rock => {
+    Extent { start, length } = Extent(@garden.rocks[rock], @along.perpendicular())
+    reach = half_width + @amplitude(lane) + ripples.extent(@garden, @pattern, rock)
+    start - reach <= middle <= start + length + reach
+  })
+}
 
 fn Lanes.guide(self, lane: Size) -> Guide {
   step = sweep.step(@garden.rake)

@@ -84,7 +84,8 @@ fn swept(garden: Garden, has_ring: [Bool], offset: F64, step: fn(Int) -> F64) ->
     guide_around(garden.rocks[rock], offset + F64(garden.rake.width), step(rock))
   })
 
-  sweep.strokes(guides, garden.rake, garden.solids(), offset, (rock, position, distance) => {
+  solids = [garden.boundary] + garden.rocks
+  sweep.strokes(guides, garden.rake, solids, offset, (rock, position, distance) => {
     is_clear(garden, rock, position, distance)
   })
 }
