@@ -7,11 +7,13 @@ part of schedule
 
 fn Work.with_ripples_first(self, take draft: Draft) -> Draft {
   if draft.waiting_ripples() == 0 { return draft }
-  moves = ripples_last(@grid, draft.undone, @is_one_way)
-  if moves.map(move => move.index).is_sorted() { return draft }
+  var trial = Trial(@grid, draft.undone, @is_one_way)
+  trial.hold_ripples_back()
+  if trial.order().is_sorted() { return draft }
+  trial.shorten_walks()
 
   var reordered = Draft { unraked_after: List.filled(@grid.is_open.size, 0) }
-  for move in moves {
+  for move in trial.moves {
     undone = draft.undone[move.index]
     reordered.undone.push(undone.ended(move.ending))
     for cell in undone.raked { reordered.unraked_after[cell] = reordered.undone.size }
@@ -28,29 +30,9 @@ fn Draft.waiting_ripples(self) -> Size {
 
 fn Undone.is_ripple(self) -> Bool { @stroke.ring is not none }
 
-fn Undone.ends(self) -> [Cell; 2] { [@track[0], @track[@track.size - 1]] }
-
-fn ripples_last(grid: Grid, undone: [Undone], is_one_way: Bool) -> List<Move> {
-  indexes = List.filled_by(undone.size, index => index)
-  ripples = indexes.filter(index => undone[index].is_ripple())
-  lines = indexes.filter(index => not undone[index].is_ripple())
-
-  var trial = Trial(grid, undone, is_one_way)
-  trial.make_moves(lines)
-
-  // One ripple may lead to all that another does, so these are chosen for all the lines at once.
-  needed = trial.needed(lines, ripples, most_lines_left: 0)
-  while trial.lines_left > 0 {
-    next = trial.needed(lines, trial.unmade(needed), most_lines_left: trial.lines_left - 1)
-    trial.make_moves(next)
-    trial.make_moves(lines)
-  }
-
-  // The rest come before every line, and end where the draft had the last of them. So those in the
-  // open are still raked before any by the gate.
-  var here = trial.unmade(ripples).first().map(index => undone[index].ends()[1]) else grid.gate
-  while trial.moves.size < undone.size { here = trial.make_nearest_move(here, ripples) }
-  take trial.moves
+// Where she stops raking.
+fn Undone.end(self, is_reversed: Bool) -> Cell {
+  @track[if is_reversed { 0 } else { @track.size - 1 }]
 }
 
 // One of the draft's moves as it's made again, and how many cells she could reach before it.
@@ -76,7 +58,7 @@ fn Trial.new(grid: Grid, undone: [Undone], is_one_way: Bool) -> Trial {
     undone,
     is_one_way,
     near_ends: undone.map(job => {
-      job.ends().flat_map(end => grid.steps_from(end, _ => true, reach).keys())
+      [job.end(false), job.end(true)].flat_map(end => grid.steps_from(end, _ => true, reach).keys())
     }),
     cover: Cover(grid),
     lines_left: undone.count(job => not job.is_ripple()),
@@ -88,6 +70,26 @@ fn Trial.new(grid: Grid, undone: [Undone], is_one_way: Bool) -> Trial {
   trial.reach_from(grid.gate)
   trial
 }
+
+// Makes every move: each line as soon as it can, and a ripple only when a line needs it.
+fn Trial.hold_ripples_back(edit self) {
+  indexes = List.filled_by(@undone.size, index => index)
+  ripples = indexes.filter(index => @undone[index].is_ripple())
+  lines = indexes.filter(index => not @undone[index].is_ripple())
+  @make_moves(lines)
+
+  // One ripple may lead to all that another does, so these are chosen for all the lines at once.
+  needed = @needed(lines, ripples, most_lines_left: 0)
+  while @lines_left > 0 {
+    next = @needed(lines, @unmade(needed), most_lines_left: @lines_left - 1)
+    @make_moves(next)
+    @make_moves(lines)
+  }
+
+  @make_moves(ripples)
+}
+
+fn Trial.order(self) -> List<Int> { @moves.map(move => move.index) }
 
 // Which of the ripples it takes, beside the moves that are allowed anyway, to leave so few lines.
 // All of them together have to be enough. None of the answer can be spared, and it favors the
@@ -117,48 +119,60 @@ fn Trial.make_moves(edit self, allowed: [Int]) {
   loop {
     before = @moves.size
     for index in @unmade(allowed).sorted() {
-      if @ending(index) is some(ending) { @make_move(index, ending) }
+      if (@ending(index, is_reversed: false) else @ending(index, is_reversed: true))
+          is some(ending) {
+        @make_move(index, ending)
+      }
     }
 
     if @moves.size == before { return }
   }
 }
 
-// This keeps her walks short, and each rock's rings together. Returns where the move leaves her.
-fn Trial.make_nearest_move(edit self, here: Cell, allowed: [Int]) -> Cell {
-  var nearest_first = @unmade(allowed)
-  nearest_first.sort_by_int(index => {
-    [start, end] = @undone[index].ends()
-    min(@grid.steps_apart(here, start), @grid.steps_apart(here, end))
-  })
-
-  for index in nearest_first {
-    ending = @ending(index) else continue
-    [start, end] = @undone[index].ends()
-    @make_move(index, ending)
-    return if ending.is_reversed { end } else { start }
+// Makes each run of lines or of ripples again, nearest first. A run begins where it did, so rings
+// that were held back at the gate are still raked after those in the open.
+fn Trial.shorten_walks(edit self) {
+  order = @order()
+  runs = order.chunks_by(index => @undone[index].is_ripple()).map(run => copy run)
+  @take_back_to(0)
+  for run in runs {
+    var here = @undone[run[0]].end(is_reversed: false)
+    for _ in run { here = @make_nearest_move(here, run) }
   }
-
-  panic("the draft shows that some move can be made")
 }
 
-// It's none if the move can't be made yet.
-fn Trial.ending(self, index: Size) -> Ending? {
-  track = @undone[index].track
-  if not @near_ends[index].any(cell => @is_reached[cell]) { return none }
-  if not track.all(cell => @cover.is_unraked_before(index, cell)) { return none }
-  for (is_reversed, end) in [(false, track[track.size - 1]), (true, track[0])] {
-    if is_reversed and @is_one_way and not @undone[index].is_ripple() { continue }
-    step_off = @grid.walk(
-      end,
-      cell => @cover.is_unraked_before(index, cell),
-      cell => @is_reached[cell],
-      max_steps: reach,
-    ) else continue
-    return Ending { is_reversed, step_off }
+// Returns where the move leaves her.
+fn Trial.make_nearest_move(edit self, here: Cell, allowed: [Int]) -> Cell {
+  var choices = List<(Int, Int, Bool)>()
+  for index in @unmade(allowed) {
+    for is_reversed in [false, true] {
+      choices.push((@grid.steps_apart(here, @undone[index].end(is_reversed)), index, is_reversed))
+    }
   }
 
-  none
+  choices.sort_by_int(choice => choice.0)
+  for (_, index, is_reversed) in choices {
+    @make_move(index, @ending(index, is_reversed) else continue)
+    return @undone[index].end(not is_reversed)
+  }
+
+  panic("these moves have been made before, and none can spoil another")
+}
+
+// It's none if the move can't be made that way round, or not yet.
+fn Trial.ending(self, index: Size, is_reversed: Bool) -> Ending? {
+  job = @undone[index]
+  if is_reversed and @is_one_way and not job.is_ripple() { return none }
+  if not @near_ends[index].any(cell => @is_reached[cell]) { return none }
+  if not job.track.all(cell => @cover.is_unraked_before(index, cell)) { return none }
+  step_off = try @grid.walk(
+    job.end(is_reversed),
+    cell => @cover.is_unraked_before(index, cell),
+    cell => @is_reached[cell],
+    max_steps: reach,
+  )
+
+  Ending { is_reversed, step_off }
 }
 
 fn Trial.make_move(edit self, index: Size, take ending: Ending) {
