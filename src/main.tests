@@ -568,3 +568,22 @@ test "a rock in the open has its rings first, though another's cover the gate" w
     }
   })
 }
+
+test "a yard is refused if its walls alone keep her out" with scenarios {
+  source = each(
+    """
+      \{"boundary": [[0, 0], [6000, 0], [6000, 4000], [1100, 4000], [1100, 4001], [900, 4001],
+                    [900, 4000], [0, 4000]],
+       "gate": [1000, 4001], "rake": \{"width": 400}}
+      """,
+    `{"boundary": [[0, 0], [6000, 0], [6000, 3400]], "gate": [0, 0], "rake": {"width": 400}}`,
+  )
+  with_tool(() => {
+    message = refusal(source)
+    expect ["too narrow", "moving the gate", "straightening the wall"].all(
+      part => message.contains(part)
+    )
+    expect run_command("- {straight} {each("--steps", "--one-way", "--passes 1")}", input: source)
+      == CommandResult { exit_code: 1, stderr: message }
+  })
+}
