@@ -4,7 +4,9 @@ import ./garden { Rake }
 import ./geometry { Bounds, Segment }
 import ./keeper
 import ./pattern { Wishes }
-import ./samples { outline, random_garden, rectangle, splintered_garden, traced_rock, yard }
+import ./samples {
+  outline, pinched_garden, random_garden, rectangle, splintered_garden, traced_rock, yard,
+}
 import ./stroke
 
 fn segments(line: [Point]) -> List<Segment> {
@@ -189,15 +191,37 @@ fn is_marked(plan: Plan, spot: Vector) -> Bool {
   plan.unfinished.any(patch => patch.first <= cell <= patch.last)
 }
 
+// For each stroke of the pattern, which cells of its track she could get to if there were no rocks.
+fn reach_past_walls(garden: Garden, design: Pattern) -> List<List<Bool>> {
+  grid = Grid(Garden { ..garden, rocks: [] }) catch _ { panic("the gate has room") }
+  reached = grid.steps_from(grid.gate, _ => true)
+  (ripples.strokes(garden, design) + ground_lines.strokes(garden, design)).map(stroke => {
+    grid.steps_along(stroke.walked_line(garden.rake)).map(cell => reached.has(cell))
+  })
+}
+
 fn expect_rules(garden: Garden, wishes: Wishes) {
   design = pattern.choose(garden, wishes)
   plan = make(garden, design) catch e {
-    // The gate is refused only when something crowds it.
+    if e.message.contains("too narrow") {
+      tracks = reach_past_walls(garden, design)
+      expect not tracks.is_empty() and tracks.all(track => track.has(false))
+      return
+    }
+
+    // Otherwise the gate is refused only when something crowds it.
     is_crowded =
       garden.rocks.any(rock => not plane.is_well_outside(garden.gate, rock, F64(garden.rake.width)))
     expect e.message == "there's no room to stand outside the gate"
     expect is_crowded or garden.boundary.corners.has(plane.rounded(garden.gate))
     return
+  }
+
+  // She's left without a pass only if there's nothing to rake, or rocks are to blame.
+  if plan.passes.is_empty() {
+    tracks = reach_past_walls(garden, design)
+    expect tracks.is_empty()
+      or (not garden.rocks.is_empty() and tracks.any(track => track.has(true)))
   }
 
   expect_clear_grooves(garden, plan)
@@ -234,6 +258,11 @@ test "the rules hold among walls and rocks that are narrower than the rake" (
 ) {
   set_time_limit(120s)
   expect_rules(splintered_garden(shape), Wishes { seed, rings: u8(each(0, 1)), is_one_way })
+}
+
+test "a way in is called too narrow just if the walls are to blame" (shape: u32, wishes: Wishes) {
+  set_time_limit(120s)
+  for next in 0..5 { expect_rules(pinched_garden(shape +% u32(next)), wishes) }
 }
 
 test "the rules hold for the smallest rakes, and for one that's wider than the garden" {

@@ -158,6 +158,28 @@ pub fn splintered_garden(seed: u32) -> Garden {
   }
 }
 
+// A garden whose way in may be too narrow. Its gate is between two kinks, at the end of a passage
+// or on a point, and a rock may lie there or in the open.
+pub fn pinched_garden(seed: u32) -> Garden {
+  var rng = random.new(seed)
+  half = rng.between(20, 300)
+  gate_y = 1600 + rng.between(1, if rng.chance(0.4) { 5 } else { 1200 })
+  end: List<(Int, Int)> = if rng.chance(0.3) {
+    [(1000, gate_y)]
+  } else {
+    [(1000 + half, gate_y), (1000 - half, gate_y)]
+  }
+
+  porch = [(1000 + half, 1600)] + end + [(1000 - half, 1600)]
+  rock_y = if rng.chance(0.5) { 500 } else { gate_y - 200 }
+  Garden {
+    boundary: outline([(0, 0), (2400, 0), (2400, 1600)] + porch + [(0, 1600)]),
+    rocks: if rng.chance(0.5) { [] } else { [rectangle(600, rock_y, 1400, rock_y + 190)] },
+    gate: vec2(1000.0, F64(gate_y)),
+    rake: Rake { width: rng.between(250, 600), tines: rng.between(1, 7) },
+  }
+}
+
 // Its corners go once round the center, so it can't cross itself.
 fn star(edit rng: random.Rng, center: Point, radius: Int) -> Outline {
   count = rng.between(4, 10)
