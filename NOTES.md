@@ -75,7 +75,10 @@ None.
 - Wherever the summary's figure would be 0.00, it says "under 0.01 m² unfinished", in the picture too.
 - A garden's size is judged before its outlines and gate are. If a fraction or a coordinate that's out
   of range makes the file unreadable, the message names a wrong size too.
-- A garden that can't be finished, or even entered, still gets its picture and exit code 0.
+- A garden that can't be finished still gets its picture and exit code 0. So does one that rocks shut,
+  and one where no pass of this pattern fits, whatever its gate is like.
+- The way in is too narrow if she could rake nothing even with the rocks taken away. The pinch may be
+  at the gate or farther in, and a rock that shuts the gateway as well doesn't excuse it.
 - The summary goes to standard error. `--out` may not name the garden's own file, even if that's
   given as `- < FILE`.
 - A stage's walks in and out are the shortest in steps from square to square, even where the green

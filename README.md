@@ -41,6 +41,11 @@ solid, however near the gate, and the picture shows it solid. You start and end 
 itself. If rocks shut the whole gateway, you get no passes, and a gate with no room to stand outside
 it is refused.
 
+If there's ground to rake and the walls alone keep you from all of it, the garden is refused, because
+the way in is "too narrow". You need about three quarters of a rake's width. Even a kink of 1 mm can
+end the gateway, and a sharp corner may leave no room, so move the gate or straighten the wall there.
+The exit code is 1, there's no picture or list, and the file named by `--out` is left as it was.
+
 A garden's size is its boundary's width in x or its height in y, whichever is larger. That has to be
 at least one rake's width, and at most 500 rake widths and 2,500 tine spacings. A tine spacing is the
 rake's width divided by its tines. Any other size is refused at once, with exit code 1 and no picture,

@@ -1,5 +1,5 @@
 // A day's work in the garden: the passes in order, and the route that joins them.
-import ./garden { Garden, Rake }
+import ./garden { Garden, InvalidGarden, Rake }
 import ./gateway { Gateway }
 import ./geometry { Point, Segment }
 import ./grid { Cell, Grid }
@@ -10,7 +10,7 @@ import ./ripples
 import ./route { Leg }
 import ./schedule
 import ./spot { Spot }
-import ./stroke { Groove }
+import ./stroke { Groove, Stroke }
 import ./unfinished { Patch }
 
 // She walks the approach, and then the track as she rakes. The track follows `spine`, which is the
@@ -57,6 +57,12 @@ pub fn make(garden: Garden, pattern: Pattern) -> Plan {
   lanes = ground_lines.strokes(garden, pattern)
   one_way = if pattern.is_one_way { pattern.along() } else { none }
   order = schedule.make(grid, garden.rake, rings, lanes, one_way)
+  if order.tasks.is_empty() and is_walled_off(garden, pattern, rings, lanes) {
+    fail InvalidGarden {
+      message: "the way in is too narrow: try moving the gate, or straightening the wall there",
+    }
+  }
+
   passes = order.tasks.map(task => Pass {
     grooves: task.stroke.grooves(garden.rake),
     spine: task.stroke.walked_line(garden.rake),
@@ -89,6 +95,16 @@ pub fn make(garden: Garden, pattern: Pattern) -> Plan {
   if not is_off_walls(garden, plan.grid, legs) { panic("the route was laid through a wall") }
 
   plan
+}
+
+// Whether there's ground to rake, and she'd get to none of it even if no rock were in her way.
+// The ground under the rocks is tried too, since they may cover all that a good gateway leads to.
+fn is_walled_off(garden: Garden, pattern: Pattern, rings: [Stroke], lanes: [Stroke]) -> Bool {
+  if rings.is_empty() and lanes.is_empty() { return false }
+  empty = Garden { ..garden, rocks: [] }
+  grid = Grid(empty)
+  not schedule.has_any_task(grid, garden.rake, rings, lanes)
+    and not schedule.has_any_task(grid, garden.rake, [], ground_lines.strokes(empty, pattern))
 }
 
 pub fn Plan.summary(self) -> Text {

@@ -1,7 +1,7 @@
 // These try the rules on whole plans, in millimeters, without relying on the grid's own records.
 import random
 import ./garden { Rake }
-import ./geometry { Bounds, Segment }
+import ./geometry { Bounds, Outline, Segment }
 import ./keeper
 import ./pattern { Wishes }
 import ./samples {
@@ -220,8 +220,9 @@ fn expect_rules(garden: Garden, wishes: Wishes) {
   // She's left without a pass only if there's nothing to rake, or rocks are to blame.
   if plan.passes.is_empty() {
     tracks = reach_past_walls(garden, design)
+    without_rocks = reach_past_walls(Garden { ..garden, rocks: [] }, design)
     expect tracks.is_empty()
-      or (not garden.rocks.is_empty() and tracks.any(track => track.has(true)))
+      or (not garden.rocks.is_empty() and (tracks + without_rocks).any(track => track.has(true)))
   }
 
   expect_clear_grooves(garden, plan)
@@ -431,4 +432,35 @@ test "a line that's pulled backward fails the check, even from one spot" {
   goes_right = pass.spine[0].x < 3000.0
   if each(false, true) { pass.spine = [pass.spine[0]] }
   expect pass.travels(right, rake) == goes_right and pass.travels(-right, rake) != goes_right
+}
+
+// A porch of 1000 by `depth`, which a neck of 100 joins to the yard.
+fn necked_yard(depth: Int, rocks: List<Outline>) -> Garden {
+  right = [(3050, 4000), (3050, 4400), (3500, 4400), (3500, 4400 + depth)]
+  left = right.reversed().map(((x, y)) => (6000 - x, y))
+  Garden {
+    ..yard(rocks),
+    boundary: outline([(0, 0), (6000, 0), (6000, 4000)] + right + left + [(0, 4000)]),
+    gate: vector(Point { x: 3000, y: 4400 + depth }),
+  }
+}
+
+test "a narrow neck is refused too, with rocks or without, unless she can rake before it" {
+  wishes = Wishes { seed: 1, rings: 0, lines: :straight, angle: 0 }
+  shut = necked_yard(
+    300,
+    each([], [rectangle(900, 900, 1200, 1200)], [rectangle(2400, 4600, 3600, 4710)]),
+  )
+  expect make(shut, pattern.choose(shut, wishes)) fails InvalidGarden { .. }
+  expect_rules(shut, wishes)
+
+  roomy = necked_yard(800, [])
+  expect make(roomy, pattern.choose(roomy, wishes)).passes.size == 2
+}
+
+test "a rock that fills a roomy porch is to blame, whatever lies beyond" {
+  garden = necked_yard(800, [rectangle(2400, 4400, 3600, 5210)])
+  wishes = Wishes { seed: 1, rings: 0, lines: :straight, angle: 0 }
+  expect make(garden, pattern.choose(garden, wishes)).passes.is_empty()
+  expect_rules(garden, wishes)
 }

@@ -34,6 +34,17 @@ pub fn make(
   best.finish(grid)
 }
 
+// Whether she could rake any part of any stroke, to and fro, and walk out.
+pub fn has_any_task(grid: Grid, rake: Rake, ripples: [Stroke], ground_lines: [Stroke]) -> Bool {
+  work = Work { grid, rake, ripples, ground_lines, is_one_way: false }
+  var planner = Planner(work)
+  while planner.advance(none) or planner.give_way() {
+    if not planner.draft.undone.is_empty() { return true }
+  }
+
+  false
+}
+
 data Work {
   grid: read Grid,
   rake: Rake,
