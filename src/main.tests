@@ -587,3 +587,24 @@ test "a yard is refused if its walls alone keep her out" with scenarios {
       == CommandResult { exit_code: 1, stderr: message }
   })
 }
+
+fn yard_with_rocks(rocks: [Str]) -> Text {
+  """
+    \{"boundary": [[0, 0], [6000, 0], [6000, 4000], [0, 4000]], "gate": [1000, 4000],
+     "rake": \{"width": 400},
+     "rocks": [[[11500, -6000], [12000, -6000], [12000, -5500]], {rocks.join(", ")}]}
+    """
+}
+
+test "the first rock that's over the garden's size outside it is refused" with scenarios {
+  with_tool(() => {
+    allowed = yard_with_rocks(["[[-6000, 9500], [-5500, 10000], [-6000, 10000]]"])
+    expect saved_plan(allowed, straight).0 == "seed 1: 10 passes, all finished\n"
+
+    mistyped = yard_with_rocks([
+      "[[2700, 9500], [3200, 9500], [3000, 10001]]",
+      "[[900000, 900000], [900500, 900000], [900500, 900500]]",
+    ])
+    expect refusal(mistyped).starts_with("rake: rock 2 is too far outside")
+  })
+}
