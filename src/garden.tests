@@ -82,3 +82,28 @@ test "a garden in meters is told so, even if its lengths have fractions" {
   source = `{"boundary": [[0, 0], [6.5, 0], [6.5, 4]], "gate": [1, 0], "rake": {"width": 400}}`
   expect complaint(valid, source).contains("millimeters")
 }
+
+type Length = Int where 400 <= it <= 200_000
+
+test "a rock is accepted just if it's within the garden's size of it, on every side" (
+  corner: i16,
+  across: Length,
+  down: Length,
+  extra: Extra,
+) {
+  start = Int(corner)
+  excess = each(-1, 0, 1, 1 + 500 * extra)
+  away = max(across, down) + excess
+  tip = each(
+    [start - away, start],
+    [start + across + away, start],
+    [start, start - away],
+    [start, start + down + away],
+  )
+
+  // Only one corner strays, and the rest of the rock is in the garden.
+  base = "[{start + 100}, {start + 100}], [{start + 200}, {start + 200}]"
+  rocks = "[{base}, [{start + 200}, {start}]], [{base}, {tip}], [{tip}, {base}]"
+  expect size_complaint(start, across, down, Rake { width: 400 }, rocks)
+    .starts_with(if excess > 0 { "rock 2 is too far outside" } else { "none" })
+}
