@@ -74,7 +74,8 @@ None.
   no such square and a half, so that even one missing groove can be marked.
 - Wherever the summary's figure would be 0.00, it says "under 0.01 m² unfinished", in the picture too.
 - A garden's size is judged before its outlines and gate are. If a fraction or a coordinate that's out
-  of range makes the file unreadable, the message names a wrong size too.
+  of range makes the file unreadable, the message names a wrong size too. A stray rock is named only
+  once the size, the outlines and the gate's place are right.
 - A garden that can't be finished still gets its picture and exit code 0. So does one that rocks shut,
   and one where no pass of this pattern fits, whatever its gate is like.
 - The way in is too narrow if she could rake nothing even with the rocks taken away. The pinch may be

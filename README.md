@@ -51,7 +51,11 @@ at least one rake's width, and at most 500 rake widths and 2,500 tine spacings. 
 rake's width divided by its tines. Any other size is refused at once, with exit code 1 and no picture,
 and the file named by `--out` is left as it was.
 
-With the rake above, the limit is 200 m. A garden of 25 by 25 m takes under a second, and one of 200
+A rock may lie outside the wall, but no corner may be more than the garden's size beyond the boundary's
+least or greatest x or y. Exactly that far is allowed. Otherwise the garden is refused in the same way,
+and the first such rock is named, as in "rock 2 is too far outside".
+
+With the rake above, the most is 200 m. A garden of 25 by 25 m takes under a second, and one of 200
 by 200 m with 400 rocks takes a minute or two and 1.3 GB. With `--one-way`, allow three minutes.
 
 ## Reading the picture

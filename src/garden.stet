@@ -1,7 +1,7 @@
 // The garden as its keeper describes it.
 import json { Json }
 import vectors { vec2 }
-import ./geometry { Coordinate, Outline, Point }
+import ./geometry { Bounds, Coordinate, Outline, Point }
 import ./plane { Vector, vector }
 
 // Grooves are rounded to whole millimeters, so they need this much room to stay apart.
@@ -61,7 +61,21 @@ pub fn parse(source: [u8]) -> Garden {
     fail InvalidGarden { message: "the gate has to be within a rake's width of the boundary" }
   }
 
+  refuse_stray_rocks(boundary.bounds, rocks)
   Garden { boundary, rocks, gate, rake: file.rake }
+}
+
+// The picture shows every rock, so one that's mistyped would shrink the garden to a dot.
+fn refuse_stray_rocks(garden: Bounds, rocks: [Outline]) {
+  size = max(garden.high.x - garden.low.x, garden.high.y - garden.low.y)
+  for index, rock in rocks {
+    if rock.corners.any(corner => garden.gap_to(Bounds.around([corner])) > size) {
+      fail InvalidGarden {
+        message: "rock {index + 1} is too far outside: no corner may be farther beyond the garden "
+          + "than its size, which is {size.with_commas()} mm",
+      }
+    }
+  }
 }
 
 // What's wrong with the size of a garden that has these corners. With fewer than three, it has no
