@@ -65,10 +65,10 @@ fn expect_nothing_between_tines(garden: Garden, design: Pattern, plan: Plan) {
   for pass in plan.passes {
     grooves = pass.grooves.map(groove => segments(groove))
     for spot in spots {
-      if pass.ring is none {
-        expect not is_within_line(spot, grooves, design.along())
+      if pass.ring is some(ring) {
+        expect not garden.rocks.any(rock => is_within_ripple(spot, rock, pass, ring, garden.rake))
       } else {
-        expect not is_within_ripple(spot, grooves, garden.rake)
+        expect not is_within_line(spot, grooves, design.along())
       }
     }
   }
@@ -87,22 +87,40 @@ fn is_within_line(spot: Vector, grooves: [List<Segment>], along: Vector) -> Bool
   sides.size == 2
 }
 
-// Along a ripple, it's square to the grooves, and has its tines a spacing apart.
-fn is_within_ripple(spot: Vector, grooves: [List<Segment>], rake: Rake) -> Bool {
-  var ways = List<(Int, Vector)>()
-  for tine, groove in grooves {
-    segment = groove.min_by(segment => distance(spot, segment)) else panic("a groove has a segment")
-    nearest = plane.nearest_on_segment(spot, vector(segment.from), vector(segment.to))
-    is_end = [groove[0].from, groove[groove.size - 1].to].has(plane.rounded(nearest))
-    if not is_end { ways.push((tine, nearest - spot)) }
+// Along a ripple, it points straight away from a rock. A ring may start on one side of a wall and
+// come round to end on the other, so its two halves are judged apart.
+fn is_within_ripple(spot: Vector, rock: Outline, pass: Pass, ring: Int, rake: Rake) -> Bool {
+  foot = plane.nearest_on_outline(spot, rock)
+  (inner, away) = (F64((ring - 1) * rake.width), (spot - foot).length())
+  if not inner < away < inner + F64(rake.width) { return false }
+
+  var down = Set<(Bool, Bool)>()
+  for tine, line in pass.lines() {
+    out = inner + (F64(tine) + 0.5) * rake.spacing()
+    place = foot.mix(spot, out / away)
+
+    // Rounding can move a groove's end or its crease, so it has to go on to both sides.
+    aside = (spot - foot).perpendicular() * (3.0 * stroke.max_stray / away)
+    is_down = [place - aside, place + aside].all(point => {
+      segments(pass.grooves[tine]).any(segment => distance(point, segment) <= stroke.max_stray)
+    })
+
+    if not is_down { continue }
+    so_far = line_up_to(place, line)
+    if [line[0], line[line.size - 1]].has(so_far[so_far.size - 1]) { continue }
+    first_half = line_up_to(pass.spine[pass.spine.size / 2], line)
+    down.add((plane.line_length(so_far) < plane.line_length(first_half), out < away))
   }
 
-  ways.any(((tine, way)) => ways.any(((other, other_way)) => {
-    span = F64(other - tine) * rake.spacing()
-    way.dot(other_way) < 0.0
-      and (way - other_way).length().is_near(span, 2.0 * stroke.max_stray)
-      and (way.length() + other_way.length()).is_near(span, 2.0 * stroke.max_stray)
-  }))
+  down.any(((is_early, is_inner)) => down.has((is_early, not is_inner)))
+}
+
+// The line as far as its nearest point to the place.
+fn line_up_to(place: Vector, line: [Vector]) -> List<Vector> {
+  nearest =
+    List.filled_by(line.size - 1, at => plane.nearest_on_segment(place, line[at], line[at + 1]))
+  at = nearest.find_min_by(point => (point - place).length()) else panic("a groove has two points")
+  line[..at + 1] + [nearest[at]]
 }
 
 // A groove is tried against itself too.
@@ -259,6 +277,12 @@ test "the rules hold among walls and rocks that are narrower than the rake" (
 ) {
   set_time_limit(120s)
   expect_rules(splintered_garden(shape), Wishes { seed, rings: u8(each(0, 1)), is_one_way })
+}
+
+// In the first, a crease puts the tines out of step just before the wall. In the second, a tine
+// grazes its tip. In the last, a ring starts on one side and ends on the other, as a rake can.
+test "they hold where a ripple meets the end of such a wall" {
+  expect_rules(splintered_garden(u32(each(346, 7641, 2949128))), Wishes { seed: 0, rings: 2 })
 }
 
 test "a way in is called too narrow just if the walls are to blame" (shape: u32, wishes: Wishes) {
