@@ -156,21 +156,41 @@ data Sweep { traces: List<Trace>, is_level: List<Bool>, rake: Rake, solids: [Out
 type Direction = forward | backward
 
 // A tine's way from one level station to the next, or to the end of its groove if `arrival` is
-// none.
-data Run { line: List<Vector>, arrival: Int? }
+// none. `beside` pairs each point of the line with the stations that the step to it leads toward.
+data Run { line: List<Vector>, beside: List<(Size, Int)>, arrival: Int? }
 
 fn Sweep.runs(self, station: Int, direction: Direction) -> List<Run> {
+  onward = if direction is :forward { 1 } else { -1 }
   @traces.map(trace => {
     var node = trace.nodes[trace.node_at[station] else panic("the station is level")]
-    var line: List<Vector> = [node.position]
+    var line: List<Vector> = [node.position], beside = List<(Size, Int)>(), ahead = station + onward
     while (if direction is :forward { node.next } else { node.previous }) is some(index) {
+      is_bridge = node.is_bridged_to(trace.nodes[index])
       node = trace.nodes[index]
+      beside.push((line.size, node.station else ahead))
+      while is_bridge and trace.is_blocked_at(ahead + onward) {
+        ahead += onward
+        beside.push((line.size, ahead))
+      }
+
       line.push(node.position)
-      if node.station is some(arrival) and @is_level[arrival] { return Run { line, arrival } }
+      arrival = node.station else continue
+      if @is_level[arrival] { return Run { line, beside, arrival } }
+      ahead = arrival + onward
     }
 
-    Run { line, arrival: none }
+    Run { line, beside, arrival: none }
   })
+}
+
+// Whether these are the ends of two pieces, with a gap between. That's how a tine that grazes a
+// corner gets past the stations where it's blocked.
+fn Node.is_bridged_to(self, other: Node) -> Bool {
+  @station is none and other.station is none and (other.position - @position).length() > max_stray
+}
+
+fn Trace.is_blocked_at(self, station: Int) -> Bool {
+  0 <= station < @node_at.size and @node_at[station] is none
 }
 
 // The level station that all the tines can go on to together, if there is one.
@@ -179,35 +199,42 @@ fn Sweep.successor(self, station: Int) -> Int? {
   longest = max_corner * F64(@rake.width)
   are_together =
     runs.all(run => run.arrival == runs[0].arrival and plane.line_length(run.line) <= longest)
-  if are_together and @first_straddle(runs.map(run => run.line)) is none {
-    runs[0].arrival
-  } else {
-    none
-  }
+  can_go_on = are_together and not moments(runs).any(steps => @straddles(runs, steps))
+  if can_go_on { runs[0].arrival } else { none }
 }
 
-// Moves the tines along their lines, and finds the first point that they can't all go on to because
-// something solid would come between them. A tine is lifted once its line has ended.
-fn Sweep.first_straddle(self, lines: [List<Vector>]) -> Size? {
-  var at = 1
-  while lines.any(line => line.size > at) {
-    if @straddles(lines, at) { return at }
-    at += 1
+// One tine's step to this point of its line.
+data Step { tine: Size, to: Size }
+
+// The sets of steps that may be taken at once, each in the order of the tines. A crease puts the
+// tines out of step, so they're matched by their stations as well as by how far they've come.
+fn moments(runs: [Run]) -> List<List<Step>> {
+  var steps = List<Step>()
+  for tine, run in runs {
+    for to in 1..run.line.size { steps.push(Step { tine, to }) }
   }
 
-  none
+  if steps.all(step => step.to == 1) { return [steps] }
+
+  var by_station = Map<Int, List<Step>>()
+  for tine, run in runs {
+    for (to, station) in run.beside {
+      by_station.get_or_insert(station, []).push(Step { tine, to })
+    }
+  }
+
+  steps.group_by(step => step.to).values() + by_station.values()
 }
 
-// This looks at all the ground that's swept on the way to that point, since a pebble may be shorter
-// than a step.
-fn Sweep.straddles(self, lines: [List<Vector>], at: Size) -> Bool {
+// Whether something solid comes between the tines. This looks at all the ground that they sweep,
+// since a pebble may be shorter than a step.
+fn Sweep.straddles(self, runs: [Run], steps: [Step]) -> Bool {
   var places = List<Vector>()
-  for line in lines {
-    if line.size > at { places.extend(line[at - 1..at + 1]) }
+  for step in steps {
+    places.extend(runs[step.tine].line[step.to - 1..step.to + 1])
   }
 
-  is_lone_tine = places.size <= 2
-  not is_lone_tine and plane.is_any_edge_among(@solids, places, max_stray)
+  steps.size > 1 and plane.is_any_edge_among(@solids, places, max_stray)
 }
 
 fn Sweep.strokes(self) -> List<Stroke> {
@@ -261,7 +288,7 @@ data Lead { poses: List<Pose>, given_up: List<List<Vector>> }
 // The poses beyond one end of a body. A run that leads to another body is shared with it, and the
 // two grooves meet halfway.
 fn Sweep.lead(self, station: Int, direction: Direction) -> Lead {
-  lines = @runs(station, direction).map(run => {
+  shares = @runs(station, direction).map(run => {
     steps = run.line.size - 1
     share = if run.arrival is none {
       steps
@@ -271,45 +298,45 @@ fn Sweep.lead(self, station: Int, direction: Direction) -> Lead {
       steps - steps / 2
     }
 
-    plane.leading_part(run.line[..share + 1], max_lead * F64(@rake.width))
+    Run { ..run, line: plane.leading_part(run.line[..share + 1], max_lead * F64(@rake.width)) }
   })
 
-  @kept_to_one_side(lines)
+  @kept_to_one_side(shares)
 }
 
 // Where something solid would come between the tines, the rake is tipped to the side that has the
 // most left to rake. The other tines' lines end there.
-fn Sweep.kept_to_one_side(self, take lines: List<List<Vector>>) -> Lead {
+fn Sweep.kept_to_one_side(self, take runs: List<Run>) -> Lead {
   var given_up = List<List<Vector>>()
-  while @first_straddle(lines) is some(at) {
-    side = @sides(lines, at).max_by(side => {
-      lines[side.start..side.end].sum(line => max(line.size - at, 0))
-    }) else panic("a rake has a tine")
+  for moment in moments(runs) {
+    steps = moment.filter(step => step.to < runs[step.tine].line.size)
+    if not @straddles(runs, steps) { continue }
+    sides = @sides(runs, steps)
+    kept = sides.max_by(side => side.sum(step => runs[step.tine].line.size - step.to))
+      else panic("there's a side")
 
-    for tine, edit line in lines {
-      if side.start <= tine < side.end or line.size <= at { continue }
-      given_up.push(line[at - 1..])
-      line.truncate(at)
+    // A tine may take two steps toward one station, so the later one is given up first.
+    for step in reverse steps.filter(step => not kept.has(step)) {
+      edit line = runs[step.tine].line
+      given_up.push(line[step.to - 1..])
+      line.truncate(step.to)
     }
   }
 
-  Lead { poses: poses_along(lines), given_up }
+  Lead { poses: poses_along(runs.map(run => run.line)), given_up }
 }
 
-// A range of tines, which doesn't include its end.
-data Side { start: Size, end: Size }
-
-// Divides the tines into ranges that could each go on to this point of their lines.
-fn Sweep.sides(self, lines: [List<Vector>], at: Size) -> List<Side> {
-  var sides = List<Side>(), start = 0
-  for tine in 1..lines.size {
-    if lines[tine].size > at and @straddles(lines[start..tine + 1], at) {
-      sides.push(Side { start, end: tine })
-      start = tine
+// Divides the steps wherever something solid comes between them.
+fn Sweep.sides(self, runs: [Run], steps: [Step]) -> List<List<Step>> {
+  var sides = List<List<Step>>(), start = 0
+  for end in 1..=steps.size {
+    if end == steps.size or @straddles(runs, steps[start..end + 1]) {
+      sides.push(steps[start..end])
+      start = end
     }
   }
 
-  sides + [Side { start, end: lines.size }]
+  sides
 }
 
 // Moves each tine along its line, a point at a time after the first, and leaves it at the end.
