@@ -55,14 +55,20 @@ A rock may lie outside the wall, but no corner may be more than the garden's siz
 least or greatest x or y. Exactly that far is allowed. Otherwise the garden is refused in the same way,
 and the first such rock is named, as in "rock 2 is too far outside".
 
-With the rake above, the most is 200 m. A garden of 25 by 25 m takes under a second, and one of 200
-by 200 m with 400 rocks takes a minute or two and 1.3 GB. With `--one-way`, allow three minutes.
+With the rake above, a garden may be 200 m. One of 25 by 25 m takes under a second, and one of 200
+by 200 m with 400 rocks takes a minute or two and 1.4 GB. With `--one-way`, allow three minutes
+or so, and 1.6 GB.
 
 ## Reading the picture
 Start at the gate, and follow the blue dots to pass 1. Walk backward the way that its number points,
 pulling the rake over your footprints, and follow the dots to the next number. After the last pass,
 the green line leads back to the gate. Numbers that are crowded together are drawn smaller, so you
 may have to zoom in.
+
+Ripples come before the ground lines. One waits only if it's your way out from some of those lines, as
+when it covers the gate. You may tip the rake, so that each groove runs right up to whatever stops it,
+but no pass has a wall or a rock between two tines that are down. One side goes on, and ground that's
+left bare on the other is marked.
 
 Amber ground is too tight for the rake to follow this pattern, though another seed or angle may reach
 it. Red ground has room for the pattern, but no way was found to rake it and still walk out.
@@ -82,6 +88,9 @@ their ends to the gate. Expect a join for about every two rake widths of open gr
 mostly along one line. Ripples are your way back wherever they save joins, even if you have to cross
 to them with a join in each lane. So a row of rocks from near the gate to near the far wall takes
 only about two. The plan looks ahead for such a way, but may not find the very fewest joins.
+
+Keeping lines whole comes first, so a ripple that's your way back is raked after them. `--one-way` can
+also leave a little more ground unfinished than raking to and fro.
 
 `--one-way` without `--angle` is refused with exit code 2, and leaves the file named by `--out` as it
 was.
@@ -142,7 +151,9 @@ over the pass that you're raking.
 - What the route's rules rely on: which walls are the gateway and how far it reaches, that the gate's
   square is just outside it, that an open square has no rock in it, and that the ridges between
   grooves count as raked.
-- That a pass's grooves lie side by side, a tine spacing apart.
+- That a pass's grooves lie side by side, a tine spacing apart, and that no wall or rock comes between
+  two tines that are down.
+- That no ripple could be raked before a line that it waits for, with the other passes as they are.
 - The picture, since the proofs stop at the plan. Tests read the SVG back and follow it as you would.
   It has your garden and the very grooves that were checked. One unbroken route runs through the
   numbers in order, and crosses no rock, solid wall or earlier groove, except as you step off the pass
@@ -153,15 +164,17 @@ over the pass that you're raking.
 - The list, which is read back and compared with the picture. The rulers and the rocks' numbers, and
   that they hide neither a pass's number nor the gateway.
 - That a one-way picture's arrows, tracks and grooves go the way of `--angle`, and that its list agrees.
-  That an empty yard loses no groove by it, and has the fewest joins, is tried only in examples. Among
-  rocks, a plan can have many more joins than it needs. REVIEWS.md shows 15 where 2 would do.
+  That an empty yard loses no groove by it, and has the fewest joins, is tried only in examples. That
+  you cross to a ripple, rather than work along a whole line beside it, is tried in generated yards.
 - That grooves don't cut across each other or themselves, that they keep their distance from rocks
   and walls, that ripples are evenly spaced and merge, that a finely traced rock's rings are whole,
   and that each pass is within reach of the route.
 - That an empty yard is finished when the lines follow its walls, even if they're a little out of
-  true. Passes don't overlap, so a yard under four rake widths across may keep a bare strip.
+  true. Passes don't overlap, so a yard under four rake widths across may keep a marked strip. So may
+  an empty L-shaped yard, or one with wavy lines and a rake of one tine.
 - That rocks at the gate don't keep you out if there's a way in. The order isn't always the shortest,
   and in a cramped spot it may leave out a whole pass that a cleverer one would finish.
-- Reading the garden and the options, the limits on size, the summary, getting the same picture from
-  the same seed, and that `--out` doesn't replace the garden's file. A garden that's piped in, as by
-  `cat`, has no such protection.
+- That a way in is called too narrow only if the walls are to blame.
+- Reading the garden and the options, the limits on size and on stray rocks, the summary, getting the
+  same picture from the same seed, and that `--out` doesn't replace the garden's file. A garden that's
+  piped in, as by `cat`, has no such protection.

@@ -39,3 +39,7 @@ cat summary
 grep -Eq 'all finished|about [0-9]\.[0-9]+ m' summary
 awk '$2 == "line" { lines++; if ($7 + 0 < 65 || $7 + 0 > 115) astray++ }
   END { exit lines < 150 || astray }' one-way.txt
+
+# Though some ripples shut lines in or lead back from their ends, nine in ten come before any line.
+awk '$2 == "line" { lines++ } $2 == "ring" { rings++; if (lines) late++ }
+  END { exit rings < 100 || late > rings / 10 }' one-way.txt
