@@ -139,9 +139,10 @@ pub fn is_any_edge_among(outlines: [Outline], points: [Vector], margin: F64) -> 
 
   for outline in outlines {
     if are_apart(low, high, vector(outline.bounds.low), vector(outline.bounds.high)) { continue }
-    for index in 0..outline.corners.size {
-      edge = outline.edge(index)
-      (from, to) = (vector(edge.from), vector(edge.to))
+    var previous = outline.corners[outline.corners.size - 1]
+    for corner in outline.corners {
+      (from, to) = (vector(previous), vector(corner))
+      previous = corner
       if are_apart(low, high, from.min(to), from.max(to)) { continue }
       if hulls_meet(square_around(from, margin) + square_around(to, margin), points) { return true }
     }
