@@ -608,3 +608,104 @@ test "the first rock that's over the garden's size outside it is refused" with s
     expect refusal(mistyped).starts_with("rake: rock 2 is too far outside")
   })
 }
+
+// A rectangle with its top left at (0, 0), and a rake of 400 mm.
+fn rectangular(width: Int, height: Int, gate: (Int, Int), rocks: [Str] = []) -> Text {
+  """
+    \{"boundary": [[0, 0], [{width}, 0], [{width}, {height}], [0, {height}]],
+     "gate": [{gate.0}, {gate.1}], "rake": \{"width": 400}, "rocks": [{rocks.join(", ")}]}
+    """
+}
+
+test "a pass that she rakes from one spot is listed from there to there" with scenarios {
+  source = rectangular(1600, 400, gate: (1600, 200))
+  with_tool(() => {
+    run = run_command("- --seed 1 --lines straight --angle 90 --steps", input: source)
+    expect run.exit_code == 0 and run.stderr == "seed 1: 4 passes, all finished\n"
+    expect run.stdout.lines() == [
+      "seed 1: 4 passes, all finished",
+      "1. line from (200, 200) heading 90° to (200, 200), 0.32 m",
+      "2. line from (600, 200) heading 90° to (600, 200), 0.32 m",
+      "3. line from (1000, 200) heading 90° to (1000, 200), 0.32 m",
+      "4. line from (1400, 200) heading 90° to (1400, 200), 0.32 m",
+      "total 1.28 m",
+    ]
+  })
+}
+
+test "a gate may be given a rake's width from the boundary, and no farther" with scenarios {
+  with_tool(() => {
+    run = run_command("- {straight} --steps", input: rectangular(6000, 1300, gate: (1000, 1700)))
+    expect run.exit_code == 0 and run.stderr == "seed 1: 3 passes, all finished\n"
+    expect run.stdout.lines() == [
+      "seed 1: 3 passes, all finished",
+      "1. line from (5760, 200) heading 180° to (240, 200), 5.92 m",
+      "2. line from (240, 650) heading 0° to (5760, 650), 5.92 m",
+      "3. line from (5760, 1100) heading 180° to (240, 1100), 5.92 m",
+      "total 17.76 m",
+    ]
+
+    expect refusal(rectangular(6000, 1300, gate: (1000, 1701)))
+      .contains("within a rake's width of the boundary")
+  })
+}
+
+test "the list leaves out ground that a rock cuts off, and its summary counts it" with scenarios {
+  rock = "[[-100, 2400], [6100, 2400], [6100, 2800], [-100, 2800]]"
+  source = rectangular(6000, 4000, gate: (400, 4000), rocks: [rock])
+  with_tool(() => {
+    run = run_command("- {straight} --rings 0 --steps", input: source)
+    expect run.exit_code == 0 and run.stderr == "seed 1: 3 passes, about 14.40 m² unfinished\n"
+    expect run.stdout.lines() == [
+      "seed 1: 3 passes, about 14.40 m² unfinished",
+      "1. line from (5760, 3000) heading 180° to (240, 3000), 5.92 m",
+      "2. line from (240, 3400) heading 0° to (5760, 3400), 5.92 m",
+      "3. line from (5760, 3800) heading 180° to (240, 3800), 5.92 m",
+      "total 17.76 m",
+    ]
+  })
+}
+
+test "pulled away from the gate, a lone line is raked in pieces from its far end" with scenarios {
+  with_tool(() => {
+    expect one_way_list(rectangular(4000, 400, gate: (0, 200)), straight) == [
+      "seed 1: 5 passes, all finished",
+      "1. line from (3760, 200) heading 0° to (3760, 200), 0.40 m",
+      "2. line from (2960, 200) heading 0° to (3360, 200), 0.80 m",
+      "3. line from (2080, 200) heading 0° to (2560, 200), 0.88 m",
+      "4. line from (1160, 200) heading 0° to (1680, 200), 0.92 m",
+      "5. line from (240, 200) heading 0° to (760, 200), 0.92 m",
+      "total 3.92 m",
+    ]
+  })
+}
+
+test "a gate with a rock right outside it is refused" with scenarios {
+  rock = "[[2500, 3900], [3500, 3900], [3500, 4500], [2500, 4500]]"
+  with_tool(() => {
+    expect refusal(rectangular(6000, 4000, gate: (3000, 4000), rocks: [rock]))
+      .contains("no room to stand outside the gate")
+  })
+}
+
+test "a rock that crosses itself is named before an earlier one that strays" with scenarios {
+  source = rectangular(6000, 4000, gate: (1000, 4000), rocks: [
+    "[[900000, 900000], [900500, 900000], [900500, 900500]]",
+    "[[2000, 1000], [3000, 2000], [3000, 1000], [2000, 2000]]",
+  ])
+  with_tool(() => {
+    expect refusal(source).contains("rock 2 crosses or touches itself")
+  })
+}
+
+test "--out is refused if it's another name for the garden's file" with scenarios {
+  with_tool(() => {
+    write_file("garden.json", strip)
+    expect run_command("garden.json --seed 1 -o ./garden.json") == CommandResult {
+      exit_code: 2,
+      stderr: "rake: --out would overwrite the garden's own file\n",
+    }
+
+    expect read_file("garden.json") == strip
+  })
+}
