@@ -27,7 +27,7 @@ fn Planner.cut_on_course(edit self, way: Vector) -> Bool {
 
 fn Planner.cut_job(edit self, job: Size, way: Vector) -> Bool {
   if @jobs[job].kind is :ground_line {
-    return @cut_ahead(@foremost_contacts(way).filter(contact => contact.job == job))
+    return @work_back(@foremost_contacts(way).filter(contact => contact.job == job))
   }
 
   beside =

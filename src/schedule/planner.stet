@@ -1,0 +1,179 @@
+// Makes a draft, by un-raking one job after another.
+part of schedule
+
+// An unraked cell that she can reach, beside a job that's still raked.
+data Contact { cell: Cell, job: Size }
+
+data Planner {
+  grid: read Grid,
+  rake: Rake,
+  is_one_way: Bool,
+  course: List<Int> = [],  // The jobs to cut next, if she has looked ahead.
+  here: Cell,
+  jobs: List<Job> = [],
+  draft: Draft,
+  cover: Cover,  // Of the jobs that are still raked.
+}
+
+fn Planner.new(work: Work) -> Planner {
+  var planner = Planner {
+    grid: work.grid,
+    rake: work.rake,
+    is_one_way: work.is_one_way,
+    here: work.grid.gate,
+    draft: Draft { unraked_after: List.filled(work.grid.is_open.size, 0) },
+    cover: Cover(work.grid),
+  }
+
+  for ripple in work.ripples { planner.add(ripple, :ripple) }
+  for line in work.ground_lines { planner.add(line, :ground_line) }
+  planner
+}
+
+fn Planner.into_draft(take self) -> Draft { take @draft }
+
+fn Planner.add(edit self, stroke: Stroke, kind: Kind) {
+  // The cells come from the exact lines, so that no part of a stroke rakes a cell that the whole
+  // didn't. The route may already use such a cell.
+  raked = @grid.cells_raked_by(stroke.lines(), slack: max_stray)
+  @cover.add(@jobs.size, raked)
+  for cell in raked { @draft.unraked_after[cell] = Int.max_value() }
+  @jobs.push(Job { stroke, kind, raked, track: @grid.steps_along(stroke.walked_line(@rake)) })
+}
+
+fn Planner.remove(edit self, job: Size) {
+  @cover.remove(job, @jobs[job].raked)
+  for cell in @jobs[job].raked {
+    if @cover.is_unraked(cell) { @draft.unraked_after[cell] = @draft.undone.size }
+  }
+
+  @jobs[job].raked = []
+}
+
+// A cell of the job's track that she couldn't stand on, even before it's raked.
+fn Planner.obstruction(self, job: Size) -> Cell? {
+  @jobs[job].track.first_where(
+    cell => not (@grid.is_open[cell] and @cover.is_unraked_before(job, cell))
+  )
+}
+
+// The nearest contact that's wanted, with a job of this kind or of any.
+fn Planner.find_contact(
+  self,
+  kind: Kind?,
+  is_wanted: fn(Contact) -> Bool,
+  max_steps: Int = Int.max_value(),
+) -> Contact? {
+  var found: Contact? = none
+  _ = @grid.walk(
+    @here,
+    cell => @cover.is_unraked(cell),
+    cell => {
+      for neighbor in @grid.neighbors(cell) {
+        job = @cover.sole_job(neighbor) else continue
+        if (kind is none or kind == @jobs[job].kind) and is_wanted(Contact { cell, job }) {
+          found = Contact { cell, job }
+          return true
+        }
+      }
+
+      false
+    },
+    max_steps,
+  )
+  found
+}
+
+// Un-rakes a job, or else cuts one so that it ends where she can get to it. Returns false if
+// neither can be done.
+fn Planner.advance(edit self, kind: Kind?, max_steps: Int = Int.max_value()) -> Bool {
+  if @take_whole(kind, max_steps) { return true }
+  contact = @find_contact(kind, contact => @can_cut(contact), max_steps) else return false
+  @cut(contact)
+  true
+}
+
+// After a ripple she looks for a line only around it, rather than search the garden for each ring.
+fn Planner.steps_to_search(self) -> Int {
+  if @draft.undone.last() is some(last) and last.is_ripple() {
+    last.track.size + last.step_off.size + reach
+  } else {
+    Int.max_value()
+  }
+}
+
+// Makes the nearest move that adds no join. Returns false if there isn't one.
+fn Planner.take_whole(edit self, kind: Kind?, max_steps: Int = Int.max_value()) -> Bool {
+  contact = @find_contact(kind, contact => @can_start_with(contact), max_steps) else return false
+  if @jobs[contact.job].stroke.is_loop { @cut(contact) } else { @undo(contact) }
+  true
+}
+
+// A loop can end anywhere, so it's as good as a stroke that ends at the contact.
+fn Planner.can_start_with(self, contact: Contact) -> Bool {
+  @jobs[contact.job].stroke.is_loop or @ending(contact) is not none
+}
+
+fn Planner.ending(self, contact: Contact) -> Ending? {
+  track = @jobs[contact.job].track
+  for (is_reversed, end) in [(false, track[track.size - 1]), (true, track[0])] {
+    if is_reversed and @is_one_way and @jobs[contact.job].kind is :ground_line { continue }
+    if @grid.steps_apart(end, contact.cell) > reach { continue }
+    if @obstruction(contact.job) is not none { return none }
+    step_off = @step_off(end, contact) else continue
+    return Ending { is_reversed, step_off }
+  }
+
+  none
+}
+
+// She steps off by the shortest way, which may come out a little way from the contact. `shut` has
+// any of the job's own cells that she can't use.
+fn Planner.step_off(self, end: Cell, contact: Contact, shut: [Cell] = []) -> List<Cell>? {
+  @grid.walk(
+    end,
+    cell => @cover.is_unraked_before(contact.job, cell) and not shut.has(cell),
+    cell => @cover.is_unraked(cell) and @unraked_walk(cell, contact.cell, 2 * reach) is not none,
+    max_steps: reach,
+  )
+}
+
+fn Planner.unraked_walk(self, from: Cell, to: Cell, max_steps: Int) -> List<Cell>? {
+  @grid.walk(from, cell => @cover.is_unraked(cell), cell => cell == to, max_steps)
+}
+
+fn Planner.undo(edit self, contact: Contact) {
+  ending = @ending(contact) else panic("the contact is at an end")
+  job = @jobs[contact.job]
+  undone = Undone { stroke: job.stroke, raked: job.raked, track: job.track }.ended(ending)
+  @here = undone.track[0]
+  @draft.undone.push(undone)
+  @remove(contact.job)
+}
+
+// The pose of a stroke's body that's nearest to the cell.
+fn Planner.nearest_pose(self, cell: Cell, spine: [Vector]) -> Size {
+  spine.find_min_by(point => (point - @grid.center(cell)).length()) else panic("a body has poses")
+}
+
+// A cut has to be beside the contact, and leave each part at least as long as the rake is wide.
+fn Planner.can_cut(self, contact: Contact) -> Bool {
+  width = F64(@rake.width)
+  stroke = @jobs[contact.job].stroke
+  spine = stroke.spine()
+  at = @nearest_pose(contact.cell, spine)
+  (spine[at] - @grid.center(contact.cell)).length() <= width
+    and plane.line_length(spine[..at + 1]) >= width
+    and plane.line_length(spine[at..]) >= width
+    and stroke.cut(at).all(part => part.is_long_enough(@rake))
+}
+
+fn Planner.cut(edit self, contact: Contact) {
+  stroke = @jobs[contact.job].stroke
+  @replace(contact.job, stroke.cut(@nearest_pose(contact.cell, stroke.spine())))
+}
+
+fn Planner.replace(edit self, job: Size, parts: [Stroke]) {
+  @remove(job)
+  for part in parts { @add(part, @jobs[job].kind) }
+}
