@@ -41,8 +41,8 @@ pub fn make(
 pub fn has_any_task(grid: Grid, rake: Rake, ripples: [Stroke], ground_lines: [Stroke]) -> Bool {
   work = Work { grid, rake, ripples, ground_lines, is_one_way: false }
   var planner = Planner(work)
-  while planner.advance(none) or planner.give_way() {
-    if not planner.draft.undone.is_empty() { return true }
+  while planner.advance(:all_jobs) or planner.give_way() {
+    if not planner.draft.moves.is_empty() { return true }
   }
 
   false
@@ -59,16 +59,16 @@ data Work {
 // The ripples should be raked first wherever they can be, so they're un-raked last.
 fn Work.best_to_and_fro(self) -> Draft {
   var planner = Planner(self)
-  while planner.advance(:ground_line) {}
-  while planner.advance(none) or planner.give_way() {}
+  while planner.advance(:ground_lines) {}
+  while planner.advance(:all_jobs) or planner.give_way() {}
   plain = @with_ripples_first(planner.into_draft())
   if plain.waiting_ripples() == 0 { return plain }
 
   // That draft would rather take a ripple than cut a line, once it has had to take one. More cuts
   // are kept only if fewer ripples wait.
   planner = Planner(self)
-  while planner.advance(:ground_line, planner.steps_to_search())
-    or planner.advance(none)
+  while planner.advance(:ground_lines, planner.steps_to_search())
+    or planner.advance(:all_jobs)
     or planner.give_way() {}
   other = @with_ripples_first(planner.into_draft())
   is_better = other.waiting_ripples() < plain.waiting_ripples() and other.rakes_as_much_as(plain)
@@ -81,7 +81,7 @@ fn Work.best_one_way(self, way: Vector) -> Draft {
   // Looking ahead can spread the joins or misjudge them, so it's kept only where it saves some.
   if best.has_worked_back {
     other = @one_way_draft(way, looks_ahead: true)
-    if other.undone.size < best.undone.size and other.rakes_as_much_as(best) { best = other }
+    if other.moves.size < best.moves.size and other.rakes_as_much_as(best) { best = other }
   }
 
   @with_ripples_first(best)
@@ -90,7 +90,7 @@ fn Work.best_one_way(self, way: Vector) -> Draft {
 fn Work.one_way_draft(self, way: Vector, looks_ahead: Bool) -> Draft {
   var planner = Planner(self)
   while planner.advance_one_way(way, looks_ahead)
-    or planner.advance(:ripple)
+    or planner.advance(:ripples)
     or planner.give_way() {}
   planner.into_draft()
 }

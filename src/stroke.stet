@@ -26,6 +26,9 @@ pub data Stroke {
   given_up: List<List<Vector>> = [],
 }
 
+// Any other stroke is a ground line.
+pub fn Stroke.is_ripple(self) -> Bool { @ring is not none }
+
 // The exact line that each tine draws.
 pub fn Stroke.lines(self) -> List<List<Vector>> {
   poses = @lead_in + @body + @lead_out

@@ -1,27 +1,32 @@
 // An order of work as it's found, from the last stroke to the first.
 part of schedule
 
-type Kind = ripple | ground_line
+// A stroke with the cells that it rakes, and those that she walks along it.
+data Job { stroke: Stroke, raked: List<Cell>, track: List<Cell> }
 
-// A stroke with the cells that it rakes, and those that she walks along it. Once it's been
-// un-raked or replaced, it rakes no cells.
-data Job { stroke: Stroke, kind: Kind, raked: List<Cell>, track: List<Cell> }
+fn Job.is_ripple(self) -> Bool { @stroke.is_ripple() }
+
+fn Job.reversed(self) -> Job {
+  Job { stroke: @stroke.reversed(), raked: @raked, track: @track.reversed() }
+}
 
 // Which end of a job she finishes at, and her steps from there to unraked ground.
 data Ending { is_reversed: Bool, step_off: List<Cell> }
 
-// A job that's been un-raked. `step_off` leads on from its track to unraked ground.
-data Undone { stroke: Stroke, raked: List<Cell>, track: List<Cell>, step_off: List<Cell> = [] }
+// A job that's been un-raked, the way round that she rakes it. `step_off` leads on from its track
+// to unraked ground.
+data Move { job: Job, step_off: List<Cell> }
 
-fn Undone.ended(take self, ending: Ending) -> Undone {
-  step_off = ending.step_off[1..]
-  if not ending.is_reversed { return Undone { ..self, step_off } }
-  Undone { stroke: @stroke.reversed(), raked: @raked, track: @track.reversed(), step_off }
+fn Move.new(job: Job, ending: Ending) -> Move {
+  Move {
+    job: if ending.is_reversed { job.reversed() } else { job },
+    step_off: ending.step_off[1..],
+  }
 }
 
 // The moves, without the walks between them.
 data Draft {
-  undone: List<Undone> = [],
+  moves: List<Move> = [],
   unraked_after: List<Int>,       // For each cell, how many moves it takes to free it.
   has_worked_back: Bool = false,  // Whether a line was cut because it's pulled one way.
 }
@@ -33,8 +38,8 @@ fn Draft.rakes_as_much_as(self, other: Draft) -> Bool {
 
 fn Draft.raked_length(self) -> F64 {
   var total = 0.0
-  for undone in @undone {
-    for line in undone.stroke.lines() { total += plane.line_length(line) }
+  for move in @moves {
+    for line in move.job.stroke.lines() { total += plane.line_length(line) }
   }
 
   total
@@ -43,17 +48,17 @@ fn Draft.raked_length(self) -> F64 {
 // Turns the moves round, so that time runs forward, and adds the walks between them.
 fn Draft.finish(self, grid: Grid) -> Schedule {
   var tasks = List<Task>(), here = grid.gate
-  for index, undone in reverse @undone {
-    approach = @walk(grid, here, undone.track[0], index + 1)
-    track = undone.track + undone.step_off
+  for index, move in reverse @moves {
+    approach = @walk(grid, here, move.job.track[0], index + 1)
+    track = move.job.track + move.step_off
     here = track[track.size - 1]
-    tasks.push(Task { stroke: undone.stroke, approach, track })
+    tasks.push(Task { stroke: move.job.stroke, approach, track })
   }
 
   Schedule { tasks, way_out: @walk(grid, here, grid.gate, 0) }
 }
 
-fn Draft.walk(self, grid: Grid, from: Cell, to: Cell, moves: Size) -> List<Cell> {
-  grid.walk(from, cell => @unraked_after[cell] <= moves, cell => cell == to)
+fn Draft.walk(self, grid: Grid, from: Cell, to: Cell, moves_made: Size) -> List<Cell> {
+  grid.walk(from, cell => @unraked_after[cell] <= moves_made, cell => cell == to)
     else panic("each move ends on ground that she can reach")
 }

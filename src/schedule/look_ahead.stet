@@ -26,12 +26,12 @@ fn Planner.cut_on_course(edit self, way: Vector) -> Bool {
 }
 
 fn Planner.cut_job(edit self, job: Size, way: Vector) -> Bool {
-  if @jobs[job].kind is :ground_line {
+  if not @jobs[job].is_ripple() {
     return @work_back(@foremost_contacts(way).filter(contact => contact.job == job))
   }
 
   beside =
-    @find_contact(none, contact => contact.job == job and @can_cut(contact)) else return false
+    @find_contact(:all_jobs, contact => contact.job == job and @can_cut(contact)) else return false
   @cut(beside)
   true
 }
@@ -118,7 +118,7 @@ fn Forecast.step(edit self, from: Foothold, cell: Cell) -> Foothold? {
     }
 
     @openings[job] = Opening { extent: F64.infinity(), last_cut: from.last_cut }
-    if @planner.jobs[job].kind is :ground_line { @toward_last_end = from.last_cut }
+    if not @planner.jobs[job].is_ripple() { @toward_last_end = from.last_cut }
   }
 
   Foothold { cell, last_cut: @openings[job].last_cut }
@@ -131,7 +131,7 @@ fn Forecast.is_near_end(self, index: Size, cell: Cell) -> Bool {
   job = @planner.jobs[index]
   job.stroke.is_loop
     or @planner.grid.steps_apart(job.track[job.track.size - 1], cell) <= reach
-    or (job.kind is :ripple and @planner.grid.steps_apart(job.track[0], cell) <= reach)
+    or (job.is_ripple() and @planner.grid.steps_apart(job.track[0], cell) <= reach)
 }
 
 // One cut opens all of a ripple, but only as much of a line as she can step back over.
@@ -139,13 +139,12 @@ fn Forecast.cut_all(edit self) {
   grid = @planner.grid
   for index, from in replace(edit @foremost, Map()) {
     job = @planner.jobs[index]
-    extent = match job.kind {
-      :ripple => F64.infinity()
-      :ground_line => {
-        // The rake goes on past where she stops, which frees one more square.
-        stop = job.track.last_where(cell => grid.steps_apart(cell, from.cell) <= reach)
-        max(@ahead(stop else from.cell), @ahead(from.cell)) + 1.5 * grid.cell_size
-      }
+    extent = if job.is_ripple() {
+      F64.infinity()
+    } else {
+      // The rake goes on past where she stops, which frees one more square.
+      stop = job.track.last_where(cell => grid.steps_apart(cell, from.cell) <= reach)
+      max(@ahead(stop else from.cell), @ahead(from.cell)) + 1.5 * grid.cell_size
     }
 
     if extent > @openings[index].extent {

@@ -5,8 +5,8 @@ part of schedule
 // round, so it can bring her back from the lines' ends, and no line is cut until the ripples have
 // been tried.
 fn Planner.advance_one_way(edit self, way: Vector, looks_ahead: Bool) -> Bool {
-  @take_whole(:ground_line, @steps_to_search())
-    or @take_whole(none)
+  @take_whole(:ground_lines, @steps_to_search())
+    or @take_whole(:all_jobs)
     or (looks_ahead and @cut_on_course(way))
     or @work_back(@foremost_contacts(way))
 }
@@ -29,7 +29,7 @@ fn Planner.work_back(edit self, contacts: [Contact]) -> Bool {
 // For each ground line that she can get to, the contact that's farthest this way.
 fn Planner.foremost_contacts(self, way: Vector) -> List<Contact> {
   var foremost = Map<Size, Contact>()
-  _ = @find_contact(:ground_line, contact => {
+  _ = @find_contact(:ground_lines, contact => {
     edit best = foremost.get_or_insert(contact.job, contact)
     if (@grid.center(contact.cell) - @grid.center(best.cell)).dot(way) > 0.0 { best = contact }
     false

@@ -4,13 +4,24 @@ part of schedule
 // An unraked cell that she can reach, beside a job that's still raked.
 data Contact { cell: Cell, job: Size }
 
+// Which jobs a search is for.
+type Among = ripples | ground_lines | all_jobs
+
+fn Among.has(self, job: Job) -> Bool {
+  match self {
+    :ripples => job.is_ripple()
+    :ground_lines => not job.is_ripple()
+    :all_jobs => true
+  }
+}
+
 data Planner {
   grid: read Grid,
   rake: Rake,
   is_one_way: Bool,
   course: List<Int> = [],  // The jobs to cut next, if she has looked ahead.
   here: Cell,
-  jobs: List<Job> = [],
+  jobs: List<Job> = [],  // One that's been un-raked or replaced rakes no cells.
   draft: Draft,
   cover: Cover,  // Of the jobs that are still raked.
 }
@@ -25,26 +36,26 @@ fn Planner.new(work: Work) -> Planner {
     cover: Cover(work.grid),
   }
 
-  for ripple in work.ripples { planner.add(ripple, :ripple) }
-  for line in work.ground_lines { planner.add(line, :ground_line) }
+  for ripple in work.ripples { planner.add(ripple) }
+  for line in work.ground_lines { planner.add(line) }
   planner
 }
 
 fn Planner.into_draft(take self) -> Draft { take @draft }
 
-fn Planner.add(edit self, stroke: Stroke, kind: Kind) {
+fn Planner.add(edit self, stroke: Stroke) {
   // The cells come from the exact lines, so that no part of a stroke rakes a cell that the whole
   // didn't. The route may already use such a cell.
   raked = @grid.cells_raked_by(stroke.lines(), slack: max_stray)
   @cover.add(@jobs.size, raked)
   for cell in raked { @draft.unraked_after[cell] = Int.max_value() }
-  @jobs.push(Job { stroke, kind, raked, track: @grid.steps_along(stroke.walked_line(@rake)) })
+  @jobs.push(Job { stroke, raked, track: @grid.steps_along(stroke.walked_line(@rake)) })
 }
 
 fn Planner.remove(edit self, job: Size) {
   @cover.remove(job, @jobs[job].raked)
   for cell in @jobs[job].raked {
-    if @cover.is_unraked(cell) { @draft.unraked_after[cell] = @draft.undone.size }
+    if @cover.is_unraked(cell) { @draft.unraked_after[cell] = @draft.moves.size }
   }
 
   @jobs[job].raked = []
@@ -57,10 +68,10 @@ fn Planner.obstruction(self, job: Size) -> Cell? {
   )
 }
 
-// The nearest contact that's wanted, with a job of this kind or of any.
+// The nearest contact that's wanted, with one of these jobs.
 fn Planner.find_contact(
   self,
-  kind: Kind?,
+  among: Among,
   is_wanted: fn(Contact) -> Bool,
   max_steps: Int = Int.max_value(),
 ) -> Contact? {
@@ -71,7 +82,7 @@ fn Planner.find_contact(
     cell => {
       for neighbor in @grid.neighbors(cell) {
         job = @cover.sole_job(neighbor) else continue
-        if (kind is none or kind == @jobs[job].kind) and is_wanted(Contact { cell, job }) {
+        if among.has(@jobs[job]) and is_wanted(Contact { cell, job }) {
           found = Contact { cell, job }
           return true
         }
@@ -86,25 +97,25 @@ fn Planner.find_contact(
 
 // Un-rakes a job, or else cuts one so that it ends where she can get to it. Returns false if
 // neither can be done.
-fn Planner.advance(edit self, kind: Kind?, max_steps: Int = Int.max_value()) -> Bool {
-  if @take_whole(kind, max_steps) { return true }
-  contact = @find_contact(kind, contact => @can_cut(contact), max_steps) else return false
+fn Planner.advance(edit self, among: Among, max_steps: Int = Int.max_value()) -> Bool {
+  if @take_whole(among, max_steps) { return true }
+  contact = @find_contact(among, contact => @can_cut(contact), max_steps) else return false
   @cut(contact)
   true
 }
 
 // After a ripple she looks for a line only around it, rather than search the garden for each ring.
 fn Planner.steps_to_search(self) -> Int {
-  if @draft.undone.last() is some(last) and last.is_ripple() {
-    last.track.size + last.step_off.size + reach
+  if @draft.moves.last() is some(last) and last.job.is_ripple() {
+    last.job.track.size + last.step_off.size + reach
   } else {
     Int.max_value()
   }
 }
 
 // Makes the nearest move that adds no join. Returns false if there isn't one.
-fn Planner.take_whole(edit self, kind: Kind?, max_steps: Int = Int.max_value()) -> Bool {
-  contact = @find_contact(kind, contact => @can_start_with(contact), max_steps) else return false
+fn Planner.take_whole(edit self, among: Among, max_steps: Int = Int.max_value()) -> Bool {
+  contact = @find_contact(among, contact => @can_start_with(contact), max_steps) else return false
   if @jobs[contact.job].stroke.is_loop { @cut(contact) } else { @undo(contact) }
   true
 }
@@ -117,7 +128,7 @@ fn Planner.can_start_with(self, contact: Contact) -> Bool {
 fn Planner.ending(self, contact: Contact) -> Ending? {
   track = @jobs[contact.job].track
   for (is_reversed, end) in [(false, track[track.size - 1]), (true, track[0])] {
-    if is_reversed and @is_one_way and @jobs[contact.job].kind is :ground_line { continue }
+    if is_reversed and @is_one_way and not @jobs[contact.job].is_ripple() { continue }
     if @grid.steps_apart(end, contact.cell) > reach { continue }
     if @obstruction(contact.job) is not none { return none }
     step_off = @step_off(end, contact) else continue
@@ -144,10 +155,9 @@ fn Planner.unraked_walk(self, from: Cell, to: Cell, max_steps: Int) -> List<Cell
 
 fn Planner.undo(edit self, contact: Contact) {
   ending = @ending(contact) else panic("the contact is at an end")
-  job = @jobs[contact.job]
-  undone = Undone { stroke: job.stroke, raked: job.raked, track: job.track }.ended(ending)
-  @here = undone.track[0]
-  @draft.undone.push(undone)
+  move = Move(@jobs[contact.job], ending)
+  @here = move.job.track[0]
+  @draft.moves.push(move)
   @remove(contact.job)
 }
 
@@ -175,5 +185,5 @@ fn Planner.cut(edit self, contact: Contact) {
 
 fn Planner.replace(edit self, job: Size, parts: [Stroke]) {
   @remove(job)
-  for part in parts { @add(part, @jobs[job].kind) }
+  for part in parts { @add(part) }
 }

@@ -7,16 +7,16 @@ part of schedule
 
 fn Work.with_ripples_first(self, take draft: Draft) -> Draft {
   if draft.waiting_ripples() == 0 { return draft }
-  var trial = Trial(@grid, draft.undone, @is_one_way)
+  var trial = Trial(@grid, draft, @is_one_way)
   trial.hold_ripples_back()
   if trial.order().is_sorted() { return draft }
   trial.shorten_walks()
 
   var reordered = Draft { unraked_after: List.filled(@grid.is_open.size, 0) }
-  for move in trial.moves {
-    undone = draft.undone[move.index]
-    reordered.undone.push(undone.ended(move.ending))
-    for cell in undone.raked { reordered.unraked_after[cell] = reordered.undone.size }
+  for replay in trial.made {
+    job = trial.job(replay.index)
+    reordered.moves.push(Move(job, replay.ending))
+    for cell in job.raked { reordered.unraked_after[cell] = reordered.moves.size }
   }
 
   reordered
@@ -24,58 +24,60 @@ fn Work.with_ripples_first(self, take draft: Draft) -> Draft {
 
 // How many ripples are raked after a ground line.
 fn Draft.waiting_ripples(self) -> Size {
-  first_raked = @undone.find_last_where(undone => not undone.is_ripple()) else return 0
-  @undone[..first_raked].count(undone => undone.is_ripple())
+  first_raked = @moves.find_last_where(move => not move.job.is_ripple()) else return 0
+  @moves[..first_raked].count(move => move.job.is_ripple())
 }
 
-fn Undone.is_ripple(self) -> Bool { @stroke.ring is not none }
-
 // Where she stops raking.
-fn Undone.end(self, is_reversed: Bool) -> Cell {
+fn Job.end(self, is_reversed: Bool) -> Cell {
   @track[if is_reversed { 0 } else { @track.size - 1 }]
 }
 
 // One of the draft's moves as it's made again, and how many cells she could reach before it.
-data Move { index: Size, ending: Ending, reached_before: Size }
+data Replay { index: Size, ending: Ending, reached_before: Size }
 
 // Moves that can be taken back.
 data Trial {
   grid: read Grid,
-  undone: [Undone],
+  draft: read Draft,
   is_one_way: Bool,
   near_ends: List<List<Cell>>,  // For each move, the cells that she might step off to.
   cover: Cover,
   lines_left: Int,
-  moves: List<Move> = [],
+  made: List<Replay> = [],
   is_made: List<Bool>,
   reached: List<Cell> = [],  // The unraked cells that lead to the gate, as they were found.
   is_reached: List<Bool>,
 }
 
-fn Trial.new(grid: Grid, undone: [Undone], is_one_way: Bool) -> Trial {
+fn Trial.new(grid: Grid, draft: Draft, is_one_way: Bool) -> Trial {
   var trial = Trial {
     grid,
-    undone,
+    draft,
     is_one_way,
-    near_ends: undone.map(job => {
-      [job.end(false), job.end(true)].flat_map(end => grid.steps_from(end, _ => true, reach).keys())
+    near_ends: draft.moves.map(move => {
+      [move.job.end(false), move.job.end(true)].flat_map(
+        end => grid.steps_from(end, _ => true, reach).keys()
+      )
     }),
     cover: Cover(grid),
-    lines_left: undone.count(job => not job.is_ripple()),
-    is_made: List.filled(undone.size, false),
+    lines_left: draft.moves.count(move => not move.job.is_ripple()),
+    is_made: List.filled(draft.moves.size, false),
     is_reached: List.filled(grid.is_open.size, false),
   }
 
-  for index, job in undone { trial.cover.add(index, job.raked) }
+  for index, move in draft.moves { trial.cover.add(index, move.job.raked) }
   trial.reach_from(grid.gate)
   trial
 }
 
+fn Trial.job(self, index: Size) -> read Job { @draft.moves[index].job }
+
 // Makes every move: each line as soon as it can, and a ripple only when a line needs it.
 fn Trial.hold_ripples_back(edit self) {
-  indexes = List.filled_by(@undone.size, index => index)
-  ripples = indexes.filter(index => @undone[index].is_ripple())
-  lines = indexes.filter(index => not @undone[index].is_ripple())
+  indexes = List.filled_by(@draft.moves.size, index => index)
+  ripples = indexes.filter(index => @job(index).is_ripple())
+  lines = indexes.filter(index => not @job(index).is_ripple())
   @make_moves(lines)
 
   // One ripple may lead to all that another does, so these are chosen for all the lines at once.
@@ -89,13 +91,13 @@ fn Trial.hold_ripples_back(edit self) {
   @make_moves(ripples)
 }
 
-fn Trial.order(self) -> List<Int> { @moves.map(move => move.index) }
+fn Trial.order(self) -> List<Int> { @made.map(replay => replay.index) }
 
 // Which of the ripples it takes, beside the moves that are allowed anyway, to leave so few lines.
 // All of them together have to be enough. None of the answer can be spared, and it favors the
 // earlier ones. Halving finds it in few tries (Junker's QuickXplain).
 fn Trial.needed(edit self, allowed: [Int], ripples: [Int], most_lines_left: Int) -> List<Int> {
-  before = @moves.size
+  before = @made.size
   @make_moves(allowed)
   needed: List<Int> = if @lines_left <= most_lines_left {
     []
@@ -117,7 +119,7 @@ fn Trial.unmade(self, indexes: [Int]) -> List<Int> { indexes.filter(index => not
 // Makes as many of these as it can, in the draft's order as far as that works.
 fn Trial.make_moves(edit self, allowed: [Int]) {
   loop {
-    before = @moves.size
+    before = @made.size
     for index in @unmade(allowed).sorted() {
       if (@ending(index, is_reversed: false) else @ending(index, is_reversed: true))
           is some(ending) {
@@ -125,7 +127,7 @@ fn Trial.make_moves(edit self, allowed: [Int]) {
       }
     }
 
-    if @moves.size == before { return }
+    if @made.size == before { return }
   }
 }
 
@@ -133,10 +135,10 @@ fn Trial.make_moves(edit self, allowed: [Int]) {
 // that were held back at the gate are still raked after those in the open.
 fn Trial.shorten_walks(edit self) {
   order = @order()
-  runs = order.chunks_by(index => @undone[index].is_ripple()).map(run => copy run)
+  runs = order.chunks_by(index => @job(index).is_ripple()).map(run => copy run)
   @take_back_to(0)
   for run in runs {
-    var here = @undone[run[0]].end(is_reversed: false)
+    var here = @job(run[0]).end(is_reversed: false)
     for _ in run { here = @make_nearest_move(here, run) }
   }
 }
@@ -146,14 +148,14 @@ fn Trial.make_nearest_move(edit self, here: Cell, allowed: [Int]) -> Cell {
   var choices = List<(Int, Int, Bool)>()
   for index in @unmade(allowed) {
     for is_reversed in [false, true] {
-      choices.push((@grid.steps_apart(here, @undone[index].end(is_reversed)), index, is_reversed))
+      choices.push((@grid.steps_apart(here, @job(index).end(is_reversed)), index, is_reversed))
     }
   }
 
   choices.sort_by_int(choice => choice.0)
   for (_, index, is_reversed) in choices {
     @make_move(index, @ending(index, is_reversed) else continue)
-    return @undone[index].end(not is_reversed)
+    return @job(index).end(not is_reversed)
   }
 
   panic("these moves have been made before, and none can spoil another")
@@ -161,7 +163,7 @@ fn Trial.make_nearest_move(edit self, here: Cell, allowed: [Int]) -> Cell {
 
 // It's none if the move can't be made that way round, or not yet.
 fn Trial.ending(self, index: Size, is_reversed: Bool) -> Ending? {
-  job = @undone[index]
+  job = @job(index)
   if is_reversed and @is_one_way and not job.is_ripple() { return none }
   if not @near_ends[index].any(cell => @is_reached[cell]) { return none }
   if not job.track.all(cell => @cover.is_unraked_before(index, cell)) { return none }
@@ -176,11 +178,11 @@ fn Trial.ending(self, index: Size, is_reversed: Bool) -> Ending? {
 }
 
 fn Trial.make_move(edit self, index: Size, take ending: Ending) {
-  @moves.push(Move { index, ending, reached_before: @reached.size })
+  @made.push(Replay { index, ending, reached_before: @reached.size })
   @is_made[index] = true
-  if not @undone[index].is_ripple() { @lines_left -= 1 }
-  @cover.remove(index, @undone[index].raked)
-  for cell in @undone[index].raked {
+  if not @job(index).is_ripple() { @lines_left -= 1 }
+  @cover.remove(index, @job(index).raked)
+  for cell in @draft.moves[index].job.raked {
     if @is_unexplored(cell) and @grid.neighbors(cell).any(next => @is_reached[next]) {
       @reach_from(cell)
     }
@@ -188,11 +190,11 @@ fn Trial.make_move(edit self, index: Size, take ending: Ending) {
 }
 
 fn Trial.take_back_to(edit self, count: Size) {
-  while @moves.size > count and @moves.pop() is some(move) {
-    @is_made[move.index] = false
-    if not @undone[move.index].is_ripple() { @lines_left += 1 }
-    @cover.add(move.index, @undone[move.index].raked)
-    for cell in @reached.split_off(move.reached_before) { @is_reached[cell] = false }
+  while @made.size > count and @made.pop() is some(replay) {
+    @is_made[replay.index] = false
+    if not @job(replay.index).is_ripple() { @lines_left += 1 }
+    @cover.add(replay.index, @job(replay.index).raked)
+    for cell in @reached.split_off(replay.reached_before) { @is_reached[cell] = false }
   }
 }
 
