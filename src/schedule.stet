@@ -32,14 +32,14 @@ pub fn make(
   ground_lines: [Stroke],
   one_way: Vector? = none,
 ) -> Schedule {
-  work = Work { grid, rake, ripples, ground_lines, is_one_way: one_way is not none }
-  best = if one_way is some(way) { work.best_one_way(way) } else { work.best_to_and_fro() }
+  work = Work { grid, rake, ripples, ground_lines, one_way }
+  best = if one_way is none { work.best_to_and_fro() } else { work.best_one_way() }
   best.finish(grid)
 }
 
 // Whether she could rake any part of any stroke, to and fro, and walk out.
 pub fn has_any_task(grid: Grid, rake: Rake, ripples: [Stroke], ground_lines: [Stroke]) -> Bool {
-  work = Work { grid, rake, ripples, ground_lines, is_one_way: false }
+  work = Work { grid, rake, ripples, ground_lines, one_way: none }
   var planner = Planner(work)
   while planner.advance(:all_jobs) or planner.give_way() {
     if not planner.draft.moves.is_empty() { return true }
@@ -48,13 +48,26 @@ pub fn has_any_task(grid: Grid, rake: Rake, ripples: [Stroke], ground_lines: [St
   false
 }
 
+// What's to be scheduled. It's the same for every draft.
 data Work {
   grid: read Grid,
   rake: Rake,
   ripples: [Stroke],
   ground_lines: [Stroke],
-  is_one_way: Bool,
+  one_way: Vector?,
 }
+
+// The way that she has to pull the ground lines.
+fn Work.way(self) -> Vector { @one_way else panic("only a one-way draft asks for the way") }
+
+// The ends of a job that she may finish at, in the order to try them. A ripple may be raked either
+// way round, even if the ground lines may not.
+fn Work.allowed_ends(self, job: Job) -> [End] {
+  if @one_way is none or job.is_ripple() { both_ends[..] } else { last_end[..] }
+}
+
+const both_ends = [End.last, End.first]
+const last_end = [End.last]
 
 // The ripples should be raked first wherever they can be, so they're un-raked last.
 fn Work.best_to_and_fro(self) -> Draft {
@@ -75,22 +88,20 @@ fn Work.best_to_and_fro(self) -> Draft {
   if is_better { other } else { plain }
 }
 
-fn Work.best_one_way(self, way: Vector) -> Draft {
-  var best = @one_way_draft(way, looks_ahead: false)
+fn Work.best_one_way(self) -> Draft {
+  var best = @one_way_draft(looks_ahead: false)
 
   // Looking ahead can spread the joins or misjudge them, so it's kept only where it saves some.
   if best.has_worked_back {
-    other = @one_way_draft(way, looks_ahead: true)
+    other = @one_way_draft(looks_ahead: true)
     if other.moves.size < best.moves.size and other.rakes_as_much_as(best) { best = other }
   }
 
   @with_ripples_first(best)
 }
 
-fn Work.one_way_draft(self, way: Vector, looks_ahead: Bool) -> Draft {
+fn Work.one_way_draft(self, looks_ahead: Bool) -> Draft {
   var planner = Planner(self)
-  while planner.advance_one_way(way, looks_ahead)
-    or planner.advance(:ripples)
-    or planner.give_way() {}
+  while planner.advance_one_way(looks_ahead) or planner.advance(:ripples) or planner.give_way() {}
   planner.into_draft()
 }

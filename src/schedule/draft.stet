@@ -10,8 +10,19 @@ fn Job.reversed(self) -> Job {
   Job { stroke: @stroke.reversed(), raked: @raked, track: @track.reversed() }
 }
 
+// The ends of a job's track. To finish at the first, she rakes the stroke backward.
+type End = first | last
+
+fn End.other(self) -> End {
+  if self is :first { :last } else { :first }
+}
+
+fn Job.cell_at(self, end: End) -> Cell {
+  @track[if end is :first { 0 } else { @track.size - 1 }]
+}
+
 // Which end of a job she finishes at, and her steps from there to unraked ground.
-data Ending { is_reversed: Bool, step_off: List<Cell> }
+data Ending { end: End, step_off: List<Cell> }
 
 // A job that's been un-raked, the way round that she rakes it. `step_off` leads on from its track
 // to unraked ground.
@@ -19,7 +30,7 @@ data Move { job: Job, step_off: List<Cell> }
 
 fn Move.new(job: Job, ending: Ending) -> Move {
   Move {
-    job: if ending.is_reversed { job.reversed() } else { job },
+    job: if ending.end is :first { job.reversed() } else { job },
     step_off: ending.step_off[1..],
   }
 }

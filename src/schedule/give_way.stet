@@ -6,13 +6,13 @@ part of schedule
 fn Planner.give_way(edit self) -> Bool {
   contact = @nearest_obstacle() else return false
   parts = @cut_at_obstruction(contact.job) else @without_lead(contact) else []
-  @replace(contact.job, parts.filter(part => part.is_long_enough(@rake)))
+  @replace(contact.job, parts.filter(part => part.is_long_enough(@work.rake)))
   true
 }
 
 // Unlike `find_contact`, this also stops where several jobs cover a cell.
 fn Planner.nearest_obstacle(self) -> Contact? {
-  steps = try @grid.walk(@here, _ => true, cell => not @cover.is_unraked(cell))
+  steps = try @work.grid.walk(@here, _ => true, cell => not @cover.is_unraked(cell))
   blocked = steps[steps.size - 1]
   job = @cover.sole_job(blocked)
     else @jobs.find_where(job => job.raked.has(blocked))

@@ -6,16 +6,16 @@
 part of schedule
 
 // Makes the cut that seems to lead to the fewest others. Returns false if it can't.
-fn Planner.cut_on_course(edit self, way: Vector) -> Bool {
+fn Planner.cut_on_course(edit self) -> Bool {
   // A forecast covers the whole garden, and its errors add up. So she follows half of each one.
   if @course.is_empty() or @jobs[@course[0]].raked.is_empty() {
-    best = @best_course(way)
+    best = @best_course()
     @course = best.first_items(best.size.ceil_div(2))
   }
 
   if @course.is_empty() { return false }
   job = @course.remove(0)
-  if not @cut_job(job, way) {
+  if not @cut_job(job) {
     @course.clear()
     return false
   }
@@ -25,9 +25,9 @@ fn Planner.cut_on_course(edit self, way: Vector) -> Bool {
   true
 }
 
-fn Planner.cut_job(edit self, job: Size, way: Vector) -> Bool {
+fn Planner.cut_job(edit self, job: Size) -> Bool {
   if not @jobs[job].is_ripple() {
-    return @work_back(@foremost_contacts(way).filter(contact => contact.job == job))
+    return @work_back(@foremost_contacts().filter(contact => contact.job == job))
   }
 
   beside =
@@ -37,17 +37,17 @@ fn Planner.cut_job(edit self, job: Size, way: Vector) -> Bool {
 }
 
 // The job for each cut that she should make, in order. It's empty if none leads to a line's end.
-fn Planner.best_course(self, way: Vector) -> List<Int> {
-  var job_at = List<Size?>.filled(@grid.is_open.size, none)
+fn Planner.best_course(self) -> List<Int> {
+  var job_at = List<Size?>.filled(@work.grid.is_open.size, none)
   for index, job in @jobs {
     for cell in job.raked { job_at[cell] = index }
   }
 
   var forecast = Forecast {
-    planner: self,
-    way,
+    work: @work,
+    jobs: @jobs,
     job_at,
-    is_reached: List.filled(@grid.is_open.size, false),
+    is_reached: List.filled(@work.grid.is_open.size, false),
     openings: List.filled(@jobs.size, Opening { extent: -F64.infinity(), last_cut: none }),
   }
 
@@ -76,8 +76,8 @@ data Foothold { cell: Cell, last_cut: Size? }
 data Opening { extent: F64, last_cut: Size? }
 
 data Forecast {
-  planner: read Planner,
-  way: Vector,
+  work: read Work,
+  jobs: [Job],
   job_at: List<Size?>,  // One of the jobs that cover each cell.
   is_reached: List<Bool>,
   openings: List<Opening>,
@@ -91,8 +91,8 @@ fn Forecast.spread(edit self, take footholds: List<Foothold>) -> List<Foothold> 
   var stopped = List<Foothold>()
   while footholds.pop() is some(from) {
     var is_stopped = false
-    for cell in @planner.grid.neighbors(from.cell) {
-      if @is_reached[cell] or not @planner.grid.is_open[cell] { continue }
+    for cell in @work.grid.neighbors(from.cell) {
+      if @is_reached[cell] or not @work.grid.is_open[cell] { continue }
       if @step(from, cell) is some(next) {
         @is_reached[cell] = true
         footholds.push(next)
@@ -118,27 +118,26 @@ fn Forecast.step(edit self, from: Foothold, cell: Cell) -> Foothold? {
     }
 
     @openings[job] = Opening { extent: F64.infinity(), last_cut: from.last_cut }
-    if not @planner.jobs[job].is_ripple() { @toward_last_end = from.last_cut }
+    if not @jobs[job].is_ripple() { @toward_last_end = from.last_cut }
   }
 
   Foothold { cell, last_cut: @openings[job].last_cut }
 }
 
-fn Forecast.ahead(self, cell: Cell) -> F64 { @planner.grid.center(cell).dot(@way) }
+fn Forecast.ahead(self, cell: Cell) -> F64 { @work.grid.center(cell).dot(@work.way()) }
 
 // Whether she could rake the job whole, and step off to the cell.
 fn Forecast.is_near_end(self, index: Size, cell: Cell) -> Bool {
-  job = @planner.jobs[index]
+  job = @jobs[index]
   job.stroke.is_loop
-    or @planner.grid.steps_apart(job.track[job.track.size - 1], cell) <= reach
-    or (job.is_ripple() and @planner.grid.steps_apart(job.track[0], cell) <= reach)
+    or @work.allowed_ends(job).any(end => @work.grid.steps_apart(job.cell_at(end), cell) <= reach)
 }
 
 // One cut opens all of a ripple, but only as much of a line as she can step back over.
 fn Forecast.cut_all(edit self) {
-  grid = @planner.grid
+  grid = @work.grid
   for index, from in replace(edit @foremost, Map()) {
-    job = @planner.jobs[index]
+    job = @jobs[index]
     extent = if job.is_ripple() {
       F64.infinity()
     } else {

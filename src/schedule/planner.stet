@@ -16,21 +16,17 @@ fn Among.has(self, job: Job) -> Bool {
 }
 
 data Planner {
-  grid: read Grid,
-  rake: Rake,
-  is_one_way: Bool,
-  course: List<Int> = [],  // The jobs to cut next, if she has looked ahead.
+  work: read Work,
   here: Cell,
   jobs: List<Job> = [],  // One that's been un-raked or replaced rakes no cells.
   draft: Draft,
-  cover: Cover,  // Of the jobs that are still raked.
+  cover: Cover,            // Of the jobs that are still raked.
+  course: List<Int> = [],  // The jobs to cut next, if she has looked ahead.
 }
 
 fn Planner.new(work: Work) -> Planner {
   var planner = Planner {
-    grid: work.grid,
-    rake: work.rake,
-    is_one_way: work.is_one_way,
+    work,
     here: work.grid.gate,
     draft: Draft { unraked_after: List.filled(work.grid.is_open.size, 0) },
     cover: Cover(work.grid),
@@ -46,10 +42,10 @@ fn Planner.into_draft(take self) -> Draft { take @draft }
 fn Planner.add(edit self, stroke: Stroke) {
   // The cells come from the exact lines, so that no part of a stroke rakes a cell that the whole
   // didn't. The route may already use such a cell.
-  raked = @grid.cells_raked_by(stroke.lines(), slack: max_stray)
+  raked = @work.grid.cells_raked_by(stroke.lines(), slack: max_stray)
   @cover.add(@jobs.size, raked)
   for cell in raked { @draft.unraked_after[cell] = Int.max_value() }
-  @jobs.push(Job { stroke, raked, track: @grid.steps_along(stroke.walked_line(@rake)) })
+  @jobs.push(Job { stroke, raked, track: @work.grid.steps_along(stroke.walked_line(@work.rake)) })
 }
 
 fn Planner.remove(edit self, job: Size) {
@@ -64,7 +60,7 @@ fn Planner.remove(edit self, job: Size) {
 // A cell of the job's track that she couldn't stand on, even before it's raked.
 fn Planner.obstruction(self, job: Size) -> Cell? {
   @jobs[job].track.first_where(
-    cell => not (@grid.is_open[cell] and @cover.is_unraked_before(job, cell))
+    cell => not (@work.grid.is_open[cell] and @cover.is_unraked_before(job, cell))
   )
 }
 
@@ -76,11 +72,11 @@ fn Planner.find_contact(
   max_steps: Int = Int.max_value(),
 ) -> Contact? {
   var found: Contact? = none
-  _ = @grid.walk(
+  _ = @work.grid.walk(
     @here,
     cell => @cover.is_unraked(cell),
     cell => {
-      for neighbor in @grid.neighbors(cell) {
+      for neighbor in @work.grid.neighbors(cell) {
         job = @cover.sole_job(neighbor) else continue
         if among.has(@jobs[job]) and is_wanted(Contact { cell, job }) {
           found = Contact { cell, job }
@@ -125,14 +121,14 @@ fn Planner.can_start_with(self, contact: Contact) -> Bool {
   @jobs[contact.job].stroke.is_loop or @ending(contact) is not none
 }
 
+// How she could finish the job and step off by the contact, if she could.
 fn Planner.ending(self, contact: Contact) -> Ending? {
-  track = @jobs[contact.job].track
-  for (is_reversed, end) in [(false, track[track.size - 1]), (true, track[0])] {
-    if is_reversed and @is_one_way and not @jobs[contact.job].is_ripple() { continue }
-    if @grid.steps_apart(end, contact.cell) > reach { continue }
+  job = @jobs[contact.job]
+  for end in @work.allowed_ends(job) {
+    if @work.grid.steps_apart(job.cell_at(end), contact.cell) > reach { continue }
     if @obstruction(contact.job) is not none { return none }
-    step_off = @step_off(end, contact) else continue
-    return Ending { is_reversed, step_off }
+    step_off = @step_off(job.cell_at(end), contact) else continue
+    return Ending { end, step_off }
   }
 
   none
@@ -141,7 +137,7 @@ fn Planner.ending(self, contact: Contact) -> Ending? {
 // She steps off by the shortest way, which may come out a little way from the contact. `shut` has
 // any of the job's own cells that she can't use.
 fn Planner.step_off(self, end: Cell, contact: Contact, shut: [Cell] = []) -> List<Cell>? {
-  @grid.walk(
+  @work.grid.walk(
     end,
     cell => @cover.is_unraked_before(contact.job, cell) and not shut.has(cell),
     cell => @cover.is_unraked(cell) and @unraked_walk(cell, contact.cell, 2 * reach) is not none,
@@ -150,7 +146,7 @@ fn Planner.step_off(self, end: Cell, contact: Contact, shut: [Cell] = []) -> Lis
 }
 
 fn Planner.unraked_walk(self, from: Cell, to: Cell, max_steps: Int) -> List<Cell>? {
-  @grid.walk(from, cell => @cover.is_unraked(cell), cell => cell == to, max_steps)
+  @work.grid.walk(from, cell => @cover.is_unraked(cell), cell => cell == to, max_steps)
 }
 
 fn Planner.undo(edit self, contact: Contact) {
@@ -163,19 +159,20 @@ fn Planner.undo(edit self, contact: Contact) {
 
 // The pose of a stroke's body that's nearest to the cell.
 fn Planner.nearest_pose(self, cell: Cell, spine: [Vector]) -> Size {
-  spine.find_min_by(point => (point - @grid.center(cell)).length()) else panic("a body has poses")
+  spine.find_min_by(point => (point - @work.grid.center(cell)).length())
+    else panic("a body has poses")
 }
 
 // A cut has to be beside the contact, and leave each part at least as long as the rake is wide.
 fn Planner.can_cut(self, contact: Contact) -> Bool {
-  width = F64(@rake.width)
+  width = F64(@work.rake.width)
   stroke = @jobs[contact.job].stroke
   spine = stroke.spine()
   at = @nearest_pose(contact.cell, spine)
-  (spine[at] - @grid.center(contact.cell)).length() <= width
+  (spine[at] - @work.grid.center(contact.cell)).length() <= width
     and plane.line_length(spine[..at + 1]) >= width
     and plane.line_length(spine[at..]) >= width
-    and stroke.cut(at).all(part => part.is_long_enough(@rake))
+    and stroke.cut(at).all(part => part.is_long_enough(@work.rake))
 }
 
 fn Planner.cut(edit self, contact: Contact) {

@@ -7,7 +7,7 @@ part of schedule
 
 fn Work.with_ripples_first(self, take draft: Draft) -> Draft {
   if draft.waiting_ripples() == 0 { return draft }
-  var trial = Trial(@grid, draft, @is_one_way)
+  var trial = Trial(self, draft)
   trial.hold_ripples_back()
   if trial.order().is_sorted() { return draft }
   trial.shorten_walks()
@@ -28,19 +28,13 @@ fn Draft.waiting_ripples(self) -> Size {
   @moves[..first_raked].count(move => move.job.is_ripple())
 }
 
-// Where she stops raking.
-fn Job.end(self, is_reversed: Bool) -> Cell {
-  @track[if is_reversed { 0 } else { @track.size - 1 }]
-}
-
 // One of the draft's moves as it's made again, and how many cells she could reach before it.
 data Replay { index: Size, ending: Ending, reached_before: Size }
 
 // Moves that can be taken back.
 data Trial {
-  grid: read Grid,
+  work: read Work,
   draft: read Draft,
-  is_one_way: Bool,
   near_ends: List<List<Cell>>,  // For each move, the cells that she might step off to.
   cover: Cover,
   lines_left: Int,
@@ -50,16 +44,12 @@ data Trial {
   is_reached: List<Bool>,
 }
 
-fn Trial.new(grid: Grid, draft: Draft, is_one_way: Bool) -> Trial {
+fn Trial.new(work: Work, draft: Draft) -> Trial {
+  grid = work.grid
   var trial = Trial {
-    grid,
+    work,
     draft,
-    is_one_way,
-    near_ends: draft.moves.map(move => {
-      [move.job.end(false), move.job.end(true)].flat_map(
-        end => grid.steps_from(end, _ => true, reach).keys()
-      )
-    }),
+    near_ends: draft.moves.map(move => work.cells_near_ends(move.job)),
     cover: Cover(grid),
     lines_left: draft.moves.count(move => not move.job.is_ripple()),
     is_made: List.filled(draft.moves.size, false),
@@ -69,6 +59,10 @@ fn Trial.new(grid: Grid, draft: Draft, is_one_way: Bool) -> Trial {
   for index, move in draft.moves { trial.cover.add(index, move.job.raked) }
   trial.reach_from(grid.gate)
   trial
+}
+
+fn Work.cells_near_ends(self, job: Job) -> List<Cell> {
+  @allowed_ends(job).flat_map(end => @grid.steps_from(job.cell_at(end), _ => true, reach).keys())
 }
 
 fn Trial.job(self, index: Size) -> read Job { @draft.moves[index].job }
@@ -121,9 +115,9 @@ fn Trial.make_moves(edit self, allowed: [Int]) {
   loop {
     before = @made.size
     for index in @unmade(allowed).sorted() {
-      if (@ending(index, is_reversed: false) else @ending(index, is_reversed: true))
-          is some(ending) {
-        @make_move(index, ending)
+      for end in @work.allowed_ends(@job(index)) {
+        @make_move(index, @ending(index, end) else continue)
+        break
       }
     }
 
@@ -138,43 +132,42 @@ fn Trial.shorten_walks(edit self) {
   runs = order.chunks_by(index => @job(index).is_ripple()).map(run => copy run)
   @take_back_to(0)
   for run in runs {
-    var here = @job(run[0]).end(is_reversed: false)
+    var here = @job(run[0]).cell_at(:last)
     for _ in run { here = @make_nearest_move(here, run) }
   }
 }
 
 // Returns where the move leaves her.
 fn Trial.make_nearest_move(edit self, here: Cell, allowed: [Int]) -> Cell {
-  var choices = List<(Int, Int, Bool)>()
+  var choices = List<(Int, Int, End)>()
   for index in @unmade(allowed) {
-    for is_reversed in [false, true] {
-      choices.push((@grid.steps_apart(here, @job(index).end(is_reversed)), index, is_reversed))
+    for end in @work.allowed_ends(@job(index)) {
+      choices.push((@work.grid.steps_apart(here, @job(index).cell_at(end)), index, end))
     }
   }
 
   choices.sort_by_int(choice => choice.0)
-  for (_, index, is_reversed) in choices {
-    @make_move(index, @ending(index, is_reversed) else continue)
-    return @job(index).end(not is_reversed)
+  for (_, index, end) in choices {
+    @make_move(index, @ending(index, end) else continue)
+    return @job(index).cell_at(end.other())
   }
 
   panic("these moves have been made before, and none can spoil another")
 }
 
-// It's none if the move can't be made that way round, or not yet.
-fn Trial.ending(self, index: Size, is_reversed: Bool) -> Ending? {
+// It's none if she can't yet finish the move's job at this end.
+fn Trial.ending(self, index: Size, end: End) -> Ending? {
   job = @job(index)
-  if is_reversed and @is_one_way and not job.is_ripple() { return none }
   if not @near_ends[index].any(cell => @is_reached[cell]) { return none }
   if not job.track.all(cell => @cover.is_unraked_before(index, cell)) { return none }
-  step_off = try @grid.walk(
-    job.end(is_reversed),
+  step_off = try @work.grid.walk(
+    job.cell_at(end),
     cell => @cover.is_unraked_before(index, cell),
     cell => @is_reached[cell],
     max_steps: reach,
   )
 
-  Ending { is_reversed, step_off }
+  Ending { end, step_off }
 }
 
 fn Trial.make_move(edit self, index: Size, take ending: Ending) {
@@ -183,7 +176,7 @@ fn Trial.make_move(edit self, index: Size, take ending: Ending) {
   if not @job(index).is_ripple() { @lines_left -= 1 }
   @cover.remove(index, @job(index).raked)
   for cell in @draft.moves[index].job.raked {
-    if @is_unexplored(cell) and @grid.neighbors(cell).any(next => @is_reached[next]) {
+    if @is_unexplored(cell) and @work.grid.neighbors(cell).any(next => @is_reached[next]) {
       @reach_from(cell)
     }
   }
@@ -199,7 +192,7 @@ fn Trial.take_back_to(edit self, count: Size) {
 }
 
 fn Trial.is_unexplored(self, cell: Cell) -> Bool {
-  not @is_reached[cell] and @grid.is_open[cell] and @cover.is_unraked(cell)
+  not @is_reached[cell] and @work.grid.is_open[cell] and @cover.is_unraked(cell)
 }
 
 fn Trial.reach_from(edit self, start: Cell) {
@@ -208,6 +201,6 @@ fn Trial.reach_from(edit self, start: Cell) {
     if not @is_unexplored(cell) { continue }
     @is_reached[cell] = true
     @reached.push(cell)
-    pending.extend(@grid.neighbors(cell))
+    pending.extend(@work.grid.neighbors(cell))
   }
 }
