@@ -172,7 +172,7 @@ fn inside(all: [Element], id: Str) -> List<Element> {
   all.filter(element => element.ids.has(id) and element.name != "g")
 }
 
-fn to_number(text: Str) -> F64 { text.to_float() else panic("it's a number") }
+pub fn to_number(text: Str) -> F64 { text.to_float() else panic("it's a number") }
 
 fn Element.get(self, name: Str) -> Text { @attributes.get(name) else panic("it has the attribute") }
 

@@ -347,7 +347,7 @@ fn beyond(line: Line, length: F64) -> Line {
 
 fn closed(outline: Line) -> Line { outline + [outline[0]] }
 
-fn distance(point: Vector, line: Line) -> F64 {
+pub fn distance(point: Vector, line: [Vector]) -> F64 {
   var nearest = (point - line[0]).length()
   for at in 1..line.size {
     nearest = min(nearest, plane.distance_to_segment(point, line[at - 1], line[at]))

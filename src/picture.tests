@@ -2,7 +2,10 @@ import ./drawing { Drawing, read_drawing }
 import ./grid { Grid }
 import ./keeper
 import ./pattern { Angle, Wishes }
-import ./samples { outline, random_garden, rectangle, splintered_garden, walled_garden, yard }
+import ./samples {
+  extreme_rakes, outline, plan_for, random_garden, rectangle, splintered_garden, straight_lines,
+  tiny_garden, walled_garden, yard,
+}
 import ./stage { Range }
 
 test "a rock that sticks out of the garden is shown whole, above the key" {
@@ -17,7 +20,7 @@ test "the picture shows the garden as it was given, and the very grooves that we
 ) {
   set_time_limit(120s)
   site = random_garden(shape)
-  work = plan.make(site, pattern.choose(site, wishes)) catch _ { return }
+  work = plan_for(site, wishes) catch _ { return }
   seen = read_drawing(draw(site, work, "", is_bare))
   expect seen.wall == site.boundary.corners.map(vector)
   expect seen.rocks == site.rocks.map(rock => rock.corners.map(vector))
@@ -31,7 +34,7 @@ test "the picture shows the garden as it was given, and the very grooves that we
 
 fn expect_workable_picture(site: Garden, wishes: Wishes) {
   // plan.tests says when a garden may be refused.
-  work = plan.make(site, pattern.choose(site, wishes)) catch _ { return }
+  work = plan_for(site, wishes) catch _ { return }
   var seen = read_drawing(draw(site, work, "", is_bare: false))
 
   // The picture rounds the gate's place, which could move it to the other side of a hairline wall.
@@ -111,8 +114,7 @@ test "both numbers show if two passes start side by side" {
 // The strip above the first rock is too narrow to rake, and the second rock cuts off the next one.
 fn divided_yard() -> Drawing {
   site = yard([rectangle(-100, 300, 6100, 400), rectangle(-100, 1600, 6100, 2000)])
-  wishes = Wishes { seed: 1, rings: 0, lines: :straight, angle: 0 }
-  work = plan.make(site, pattern.choose(site, wishes)) catch _ { panic("the gate has room") }
+  work = plan_for(site, straight_lines()) catch _ { panic("the gate has room") }
   read_drawing(draw(site, work, "", is_bare: false))
 }
 
@@ -133,8 +135,7 @@ test "all of an unfinished area has the color that says why" {
 
 test "a crevice between a rock and the wall is marked" {
   site = yard([rectangle(-100, 45, 6100, 400)])
-  wishes = Wishes { seed: 1, rings: 0, lines: :straight, angle: 0 }
-  seen = read_drawing(draw(site, plan.make(site, pattern.choose(site, wishes)), "", is_bare: false))
+  seen = read_drawing(draw(site, plan_for(site, straight_lines()), "", is_bare: false))
   for x in 1..6000 by 37 {
     expect seen.meanings_at(vec2(F64(x), 20.0)) == ["unfinished: too tight for the rake"]
   }
@@ -149,7 +150,7 @@ test "so is one of any width, place and slant" (gap: Gap, left: Depth, right: De
     outline([(-100, -100), (6100, -100), (6100, right), (-100, left)]),
     outline([(-100, left + gap), (6100, right + gap), (6100, 1700), (-100, 1700)]),
   ])
-  work = plan.make(site, pattern.choose(site, Wishes { seed }))
+  work = plan_for(site, Wishes { seed })
   marks = read_drawing(draw(site, work, "", is_bare: false)).marks
   middle =
     [vec2(-100.0, F64(left)), vec2(6100.0, F64(right))].map(end => end + vec2(0.0, F64(gap) / 2.0))
@@ -169,18 +170,7 @@ test "the marks lie over the gravel, and the directions lie over everything" {
 }
 
 test "she can work from it with the smallest rakes, or one that's wider than the garden" {
-  site = Garden {
-    boundary: rectangle(0, 0, 300, 200),
-    rocks: [rectangle(100, 80, 130, 81)],
-    gate: vec2(0.0, 100.0),
-    rake: each(
-      Rake { width: 10, tines: 1 },
-      Rake { width: 70, tines: 7 },
-      Rake { width: 1000, tines: 2 },
-    ),
-  }
-
-  expect_workable_picture(site, Wishes { seed: u32(each(0..4)) })
+  expect_workable_picture(tiny_garden(each(extreme_rakes)), Wishes { seed: u32(each(0..4)) })
 }
 
 // She can work from the stage's picture, and it's the whole plan's picture as far as that goes.
@@ -222,7 +212,7 @@ test "she can work from the picture of any stage" (
 ) {
   set_time_limit(120s)
   site = if is_walled { walled_garden(shape) } else { random_garden(shape) }
-  work = plan.make(site, pattern.choose(site, Wishes { seed, is_one_way })) catch _ { return }
+  work = plan_for(site, Wishes { seed, is_one_way }) catch _ { return }
   if work.passes.is_empty() { return }
   ends = [a, b].map(end => Int(end) % work.passes.size + 1).sorted()
   expect_stage_picture(site, work, Range { first: ends[0], last: ends[1] })
@@ -230,13 +220,13 @@ test "she can work from the picture of any stage" (
 
 test "a number doesn't shrink for a neighbor that the stage leaves out" {
   site = random_garden(265)
-  work = plan.make(site, pattern.choose(site, Wishes { seed: 265 }))
+  work = plan_for(site, Wishes { seed: 265 })
   expect_stage_picture(site, work, Range { first: 13, last: 13 })
 }
 
 test "a bare picture of a stage is the garden as that stage leaves it" {
   site = yard([rectangle(-100, 300, 6100, 400), rectangle(2700, 1600, 3400, 2300)])
-  work = plan.make(site, pattern.choose(site, Wishes { seed: 1 }))
+  work = plan_for(site, Wishes { seed: 1 })
   part = stage.make(site, work, Range { first: each(1, 3, 5), last: 5 })
   expect draw(site, work, "", is_bare: true, stage: part)
     == draw(site, Plan { ..work, passes: work.passes[..5] }, "", is_bare: true)
@@ -284,7 +274,7 @@ test "the widest label fits, at either end of a tiny garden's ruler" {
 
 fn numbered_yard(rocks: List<Outline>) -> Drawing {
   site = yard(rocks)
-  work = plan.make(site, pattern.choose(site, Wishes { seed: 1 })) catch _ { panic("there's room") }
+  work = plan_for(site, Wishes { seed: 1 }) catch _ { panic("there's room") }
   seen = read_drawing(draw(site, work, "", is_bare: false))
   keeper.expect_workable(seen, site.rake)
   seen
@@ -321,8 +311,7 @@ test "every rock of a heap gets its number, even outside the wall" {
 
 // Returns the picture, once it has followed each of its ground lines.
 fn expect_one_way(site: Garden, seed: u32, angle: Angle) -> Drawing? {
-  design = pattern.choose(site, Wishes { seed, angle, is_one_way: true })
-  work = plan.make(site, design) catch _ { return none }
+  work = plan_for(site, Wishes { seed, angle, is_one_way: true }) catch _ { return none }
   seen = read_drawing(draw(site, work, "", is_bare: false))
   turn = F64(angle).to_radians()
   for index, pass in work.passes {

@@ -5,7 +5,8 @@ import ./geometry { Bounds, Outline, Segment }
 import ./keeper
 import ./pattern { Wishes }
 import ./samples {
-  outline, pinched_garden, random_garden, rectangle, splintered_garden, traced_rock, yard,
+  extreme_rakes, outline, pinched_garden, plan_for, random_garden, rectangle, splintered_garden,
+  straight_lines, tiny_garden, traced_rock, yard,
 }
 import ./stroke
 
@@ -291,18 +292,7 @@ test "a way in is called too narrow just if the walls are to blame" (shape: u32,
 }
 
 test "the rules hold for the smallest rakes, and for one that's wider than the garden" {
-  garden = Garden {
-    boundary: rectangle(0, 0, 300, 200),
-    rocks: [rectangle(100, 80, 130, 81)],
-    gate: vector(Point { x: 0, y: 100 }),
-    rake: each(
-      Rake { width: 10, tines: 1 },
-      Rake { width: 70, tines: 7 },
-      Rake { width: 1000, tines: 2 },
-    ),
-  }
-
-  expect_rules(garden, Wishes { seed: u32(each(0..4)) })
+  expect_rules(tiny_garden(each(extreme_rakes)), Wishes { seed: u32(each(0..4)) })
 }
 
 test "a groove that touches a rock or a wall fails the check" {
@@ -342,7 +332,7 @@ test "a step onto any wall but the gateway fails the check" {
 
 fn plain_plan(tines: Int) -> Plan {
   garden = Garden { ..yard([]), rake: Rake { width: 400, tines } }
-  make(garden, pattern.choose(garden, Wishes { seed: 1, lines: :straight, angle: 0 }))
+  plan_for(garden, straight_lines())
 }
 
 test "a pass rakes its whole strip, with the ridges between its grooves, and little more" {
@@ -370,7 +360,7 @@ test "one awkward spot doesn't cost her the ground beyond it" {
   (seed, most_unfinished) = each((2418, 1.8), (2307, 1.1), (799, 1.3))
   garden = random_garden(u32(seed))
   wishes = Wishes { seed: u32(seed) }
-  plan = make(garden, pattern.choose(garden, wishes))
+  plan = plan_for(garden, wishes)
   expect unfinished.square_meters(plan.grid, plan.unfinished) <= most_unfinished
   expect_rules(garden, wishes)
 }
@@ -400,7 +390,7 @@ test "a plan with no passes isn't called finished, even if nothing is marked" {
     gate: vector(Point { x: 1, y: 0 }),
   }
 
-  summary = make(garden, pattern.choose(garden, Wishes { seed: 1 })).summary()
+  summary = plan_for(garden, Wishes { seed: 1 }).summary()
   expect summary.starts_with("0 passes, ") and summary.ends_with(" unfinished")
 }
 
@@ -413,7 +403,7 @@ test "the rules hold in a garden that's as long as the limits allow" {
     rake: Rake { width: 400 },
   }
 
-  expect_rules(garden, Wishes { seed: 1, lines: :straight, angle: 0 })
+  expect_rules(garden, straight_lines())
 }
 
 // With this rake, each square is a ten-thousandth of a square meter.
@@ -425,7 +415,7 @@ test "the summary gives any unfinished area to the nearest hundredth, but never 
     rake: Rake { width: 40, tines: 4 },
   }
 
-  var plan = make(garden, pattern.choose(garden, Wishes { seed: 1 }))
+  var plan = plan_for(garden, Wishes { seed: 1 })
   if each(false, true) { plan.passes = [] }
   for squares in 1..400 {
     plan.unfinished = [Patch { first: 1, last: squares, reason: :too_tight }]
@@ -446,7 +436,7 @@ test "she can work back along a line with a rake that has one tine" {
   }
 
   wishes = Wishes { seed: 1228, angle: 0, is_one_way: true }
-  expect make(garden, pattern.choose(garden, wishes)).unfinished.is_empty()
+  expect plan_for(garden, wishes).unfinished.is_empty()
   expect_rules(garden, wishes)
 }
 
@@ -470,21 +460,21 @@ fn necked_yard(depth: Int, rocks: List<Outline>) -> Garden {
 }
 
 test "a narrow neck is refused too, with rocks or without, unless she can rake before it" {
-  wishes = Wishes { seed: 1, rings: 0, lines: :straight, angle: 0 }
+  wishes = straight_lines()
   shut = necked_yard(
     300,
     each([], [rectangle(900, 900, 1200, 1200)], [rectangle(2400, 4600, 3600, 4710)]),
   )
-  expect make(shut, pattern.choose(shut, wishes)) fails InvalidGarden { .. }
+  expect plan_for(shut, wishes) fails InvalidGarden { .. }
   expect_rules(shut, wishes)
 
   roomy = necked_yard(800, [])
-  expect make(roomy, pattern.choose(roomy, wishes)).passes.size == 2
+  expect plan_for(roomy, wishes).passes.size == 2
 }
 
 test "a rock that fills a roomy porch is to blame, whatever lies beyond" {
   garden = necked_yard(800, [rectangle(2400, 4400, 3600, 5210)])
-  wishes = Wishes { seed: 1, rings: 0, lines: :straight, angle: 0 }
-  expect make(garden, pattern.choose(garden, wishes)).passes.is_empty()
+  wishes = straight_lines()
+  expect plan_for(garden, wishes).passes.is_empty()
   expect_rules(garden, wishes)
 }

@@ -1,10 +1,22 @@
-// Gardens for the tests to share.
+// Gardens and plans for the tests to share.
 import math { tau }
 import random
 import vectors { vec2 }
 import ./garden { Garden, Rake }
 import ./geometry { Outline, Point }
+import ./pattern { Angle, Wishes }
+import ./plan { Plan }
 import ./plane { Vector }
+
+// It fails if the garden is refused, and plan.tests says when that may be.
+pub fn plan_for(garden: Garden, wishes: Wishes) -> Plan {
+  plan.make(garden, pattern.choose(garden, wishes))
+}
+
+// Wishes that leave nothing to the seed.
+pub fn straight_lines(rings: u8 = 0, angle: Angle = 0) -> Wishes {
+  Wishes { seed: 1, rings, lines: :straight, angle }
+}
 
 pub fn outline(pairs: [(Int, Int)]) -> Outline {
   Outline(pairs.map(((x, y)) => Point { x, y })) catch _ { panic("a sample's outline is simple") }
@@ -56,6 +68,26 @@ pub fn yard(rocks: List<Outline>) -> Garden {
     rake: Rake { width: 400, tines: 4 },
   }
 }
+
+// The yard, with one rock in the open.
+pub fn rocky_yard() -> Garden { yard([rectangle(2700, 1600, 3400, 2300)]) }
+
+// A garden of 300 by 200 mm, with a sliver of rock.
+pub fn tiny_garden(rake: Rake) -> Garden {
+  Garden {
+    boundary: rectangle(0, 0, 300, 200),
+    rocks: [rectangle(100, 80, 130, 81)],
+    gate: vec2(0.0, 100.0),
+    rake,
+  }
+}
+
+// The smallest rakes, and one that's wider than the tiny garden.
+pub const extreme_rakes = [
+  Rake { width: 10, tines: 1 },
+  Rake { width: 70, tines: 7 },
+  Rake { width: 1000, tines: 2 },
+]
 
 // A small garden with an uneven wall, and jagged rocks that may overlap it or each other.
 pub fn random_garden(seed: u32) -> Garden {

@@ -3,12 +3,12 @@ import vectors { vec2 }
 import ./garden { Garden }
 import ./geometry { Point }
 import ./ground_lines
-import ./pattern { Wishes }
+import ./pattern
 import ./ripples
-import ./samples { outline, rectangle, yard }
+import ./samples { outline, rectangle, straight_lines, yard }
 
 fn schedule_for(garden: Garden, rings: u8, angle: Int, is_one_way: Bool = false) -> Schedule {
-  chosen = pattern.choose(garden, Wishes { seed: 1, rings, lines: :straight, angle })
+  chosen = pattern.choose(garden, straight_lines(rings, angle))
   make(
     Grid(garden),
     garden.rake,
@@ -115,7 +115,7 @@ test "pulled one way, rings still come first if no line needs them" {
 
 test "she comes back round a ring, rather than cut a line" {
   garden = yard([rectangle(2700, 900, 3300, 3100)])
-  chosen = pattern.choose(garden, Wishes { seed: 1, rings: 1, lines: :straight, angle: 270 })
+  chosen = pattern.choose(garden, straight_lines(rings: 1, angle: 270))
   tasks = schedule_for(garden, 1, 270, is_one_way: true).tasks
   expect tasks.size == ground_lines.strokes(garden, chosen).size + 1
   for line in ground_lines.strokes(garden, chosen) { expect tasks.any(task => task.stroke == line) }
@@ -139,7 +139,7 @@ test "however long the yard, she has no more joins than it takes to come back by
     rake: Rake { width: 400, tines: rng.between(2, 6) },
   }
 
-  chosen = pattern.choose(garden, Wishes { seed: 1, rings: 1, lines: :straight, angle })
+  chosen = pattern.choose(garden, straight_lines(rings: 1, angle))
   whole = ripples.strokes(garden, chosen).size + ground_lines.strokes(garden, chosen).size
   lanes_between = max((gate_y - (rock_y + 100)).abs() - 500, 0).ceil_div(400)
   expect schedule_for(garden, 1, angle, is_one_way: true).tasks.size <= whole + lanes_between + 2

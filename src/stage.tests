@@ -1,5 +1,5 @@
 import ./pattern { Wishes }
-import ./samples { random_garden, rectangle, walled_garden, yard }
+import ./samples { plan_for, random_garden, rocky_yard, straight_lines, walled_garden, yard }
 
 // A slow model of the shortest walk, which spreads out a step at a time. After a step, she may
 // stand on any open cell that isn't `shut`, unless it's `fresh` and that's her eighth step or
@@ -53,18 +53,13 @@ test "the walks in and out are the shortest that the squares allow" (
 ) {
   set_time_limit(120s)
   site = if is_walled { walled_garden(shape) } else { random_garden(shape) }
-  whole = plan.make(site, pattern.choose(site, Wishes { seed, is_one_way })) catch _ { return }
+  whole = plan_for(site, Wishes { seed, is_one_way }) catch _ { return }
   if whole.passes.is_empty() { return }
   ends = [a, b].map(end => Int(end) % whole.passes.size + 1).sorted()
   expect_shortest_walks(site, whole, Range { first: ends[0], last: ends[1] })
 }
 
-fn rocky_yard() -> Garden { yard([rectangle(2700, 1600, 3400, 2300)]) }
-
-fn rocky_plan() -> Plan {
-  site = rocky_yard()
-  plan.make(site, pattern.choose(site, Wishes { seed: 1, rings: 2, lines: :straight, angle: 0 }))
-}
+fn rocky_plan() -> Plan { plan_for(rocky_yard(), straight_lines(rings: 2)) }
 
 test "she can stop after any pass, and come back for the next" {
   whole = rocky_plan()
@@ -75,7 +70,7 @@ test "she can stop after any pass, and come back for the next" {
 
 test "she steps off her last pass at once, where staying on it would save nothing" {
   site = yard([])
-  whole = plan.make(site, pattern.choose(site, Wishes { seed: 1, lines: :straight, angle: 0 }))
+  whole = plan_for(site, straight_lines())
   pass = make(site, whole, Range { first: 1, last: 1 }).passes[0]
   expect pass.track.size == whole.passes[0].track.size
 }

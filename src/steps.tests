@@ -1,16 +1,14 @@
 import math { tau }
 import vectors { vec2 }
-import ./drawing { Drawing, Line, read_drawing }
+import ./drawing { Drawing, Line, read_drawing, to_number }
+import ./keeper { distance }
 import ./pattern { Wishes }
 import ./picture
-import ./plan
-import ./samples { outline, random_garden, rectangle, yard }
+import ./samples { outline, plan_for, random_garden, rocky_yard, yard }
 import ./stage { Range }
 
 // A line of the list, as she reads it. `string` runs from the start through the pegs to the end.
 data Step { number: Int, name: Text, string: Line, heading: Int, meters: F64 }
-
-fn to_number(text: Str) -> F64 { text.to_float() else panic("it's a number") }
 
 fn read_step(line: Str) -> Step? {
   (number, rest) = line.cut_text(". ")
@@ -22,15 +20,6 @@ fn read_step(line: Str) -> Step? {
     heading: try (try line.cut_text(" heading ").1).cut_text("°").0.to_int(),
     meters: to_number((try line.cut_text("), ").1).trim_suffix(" m")),
   }
-}
-
-fn distance(point: Vector, line: [Vector]) -> F64 {
-  var nearest = (point - line[0]).length()
-  for at in 1..line.size {
-    nearest = min(nearest, plane.distance_to_segment(point, line[at - 1], line[at]))
-  }
-
-  nearest
 }
 
 // No part of either line is farther than this from the other.
@@ -89,7 +78,7 @@ test "the list of any stage agrees with its picture" (
   set_time_limit(120s)
   site = random_garden(shape)
   width = F64(site.rake.width)
-  work = plan.make(site, pattern.choose(site, Wishes { seed, is_one_way })) catch _ { return }
+  work = plan_for(site, Wishes { seed, is_one_way }) catch _ { return }
   if work.passes.is_empty() { return }
   first = Int(a) % work.passes.size + 1
   part = stage.make(site, work, Range { first, last: first + Int(b) })
@@ -116,8 +105,8 @@ test "the list of any stage agrees with its picture" (
 
 test "stages that follow one another list the whole plan's passes, each once" (seed: u32, cut: u8) {
   set_time_limit(120s)
-  site = yard([rectangle(2700, 1600, 3400, 2300)])
-  work = plan.make(site, pattern.choose(site, Wishes { seed }))
+  site = rocky_yard()
+  work = plan_for(site, Wishes { seed })
   last = Int(cut) % (work.passes.size - 1) + 1
   stages = [Range { first: 1, last }, Range { first: last + 1, last: 999 }].map(
     range => stage.make(site, work, range)

@@ -4,18 +4,12 @@ import ./garden { Rake }
 import ./geometry { Outline }
 import ./ground_lines
 import ./pattern { Lines, Wishes }
-import ./plan
-import ./samples { outline, rectangle, yard }
+import ./samples { outline, plan_for, rectangle, straight_lines, yard }
 
 // The square meters that are too tight to rake, and those that she couldn't walk out from.
 fn areas(rocks: List<Outline>, tines: Int = 4) -> List<Text> {
   garden = Garden { ..yard(rocks), rake: Rake { width: 400, tines } }
-  work = plan.make(garden, pattern.choose(garden, Wishes {
-    seed: 1,
-    rings: 0,
-    lines: :straight,
-    angle: 0,
-  }))
+  work = plan_for(garden, straight_lines())
 
   Reason.all.map(reason => {
     square_meters(work.grid, work.unfinished.filter(patch => patch.reason == reason)).to_fixed(2)
@@ -88,5 +82,5 @@ test "an empty yard is finished, even if its walls are a little out of true" (
 ) {
   set_time_limit(120s)
   garden = measured_yard(shape, angle)
-  expect plan.make(garden, pattern.choose(garden, Wishes { seed, lines, angle })).unfinished == []
+  expect plan_for(garden, Wishes { seed, lines, angle }).unfinished == []
 }
