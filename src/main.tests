@@ -1,29 +1,27 @@
 // These tests run the real main on a simulated machine.
 import vectors { vec2 }
 import server/scenarios { CommandResult, read_file, run_command, write_file }
+import ./command/gardens {
+  divided_yard, garden_file, middle_rock, notched_boundary, rectangular, row_of_rocks, shut_yard,
+  small_yard, strip, tall_garden, yard, yard_with_thin_rock, yard_with_thin_wall,
+}
 import ./drawing { Drawing, Line, read_drawing }
 import ./garden { Rake }
 import ./geometry { Point }
 import ./keeper
 import ./samples
 
-const yard = """
-  \{"boundary": [[0, 0], [4000, 0], [4000, 3000], [0, 3000]],
-   "rocks": [[[1700, 1200], [2300, 1200], [2000, 1700]]],
-   "gate": [2000, 3000], "rake": \{"width": 400, "tines": 4}}
-  """
-
 const courtyard: Str = embed "../gardens/courtyard.json"
 
 fn with_tool(scene: fn()) {
-  scenarios.run(main, autostart: false, files: [("yard", yard)], scene)
+  scenarios.run(main, autostart: false, files: [("yard", small_yard())], scene)
 }
 
 test "the picture is printed or saved, from a file or standard input" with scenarios {
   with_tool(() => {
     printed = run_command("yard --seed 1")
     expect printed.exit_code == 0 and printed.stdout.starts_with("<svg ")
-    expect run_command("- --seed 1", input: yard) == printed
+    expect run_command("- --seed 1", input: small_yard()) == printed
     expect run_command("yard --seed 1 -o yard.svg") == CommandResult { stderr: printed.stderr }
     expect read_file("yard.svg") == printed.stdout
   })
@@ -31,7 +29,7 @@ test "the picture is printed or saved, from a file or standard input" with scena
 
 test "each kind of failure has its exit code" with scenarios {
   with_tool(() => {
-    expect run_command("-", input: yard.replace(", [2000, 1700]", "")) == CommandResult {
+    expect run_command("-", input: small_yard("[[1700, 1200], [2300, 1200]]")) == CommandResult {
       exit_code: 1,
       stderr: "rake: rock 1 needs at least three different corners\n",
     }
@@ -45,7 +43,7 @@ test "each kind of failure has its exit code" with scenarios {
 test "the picture never replaces the garden's file" with scenarios {
   with_tool(() => {
     expect run_command("yard -o ./yard").exit_code == 2
-    expect read_file("yard") == yard
+    expect read_file("yard") == small_yard()
   })
 }
 
@@ -68,7 +66,7 @@ test "the picture has a number, and a groove for each tine, for every pass" with
 }
 
 test "unfinished ground is marked, unless the picture is bare" with scenarios {
-  divided = yard.replace("[1700, 1200], [2300, 1200]", "[-500, 1200], [4500, 1200]")
+  divided = small_yard("[[-500, 1200], [4500, 1200], [2000, 1700]]")
   with_tool(() => {
     full = run_command("- --seed 1", input: divided)
     expect full.stdout.contains("no_way_out") and full.stderr.ends_with(" m² unfinished\n")
@@ -124,10 +122,7 @@ test "each run without a seed gets a fresh one" with scenarios {
 
 test "the summary gives all of the unfinished area" with scenarios {
   // The rock cuts off 4 by 1.2 meters.
-  divided = yard.replace(
-    "[1700, 1200], [2300, 1200], [2000, 1700]",
-    "[-9, 1200], [4009, 1200], [4009, 1400], [-9, 1400]",
-  )
+  divided = small_yard("[[-9, 1200], [4009, 1200], [4009, 1400], [-9, 1400]]")
   with_tool(() => {
     run = run_command("- --seed 1 --rings 0 --lines straight --angle 90", input: divided)
     expect run.stderr == "seed 1: 10 passes, about 4.80 m² unfinished\n"
@@ -144,18 +139,9 @@ fn saved_plan(source: Str, options: Str) -> (Text, Drawing) {
   (run.stderr, seen)
 }
 
-// A dividing wall runs up from the bottom wall, just to the right of the gate.
-fn divided_garden(gate_x: Int, rocks: Str) -> Text {
-  """
-    \{"boundary": [[0, 0], [6000, 0], [6000, 4000], [3050, 4000], [3050, 1200], [2950, 1200],
-                  [2950, 4000], [0, 4000]],
-     "gate": [{gate_x}, 4000], "rake": \{"width": 750}, "rocks": [{rocks}]}
-    """
-}
-
 test "the route keeps out of a dividing wall that ends beside the gate" with scenarios {
   with_tool(() => {
-    (summary, seen) = saved_plan(divided_garden(2600, ""), "--seed 4")
+    (summary, seen) = saved_plan(divided_yard(gate_x: 2600), "--seed 4")
     expect summary.starts_with("seed 4: ")
     expect seen.tracks.any(track => track[0].x > 3050.0)
     for spot in keeper.wall_crossings(seen) {
@@ -165,45 +151,54 @@ test "the route keeps out of a dividing wall that ends beside the gate" with sce
 }
 
 test "if a rock shuts the whole gateway, she doesn't go in by the next wall" with scenarios {
-  shut = divided_garden(2800, "[[1500, 3400], [3000, 3400], [3000, 4020], [1500, 4020]]")
   with_tool(() => {
-    (summary, seen) = saved_plan(shut, "--seed 1 --lines straight --angle 0")
+    (summary, seen) = saved_plan(shut_yard(), "--seed 1 --lines straight --angle 0")
     expect summary.starts_with("seed 1: 0 passes")
     expect keeper.wall_crossings(seen).is_empty()
     expect seen.way_out.all(spot => spot.y > 4020.0 and 2050.0 < spot.x < 2950.0)
   })
 }
 
-fn empty_garden(width: Int, height: Int, rake: Str) -> Text {
-  """
-    \{"boundary": [[0, 0], [{width}, 0], [{width}, {height}], [0, {height}]],
-     "gate": [{min(1000, width / 6)}, {height}], "rake": \{{rake}}}
-    """
-}
-
-// The message for a garden that's refused. There's no picture, printed or saved.
-fn refusal(source: Str) -> Text {
+// The message for a run that's refused with this code. Nothing is printed or saved.
+fn refusal(source: Str, options: Str, exit_code: Int) -> Text {
   write_file("plan.svg", "yesterday's plan")
-  run = run_command("- --seed 1 --lines straight --angle 0 -o plan.svg", input: source)
-  expect run.exit_code == 1 and run.stdout == "" and read_file("plan.svg") == "yesterday's plan"
-  expect run_command("- --seed 1", input: source) == run
+  run = run_command("- {options} -o plan.svg", input: source)
+  expect run.exit_code == exit_code and run.stdout == ""
+  expect read_file("plan.svg") == "yesterday's plan"
+  expect run_command("- {options}", input: source) == run
   run.stderr
 }
+
+// A garden gets the same message whether or not she chooses the lines.
+fn garden_refusal(source: Str) -> Text {
+  message = refusal(source, straight, exit_code: 1)
+  expect refusal(source, "--seed 1", exit_code: 1) == message
+  message
+}
+
+fn option_refusal(options: Str) -> Text { refusal(strip(), options, exit_code: 2) }
 
 test "a garden that's given in meters by mistake is refused" with scenarios {
   with_tool(() => {
     (width, height) = each((6, 4), (14, 8), (3, 2))
-    expect refusal(empty_garden(width, height, `"width": 400`)).contains("millimeters")
+    expect garden_refusal(rectangular(width, height, gate: (width / 6, height)))
+      .contains("millimeters")
   })
 }
 
 test "a garden that's over either limit is refused" with scenarios {
   with_tool(() => {
     (source, limit) = each(
-      (empty_garden(4000, 200_001, `"width": 400, "tines": 4`), "500 rake widths"),
-      (empty_garden(50_001, 4000, `"width": 400, "tines": 20`), "2,500 tine spacings"),
+      (
+        rectangular(4000, 200_001, (666, 200_001), rake: `{"width": 400, "tines": 4}`),
+        "500 rake widths",
+      ),
+      (
+        rectangular(50_001, 4000, (1000, 4000), rake: `{"width": 400, "tines": 20}`),
+        "2,500 tine spacings",
+      ),
     )
-    message = refusal(source)
+    message = garden_refusal(source)
     expect message.contains("too large") and message.contains(limit)
   })
 }
@@ -211,17 +206,15 @@ test "a garden that's over either limit is refused" with scenarios {
 test "one that's exactly at both limits is planned" with scenarios {
   set_time_limit(120s)
   with_tool(() => {
-    source = empty_garden(200_000, 4000, `"width": 400`)
+    source = rectangular(200_000, 4000, gate: (1000, 4000))
     run = run_command("- --seed 1 --lines straight --angle 0 -o plan.svg", input: source)
     expect run == CommandResult { stderr: "seed 1: 10 passes, all finished\n" }
   })
 }
 
 test "a tray with a little marked ground isn't said to have 0.00 m² unfinished" with scenarios {
-  tray = """
-    \{"boundary": [[0, 0], [300, 0], [300, 200], [0, 200]], "gate": [50, 200],
-     "rake": \{"width": 40, "tines": 4}, "rocks": [[[130, 80], [170, 75], [175, 110], [140, 120]]]}
-    """
+  rock = "[[130, 80], [170, 75], [175, 110], [140, 120]]"
+  tray = rectangular(300, 200, gate: (50, 200), rocks: [rock], rake: `{"width": 40, "tines": 4}`)
   with_tool(() => {
     (summary, seen) = saved_plan(tray, "--seed 1 --angle 30")
     expect summary == "seed 1: 10 passes, under 0.01 m² unfinished\n" and not seen.marks.is_empty()
@@ -234,32 +227,19 @@ test "a tray with a little marked ground isn't said to have 0.00 m² unfinished"
 test "a round rock gets one pass for each ring, with 200 corners or with 720" with scenarios {
   set_time_limit(120s)
   rock = samples.round_rock(Point { x: 3000, y: 2000 }, 500, each(200, 720))
-  source = """
-    \{"boundary": [[0, 0], [6000, 0], [6000, 4000], [0, 4000]], "gate": [1000, 4000],
-     "rake": \{"width": 400}, "rocks": [{rock.corners.map(corner => [corner.x, corner.y])}]}
-    """
+  source = yard(["{rock.corners.map(corner => [corner.x, corner.y])}"])
   with_tool(() => {
     (summary, _) = saved_plan(source, "--seed 1 --lines straight --angle 0 --rings 3")
     expect summary == "seed 1: 23 passes, all finished\n"
   })
 }
 
-const strip = """
-  \{"boundary": [[0, 0], [6000, 0], [6000, 1200], [0, 1200]], "gate": [1000, 1200],
-   "rake": \{"width": 400}}
-  """
-
-const one_rock = """
-  \{"boundary": [[0, 0], [6000, 0], [6000, 4000], [0, 4000]], "gate": [1000, 4000],
-   "rake": \{"width": 400}, "rocks": [[[2700, 1700], [3400, 1600], [3500, 2200], [2900, 2400]]]}
-  """
-
 const straight = "--seed 1 --lines straight --angle 0"
 const wavy = "--seed 1 --lines wavy --angle 0 --rings 2"
 
 test "a stage's picture has the grooves so far, and its own numbers and route" with scenarios {
   with_tool(() => {
-    run = run_command("- {wavy} --passes 3-10 -o plan.svg", input: one_rock)
+    run = run_command("- {wavy} --passes 3-10 -o plan.svg", input: yard([middle_rock]))
     expect run == CommandResult { stderr: "seed 1: 19 passes, all finished\n" }
     seen = read_drawing(read_file("plan.svg") else panic("the picture was saved"))
     expect seen.passes.size == 10
@@ -272,9 +252,9 @@ test "a stage's picture has the grooves so far, and its own numbers and route" w
 test "a stage may be one pass, or run past the last" with scenarios {
   with_tool(() => {
     (short, full) = each(("2", "2-2"), ("2-99", "2-3"))
-    run = run_command("- {straight} --passes {short}", input: strip)
+    run = run_command("- {straight} --passes {short}", input: strip())
     expect run.stdout.contains("passes {full} of 3")
-    expect run == run_command("- {straight} --passes {full}", input: strip)
+    expect run == run_command("- {straight} --passes {full}", input: strip())
   })
 }
 
@@ -282,15 +262,6 @@ test "the last stage leaves the bare garden as the whole plan does" with scenari
   with_tool(() => {
     expect run_command("yard --seed 1 --bare --passes 4-999") == run_command("yard --seed 1 --bare")
   })
-}
-
-// The message for options that are refused. Nothing is printed or saved.
-fn option_refusal(options: Str, source: Str = strip) -> Text {
-  write_file("plan.svg", "yesterday's plan")
-  run = run_command("- {options} -o plan.svg", input: source)
-  expect run.exit_code == 2 and run.stdout == "" and read_file("plan.svg") == "yesterday's plan"
-  expect run_command("- {options}", input: source) == run
-  run.stderr
 }
 
 test "a stage needs a seed" with scenarios {
@@ -310,17 +281,16 @@ test "a range that's malformed, has a 0 or runs backward is refused" with scenar
 }
 
 test "a stage that starts past the last pass is refused, with the count" with scenarios {
-  shut = divided_garden(2800, "[[1500, 3400], [3000, 3400], [3000, 4020], [1500, 4020]]")
   with_tool(() => {
     expect option_refusal("{straight} --passes {each("4-6", "4", "9".repeat(30))}")
       == "rake: --passes starts past the end of the plan, which has 3 passes\n"
-    expect option_refusal("{straight} --passes 1", shut).ends_with(" 0 passes\n")
+    expect refusal(shut_yard(), "{straight} --passes 1", exit_code: 2).ends_with(" 0 passes\n")
   })
 }
 
 test "the list has a line for each pass, between the summary and the total" with scenarios {
   with_tool(() => {
-    expect run_command("- {straight} --steps", input: strip) == CommandResult {
+    expect run_command("- {straight} --steps", input: strip()) == CommandResult {
       stdout: """
         seed 1: 3 passes, all finished
         1. line from (5760, 200) heading 180° to (240, 200), 5.92 m
@@ -335,10 +305,7 @@ test "the list has a line for each pass, between the summary and the total" with
 }
 
 test "a stage's list has only its own passes, in the file's coordinates" with scenarios {
-  source = """
-    \{"boundary": [[-2000, -1000], [400, -1000], [400, 2000], [-2000, 2000]], "gate": [400, 1500],
-     "rake": \{"width": 400, "tines": 4}}
-    """
+  source = tall_garden(1500)
   with_tool(() => {
     run = run_command("- --seed 2 --lines straight --angle 90 --passes 5-99 --steps", input: source)
     expect run.exit_code == 0
@@ -349,17 +316,18 @@ test "a stage's list has only its own passes, in the file's coordinates" with sc
         "total 5.80 m",
       ]
 
-    expect run_command("- {wavy} --passes 19 --steps", input: one_rock).stdout.lines() == [
-      "seed 1: 19 passes, all finished",
-      "19. line from (5760, 3800) heading 180° to (240, 3800), 5.92 m",
-      "total 5.92 m",
-    ]
+    expect run_command("- {wavy} --passes 19 --steps", input: yard([middle_rock])).stdout.lines()
+      == [
+        "seed 1: 19 passes, all finished",
+        "19. line from (5760, 3800) heading 180° to (240, 3800), 5.92 m",
+        "total 5.92 m",
+      ]
   })
 }
 
 test "a saved list names each ring, and has pegs for the curved passes" with scenarios {
   with_tool(() => {
-    run = run_command("- {wavy} --steps -o steps.txt", input: one_rock)
+    run = run_command("- {wavy} --steps -o steps.txt", input: yard([middle_rock]))
     expect run == CommandResult { stderr: "seed 1: 19 passes, all finished\n" }
     text = read_file("steps.txt") else panic("the list was saved")
     lines = text.lines()
@@ -372,9 +340,8 @@ test "a saved list names each ring, and has pegs for the curved passes" with sce
 }
 
 test "a plan with no passes lists only its summary and the total" with scenarios {
-  shut = divided_garden(2800, "[[1500, 3400], [3000, 3400], [3000, 4020], [1500, 4020]]")
   with_tool(() => {
-    run = run_command("- {straight} --steps", input: shut)
+    run = run_command("- {straight} --steps", input: shut_yard())
     expect run.exit_code == 0
     expect run.stdout == "seed 1: 0 passes, about 22.78 m² unfinished\ntotal 0.00 m\n"
   })
@@ -395,7 +362,7 @@ fn one_way_list(source: Str, options: Str) -> List<Text> {
 
 test "with --one-way, she pulls every line the way that the angle points" with scenarios {
   with_tool(() => {
-    expect one_way_list(strip.replace("[1000, 1200]", "[5600, 1200]"), straight) == [
+    expect one_way_list(strip(gate: (5600, 1200)), straight) == [
       "seed 1: 3 passes, all finished",
       "1. line from (240, 200) heading 0° to (5760, 200), 5.92 m",
       "2. line from (240, 600) heading 0° to (5760, 600), 5.92 m",
@@ -403,7 +370,7 @@ test "with --one-way, she pulls every line the way that the angle points" with s
       "total 17.76 m",
     ]
 
-    source = strip.replace("[1000, 1200]", "[400, 0]")
+    source = strip(gate: (400, 0))
     expect one_way_list(source, "--seed 1 --lines straight --angle 180") == [
       "seed 1: 3 passes, all finished",
       "1. line from (5760, 1000) heading 180° to (240, 1000), 5.92 m",
@@ -412,13 +379,6 @@ test "with --one-way, she pulls every line the way that the angle points" with s
       "total 17.76 m",
     ]
   })
-}
-
-fn tall_garden(gate_y: Int) -> Text {
-  """
-    \{"boundary": [[-2000, -1000], [400, -1000], [400, 2000], [-2000, 2000]],
-     "gate": [400, {gate_y}], "rake": \{"width": 400, "tines": 4}}
-    """
 }
 
 test "at -90 or 270, she pulls up the picture" with scenarios {
@@ -447,7 +407,7 @@ test "a stage is a stage of the one-way plan, with straight lines or wavy" with 
       "total 5.80 m",
     ]
 
-    source = strip.replace("[1000, 1200]", "[400, 0]")
+    source = strip(gate: (400, 0))
     expect one_way_list(source, "--seed 1 --lines wavy --angle 180 --passes 2") == [
       "seed 1: 3 passes, all finished",
       "2. line from (5800, 596) heading 175° via (1080, 608) to (200, 614), 5.93 m",
@@ -457,7 +417,7 @@ test "a stage is a stage of the one-way plan, with straight lines or wavy" with 
 }
 
 test "a one-way picture's lines all point one way, and a bare one has the same" with scenarios {
-  source = one_rock.replace("[1000, 4000]", "[6000, 2000]")
+  source = yard([middle_rock], gate: (6000, 2000))
   options = "{straight} --rings 2 --one-way"
   with_tool(() => {
     (summary, seen) = saved_plan(source, options)
@@ -477,17 +437,6 @@ test "--one-way needs an angle, and the help says what it's for" with scenarios 
   })
 }
 
-const thick_divider = """
-  \{"boundary": [[0, 0], [6000, 0], [6000, 4000], [3060, 4000], [3060, 2400], [2940, 2400],
-                [2940, 4000], [0, 4000]],
-   "gate": [1000, 4000], "rake": \{"width": 400}}
-  """
-
-const narrow_rock = """
-  \{"boundary": [[0, 0], [6000, 0], [6000, 4000], [0, 4000]], "gate": [1000, 4000],
-   "rake": \{"width": 400}, "rocks": [[[2900, 1400], [3100, 1400], [3100, 2600], [2900, 2600]]]}
-  """
-
 // The x of each straight groove that runs up or down past this y.
 fn columns_at(grooves: [Line], y: F64) -> List<F64> {
   grooves.filter(groove => (groove[0].y - y) * (groove[1].y - y) <= 0.0).map(groove => groove[0].x)
@@ -495,7 +444,8 @@ fn columns_at(grooves: [Line], y: F64) -> List<F64> {
 
 test "a pass goes on along only one side of a dividing wall or a narrow rock" with scenarios {
   with_tool(() => {
-    (source, top, bottom) = each((thick_divider, 2400, 3900), (narrow_rock, 1400, 2600))
+    (source, top, bottom) =
+      each((yard_with_thin_wall(), 2400, 3900), (yard_with_thin_rock(), 1400, 2600))
     (_, seen) = saved_plan(source, "--seed 1 --angle 90 --lines straight --rings 0")
     for y in top..=bottom by 70 {
       beside = seen.passes.flat_map(pass => columns_at(pass, F64(y)))
@@ -506,7 +456,8 @@ test "a pass goes on along only one side of a dividing wall or a narrow rock" wi
 
 test "the strip on the other side is marked" with scenarios {
   with_tool(() => {
-    (source, top, bottom) = each((thick_divider, 2550, 3900), (narrow_rock, 1550, 2450))
+    (source, top, bottom) =
+      each((yard_with_thin_wall(), 2550, 3900), (yard_with_thin_rock(), 1550, 2450))
     (summary, seen) = saved_plan(source, "--seed 1 --angle 90 --lines straight --rings 0")
     expect summary.ends_with(" m² unfinished\n")
     for y in top..=bottom by 70 {
@@ -516,21 +467,6 @@ test "the strip on the other side is marked" with scenarios {
       expect seen.meanings_at(vec2(raked, F64(y))).is_empty()
     }
   })
-}
-
-// The rocks stand in a row, whose ripples lead most of the way from the gate to the far wall.
-fn row_of_rocks(count: Size, is_mirrored: Bool) -> Text {
-  (top, down) = if is_mirrored { (4800, -1) } else { (0, 1) }
-  rocks = List.filled_by(count, rock => {
-    corners = [(1500, 3600), (2200, 3700), (2300, 3100), (1700, 2900)]
-    corners.map(((x, y)) => [x + 2400 * rock, top + down * y])
-  })
-
-  length = 2400 * (count + 1)
-  """
-    \{"boundary": [[0, 0], [{length}, 0], [{length}, 4800], [0, 4800]],
-     "gate": [0, {top + down * 1600}], "rake": \{"width": 400}, "rocks": {rocks}}
-    """
 }
 
 test "pulled one way, a row of rocks takes at most two more passes than to and fro" with scenarios {
@@ -552,12 +488,10 @@ test "so five of them take 47" with scenarios {
 }
 
 test "a rock in the open has its rings first, though another's cover the gate" with scenarios {
-  source = """
-    \{"boundary": [[0, 0], [12000, 0], [12000, 6000], [0, 6000]], "gate": [1000, 6000],
-     "rake": \{"width": 400},
-     "rocks": [[[1500, 5300], [2000, 5200], [2100, 5700], [1600, 5800]],
-               [[7700, 2700], [8400, 2600], [8500, 3200], [7900, 3400]]]}
-    """
+  source = rectangular(12_000, 6000, gate: (1000, 6000), rocks: [
+    "[[1500, 5300], [2000, 5200], [2100, 5700], [1600, 5800]]",
+    "[[7700, 2700], [8400, 2600], [8500, 3200], [7900, 3400]]",
+  ])
   with_tool(() => {
     (summary, _) = saved_plan(source, "{straight} --rings 3")
     expect summary == "seed 1: 35 passes, all finished\n"
@@ -571,15 +505,11 @@ test "a rock in the open has its rings first, though another's cover the gate" w
 
 test "a yard is refused if its walls alone keep her out" with scenarios {
   source = each(
-    """
-      \{"boundary": [[0, 0], [6000, 0], [6000, 4000], [1100, 4000], [1100, 4001], [900, 4001],
-                    [900, 4000], [0, 4000]],
-       "gate": [1000, 4001], "rake": \{"width": 400}}
-      """,
-    `{"boundary": [[0, 0], [6000, 0], [6000, 3400]], "gate": [0, 0], "rake": {"width": 400}}`,
+    garden_file(notched_boundary(900, 1100, y: 4001), gate: (1000, 4001)),
+    garden_file("[[0, 0], [6000, 0], [6000, 3400]]", gate: (0, 0)),
   )
   with_tool(() => {
-    message = refusal(source)
+    message = garden_refusal(source)
     expect ["too narrow", "moving the gate", "straightening the wall"].all(
       part => message.contains(part)
     )
@@ -588,33 +518,19 @@ test "a yard is refused if its walls alone keep her out" with scenarios {
   })
 }
 
-fn yard_with_rocks(rocks: [Str]) -> Text {
-  """
-    \{"boundary": [[0, 0], [6000, 0], [6000, 4000], [0, 4000]], "gate": [1000, 4000],
-     "rake": \{"width": 400},
-     "rocks": [[[11500, -6000], [12000, -6000], [12000, -5500]], {rocks.join(", ")}]}
-    """
-}
-
 test "the first rock that's over the garden's size outside it is refused" with scenarios {
   with_tool(() => {
-    allowed = yard_with_rocks(["[[-6000, 9500], [-5500, 10000], [-6000, 10000]]"])
+    at_limit = "[[11500, -6000], [12000, -6000], [12000, -5500]]"
+    allowed = yard([at_limit, "[[-6000, 9500], [-5500, 10000], [-6000, 10000]]"])
     expect saved_plan(allowed, straight).0 == "seed 1: 10 passes, all finished\n"
 
-    mistyped = yard_with_rocks([
+    mistyped = yard([
+      at_limit,
       "[[2700, 9500], [3200, 9500], [3000, 10001]]",
       "[[900000, 900000], [900500, 900000], [900500, 900500]]",
     ])
-    expect refusal(mistyped).starts_with("rake: rock 2 is too far outside")
+    expect garden_refusal(mistyped).starts_with("rake: rock 2 is too far outside")
   })
-}
-
-// A rectangle with its top left at (0, 0), and a rake of 400 mm.
-fn rectangular(width: Int, height: Int, gate: (Int, Int), rocks: [Str] = []) -> Text {
-  """
-    \{"boundary": [[0, 0], [{width}, 0], [{width}, {height}], [0, {height}]],
-     "gate": [{gate.0}, {gate.1}], "rake": \{"width": 400}, "rocks": [{rocks.join(", ")}]}
-    """
 }
 
 test "a pass that she rakes from one spot is listed from there to there" with scenarios {
@@ -645,7 +561,7 @@ test "a gate may be given a rake's width from the boundary, and no farther" with
       "total 17.76 m",
     ]
 
-    expect refusal(rectangular(6000, 1300, gate: (1000, 1701)))
+    expect garden_refusal(rectangular(6000, 1300, gate: (1000, 1701)))
       .contains("within a rake's width of the boundary")
   })
 }
@@ -683,7 +599,7 @@ test "pulled away from the gate, a lone line is raked in pieces from its far end
 test "a gate with a rock right outside it is refused" with scenarios {
   rock = "[[2500, 3900], [3500, 3900], [3500, 4500], [2500, 4500]]"
   with_tool(() => {
-    expect refusal(rectangular(6000, 4000, gate: (3000, 4000), rocks: [rock]))
+    expect garden_refusal(rectangular(6000, 4000, gate: (3000, 4000), rocks: [rock]))
       .contains("no room to stand outside the gate")
   })
 }
@@ -694,18 +610,18 @@ test "a rock that crosses itself is named before an earlier one that strays" wit
     "[[2000, 1000], [3000, 2000], [3000, 1000], [2000, 2000]]",
   ])
   with_tool(() => {
-    expect refusal(source).contains("rock 2 crosses or touches itself")
+    expect garden_refusal(source).contains("rock 2 crosses or touches itself")
   })
 }
 
 test "--out is refused if it's another name for the garden's file" with scenarios {
   with_tool(() => {
-    write_file("garden.json", strip)
+    write_file("garden.json", strip())
     expect run_command("garden.json --seed 1 -o ./garden.json") == CommandResult {
       exit_code: 2,
       stderr: "rake: --out would overwrite the garden's own file\n",
     }
 
-    expect read_file("garden.json") == strip
+    expect read_file("garden.json") == strip()
   })
 }
