@@ -19,7 +19,7 @@ test "the gateway goes round a turn of up to 40 degrees, inward or outward" {
   expect own_corners(sharp, each(2100, 2900)) == sharp[1..3]
 }
 
-test "it stops at a corner that's a rake's width away, however gentle" {
+test "the gateway stops at a corner that's a rake's width away, however gentle" {
   bottom = [(6000, 4000), (3000, 4000), (0, 4000)]
   expect own_corners(bottom, 2600) == bottom[1..]
   expect own_corners(bottom, 2601) == bottom

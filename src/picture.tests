@@ -48,12 +48,12 @@ test "the keeper can work from the picture of any garden" (shape: u32, wishes: W
   expect_workable_picture(random_garden(shape), wishes)
 }
 
-test "she can work from it whatever walls are near the gate" (shape: u32, seed: u32) {
+test "she can work from the picture whatever walls are near the gate" (shape: u32, seed: u32) {
   set_time_limit(120s)
   expect_workable_picture(walled_garden(shape), Wishes { seed })
 }
 
-test "she can work from it where the rake keeps to one side of things" (shape: u32, seed: u32) {
+test "she can work from the picture where the rake keeps to one side" (shape: u32, seed: u32) {
   set_time_limit(120s)
   expect_workable_picture(splintered_garden(shape), Wishes { seed, rings: 0 })
 }
@@ -66,7 +66,7 @@ test "a gate may be in one side of a hairline wall" {
   expect_workable_picture(walled_garden(u32(each(3752, 5358))), Wishes { seed: 1 })
 }
 
-test "she can work from it if rocks are in her way, or cut the garden in two" {
+test "she can work from the picture if rocks are in her way, or cut the garden in two" {
   rocks = each(
     [rectangle(2000, 2200, 4000, 2600), rectangle(900, 700, 1300, 1100)],
     [rectangle(-100, 1500, 5680, 2500), rectangle(900, 700, 1300, 1100)],
@@ -144,7 +144,12 @@ test "a crevice between a rock and the wall is marked" {
 type Gap = Int where 3 <= it <= 300
 type Depth = Int where 500 <= it <= 1000
 
-test "so is one of any width, place and slant" (gap: Gap, left: Depth, right: Depth, seed: u32) {
+test "a crevice of any width, place and slant is marked" (
+  gap: Gap,
+  left: Depth,
+  right: Depth,
+  seed: u32,
+) {
   set_time_limit(120s)
   site = yard([
     outline([(-100, -100), (6100, -100), (6100, right), (-100, left)]),
@@ -169,7 +174,7 @@ test "the marks lie over the gravel, and the directions lie over everything" {
   expect divided_yard().layers.filter(layer => order.has(layer)) == order
 }
 
-test "she can work from it with the smallest rakes, or one that's wider than the garden" {
+test "she can work from the picture with the smallest rakes, or one that's wider than the garden" {
   expect_workable_picture(tiny_garden(each(extreme_rakes)), Wishes { seed: u32(each(0..4)) })
 }
 
@@ -296,7 +301,7 @@ test "a rock's number is on the part that shows, even if it's hollow or half cov
   expect seen.pointers.is_empty() and seen.rock_numbers[1].low.x > 4500.0
 }
 
-test "it stands aside from the gateway, and from a pebble that it would hide" {
+test "a rock's number stands aside from the gateway, and from a pebble that it would hide" {
   rock = each(rectangle(3100, 3900, 3300, 4100), rectangle(2000, 2000, 2040, 2040))
   seen = numbered_yard([rock])
   label = seen.rock_numbers[0]
@@ -337,7 +342,7 @@ test "every ground line of a one-way picture goes the way that the angle points"
   )
 }
 
-test "so does one that she rakes from one spot" {
+test "a one-way line that she rakes from one spot goes the way that the angle points" {
   site = Garden { ..yard([]), boundary: rectangle(0, 3600, 6000, 4000) }
   seen = expect_one_way(site, 1, each(90, -90)) else panic("the gate has room")
   expect seen.tracks.size == 15 and seen.tracks.all(track => track.first() == track.last())

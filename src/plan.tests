@@ -282,7 +282,7 @@ test "the rules hold among walls and rocks that are narrower than the rake" (
 
 // In the first, a crease puts the tines out of step just before the wall. In the second, a tine
 // grazes its tip. In the last, a ring starts on one side and ends on the other, as a rake can.
-test "they hold where a ripple meets the end of such a wall" {
+test "the rules hold where a ripple meets the end of a wall that's narrower than the rake" {
   expect_rules(splintered_garden(u32(each(346, 7641, 2949128))), Wishes { seed: 0, rings: 2 })
 }
 
@@ -302,7 +302,7 @@ test "a groove that touches a rock or a wall fails the check" {
   expect not is_in_gravel(garden, [from, Point { x: each(0, 1000, 2500), y: 1500 }])
 }
 
-test "so does one that touches only with a later piece, or touches only the last rock" {
+test "a groove fails the check if only a later piece touches, or it touches only the last rock" {
   garden = yard([rectangle(4000, 1000, 5000, 2000), rectangle(1000, 1000, 2000, 2000)])
   start: List<Point> = [Point { x: 500, y: 500 }, Point { x: 500, y: 1500 }]
   expect is_in_gravel(garden, start + [Point { x: 999, y: 1500 }, start[0]])
@@ -459,7 +459,7 @@ fn necked_yard(depth: Int, rocks: List<Outline>) -> Garden {
   }
 }
 
-test "a narrow neck is refused too, with rocks or without, unless she can rake before it" {
+test "a narrow neck is refused, with rocks or without, unless she can rake before it" {
   wishes = straight_lines()
   shut = necked_yard(
     300,
@@ -472,7 +472,7 @@ test "a narrow neck is refused too, with rocks or without, unless she can rake b
   expect plan_for(roomy, wishes).passes.size == 2
 }
 
-test "a rock that fills a roomy porch is to blame, whatever lies beyond" {
+test "a way in isn't called too narrow if a rock fills a roomy porch, whatever lies beyond" {
   garden = necked_yard(800, [rectangle(2400, 4400, 3600, 5210)])
   wishes = straight_lines()
   expect plan_for(garden, wishes).passes.is_empty()

@@ -101,9 +101,11 @@ test "a rock's rings are whole, however finely it's traced" (shape: u32) {
   expect_whole_rings(shape)
 }
 
-test "a break just short of the wall is mended too" { expect_whole_rings(u32(each(311, 2084))) }
+test "a finely traced rock's ring has no break just short of the wall" {
+  expect_whole_rings(u32(each(311, 2084)))
+}
 
-test "so is one across a bay, where even long edges leave only short arcs" {
+test "a finely traced rock's ring has no break across a bay, where long edges leave short arcs" {
   expect_whole_rings(2118)
 }
 

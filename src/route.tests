@@ -24,7 +24,7 @@ test "a route that rakes her in is rejected" {
   expect not accepts([([0, 1, 2, 3], [3]), ([3, 2, 1, 0], [])])
 }
 
-test "so is one that jumps, climbs a rock, or doesn't start and end at the gate" {
+test "a route that jumps, climbs a rock, or doesn't start and end at the gate is rejected" {
   expect not accepts([([0, 1, 2, 3, 4], [3]), ([4, 2, 1, 0], [])])
   expect not accepts([([0, 1, 2, 3, 4], [3]), ([2, 1, 0], [])])
   expect accepts([([0, 1, 2, 3, 4, 5, 6, 7, 8, 9, 8, 7, 6, 5, 4, 3, 2, 1, 0], [])])

@@ -66,7 +66,7 @@ test "pulled one way, every line is whole if the gate is where they end" {
 
 // She stops two squares short of a pass's end and has eight steps back, but a join spoils a square.
 // So a pass gains nine squares, and a line of forty takes five.
-test "if the gate is where they start, she works back along one line in the fewest passes" {
+test "if one-way lines start at the gate, she works back along one in the fewest passes" {
   garden = Garden { ..yard([]), rake: Rake { width: 400, tines: each(4, 25) } }
   lanes = ends(schedule_for(garden, 0, 270, is_one_way: true))
   expect lanes.all(((from, to)) => from.y > to.y)

@@ -57,7 +57,7 @@ test "both outer tines go on past a ripple, but only one goes on past a rock" {
     == [[(0, 1500), (0, 960), (0, 1000)], [(1500, 3000), (2040, 3000), (2000, 3000)]]
 }
 
-test "the side with more to rake is the one that goes on" {
+test "where a rock divides the tines, the side with more to rake goes on" {
   hook = samples.outline([(1010, 140), (1300, 140), (1300, 0), (3500, 0), (3500, 160), (1010, 160)])
   expect spans_past(hook) == [[(0, 1000), (0, 960), (0, 2150)]]
 }

@@ -26,7 +26,7 @@ test "a strip that's narrower than the rake is too tight" {
   expect areas([rectangle(-100, 300, 6100, 800)]) == ["1.80", "0.00"]
 }
 
-test "such a strip is marked even if the rake has one tine" {
+test "a strip that's narrower than the rake is marked even if the rake has one tine" {
   expect areas([rectangle(-100, 390, 6100, 400)], tines: 1) == ["1.80", "0.00"]
 }
 

@@ -11,7 +11,7 @@ test "a garden that's given in meters by mistake is refused" with scenarios {
   })
 }
 
-test "a garden that's over either limit is refused" with scenarios {
+test "a garden that's over either limit on size is refused" with scenarios {
   with_tool(() => {
     (width, height, gate_x, tines, limit) = each(
       (4000, 200_001, 666, 4, "500 rake widths"),
@@ -23,7 +23,7 @@ test "a garden that's over either limit is refused" with scenarios {
   })
 }
 
-test "one that's exactly at both limits is planned" with scenarios {
+test "a garden that's exactly at both limits on size is planned" with scenarios {
   set_time_limit(120s)
   with_tool(() => {
     source = rectangular(200_000, 4000, gate: (1000, 4000))

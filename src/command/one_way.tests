@@ -32,7 +32,7 @@ test "with --one-way, she pulls every line the way that the angle points" with s
   })
 }
 
-test "at -90 or 270, she pulls up the picture" with scenarios {
+test "with --one-way at -90 or 270, she pulls up the picture" with scenarios {
   with_tool(() => {
     options = "--seed 2 --lines straight --angle {each(-90, 270)}"
     expect one_way_list(tall_garden(-600), options) == [
@@ -104,7 +104,7 @@ test "pulled one way, a row of rocks takes at most two more passes than to and f
   })
 }
 
-test "so five of them take 47" with scenarios {
+test "pulled one way, a row of five rocks is finished in 47 passes" with scenarios {
   with_tool(() => {
     (summary, _) = saved_plan(row_of_rocks(5, false), "{straight} --rings 2 --one-way")
     expect summary == "seed 1: 47 passes, all finished\n"

@@ -91,7 +91,7 @@ test "a pass goes on along only one side of a dividing wall or a narrow rock" wi
   })
 }
 
-test "the strip on the other side is marked" with scenarios {
+test "the strip that's given up beside a thin wall or rock is marked" with scenarios {
   with_tool(() => {
     (source, top, bottom) =
       each((yard_with_thin_wall(), 2550, 3900), (yard_with_thin_rock(), 1550, 2450))
