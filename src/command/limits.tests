@@ -27,7 +27,7 @@ test "a garden that's exactly at both limits on size is planned" with scenarios 
   set_time_limit(120s)
   with_tool(() => {
     source = rectangular(200_000, 4000, gate: (1000, 4000))
-    run = run_command("- --seed 1 --lines straight --angle 0 -o plan.svg", input: source)
+    run = run_command("- {straight} -o plan.svg", input: source)
     expect run == CommandResult { stderr: "seed 1: 10 passes, all finished\n" }
   })
 }
@@ -48,7 +48,7 @@ test "the first rock that's over the garden's size outside it is refused" with s
 }
 
 test "a rock that crosses itself is named before an earlier one that strays" with scenarios {
-  source = rectangular(6000, 4000, gate: (1000, 4000), rocks: [
+  source = yard([
     "[[900000, 900000], [900500, 900000], [900500, 900500]]",
     "[[2000, 1000], [3000, 2000], [3000, 1000], [2000, 2000]]",
   ])
@@ -77,7 +77,7 @@ test "a gate may be given a rake's width from the boundary, and no farther" with
 test "a gate with a rock right outside it is refused" with scenarios {
   rock = "[[2500, 3900], [3500, 3900], [3500, 4500], [2500, 4500]]"
   with_tool(() => {
-    expect garden_refusal(rectangular(6000, 4000, gate: (3000, 4000), rocks: [rock]))
+    expect garden_refusal(yard([rock], gate: (3000, 4000)))
       .contains("no room to stand outside the gate")
   })
 }

@@ -72,7 +72,7 @@ test "a stage's list has only its own passes, in the file's coordinates" with sc
 
 test "the list leaves out ground that a rock cuts off, and its summary counts it" with scenarios {
   rock = "[[-100, 2400], [6100, 2400], [6100, 2800], [-100, 2800]]"
-  source = rectangular(6000, 4000, gate: (400, 4000), rocks: [rock])
+  source = yard([rock], gate: (400, 4000))
   with_tool(() => {
     run = run_command("- {straight} --rings 0 --steps", input: source)
     expect run.exit_code == 0 and run.stderr == "seed 1: 3 passes, about 14.40 m² unfinished\n"
