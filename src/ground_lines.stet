@@ -2,10 +2,10 @@
 import math { tau }
 import ./garden { Garden }
 import ./geometry { Outline }
+import ./layout { Layout }
 import ./pattern { Pattern }
 import ./plane { Vector, vector }
 import ./ripples
-import ./stroke { Stroke }
 import ./sweep { Guide, Station }
 
 // A wave's amplitude as a part of its length. Any steeper, and its grooves would crowd together.
@@ -14,19 +14,19 @@ const steepness = 0.07
 // How much one lane's amplitude may differ from the next one's, in tine spacings.
 const swell = 0.4
 
-// Each one runs toward the pattern's heading.
-pub fn strokes(garden: Garden, pattern: Pattern) -> List<Stroke> {
+// Each stroke runs toward the pattern's heading.
+pub fn lay_out(garden: Garden, pattern: Pattern) -> Layout {
   lanes = Lanes(garden, pattern)
-  List.filled_by(lanes.count, lane => lane).flat_map(lane => {
+  var layout = Layout {}
+  for lane in 0..lanes.count {
     rocks = lanes.rocks_beside(lane)
-    sweep.strokes(
-      [lanes.guide(lane)],
-      garden.rake,
-      [copy garden.boundary] + rocks.map(rock => garden.rocks[rock]),
-      0.0,
-      (_, position, _) => is_open_ground(garden, pattern, rocks, position),
-    )
-  })
+    solids = [copy garden.boundary] + rocks.map(rock => garden.rocks[rock])
+    layout.append(sweep.lay_out([lanes.guide(lane)], garden.rake, solids, 0.0, (_, position, _) => {
+      is_open_ground(garden, pattern, rocks, position)
+    }))
+  }
+
+  layout
 }
 
 // `rocks` has the index of each rock that may be in the way.

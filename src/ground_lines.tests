@@ -5,7 +5,7 @@ import ./stroke { Groove }
 
 fn grooves(garden: Garden, lines: Lines, angle: Int) -> List<Groove> {
   chosen = pattern.choose(garden, Wishes { seed: 1, rings: 1, lines, angle })
-  strokes(garden, chosen).flat_map(stroke => stroke.grooves(garden.rake))
+  lay_out(garden, chosen).strokes.flat_map(stroke => stroke.grooves(garden.rake))
 }
 
 test "straight lines fill an empty yard evenly, from wall to wall" {

@@ -4,6 +4,7 @@ import ./gateway { Gateway }
 import ./geometry { Point, Segment }
 import ./grid { Cell, Grid }
 import ./ground_lines
+import ./layout { Layout }
 import ./pattern { Pattern }
 import ./plane { Vector, vector }
 import ./ripples
@@ -53,11 +54,10 @@ pub fn make(garden: Garden, pattern: Pattern) -> Plan {
   }
 
   grid = Grid(garden)
-  rings = ripples.strokes(garden, pattern)
-  lanes = ground_lines.strokes(garden, pattern)
+  layout = lay_out(garden, pattern)
   one_way = if pattern.is_one_way { pattern.along() } else { none }
-  order = schedule.make(grid, garden.rake, rings, lanes, one_way)
-  if order.tasks.is_empty() and is_walled_off(garden, pattern, rings, lanes) {
+  order = schedule.make(grid, garden.rake, layout.strokes, one_way)
+  if order.tasks.is_empty() and is_walled_off(garden, pattern, layout.strokes) {
     fail InvalidGarden {
       message: "the way in is too narrow: try moving the gate, or straightening the wall there",
     }
@@ -71,11 +71,9 @@ pub fn make(garden: Garden, pattern: Pattern) -> Plan {
     ring: task.stroke.ring,
   })
 
-  laid_out = (rings + lanes).flat_map(stroke => stroke.lines())
-  given_up = rings.flat_map(ring => ring.given_up) + lanes.flat_map(lane => lane.given_up)
   raked = passes.flat_map(pass => pass.lines())
   plan = Plan {
-    unfinished: unfinished.patches(garden, grid, laid_out, raked, given_up),
+    unfinished: unfinished.patches(garden, grid, layout, raked),
     grid,
     passes,
     way_out: order.way_out,
@@ -97,14 +95,20 @@ pub fn make(garden: Garden, pattern: Pattern) -> Plan {
   plan
 }
 
+pub fn lay_out(garden: Garden, pattern: Pattern) -> Layout {
+  var layout = ripples.lay_out(garden, pattern)
+  layout.append(ground_lines.lay_out(garden, pattern))
+  layout
+}
+
 // Whether there's ground to rake, and she'd get to none of it even if no rock were in her way.
 // The ground under the rocks is tried too, since they may cover all that a good gateway leads to.
-fn is_walled_off(garden: Garden, pattern: Pattern, rings: [Stroke], lanes: [Stroke]) -> Bool {
-  if rings.is_empty() and lanes.is_empty() { return false }
+fn is_walled_off(garden: Garden, pattern: Pattern, strokes: [Stroke]) -> Bool {
+  if strokes.is_empty() { return false }
   empty = Garden { ..garden, rocks: [] }
   grid = Grid(empty)
-  not schedule.has_any_task(grid, garden.rake, rings, lanes)
-    and not schedule.has_any_task(grid, garden.rake, [], ground_lines.strokes(empty, pattern))
+  not schedule.has_any_task(grid, garden.rake, strokes)
+    and not schedule.has_any_task(grid, garden.rake, ground_lines.lay_out(empty, pattern).strokes)
 }
 
 pub fn Plan.summary(self) -> Text {

@@ -214,7 +214,7 @@ fn is_marked(plan: Plan, spot: Vector) -> Bool {
 fn reach_past_walls(garden: Garden, design: Pattern) -> List<List<Bool>> {
   grid = Grid(Garden { ..garden, rocks: [] }) catch _ { panic("the gate has room") }
   reached = grid.steps_from(grid.gate, _ => true)
-  (ripples.strokes(garden, design) + ground_lines.strokes(garden, design)).map(stroke => {
+  lay_out(garden, design).strokes.map(stroke => {
     grid.steps_along(stroke.walked_line(garden.rake)).map(cell => reached.has(cell))
   })
 }

@@ -5,6 +5,7 @@
 import vectors { vec2 }
 import ./garden { Garden, Rake }
 import ./geometry { Outline }
+import ./layout { Layout }
 import ./pattern { Pattern }
 import ./plane { Vector, vector }
 import ./stroke { Stroke }
@@ -17,22 +18,22 @@ const hair = 0.001
 // A smoothed rock gets this many times as many stations, since it may still have short edges.
 const fine_stations = 4.0
 
-pub fn strokes(garden: Garden, pattern: Pattern) -> List<Stroke> {
+pub fn lay_out(garden: Garden, pattern: Pattern) -> Layout {
   width = F64(garden.rake.width)
   farthest = garden.rocks.map(rock => farthest_gravel(garden, rock))
-  var strokes = List<Stroke>()
+  var layout = Layout {}
   for ring in 0..(pattern.rings.max() else 0) {
     offset = F64(ring) * width
     has_ring = List.filled_by(
       garden.rocks.size,
       rock => ring < pattern.rings[rock] and offset <= farthest[rock],
     )
-    for stroke in take ring_strokes(garden, has_ring, offset) {
-      strokes.push(Stroke { ..stroke, ring: ring + 1 })
-    }
+    var round = one_ring(garden, has_ring, offset)
+    for edit stroke in round.strokes { stroke.ring = ring + 1 }
+    layout.append(round)
   }
 
-  strokes
+  layout
 }
 
 // One ring round each rock that has it, starting `offset` from the rock.
@@ -41,14 +42,14 @@ pub fn strokes(garden: Garden, pattern: Pattern) -> List<Stroke> {
 // short to hold a station, and the sweep can't join the ring where those are missing. So it's tried
 // with such rocks smoothed too, and that's used if it mends anything. A ring that's whole stays as
 // it is, so that a seed keeps its pattern.
-fn ring_strokes(garden: Garden, has_ring: [Bool], offset: F64) -> List<Stroke> {
+fn one_ring(garden: Garden, has_ring: [Bool], offset: F64) -> Layout {
   step = sweep.step(garden.rake)
   as_given = swept(garden, has_ring, offset, _ => step)
   is_fine = List.filled_by(
     garden.rocks.size,
     rock => has_ring[rock] and tracing.is_fine(garden.rocks[rock], garden.rake),
   )
-  if not is_fine.has(true) or as_given.all(stroke => stroke.is_loop) { return as_given }
+  if not is_fine.has(true) or as_given.strokes.all(stroke => stroke.is_loop) { return as_given }
 
   rocks = List.filled_by(garden.rocks.size, index => {
     rock = garden.rocks[index]
@@ -61,7 +62,7 @@ fn ring_strokes(garden: Garden, has_ring: [Bool], offset: F64) -> List<Stroke> {
     step
   })
 
-  if mends(smoothed, as_given, garden.rake) { smoothed } else { as_given }
+  if mends(smoothed.strokes, as_given.strokes, garden.rake) { smoothed } else { as_given }
 }
 
 // Whether these strokes have fewer loose ends than the others, or fill a gap that those leave.
@@ -77,7 +78,7 @@ fn groove_length(strokes: [Stroke]) -> F64 {
 }
 
 // `step` gives the distance between a rock's stations.
-fn swept(garden: Garden, has_ring: [Bool], offset: F64, step: fn(Int) -> F64) -> List<Stroke> {
+fn swept(garden: Garden, has_ring: [Bool], offset: F64, step: fn(Int) -> F64) -> Layout {
   // A rock without this ring keeps its index, with an empty guide.
   guides = List.filled_by(garden.rocks.size, rock => {
     if not has_ring[rock] { return Guide() }
@@ -85,7 +86,7 @@ fn swept(garden: Garden, has_ring: [Bool], offset: F64, step: fn(Int) -> F64) ->
   })
 
   solids = [garden.boundary] + garden.rocks
-  sweep.strokes(guides, garden.rake, solids, offset, (rock, position, distance) => {
+  sweep.lay_out(guides, garden.rake, solids, offset, (rock, position, distance) => {
     is_clear(garden, rock, position, distance)
   })
 }

@@ -3,9 +3,9 @@ import ./geometry { Point }
 import ./pattern { Wishes }
 import ./samples { outline, rectangle, round_rock, traced_rock, yard }
 
-fn ripples(rocks: List<Outline>, rings: Int) -> List<Stroke> {
+fn ripples(rocks: List<Outline>, rings: Int) -> Layout {
   garden = yard(rocks)
-  strokes(garden, pattern.choose(garden, Wishes { seed: 1, rings: u8(rings) }))
+  lay_out(garden, pattern.choose(garden, Wishes { seed: 1, rings: u8(rings) }))
 }
 
 // Checks that the stroke is a closed ring, whose grooves keep their distances from the nearest
@@ -31,14 +31,14 @@ test "a rock gets evenly spaced rings, even if it's concave" {
     rectangle(2500, 1500, 3500, 2500),
     outline([(2500, 1500), (3500, 1500), (3500, 2500), (3000, 2300), (2500, 2500)]),
   )
-  rings = ripples([rock], 3)
+  rings = ripples([rock], 3).strokes
   expect rings.size == 3
   for index, ring in rings { expect_ring(ring, [rock], 50 + index * 400) }
 }
 
 test "ripples that meet merge into one ring" {
   rocks = [rectangle(1900, 1800, 2500, 2200), rectangle(3250, 1800, 3900, 2200)]
-  rings = ripples(rocks, 2)
+  rings = ripples(rocks, 2).strokes
   expect rings.size == 3
   expect_ring(rings[0], rocks[..1], 50)
   expect_ring(rings[1], rocks[1..], 50)
@@ -51,7 +51,7 @@ test "a rock that's repeated, or hidden in another, adds nothing" {
 }
 
 test "a wall cuts a ring open" {
-  [arc] = ripples([rectangle(2500, -100, 3500, 500)], 1) else panic("there's one arc")
+  [arc] = ripples([rectangle(2500, -100, 3500, 500)], 1).strokes else panic("there's one arc")
   expect not arc.is_loop
   for groove in arc.grooves(yard([]).rake) {
     expect groove[0].y == 50 and groove[groove.size - 1].y == 50
@@ -60,7 +60,7 @@ test "a wall cuts a ring open" {
 
 test "rings go on to the garden's far corner, and no further" {
   rocks = [rectangle(-100, -100, 100, 100)]
-  expect ripples(rocks, 255).size == 17 and ripples(rocks, 255) == ripples(rocks, 17)
+  expect ripples(rocks, 255).strokes.size == 17 and ripples(rocks, 255) == ripples(rocks, 17)
 }
 
 // Each of the rock's two rings is one stroke at the right distance, which runs up to any wall.
@@ -71,7 +71,7 @@ fn expect_whole_rings(shape: u32) {
   is_at_wall = rng.chance(0.3)
   rock = traced_rock(edit rng, Point { x: 3000, y: if is_at_wall { 0 } else { 2000 } }, radius)
   garden = Garden { ..yard([rock]), rake }
-  rings = strokes(garden, pattern.choose(garden, Wishes { seed: 1, rings: 2 }))
+  rings = lay_out(garden, pattern.choose(garden, Wishes { seed: 1, rings: 2 })).strokes
   expect rings.size == 2
   for index, ring in rings {
     expect ring.is_loop != is_at_wall
@@ -113,5 +113,6 @@ test "a fine rock's ring is left as it is if it's whole, so that a seed keeps it
   garden = yard([round_rock(Point { x: 3000, y: each(0, 2000) }, 500, 200)])
   expect tracing.is_fine(garden.rocks[0], garden.rake)
   as_given = swept(garden, [true], 0.0, _ => sweep.step(garden.rake))
-  expect ripples(garden.rocks, 1) == as_given.map(stroke => Stroke { ..stroke, ring: 1 })
+  numbered = as_given.strokes.map(stroke => Stroke { ..stroke, ring: 1 })
+  expect ripples(garden.rocks, 1) == Layout { ..as_given, strokes: numbered }
 }

@@ -25,21 +25,15 @@ pub data Schedule { tasks: List<Task>, way_out: List<Cell> }
 
 // Strokes that she couldn't walk out from are left out, and others may be cut or shortened.
 // `one_way` is the way that the ground lines run, if she may not pull them backward.
-pub fn make(
-  grid: Grid,
-  rake: Rake,
-  ripples: [Stroke],
-  ground_lines: [Stroke],
-  one_way: Vector? = none,
-) -> Schedule {
-  work = Work { grid, rake, ripples, ground_lines, one_way }
+pub fn make(grid: Grid, rake: Rake, strokes: [Stroke], one_way: Vector?) -> Schedule {
+  work = Work { grid, rake, strokes, one_way }
   best = if one_way is none { work.best_to_and_fro() } else { work.best_one_way() }
   best.finish(grid)
 }
 
 // Whether she could rake any part of any stroke, to and fro, and walk out.
-pub fn has_any_task(grid: Grid, rake: Rake, ripples: [Stroke], ground_lines: [Stroke]) -> Bool {
-  work = Work { grid, rake, ripples, ground_lines, one_way: none }
+pub fn has_any_task(grid: Grid, rake: Rake, strokes: [Stroke]) -> Bool {
+  work = Work { grid, rake, strokes, one_way: none }
   var planner = Planner(work)
   while planner.advance(:all_jobs) or planner.give_way() {
     if not planner.draft.moves.is_empty() { return true }
@@ -49,13 +43,7 @@ pub fn has_any_task(grid: Grid, rake: Rake, ripples: [Stroke], ground_lines: [St
 }
 
 // What's to be scheduled. It's the same for every draft.
-data Work {
-  grid: read Grid,
-  rake: Rake,
-  ripples: [Stroke],
-  ground_lines: [Stroke],
-  one_way: Vector?,
-}
+data Work { grid: read Grid, rake: Rake, strokes: [Stroke], one_way: Vector? }
 
 // The way that she has to pull the ground lines.
 fn Work.way(self) -> Vector { @one_way else panic("only a one-way draft asks for the way") }

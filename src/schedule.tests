@@ -2,20 +2,18 @@ import random
 import vectors { vec2 }
 import ./garden { Garden }
 import ./geometry { Point }
-import ./ground_lines
 import ./pattern
-import ./ripples
+import ./plan
 import ./samples { outline, rectangle, straight_lines, yard }
 
+fn strokes_for(garden: Garden, rings: u8, angle: Int) -> List<Stroke> {
+  plan.lay_out(garden, pattern.choose(garden, straight_lines(rings, angle))).strokes
+}
+
 fn schedule_for(garden: Garden, rings: u8, angle: Int, is_one_way: Bool = false) -> Schedule {
-  chosen = pattern.choose(garden, straight_lines(rings, angle))
-  make(
-    Grid(garden),
-    garden.rake,
-    ripples.strokes(garden, chosen),
-    ground_lines.strokes(garden, chosen),
-    if is_one_way { chosen.along() } else { none },
-  )
+  heading = F64(angle).to_radians()
+  one_way = if is_one_way { vec2(heading.cos(), heading.sin()) } else { none }
+  make(Grid(garden), garden.rake, strokes_for(garden, rings, angle), one_way)
 }
 
 // Where the middle of the rake starts and ends, for each task.
@@ -115,10 +113,10 @@ test "pulled one way, rings still come first if no line needs them" {
 
 test "she comes back round a ring, rather than cut a line" {
   garden = yard([rectangle(2700, 900, 3300, 3100)])
-  chosen = pattern.choose(garden, straight_lines(rings: 1, angle: 270))
+  lines = strokes_for(garden, 1, 270).filter(stroke => stroke.ring is none)
   tasks = schedule_for(garden, 1, 270, is_one_way: true).tasks
-  expect tasks.size == ground_lines.strokes(garden, chosen).size + 1
-  for line in ground_lines.strokes(garden, chosen) { expect tasks.any(task => task.stroke == line) }
+  expect tasks.size == lines.size + 1
+  for line in lines { expect tasks.any(task => task.stroke == line) }
 }
 
 // She can cross to the ripple with a join in each lane, and may need one more at each of its ends.
@@ -139,8 +137,7 @@ test "however long the yard, she has no more joins than it takes to come back by
     rake: Rake { width: 400, tines: rng.between(2, 6) },
   }
 
-  chosen = pattern.choose(garden, straight_lines(rings: 1, angle))
-  whole = ripples.strokes(garden, chosen).size + ground_lines.strokes(garden, chosen).size
+  whole = strokes_for(garden, 1, angle).size
   lanes_between = max((gate_y - (rock_y + 100)).abs() - 500, 0).ceil_div(400)
   expect schedule_for(garden, 1, angle, is_one_way: true).tasks.size <= whole + lanes_between + 2
 }

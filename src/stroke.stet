@@ -21,9 +21,6 @@ pub data Stroke {
   lead_out: List<Pose> = [],
   is_loop: Bool = false,  // The body's last pose is its first, and there are no leads.
   ring: Int? = none,      // Which ring of a ripple it is, counting outward from 1.
-
-  // The lines that tines gave up as it was laid out, to keep to one side of a wall or a rock.
-  given_up: List<List<Vector>> = [],
 }
 
 // Any other stroke is a ground line.

@@ -2,6 +2,7 @@
 // way. Ripples and ground lines differ only in their guides and in what they have to keep off.
 import ./garden { Rake }
 import ./geometry { Outline }
+import ./layout { Layout }
 import ./plane { Vector }
 import ./stroke { Pose, Stroke, max_stray }
 
@@ -24,13 +25,13 @@ pub fn step(rake: Rake) -> F64 { min(rake.spacing() / 2.0, F64(rake.width) / 10.
 // The rake's near edge is `offset` from each origin. `is_clear` is given a guide's index, a tine's
 // position and its distance from the origin, and says whether a groove may go there. `solids` are
 // the wall and the rocks, which can't come between two tines that are down.
-pub fn strokes(
+pub fn lay_out(
   guides: [Guide],
   rake: Rake,
   solids: [Outline],
   offset: F64,
   is_clear: fn(Int, Vector, F64) -> Bool,
-) -> List<Stroke> {
+) -> Layout {
   var traces = List<Trace>()
   for tine in 0..rake.tines {
     var trace = Trace {}
@@ -47,7 +48,7 @@ pub fn strokes(
     traces.all(trace => trace.node_at[station] is not none)
   })
 
-  Sweep { traces, is_level, rake, solids }.strokes().filter(stroke => stroke.is_long_enough(rake))
+  Sweep { traces, is_level, rake, solids }.layout()
 }
 
 fn Station.position(self, distance: F64) -> Vector { @origin + @across * distance }
@@ -237,7 +238,7 @@ fn Sweep.straddles(self, runs: [Run], steps: [Step]) -> Bool {
   steps.size > 1 and plane.is_any_edge_among(@solids, places, max_stray)
 }
 
-fn Sweep.strokes(self) -> List<Stroke> {
+fn Sweep.layout(self) -> Layout {
   successors = List.filled_by(@is_level.size, station => {
     if @is_level[station] { @successor(station) } else { none }
   })
@@ -247,40 +248,45 @@ fn Sweep.strokes(self) -> List<Stroke> {
     if successor is some(station) { is_start[station] = false }
   }
 
-  var strokes = List<Stroke>()
+  var layout = Layout {}
   for station, starts in is_start {
     if starts {
-      strokes.push(@stroke_from(station, successors, edit is_used))
+      layout.append(@stroke_from(station, successors, edit is_used))
     }
   }
 
   // The level stations that are left lie on loops.
   for station, is_level in @is_level {
     if is_level and not is_used[station] {
-      strokes.push(@stroke_from(station, successors, edit is_used))
+      layout.append(@stroke_from(station, successors, edit is_used))
     }
   }
 
-  strokes
+  layout
 }
 
-fn Sweep.stroke_from(self, first: Int, successors: [Int?], edit is_used: List<Bool>) -> Stroke {
+// The stroke whose body starts at this station, with what its tines give up.
+fn Sweep.stroke_from(self, first: Int, successors: [Int?], edit is_used: List<Bool>) -> Layout {
   var body: List<Pose> = [@runs(first, :forward).map(run => run.line[0])], last = first
   is_used[first] = true
   while successors[last] is some(next) {
     body.append(poses_along(@runs(last, :forward).map(run => run.line)))
-    if next == first { return Stroke { body, is_loop: true } }
+    if next == first {
+      return @if_worth_raking(Stroke { body, is_loop: true }, given_up: [])
+    }
+
     is_used[next] = true
     last = next
   }
 
   (before, after) = (@lead(first, :backward), @lead(last, :forward))
-  Stroke {
-    lead_in: before.poses.reversed(),
-    body,
-    lead_out: after.poses,
-    given_up: before.given_up + after.given_up,
-  }
+  stroke = Stroke { lead_in: before.poses.reversed(), body, lead_out: after.poses }
+  @if_worth_raking(stroke, before.given_up + after.given_up)
+}
+
+// A stroke that's too short is left out, along with what it gave up.
+fn Sweep.if_worth_raking(self, take stroke: Stroke, take given_up: List<List<Vector>>) -> Layout {
+  if stroke.is_long_enough(@rake) { Layout { strokes: [stroke], given_up } } else { Layout {} }
 }
 
 data Lead { poses: List<Pose>, given_up: List<List<Vector>> }

@@ -16,7 +16,7 @@ fn spans(
   is_clear: fn(Vector) -> Bool,
   rocks: [Outline] = [],
 ) -> List<List<(Int, Int)>> {
-  strokes(guides, rake, rocks, 0.0, (_, position, _) => is_clear(position)).map(stroke => {
+  lay_out(guides, rake, rocks, 0.0, (_, position, _) => is_clear(position)).strokes.map(stroke => {
     grooves = stroke.grooves(rake)
     grooves.map(groove => (groove[0].x, groove[groove.size - 1].x))
   })

@@ -1,6 +1,7 @@
 // Finds the gravel that a plan leaves bare, and says why.
 import ./garden { Garden }
 import ./grid { Cell, Grid }
+import ./layout { Layout }
 import ./plane { Vector, vector }
 import ./stroke { max_stray }
 
@@ -15,20 +16,14 @@ pub table Reason | label: Str {
 // Bare cells that are side by side in one row, including both ends.
 pub data Patch { first: Cell, last: Cell, reason: Reason }
 
-// `laid_out` has the lines of the whole pattern, and `raked` those that the plan gets to.
-// `given_up` has those that were left out of the pattern, so that the rake straddles nothing.
-pub fn patches(
-  garden: Garden,
-  grid: Grid,
-  laid_out: [List<Vector>],
-  raked: [List<Vector>],
-  given_up: [List<Vector>] = [],
-) -> List<Patch> {
+// `raked` has the lines of the grooves that the plan gets to.
+pub fn patches(garden: Garden, grid: Grid, layout: Layout, raked: [List<Vector>]) -> List<Patch> {
   radius = max_bare(garden.rake.spacing(), grid.cell_size)
+  laid_out = layout.strokes.flat_map(stroke => stroke.lines())
   is_laid_out = cells_near(grid, laid_out, radius - max_stray)
 
   var patches = List<Patch>()
-  for cell, is_bare in bare_cells(garden, grid, raked, given_up, radius) {
+  for cell, is_bare in bare_cells(garden, grid, raked, layout.given_up, radius) {
     if not is_bare { continue }
     reason: Reason = if is_laid_out[cell] { :no_way_out } else { :too_tight }
     if patches.last() is some(patch) and patch.last == cell - 1 and patch.reason == reason {

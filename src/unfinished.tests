@@ -40,17 +40,11 @@ test "a pass that's left out is marked, whatever the rake" (
   set_time_limit(120s)
   garden = Garden { ..yard([]), rake: Rake { width, tines: each(1, 2, 3, 5, 12) } }
   grid = Grid(garden)
-  lanes =
-    ground_lines.strokes(garden, pattern.choose(garden, Wishes { seed, lines: :straight, angle }))
-  var raked = copy lanes
-  left_out = raked.remove(1 + Int(seed) % (lanes.size - 2))
-  bare = patches(
-    garden,
-    grid,
-    lanes.flat_map(lane => lane.lines()),
-    raked.flat_map(lane => lane.lines()),
-  )
-
+  layout =
+    ground_lines.lay_out(garden, pattern.choose(garden, Wishes { seed, lines: :straight, angle }))
+  var lanes = copy layout.strokes
+  left_out = lanes.remove(1 + Int(seed) % (layout.strokes.size - 2))
+  bare = patches(garden, grid, layout, lanes.flat_map(lane => lane.lines()))
   for spot in left_out.walked_line(garden.rake) {
     cell = grid.cell_at(spot)
     expect bare.any(patch => patch.first <= cell <= patch.last and patch.reason is :no_way_out)

@@ -32,8 +32,7 @@ fn Planner.new(work: Work) -> Planner {
     cover: Cover(work.grid),
   }
 
-  for ripple in work.ripples { planner.add(ripple) }
-  for line in work.ground_lines { planner.add(line) }
+  for stroke in work.strokes { planner.add(stroke) }
   planner
 }
 
