@@ -19,11 +19,12 @@ pub data Patch { first: Cell, last: Cell, reason: Reason }
 // `raked` has the lines of the grooves that the plan gets to.
 pub fn patches(garden: Garden, grid: Grid, layout: Layout, raked: [List<Vector>]) -> List<Patch> {
   radius = max_bare(garden.rake.spacing(), grid.cell_size)
+  survey = Survey { garden, grid, raked, radius }
   laid_out = layout.strokes.flat_map(stroke => stroke.lines())
   is_laid_out = cells_near(grid, laid_out, radius - max_stray)
 
   var patches = List<Patch>()
-  for cell, is_bare in bare_cells(garden, grid, raked, layout.given_up, radius) {
+  for cell, is_bare in survey.bare_cells(layout.given_up) {
     if not is_bare { continue }
     reason: Reason = if is_laid_out[cell] { :no_way_out } else { :too_tight }
     if patches.last() is some(patch) and patch.last == cell - 1 and patch.reason == reason {
@@ -36,35 +37,20 @@ pub fn patches(garden: Garden, grid: Grid, layout: Layout, raked: [List<Vector>]
   patches
 }
 
-// Whether each cell has gravel that's farther than `radius` from every groove.
-fn bare_cells(
-  garden: Garden,
-  grid: Grid,
-  raked: [List<Vector>],
-  given_up: [List<Vector>],
-  radius: F64,
-) -> List<Bool> {
-  is_raked = cells_near(grid, raked, radius)
-  has_bare_middle = List.filled_by(
-    is_raked.size,
-    cell => not is_raked[cell] and is_gravel(garden, grid.center(cell)),
-  )
+// A search for gravel that's farther than `radius` from every groove that's raked.
+data Survey { garden: read Garden, grid: read Grid, raked: [List<Vector>], radius: F64 }
 
-  // A crevice may miss the middles of its cells, but it runs along a wall or a rock.
-  spots = gravel_along_edges(garden, grid.cell_size / 2.0)
-  is_partly_raked = cells_near(grid, raked, radius + grid.half_diagonal())
-  crevices = spots.map(spot => grid.cell_at(spot)).filter(cell => not is_partly_raked[cell])
-
-  // One groove that's given up leaves a strip that's too narrow to be found by cells.
-  is_given_up = cells_near(grid, given_up, radius)
-  strips = bare_spots(grid, spots.filter(spot => is_given_up[grid.cell_at(spot)]), raked, radius)
-    .flat_map(spot => grid.cells_near([spot, spot], grid.half_diagonal()))
+// Whether each cell has such gravel.
+fn Survey.bare_cells(self, given_up: [List<Vector>]) -> List<Bool> {
+  is_raked = cells_near(@grid, @raked, @radius)
+  has_bare_middle = @bare_middles(is_raked)
+  edge_spots = gravel_along_edges(@garden, @grid.cell_size / 2.0)
 
   // The rim of an area that's already been found is left out, so that it isn't counted as larger
   // than it is.
   var is_bare = copy has_bare_middle
-  for cell in crevices + strips {
-    if not is_raked[cell] and not grid.neighbors(cell).any(next => has_bare_middle[next]) {
+  for cell in @crevices(edge_spots) + @strips(edge_spots, given_up) {
+    if not is_raked[cell] and not @grid.neighbors(cell).any(next => has_bare_middle[next]) {
       is_bare[cell] = true
     }
   }
@@ -72,15 +58,36 @@ fn bare_cells(
   is_bare
 }
 
-// The spots that are farther than `radius` from every groove.
-fn bare_spots(grid: Grid, spots: [Vector], raked: [List<Vector>], radius: F64) -> List<Vector> {
+// Open ground is judged at the middle of each cell.
+fn Survey.bare_middles(self, is_raked: [Bool]) -> List<Bool> {
+  List.filled_by(
+    is_raked.size,
+    cell => not is_raked[cell] and is_gravel(@garden, @grid.center(cell)),
+  )
+}
+
+// A crevice may miss the middles of its cells, but it runs along a wall or a rock.
+fn Survey.crevices(self, edge_spots: [Vector]) -> List<Cell> {
+  is_partly_raked = cells_near(@grid, @raked, @radius + @grid.half_diagonal())
+  edge_spots.map(spot => @grid.cell_at(spot)).filter(cell => not is_partly_raked[cell])
+}
+
+// One groove that's given up leaves a strip that's too narrow to be found by cells, so the spots
+// beside it are measured exactly.
+fn Survey.strips(self, edge_spots: [Vector], given_up: [List<Vector>]) -> List<Cell> {
+  is_given_up = cells_near(@grid, given_up, @radius)
+  @bare_spots(edge_spots.filter(spot => is_given_up[@grid.cell_at(spot)]))
+    .flat_map(spot => @grid.cells_near([spot, spot], @grid.half_diagonal()))
+}
+
+fn Survey.bare_spots(self, spots: [Vector]) -> List<Vector> {
   if spots.is_empty() { return [] }
-  var by_cell = spots.group_by(spot => grid.cell_at(spot))
-  for line in raked {
+  var by_cell = spots.group_by(spot => @grid.cell_at(spot))
+  for line in @raked {
     for at in 1..line.size {
-      for cell in grid.cells_near(line[at - 1..at + 1], radius + grid.half_diagonal()) {
+      for cell in @grid.cells_near(line[at - 1..at + 1], @radius + @grid.half_diagonal()) {
         edit bare = by_cell.get(cell) else continue
-        bare.retain(spot => plane.distance_to_segment(spot, line[at - 1], line[at]) > radius)
+        bare.retain(spot => plane.distance_to_segment(spot, line[at - 1], line[at]) > @radius)
       }
     }
   }
