@@ -9,7 +9,7 @@ import ./pattern { Pattern }
 import ./plane { Vector, vector }
 import ./ripples
 import ./route { Leg }
-import ./schedule
+import ./schedule { Task }
 import ./spot { Spot }
 import ./stroke { Groove, Stroke }
 import ./unfinished { Patch }
@@ -53,46 +53,28 @@ pub fn make(garden: Garden, pattern: Pattern) -> Plan {
     }
   }
 
+  plan = propose(garden, pattern)
+  plan.check_grooves(garden)
+  if pattern.is_one_way { plan.check_one_way(pattern.along(), garden.rake) }
+  plan.check_route(garden)
+  plan
+}
+
+// The plan, before it's been checked.
+fn propose(garden: Garden, pattern: Pattern) -> Plan {
+  claim if succeeds {
+    every pass in result.passes { pass.grooves.size == garden.rake.tines }
+  }
+
   grid = Grid(garden)
   layout = lay_out(garden, pattern)
   one_way = if pattern.is_one_way { pattern.along() } else { none }
   order = schedule.make(grid, garden.rake, layout.strokes, one_way)
-  if order.tasks.is_empty() and is_walled_off(garden, pattern, layout.strokes) {
-    fail InvalidGarden {
-      message: "the way in is too narrow: try moving the gate, or straightening the wall there",
-    }
-  }
+  if order.tasks.is_empty() { refuse_narrow_way_in(garden, pattern, layout.strokes) }
 
-  passes = order.tasks.map(task => Pass {
-    grooves: task.stroke.grooves(garden.rake),
-    spine: task.stroke.walked_line(garden.rake),
-    approach: task.approach,
-    track: task.track,
-    ring: task.stroke.ring,
-  })
-
-  raked = passes.flat_map(pass => pass.lines())
-  plan = Plan {
-    unfinished: unfinished.patches(garden, grid, layout, raked),
-    grid,
-    passes,
-    way_out: order.way_out,
-  }
-
-  if not plan.passes.all(pass => pass.grooves.all(groove => is_in_gravel(garden, groove))) {
-    panic("a groove was laid over a rock or a wall")
-  }
-
-  if one_way is some(way)
-      and plan.passes.any(pass => pass.ring is none and not pass.travels(way, garden.rake)) {
-    panic("a ground line is pulled the wrong way")
-  }
-
-  legs = plan.legs()
-  if not route.passes_check(plan.grid, legs) { panic("the route that was planned isn't safe") }
-  if not is_off_walls(garden, plan.grid, legs) { panic("the route was laid through a wall") }
-
-  plan
+  passes = order.tasks.map(task => Pass.of(task, garden.rake))
+  bare = unfinished.patches(garden, grid, layout, raked: passes.flat_map(pass => pass.lines()))
+  Plan { grid, passes, way_out: order.way_out, unfinished: bare }
 }
 
 pub fn lay_out(garden: Garden, pattern: Pattern) -> Layout {
@@ -101,14 +83,63 @@ pub fn lay_out(garden: Garden, pattern: Pattern) -> Layout {
   layout
 }
 
-// Whether there's ground to rake, and she'd get to none of it even if no rock were in her way.
+// Fails if there's ground to rake, and she'd get to none of it even if no rock were in her way.
 // The ground under the rocks is tried too, since they may cover all that a good gateway leads to.
-fn is_walled_off(garden: Garden, pattern: Pattern, strokes: [Stroke]) -> Bool {
-  if strokes.is_empty() { return false }
+fn refuse_narrow_way_in(garden: Garden, pattern: Pattern, strokes: [Stroke]) {
+  if strokes.is_empty() { return }
   empty = Garden { ..garden, rocks: [] }
   grid = Grid(empty)
-  not schedule.has_any_task(grid, garden.rake, strokes)
-    and not schedule.has_any_task(grid, garden.rake, ground_lines.lay_out(empty, pattern).strokes)
+  has_way_in = schedule.has_any_task(grid, garden.rake, strokes)
+    or schedule.has_any_task(grid, garden.rake, ground_lines.lay_out(empty, pattern).strokes)
+  if not has_way_in {
+    fail InvalidGarden {
+      message: "the way in is too narrow: try moving the gate, or straightening the wall there",
+    }
+  }
+}
+
+fn Pass.of(task: Task, rake: Rake) -> Pass {
+  claim result.grooves.size == rake.tines
+
+  Pass {
+    grooves: task.stroke.grooves(rake),
+    spine: task.stroke.walked_line(rake),
+    approach: task.approach,
+    track: task.track,
+    ring: task.stroke.ring,
+  }
+}
+
+fn Plan.check_grooves(self, garden: Garden) {
+  claim every pass in @passes {
+    every groove in pass.grooves { stays_on_gravel(garden, groove) }
+  }
+
+  if not @passes.all(pass => pass.grooves.all(groove => is_in_gravel(garden, groove))) {
+    panic("a groove was laid over a rock or a wall")
+  }
+}
+
+fn Plan.check_one_way(self, way: Vector, rake: Rake) {
+  claim every pass in @passes {
+    if pass.ring is none { pass.travels(way, rake) }
+  }
+
+  if @passes.any(pass => pass.ring is none and not pass.travels(way, rake)) {
+    panic("a ground line is pulled the wrong way")
+  }
+}
+
+fn Plan.check_route(self, garden: Garden) {
+  claim route.is_safe(@grid, @legs())
+  claim @keeps_off_grooves()
+  claim every leg in @legs() {
+    every cell in leg.steps { has_no_solid_wall(garden, @grid, cell) }
+  }
+
+  legs = @legs()
+  if not route.passes_check(@grid, legs) { panic("the route that was planned isn't safe") }
+  if not is_off_walls(garden, @grid, legs) { panic("the route was laid through a wall") }
 }
 
 pub fn Plan.summary(self) -> Text {
