@@ -42,7 +42,13 @@ fn last_clear(
 // A point of a groove. Stations are numbered on from one guide to the next.
 data Node { position: Vector, station: Int?, previous: Int? = none, next: Int? = none }
 
-// The first and last nodes of an unbroken run along one guide.
+type Direction = forward | backward
+
+fn Node.neighbor(self, direction: Direction) -> Int? {
+  if direction is :forward { @next } else { @previous }
+}
+
+// The first and last nodes of an unbroken groove along one guide.
 data Piece { first: Int, last: Int }
 
 // Everywhere that one tine can go.
