@@ -2,7 +2,7 @@
 import json { Json }
 import vectors { vec2 }
 import ./geometry { Bounds, Coordinate, Outline, Point }
-import ./plane { Vector, vector }
+import ./plane { Rect, Vector, vector }
 
 // Grooves are rounded to whole millimeters, so they need this much room to stay apart.
 const min_tine_spacing = 10
@@ -61,15 +61,19 @@ pub fn parse(source: [u8]) -> Garden {
     fail InvalidGarden { message: "the gate has to be within a rake's width of the boundary" }
   }
 
-  refuse_stray_rocks(boundary.bounds, rocks)
+  refuse_stray_rocks(boundary, rocks)
   Garden { boundary, rocks, gate, rake: file.rake }
 }
 
+// The boundary's width or its height, whichever is larger. It takes floats, since a file whose
+// coordinates can't be read is measured too.
+fn garden_size(corners: [Vector]) -> F64 { Rect.around(corners).longer_side() }
+
 // The picture shows every rock, so one that's mistyped would shrink the garden to a dot.
-fn refuse_stray_rocks(garden: Bounds, rocks: [Outline]) {
-  size = max(garden.high.x - garden.low.x, garden.high.y - garden.low.y)
+fn refuse_stray_rocks(boundary: Outline, rocks: [Outline]) {
+  size = garden_size(boundary.corners.map(vector)).to_int() else panic("coordinates are in range")
   for index, rock in rocks {
-    if rock.corners.any(corner => garden.gap_to(Bounds.around([corner])) > size) {
+    if rock.corners.any(corner => boundary.bounds.gap_to(Bounds.around([corner])) > size) {
       fail InvalidGarden {
         message: "rock {index + 1} is too far outside: no corner may be farther beyond the garden "
           + "than its size, which is {size.with_commas()} mm",
@@ -82,13 +86,7 @@ fn refuse_stray_rocks(garden: Bounds, rocks: [Outline]) {
 // size.
 fn size_fault(corners: [Vector], rake: Rake) -> Text? {
   if corners.size < 3 { return none }
-  var low = corners[0], high = corners[0]
-  for corner in corners {
-    low = low.min(corner)
-    high = high.max(corner)
-  }
-
-  size = max(high.x - low.x, high.y - low.y)
+  size = garden_size(corners)
   if size < F64(rake.width) {
     return "the garden is less than a rake's width across (all lengths are in millimeters)"
   }

@@ -7,6 +7,33 @@ pub type Vector = Vec2<F64>
 
 pub fn vector(point: Point) -> Vector { vec2(F64(point.x), F64(point.y)) }
 
+// An upright rectangle.
+pub data Rect { low: Vector, high: Vector }
+
+pub fn Rect.of(bounds: Bounds) -> Rect {
+  Rect { low: vector(bounds.low), high: vector(bounds.high) }
+}
+
+pub fn Rect.around(points: [Vector]) -> Rect {
+  var low = points[0], high = points[0]
+  for point in points {
+    low = low.min(point)
+    high = high.max(point)
+  }
+
+  Rect { low, high }
+}
+
+pub fn Rect.widened(self, margin: F64) -> Rect {
+  Rect { low: @low - vec2(margin, margin), high: @high + vec2(margin, margin) }
+}
+
+pub fn Rect.longer_side(self) -> F64 { max(@high.x - @low.x, @high.y - @low.y) }
+
+fn Rect.is_apart_from(self, other: Rect) -> Bool {
+  @high.x < other.low.x or other.high.x < @low.x or @high.y < other.low.y or other.high.y < @low.y
+}
+
 // How far the point is from the nearest point of the segment between `from` and `to`.
 pub fn distance_to_segment(point: Vector, from: Vector, to: Vector) -> F64 {
   (point - nearest_on_segment(point, from, to)).length()
@@ -29,6 +56,11 @@ pub fn nearest_on_outline(point: Vector, outline: Outline) -> Vector {
   }
 
   nearest
+}
+
+// How far the point is from the nearest edge, whether it's inside or outside.
+pub fn distance_to_outline(point: Vector, outline: Outline) -> F64 {
+  (nearest_on_outline(point, outline) - point).length()
 }
 
 // The radians by which a line turns at a corner. They're positive if it turns clockwise.
@@ -113,7 +145,7 @@ pub fn simplified(line: [Vector], tolerance: F64) -> List<Vector> {
 pub fn is_well_inside(position: Vector, outline: Outline, clearance: F64) -> Bool {
   distance_to_bounds(position, outline.bounds) == 0.0
     and outline.contains(rounded(position))
-    and (nearest_on_outline(position, outline) - position).length() >= clearance
+    and distance_to_outline(position, outline) >= clearance
 }
 
 // The same, for a position that's outside.
@@ -121,7 +153,7 @@ pub fn is_well_outside(position: Vector, outline: Outline, clearance: F64) -> Bo
   to_bounds = distance_to_bounds(position, outline.bounds)
   if to_bounds >= clearance { return true }
   if to_bounds == 0.0 and outline.contains(rounded(position)) { return false }
-  (nearest_on_outline(position, outline) - position).length() >= clearance
+  distance_to_outline(position, outline) >= clearance
 }
 
 fn distance_to_bounds(position: Vector, bounds: Bounds) -> F64 {
@@ -131,29 +163,19 @@ fn distance_to_bounds(position: Vector, bounds: Bounds) -> F64 {
 // Whether an edge of any outline passes among the points, which is to say through their convex
 // hull, or would if it were moved by up to `margin` in x and in y.
 pub fn is_any_edge_among(outlines: [Outline], points: [Vector], margin: F64) -> Bool {
-  var low = points[0], high = points[0]
-  for point in points {
-    low = low.min(point - vec2(margin, margin))
-    high = high.max(point + vec2(margin, margin))
-  }
-
+  area = Rect.around(points).widened(margin)
   for outline in outlines {
-    if are_apart(low, high, vector(outline.bounds.low), vector(outline.bounds.high)) { continue }
+    if area.is_apart_from(Rect.of(outline.bounds)) { continue }
     var previous = outline.corners[outline.corners.size - 1]
     for corner in outline.corners {
       (from, to) = (vector(previous), vector(corner))
       previous = corner
-      if are_apart(low, high, from.min(to), from.max(to)) { continue }
+      if area.is_apart_from(Rect { low: from.min(to), high: from.max(to) }) { continue }
       if hulls_meet(square_around(from, margin) + square_around(to, margin), points) { return true }
     }
   }
 
   false
-}
-
-// Whether there's a gap between two upright rectangles.
-fn are_apart(low: Vector, high: Vector, other_low: Vector, other_high: Vector) -> Bool {
-  high.x < other_low.x or other_high.x < low.x or high.y < other_low.y or other_high.y < low.y
 }
 
 fn square_around(center: Vector, half_side: F64) -> List<Vector> {

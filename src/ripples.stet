@@ -67,14 +67,10 @@ fn one_ring(garden: Garden, has_ring: [Bool], offset: F64) -> Layout {
 
 // Whether these strokes have fewer loose ends than the others, or fill a gap that those leave.
 fn mends(strokes: [Stroke], others: [Stroke], rake: Rake) -> Bool {
+  length = strokes.flat_map(stroke => stroke.groove_lengths()).sum()
+  other_length = others.flat_map(stroke => stroke.groove_lengths()).sum()
   strokes.count(stroke => not stroke.is_loop) < others.count(stroke => not stroke.is_loop)
-    or groove_length(strokes) > groove_length(others) + F64(rake.tines) * sweep.step(rake)
-}
-
-fn groove_length(strokes: [Stroke]) -> F64 {
-  var total = 0.0
-  for line in strokes.flat_map(stroke => stroke.lines()) { total += plane.line_length(line) }
-  total
+    or length > other_length + F64(rake.tines) * sweep.step(rake)
 }
 
 // `step` gives the distance between a rock's stations.

@@ -30,7 +30,7 @@ fn name(garden: Garden, pass: Pass) -> Text {
 
 // The first rock wins a tie.
 fn nearest_rock(garden: Garden, position: Vector) -> Size {
-  gaps = garden.rocks.map(rock => (plane.nearest_on_outline(position, rock) - position).length())
+  gaps = garden.rocks.map(rock => plane.distance_to_outline(position, rock))
   least = gaps.min_by(gap => gap) else panic("a ripple has a rock")
   gaps.find_where(gap => gap <= least + hair) else panic("one gap is the least")
 }

@@ -32,9 +32,11 @@ pub fn Stroke.lines(self) -> List<List<Vector>> {
   List.filled_by(poses[0].size, tine => poses.map(pose => pose[tine]))
 }
 
+pub fn Stroke.groove_lengths(self) -> List<F64> { @lines().map(line => plane.line_length(line)) }
+
 // A stroke isn't worth raking if some tine would leave only a dent.
 pub fn Stroke.is_long_enough(self, rake: Rake) -> Bool {
-  @lines().all(line => plane.line_length(line) >= rake.spacing())
+  @groove_lengths().all(length => length >= rake.spacing())
 }
 
 pub fn Stroke.grooves(self, rake: Rake) -> List<Groove> {

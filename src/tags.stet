@@ -6,7 +6,7 @@ import ./directions
 import ./garden { Garden }
 import ./geometry { Outline }
 import ./plan { Plan }
-import ./plane { Vector, vector }
+import ./plane { Rect, Vector, vector }
 import ./svg { number, path }
 
 const color = "#2b2d2b"
@@ -56,7 +56,7 @@ pub fn place(garden: Garden, plan: Plan) -> List<Tag> {
 
 // A disk that holds the outline.
 fn around(outline: Outline) -> Disk {
-  (low, high) = (vector(outline.bounds.low), vector(outline.bounds.high))
+  Rect { low, high } = Rect.of(outline.bounds)
   Disk { center: low.mix(high, 0.5), radius: (high - low).length() / 2.0 }
 }
 
@@ -64,7 +64,7 @@ fn around(outline: Outline) -> Disk {
 // later rocks are drawn over this one, and spots under those are left out unless that's all of
 // them.
 fn spots_on(rock: Outline, later: [Outline]) -> List<Disk> {
-  (low, high) = (vector(rock.bounds.low), vector(rock.bounds.high))
+  Rect { low, high } = Rect.of(rock.bounds)
   var spots = List.filled_by(samples * samples, at => {
     low + (high - low).times(vec2(F64(at % samples) + 0.5, F64(at / samples) + 0.5)) / F64(samples)
   })
@@ -77,10 +77,10 @@ fn spots_on(rock: Outline, later: [Outline]) -> List<Disk> {
 
   above = later.filter(other => other.bounds.overlaps(rock.bounds))
   var rooms = spots.map(spot => {
-    var room = distance(spot, rock)
+    var room = plane.distance_to_outline(spot, rock)
     for other in above {
-      room =
-        min(room, if other.contains(plane.rounded(spot)) { -1.0 } else { distance(spot, other) })
+      is_covered = other.contains(plane.rounded(spot))
+      room = min(room, if is_covered { -1.0 } else { plane.distance_to_outline(spot, other) })
     }
 
     Disk { center: spot, radius: room }
@@ -88,10 +88,6 @@ fn spots_on(rock: Outline, later: [Outline]) -> List<Disk> {
 
   if rooms.any(spot => spot.radius >= 0.0) { rooms.retain(spot => spot.radius >= 0.0) }
   rooms.sorted_by(spot => (-spot.radius.round(), (spot.center - around(rock).center).length()))
-}
-
-fn distance(spot: Vector, outline: Outline) -> F64 {
-  (plane.nearest_on_outline(spot, outline) - spot).length()
 }
 
 // Looks in ever wider circles, so it gets past all that's taken in the end.

@@ -48,12 +48,7 @@ fn Draft.rakes_as_much_as(self, other: Draft) -> Bool {
 }
 
 fn Draft.raked_length(self) -> F64 {
-  var total = 0.0
-  for move in @moves {
-    for line in move.job.stroke.lines() { total += plane.line_length(line) }
-  }
-
-  total
+  @moves.flat_map(move => move.job.stroke.groove_lengths()).sum()
 }
 
 // Turns the moves round, so that time runs forward, and adds the walks between them.
