@@ -5,7 +5,7 @@ import ./plane { Vector, vector }
 import ./stage { Stage }
 
 // How far a string may stray from her track, in rake widths.
-const max_stray = 0.1
+const string_tolerance = 0.1
 
 // Distances that differ by less than this are a tie, and differ only by the floats' rounding.
 const hair = 0.000001
@@ -37,7 +37,7 @@ fn nearest_rock(garden: Garden, position: Vector) -> Size {
 
 fn course(garden: Garden, pass: Pass) -> Text {
   width = F64(garden.rake.width)
-  places = pegs(pass.spine, max_stray * width).map(place)
+  places = pegs(pass.spine, string_tolerance * width).map(place)
   via = if places.is_empty() { "" } else { " via {places.join(" ")}" }
   (from, to) = (place(pass.spine[0]), place(pass.spine[pass.spine.size - 1]))
   "from {from} heading {degrees(pass.heading(width))}°{via} to {to}"

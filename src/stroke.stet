@@ -3,8 +3,8 @@ import ./garden { Rake }
 import ./geometry { Point }
 import ./plane { Vector }
 
-// How far a groove strays from its tine's exact line when it's simplified, and then when it's
-// rounded.
+// How many millimeters a groove strays from its tine's exact line when it's simplified, and then
+// when it's rounded.
 const tolerance = 0.75
 pub const max_stray = tolerance + 0.75
 
@@ -86,8 +86,9 @@ pub fn Stroke.cut(self, at: Size) -> List<Stroke> {
   ]
 }
 
-// Cuts a ground line in two, so that she can rake up to the second part once that's finished.
-pub fn Stroke.split(self, at: Size, rake: Rake) -> (Stroke, Stroke) {
+// Cuts a ground line in two, and leaves her room to stop at the end of the first part once the
+// second is raked.
+pub fn Stroke.cut_with_room_to_stop(self, at: Size, rake: Rake) -> (Stroke, Stroke) {
   [piece, rest] = @cut(at) else panic("a ground line isn't a loop")
   if rake.tines > 1 or at == 0 { return (piece, rest) }
 

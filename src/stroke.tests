@@ -32,9 +32,9 @@ test "she starts and stops half a rake's width inside the ends, or else stands i
   expect Stroke { body: poses([0, 150, 300]) }.walked_line(rake) == [vec2(150.0, 0.0)]
 }
 
-test "a split loses none of the line, though she reaches out with a lone tine" {
+test "a cut with room to stop loses none of the line, though she reaches out with a lone tine" {
   whole = Stroke { lead_in: poses([0]), body: poses([1, 2, 3, 4]), lead_out: poses([5]) }
-  expect whole.split(2, Rake { width: 400, tines: 1 })
+  expect whole.cut_with_room_to_stop(2, Rake { width: 400, tines: 1 })
     == (
       Stroke { lead_in: poses([0]), body: poses([1, 2]), lead_out: poses([3]) },
       Stroke { body: poses([3, 4]), lead_out: poses([5]) },

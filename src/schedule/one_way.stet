@@ -20,7 +20,7 @@ data Cut { job: Size, at: Size, out_of_reach: F64 }
 fn Planner.work_back(edit self, contacts: [Contact]) -> Bool {
   cuts = contacts.filter_map(contact => @farthest_cut(contact))
   cut = cuts.min_by(cut => cut.out_of_reach) else return false
-  (piece, rest) = @jobs[cut.job].stroke.split(cut.at, @work.rake)
+  (piece, rest) = @jobs[cut.job].stroke.cut_with_room_to_stop(cut.at, @work.rake)
   @replace(cut.job, [piece, rest])
   @draft.has_worked_back = true
   true
@@ -75,7 +75,7 @@ fn Planner.farthest_cut(self, contact: Contact) -> Cut? {
 
 // Whether she could rake up to this pose and step off, if the rest had already been raked.
 fn Planner.can_end_at(self, contact: Contact, stroke: Stroke, at: Size) -> Bool {
-  (piece, rest) = stroke.split(at, @work.rake)
+  (piece, rest) = stroke.cut_with_room_to_stop(at, @work.rake)
   if not (piece.is_long_enough(@work.rake) and rest.is_long_enough(@work.rake)) { return false }
   shut = @work.grid.cells_raked_by(rest.lines(), slack: max_stray)
   track = @work.grid.steps_along(piece.walked_line(@work.rake))
