@@ -54,6 +54,14 @@ fn refuse_overwrite(input: io.Stat?, out: cli.File?) {
   }
 }
 
+fn stage_to_show(site: garden.Garden, work: plan.Plan, passes: stage.Range?) -> Stage {
+  range = passes else return Stage.all_of(work)
+  stage.make(site, work, range) catch stage.PastTheEnd {} {
+    count = work.passes.size.with_noun("pass", "passes")
+    fail Failure.cannot_start("--passes starts past the end of the plan, which has {count}")
+  }
+}
+
 fn run(options: Options) {
   source = read_source(options) catch io.Error(e) { fail Failure.cannot_start("{e}") }
   site = garden.parse(source) catch e { fail Failure.invalid_garden(e.message) }
@@ -68,15 +76,13 @@ fn run(options: Options) {
 
   work = plan.make(site, design) catch e { fail Failure.invalid_garden(e.message) }
   summary = "seed {seed}: {work.summary()}"
-  part = options.passes.map(range => stage.make(site, work, range)) catch stage.PastTheEnd {} {
-    count = work.passes.size.with_noun("pass", "passes")
-    fail Failure.cannot_start("--passes starts past the end of the plan, which has {count}")
-  }
-
+  shown = stage_to_show(site, work, options.passes)
   sheet = if options.steps {
-    steps.list(site, part else Stage.all_of(work), summary)
+    steps.list(site, shown, summary)
+  } else if options.bare {
+    picture.draw_bare(site, shown, summary)
   } else {
-    picture.draw(site, work, summary, is_bare: options.bare, stage: part)
+    picture.draw(site, work, shown, summary)
   }
 
   io.save_or_print(options.out?.path(), add => add(sheet)) catch e {

@@ -4,9 +4,9 @@ import vectors { vec2 }
 import ./directions
 import ./garden { Garden, Rake }
 import ./gateway { Gateway }
-import ./geometry { Bounds, Outline }
+import ./geometry { Outline }
 import ./plan { Pass, Plan }
-import ./plane { Vector, vector }
+import ./plane { Rect, Vector, vector }
 import ./rulers { Rulers }
 import ./stage { Stage }
 import ./svg { number, pair, path }
@@ -21,6 +21,7 @@ const stage_groove = "#c07fb0"
 
 // In rake widths.
 const wall_thickness = 0.35
+const margin = 1.5
 
 // The picture's longer side is about this many pixels.
 const pixels = 1400.0
@@ -31,86 +32,85 @@ const label_size = 0.55
 // The key's longest line, in row heights.
 const key_width = 22.0
 
-// With a stage, it shows the garden as that leaves it. A bare picture has no route, numbers, marks,
-// rulers or key, and its grooves are all alike.
-pub fn draw(garden: Garden, plan: Plan, caption: Str, is_bare: Bool, stage: Stage? = none) -> Text {
-  shown = stage else Stage.all_of(plan)
+// The garden as the stage leaves it, with its route, numbers, marks, rulers and key.
+pub fn draw(garden: Garden, plan: Plan, stage: Stage, caption: Str) -> Text {
   legend = key(plan, stage)
-  rock_tags = if is_bare { List<Tag>() } else { tags.place(garden, plan) }
-  frame = Frame.around(garden, key_rows: if is_bare { 0 } else { legend.size + 1 }, rock_tags)
-  size = frame.high - frame.low
-  scale = pixels / max(size.x, size.y)
+  rock_tags = tags.place(garden, plan)
+  frame = Frame.around(garden, key_rows: legend.size + 1, rock_tags)
+  notes: List<Html> = [
+    frame.rulers.draw(),
+    tags.draw(rock_tags),
+    directions.draw(plan.grid, stage, garden.rake),
+    draw_key(legend, caption, frame),
+  ]
+
+  document(garden, frame.view, caption, Layers {
+    marks: draw_unfinished(plan),
+    grooves: draw_grooves(stage, garden.rake, stands_out: not stage.is_whole_plan),
+    notes,
+  })
+}
+
+// Only the garden, as the stage leaves it. Its grooves are all alike.
+pub fn draw_bare(garden: Garden, stage: Stage, caption: Str) -> Text {
+  grooves = draw_grooves(stage, garden.rake, stands_out: false)
+  document(garden, surroundings(garden), caption, Layers { marks: "", grooves, notes: [] })
+}
+
+// What's drawn besides the garden itself. The notes lie over the rocks, and the others under them.
+data Layers { marks: Html, grooves: Html, notes: List<Html> }
+
+// `view` is the part of the plane that the picture shows.
+fn document(garden: Garden, view: Rect, caption: Str, layers: Layers) -> Text {
+  size = view.high - view.low
+  scale = pixels / view.longer_side()
   rocks = List.filled_by(garden.rocks.size, index => draw_rock(garden.rocks[index], index + 1))
-  var notes = List<Html>()
-  if frame.rulers is some(rulers) {
-    notes = [
-      rulers.draw(),
-      tags.draw(rock_tags),
-      directions.draw(plan.grid, shown, garden.rake),
-      draw_key(legend, caption, frame),
-    ]
-  }
-
-  marks: Html = if is_bare { "" } else { draw_unfinished(plan) }
-
   picture: Html = """
-    <svg xmlns="http://www.w3.org/2000/svg" width="{number((size.x * scale).ceil())}" height="{number((size.y * scale).ceil())}" viewBox="{pair(frame.low)} {pair(size)}" stroke-linecap="round" stroke-linejoin="round" font-family="sans-serif">
+    <svg xmlns="http://www.w3.org/2000/svg" width="{number((size.x * scale).ceil())}" height="{number((size.y * scale).ceil())}" viewBox="{pair(view.low)} {pair(size)}" stroke-linecap="round" stroke-linejoin="round" font-family="sans-serif">
     <title>Raked gravel garden, {caption}</title>
-    <rect x="{number(frame.low.x)}" y="{number(frame.low.y)}" width="{number(size.x)}" height="{number(size.y)}" fill="{paper}"/>
+    <rect x="{number(view.low.x)}" y="{number(view.low.y)}" width="{number(size.x)}" height="{number(size.y)}" fill="{paper}"/>
     {draw_ground(garden)}
-    {marks}
-    {draw_grooves(shown, garden.rake, stands_out: stage is not none and not is_bare)}
+    {layers.marks}
+    {layers.grooves}
     <g id="rocks">{rocks}</g>
-    {notes}
+    {layers.notes}
     </svg>
 
     """
   picture.xml()
 }
 
-// The part of the plane that the picture shows. The key is below the garden, and `key_corner` is
-// its top left. The rulers are beyond the garden's margin, so they hide nothing. A bare picture has
-// no key rows, and gets no rulers.
-data Frame {
-  low: Vector,
-  high: Vector,
-  key_corner: Vector,
-  row_height: F64,
-  rulers: Rulers? = none,
+// The garden and all of its rocks, with a margin.
+fn surroundings(garden: Garden) -> Rect {
+  corners = garden.boundary.corners + garden.rocks.flat_map(rock => rock.corners)
+  Rect.around(corners.map(vector)).widened(margin * F64(garden.rake.width))
 }
 
-fn Frame.around(garden: Garden, key_rows: Size, rock_tags: [Tag] = []) -> Frame {
-  margin = 1.5 * F64(garden.rake.width)
-  bounds = Bounds.around(garden.boundary.corners + garden.rocks.flat_map(rock => rock.corners))
-  var low = vector(bounds.low) - vec2(margin, margin)
-  var high = vector(bounds.high) + vec2(margin, margin)
+// Where the rulers and the key go. The rulers are beyond the garden's margin, so they hide nothing.
+// The key is below the garden, and `key_corner` is its top left. `view` takes in all of them.
+data Frame { view: Rect, rulers: Rulers, key_corner: Vector, row_height: F64 }
+
+fn Frame.around(garden: Garden, key_rows: Size, rock_tags: [Tag]) -> Frame {
+  var ruled = surroundings(garden)
   for tag in rock_tags {
     reach = vec2(tag.disk.radius, tag.disk.radius)
-    low = low.min(tag.disk.center - reach)
-    high = high.max(tag.disk.center + reach)
+    ruled = Rect.around([ruled.low, ruled.high, tag.disk.center - reach, tag.disk.center + reach])
   }
 
-  row_height = max(high.x - low.x, high.y - low.y) / 56.0
-  if key_rows == 0 { return Frame { low, high, key_corner: high, row_height } }
-
-  rulers = Rulers(low, high, text_size: label_size * row_height)
+  row_height = ruled.longer_side() / 56.0
+  rulers = Rulers(ruled.low, ruled.high, text_size: label_size * row_height)
   (top_left, bottom_right) = rulers.extent()
-  key_corner = vec2(low.x + margin, bottom_right.y)
+  key_corner = vec2(ruled.low.x + margin * F64(garden.rake.width), bottom_right.y)
   key_size = vec2(key_width, F64(key_rows) + 1.0) * row_height
-  Frame {
-    low: top_left,
-    high: bottom_right.max(key_corner + key_size),
-    key_corner,
-    row_height,
-    rulers,
-  }
+  view = Rect { low: top_left, high: bottom_right.max(key_corner + key_size) }
+  Frame { view, rulers, key_corner, row_height }
 }
 
 // A color and its meaning, for each thing that this plan's picture shows.
-fn key(plan: Plan, stage: Stage?) -> List<(Text, Text)> {
+fn key(plan: Plan, stage: Stage) -> List<(Text, Text)> {
   var rows = List<(Text, Text)>()
-  if stage is some(part) {
-    name = "passes {part.number(0)}-{part.number(part.passes.size - 1)} of {plan.passes.size}"
+  if not stage.is_whole_plan {
+    name = "passes {stage.number(0)}-{stage.number(stage.passes.size - 1)} of {plan.passes.size}"
     rows.push((stage_groove, "{name}: the grooves to rake in this stage"))
     rows.push((finished_groove, "finished grooves, from earlier passes"))
   }

@@ -8,9 +8,13 @@ import ./samples {
 }
 import ./stage { Range }
 
+fn whole_picture(site: Garden, work: Plan) -> Drawing {
+  read_drawing(draw(site, work, Stage.all_of(work), ""))
+}
+
 test "a rock that sticks out of the garden is shown whole, above the key" {
-  frame = Frame.around(yard([rectangle(-2000, 3000, 500, 7000)]), key_rows: 3)
-  expect frame.low.x < -2000.0 and frame.key_corner.y > 7000.0
+  frame = Frame.around(yard([rectangle(-2000, 3000, 500, 7000)]), key_rows: 3, rock_tags: [])
+  expect frame.view.low.x < -2000.0 and frame.key_corner.y > 7000.0
 }
 
 test "the picture shows the garden as it was given, and the very grooves that were checked" (
@@ -21,7 +25,9 @@ test "the picture shows the garden as it was given, and the very grooves that we
   set_time_limit(120s)
   site = random_garden(shape)
   work = plan_for(site, wishes) catch _ { return }
-  seen = read_drawing(draw(site, work, "", is_bare))
+  whole = Stage.all_of(work)
+  seen =
+    read_drawing(if is_bare { draw_bare(site, whole, "") } else { draw(site, work, whole, "") })
   expect seen.wall == site.boundary.corners.map(vector)
   expect seen.rocks == site.rocks.map(rock => rock.corners.map(vector))
   expect (seen.gateway.center - site.gate).length() < 0.1
@@ -35,7 +41,7 @@ test "the picture shows the garden as it was given, and the very grooves that we
 fn expect_workable_picture(site: Garden, wishes: Wishes) {
   // plan.tests says when a garden may be refused.
   work = plan_for(site, wishes) catch _ { return }
-  var seen = read_drawing(draw(site, work, "", is_bare: false))
+  var seen = whole_picture(site, work)
 
   // The picture rounds the gate's place, which could move it to the other side of a hairline wall.
   expect (seen.gateway.center - site.gate).length() < 0.1
@@ -115,7 +121,7 @@ test "both numbers show if two passes start side by side" {
 fn divided_yard() -> Drawing {
   site = yard([rectangle(-100, 300, 6100, 400), rectangle(-100, 1600, 6100, 2000)])
   work = plan_for(site, straight_lines()) catch _ { panic("the gate has room") }
-  read_drawing(draw(site, work, "", is_bare: false))
+  whole_picture(site, work)
 }
 
 test "all of an unfinished area has the color that says why" {
@@ -135,7 +141,7 @@ test "all of an unfinished area has the color that says why" {
 
 test "a crevice between a rock and the wall is marked" {
   site = yard([rectangle(-100, 45, 6100, 400)])
-  seen = read_drawing(draw(site, plan_for(site, straight_lines()), "", is_bare: false))
+  seen = whole_picture(site, plan_for(site, straight_lines()))
   for x in 1..6000 by 37 {
     expect seen.meanings_at(vec2(F64(x), 20.0)) == ["unfinished: too tight for the rake"]
   }
@@ -156,7 +162,7 @@ test "a crevice of any width, place and slant is marked" (
     outline([(-100, left + gap), (6100, right + gap), (6100, 1700), (-100, 1700)]),
   ])
   work = plan_for(site, Wishes { seed })
-  marks = read_drawing(draw(site, work, "", is_bare: false)).marks
+  marks = whole_picture(site, work).marks
   middle =
     [vec2(-100.0, F64(left)), vec2(6100.0, F64(right))].map(end => end + vec2(0.0, F64(gap) / 2.0))
   for spot in plane.subdivided(middle, 37.0).filter(spot => 0.0 < spot.x < 6000.0) {
@@ -181,8 +187,8 @@ test "she can work from the picture with the smallest rakes, or one that's wider
 // She can work from the stage's picture, and it's the whole plan's picture as far as that goes.
 fn expect_stage_picture(site: Garden, work: Plan, range: Range) {
   part = stage.make(site, work, range) catch _ { panic("the range is in the plan") }
-  whole = read_drawing(draw(site, work, "", is_bare: false))
-  var seen = read_drawing(draw(site, work, "", is_bare: false, stage: part))
+  whole = whole_picture(site, work)
+  var seen = read_drawing(draw(site, work, part, ""))
   seen.gateway.center = site.gate
   keeper.expect_workable_stage(seen, site.rake)
 
@@ -233,8 +239,8 @@ test "a bare picture of a stage is the garden as that stage leaves it" {
   site = yard([rectangle(-100, 300, 6100, 400), rectangle(2700, 1600, 3400, 2300)])
   work = plan_for(site, Wishes { seed: 1 })
   part = stage.make(site, work, Range { first: each(1, 3, 5), last: 5 })
-  expect draw(site, work, "", is_bare: true, stage: part)
-    == draw(site, Plan { ..work, passes: work.passes[..5] }, "", is_bare: true)
+  so_far = Plan { ..work, passes: work.passes[..5] }
+  expect draw_bare(site, part, "") == draw_bare(site, Stage.all_of(so_far), "")
 }
 
 type Place = Int where -1_000_000 <= it <= 800_000
@@ -251,7 +257,7 @@ fn expect_rulers_for(boundary: Outline, rake_width: Int) {
 
   squares = Grid(yard([])) catch _ { panic("the gate has room") }
   work = Plan { grid: squares, passes: [], way_out: [squares.gate], unfinished: [] }
-  keeper.expect_true_rulers(read_drawing(draw(site, work, "", is_bare: false)))
+  keeper.expect_true_rulers(whole_picture(site, work))
 }
 
 test "the rulers suit a garden of any size, shape and place" (
@@ -280,7 +286,7 @@ test "the widest label fits, at either end of a tiny garden's ruler" {
 fn numbered_yard(rocks: List<Outline>) -> Drawing {
   site = yard(rocks)
   work = plan_for(site, Wishes { seed: 1 }) catch _ { panic("there's room") }
-  seen = read_drawing(draw(site, work, "", is_bare: false))
+  seen = whole_picture(site, work)
   keeper.expect_workable(seen, site.rake)
   seen
 }
@@ -317,7 +323,7 @@ test "every rock of a heap gets its number, even outside the wall" {
 // Returns the picture, once it has followed each of its ground lines.
 fn expect_one_way(site: Garden, seed: u32, angle: Angle) -> Drawing? {
   work = plan_for(site, Wishes { seed, angle, is_one_way: true }) catch _ { return none }
-  seen = read_drawing(draw(site, work, "", is_bare: false))
+  seen = whole_picture(site, work)
   turn = F64(angle).to_radians()
   for index, pass in work.passes {
     if pass.ring is none {

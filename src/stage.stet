@@ -31,11 +31,16 @@ fn pass_number(digits: Str) -> Int? {
 
 // `earlier` has the passes that were raked before she came. The first of `passes` is approached
 // from the gate, and `way_out` leads from the end of the last one to the gate.
-pub data Stage { earlier: [Pass], passes: List<Pass>, way_out: List<Cell> }
+pub data Stage {
+  earlier: [Pass],
+  passes: List<Pass>,
+  way_out: List<Cell>,
+  is_whole_plan: Bool,  // It's false for any range that she asks for, even one of every pass.
+}
 
 // The whole plan, as one day's work with its own route.
 pub fn Stage.all_of(whole: Plan) -> Stage {
-  Stage { earlier: [], passes: whole.passes, way_out: whole.way_out }
+  Stage { earlier: [], passes: whole.passes, way_out: whole.way_out, is_whole_plan: true }
 }
 
 // The number that the whole plan gives to one of `passes`.
@@ -71,7 +76,7 @@ pub fn make(garden: Garden, whole: Plan, range: Range) -> Stage {
   (track, way_out) = ground.finish_with(passes[last])
   passes[last].track = track
 
-  stage = Stage { earlier, passes, way_out }
+  stage = Stage { earlier, passes, way_out, is_whole_plan: false }
   legs = stage.legs(grid)
   if not route.passes_check(grid, legs) { panic("the stage's route isn't safe") }
   if not plan.is_off_walls(garden, grid, legs) { panic("the stage's route goes through a wall") }

@@ -82,7 +82,7 @@ test "the list of any stage agrees with its picture" (
   if work.passes.is_empty() { return }
   first = Int(a) % work.passes.size + 1
   part = stage.make(site, work, Range { first, last: first + Int(b) })
-  seen = read_drawing(picture.draw(site, work, "", is_bare: false, stage: part))
+  seen = read_drawing(picture.draw(site, work, part, ""))
 
   text = list(site, part, "the summary")
   lines = text.lines()

@@ -27,6 +27,13 @@ test "a stage may be one pass, or run past the last" with scenarios {
   })
 }
 
+test "a stage of every pass is still drawn as a stage, and the whole plan isn't" with scenarios {
+  with_tool(() => {
+    expect run_command("- {straight} --passes 1-3", input: strip()).stdout.contains("in this stage")
+    expect not run_command("- {straight}", input: strip()).stdout.contains("in this stage")
+  })
+}
+
 test "the last stage leaves the bare garden as the whole plan does" with scenarios {
   with_tool(() => {
     expect run_command("yard --seed 1 --bare --passes 4-999") == run_command("yard --seed 1 --bare")
