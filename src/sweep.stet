@@ -159,12 +159,11 @@ fn Run.own_steps(self, direction: Direction) -> Size {
   if direction is :forward { steps / 2 } else { steps - steps / 2 }
 }
 
-// Moves each tine along its line, a point at a time after the first, and leaves it at the end.
+// Moves each tine along its run, a step at a time, and leaves it where it's lifted.
 fn poses_along(runs: [Run]) -> List<Pose> {
-  lines = runs.map(run => run.line())
   var poses = List<Pose>()
-  while lines.any(line => line.size > poses.size + 1) {
-    poses.push(lines.map(line => line[min(poses.size + 1, line.size - 1)]))
+  while runs.any(run => run.steps_down > poses.size) {
+    poses.push(runs.map(run => run.nodes[min(poses.size + 1, run.steps_down)].position))
   }
 
   poses
